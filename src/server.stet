@@ -1,0 +1,59 @@
+// Answers each datagram that arrives. The server never speaks unless it's spoken to.
+import addr { Endpoint }
+import net
+import shared_state
+import tasks
+import ./source
+import ./state { Offer, Shared }
+import ./wire { Message, Request, Token }
+
+data Datagram { sender: net.Peer, bytes: List<u8> }
+
+// Serves until it's canceled, or the socket fails.
+pub fn serve(socket: net.Socket, root: Path) {
+  with Shared = state.new() {
+    tasks.workers<Datagram>(
+      limits: tasks.request_limits,
+      () => next_datagram(socket),
+      datagram => handle_datagram(socket, root, datagram),
+    )
+  }
+}
+
+fn next_datagram(socket: net.Socket) -> tasks.Next<Datagram> {
+  var bytes = List<u8>()
+  match Udp.receive(socket, edit bytes, wire.max_datagram_size) {
+    :ok(_, sender) => :ok(Datagram { sender, bytes })
+    :refused | :timed_out => :not_yet
+    :closed | :canceled | :malformed => :done
+  }
+}
+
+fn handle_datagram(socket: net.Socket, root: Path, datagram: Datagram) {
+  message = wire.decode(datagram.bytes) else return
+  sender = datagram.sender.endpoint() else panic("a UDP sender has an address")
+  replies = answer(root, sender, message) catch refusal {
+    [Message { token: message.token, body: :refusal(refusal) }]
+  }
+
+  // A reply that can't be sent is as good as lost, which the protocol recovers from.
+  for reply in replies { _ = Udp.reply(socket, datagram.sender, wire.encode(reply)) }
+}
+
+fn answer(root: Path, sender: Endpoint, message: Message) -> List<Message> {
+  match message.body {
+    :request(request) => [make_offer(root, sender, request)]
+
+    // Two servers that answered each other's replies would never stop.
+    :offer(_) | :refusal(_) => []
+  }
+}
+
+fn make_offer(root: Path, receiver: Endpoint, request: Request) -> Message {
+  offer = Offer { receiver, source: source.find(root, request.name), airtime: request.airtime }
+  token: Token = (random_u64(), random_u64())
+  shared_state.change(Shared, (state, _) => state.add_offer(token, offer))
+  Message { token, body: :offer(offer.source.stat.size) }
+}
+
+fn random_u64() -> u64 { Random.bytes(8).be64(0) else panic("eight bytes make a u64") }

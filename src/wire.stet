@@ -1,0 +1,79 @@
+// The protocol's datagrams. PROTOCOL.md has their layout.
+import cursor { Cursor }
+import ./link { Airtime }
+
+const magic = "RB"
+pub const max_datagram_size = 1200
+
+// Names a download. Only its receiver is told it, and it can't be guessed.
+pub type Token = (u64, u64)
+
+pub const no_token: Token = (0, 0)
+
+pub table Refusal | code: u8 | message: Literal {
+  not_found       | 1        | "there's no such file"
+  bad_name        | 2        | "that name isn't allowed"
+  read_failed     | 3        | "the file couldn't be read"
+}
+
+pub data Request { airtime: Airtime, name: Text }
+
+pub type Body = request(Request) | offer(file_size: Size) | refusal(Refusal)
+
+pub data Message { token: Token, body: Body }
+
+data Malformed {}
+
+pub fn encode(message: Message) -> List<u8> {
+  var out = copy magic.bytes
+  out.put_be64(message.token.0)
+  out.put_be64(message.token.1)
+  match message.body {
+    :request(request) => {
+      out.push('Q')
+      put_number(edit out, request.airtime)
+      out.extend(request.name)
+    }
+    :offer(file_size) => {
+      out.push('O')
+      put_number(edit out, file_size)
+    }
+    :refusal(refusal) => out.extend(['X', refusal.code])
+  }
+
+  out
+}
+
+// Returns none unless the whole datagram is one message.
+pub fn decode(datagram: [u8]) -> Message? {
+  var input = cursor.new(try datagram.strip_prefix(magic))
+  message = read_message(edit input) catch _ { return none }
+  if input.is_at_end() { message } else { none }
+}
+
+fn read_message(edit input: Cursor) -> Message {
+  token = (input.be64(), input.be64())
+  body: Body = match input.u8() {
+    'Q' => :request(read_request(edit input))
+    'O' => :offer(read_number(edit input))
+    'X' => :refusal(read_refusal(edit input))
+    else => fail Malformed {}
+  }
+
+  Message { token, body }
+}
+
+fn put_number(edit out: List<u8>, number: Size) { out.put_be64(u64(number)) }
+
+fn read_number(edit input: Cursor) -> Size { Size.of(input.be64()) else fail Malformed {} }
+
+fn read_request(edit input: Cursor) -> Request {
+  airtime = Airtime.of(read_number(edit input)) else fail Malformed {}
+  name = input.bytes(input.remaining()).utf8() else fail Malformed {}
+  Request { airtime, name }
+}
+
+fn read_refusal(edit input: Cursor) -> Refusal {
+  code = input.u8()
+  Refusal.all.first_where(refusal => refusal.code == code) else fail Malformed {}
+}

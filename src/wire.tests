@@ -1,0 +1,23 @@
+test "a message reads back as it was written" (message: Message) {
+  expect decode(encode(message)) == message
+}
+
+test "a damaged datagram is rejected, or is exactly some other message" (
+  message: Message,
+  at: u8,
+  byte: u8,
+  size: u8,
+) {
+  var datagram = encode(message)
+  datagram[at % datagram.size] = byte
+  datagram.grow_to(size, 0)
+  datagram.truncate(size)
+  if decode(datagram) is some(other) { expect encode(other) == datagram }
+}
+
+// A request's sender may be forged, so a larger answer would help to flood a third party.
+test "no answer to a request is larger than the smallest request" (size: Size, refusal: Refusal) {
+  request = Message { token: no_token, body: :request(Request { airtime: 1000, name: "" }) }
+  answer = Message { token: no_token, body: each(Body.offer(size), Body.refusal(refusal)) }
+  expect encode(answer).size <= encode(request).size
+}
