@@ -6,3 +6,21 @@ pub type Airtime = Int where 32 <= it <= 1_000_000
 
 // Packets are sent in rounds, and a report has one bit of a u64 for each packet of a round.
 pub const max_round_size = 64
+
+pub const block_size = 1024
+
+pub fn block_count(file_size: Size) -> Size { file_size.ceil_div(block_size) }
+
+// Only a file's last block may be short.
+pub fn size_of_block(file_size: Size, block: Size) -> Size {
+  require block < block_count(file_size)
+
+  min(block_size, file_size - block * block_size)
+}
+
+pub type Time = Size
+
+pub type Cargo = block(Size)
+
+// A packet is on the link from its `stamp` until just before its `end`.
+pub data Packet { stamp: Time, end: Time, cargo: Cargo }
