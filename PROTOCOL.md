@@ -9,8 +9,22 @@ ignored.
 |-|-|-|
 | `Q` request | receiver | airtime of one block (32 to 1,000,000), then the file's name in UTF-8 |
 | `O` offer | server | the file's size in bytes |
+| `R` report | receiver | round; 64 bits, of which bit i (from the lowest) is set if packet i arrived |
+| `D` delivery | server | round; index in the round (1 byte); stamp; end; then `B`, a block's number and its bytes |
+| `E` end of round | server | round; clock; blocks sent so far |
 | `X` refusal | server | a code of 1 byte |
 
 1. The receiver sends a request, with a token of zeros. The offer has the download's token.
+   Every later message carries it, and it counts only from the same address and port.
+2. The receiver reports on round 0, which has no packets.
+3. The server answers a report with the next round: up to 64 deliveries, and an end of round. Each
+   packet is on the simulated link from its stamp until just before its end. Block n is the 1,024
+   bytes from offset 1,024 × n, or the rest of the file.
+4. The receiver reports on each round when it ends. The report that acknowledges the last block
+   gets no answer, and the server forgets the download.
 
-The refusals are 1 no such file, 2 name not allowed, and 3 file unreadable.
+A receiver that hears nothing repeats its last message. A repeated report is answered with the end
+of round alone, and the receiver then reports the packets that it never saw as lost.
+
+The refusals are 1 no such file, 2 name not allowed, 3 file unreadable, 4 file changed, and
+5 unknown token.

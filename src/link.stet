@@ -24,3 +24,7 @@ pub type Cargo = block(Size)
 
 // A packet is on the link from its `stamp` until just before its `end`.
 pub data Packet { stamp: Time, end: Time, cargo: Cargo }
+
+pub fn Packet.block(self) -> Size? {
+  if @cargo is :block(block) { block } else { none }
+}

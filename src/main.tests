@@ -1,7 +1,11 @@
 // These tests run the real main on a simulated network and disk.
 import random
-import server/scenarios { checkpoint, run_command, send_sigterm, udp_connect_to, write_bytes }
-import ./wire { Body, Message, Request, Token, no_token }
+import server/scenarios {
+  checkpoint, run_command, send_sigterm, udp_connect_to, write_bytes, write_file,
+}
+import ./link { Packet }
+import ./transfer { Progress, Report }
+import ./wire { Body, Delivery, Message, Request, Token, no_token }
 
 with scenarios
 
@@ -46,6 +50,16 @@ fn request(name: Str) -> List<Message> {
 
 fn bodies(messages: [Message]) -> List<Body> { messages.map(message => message.body) }
 
+fn report(token: Token, round: Size, arrived: u64, client: Str = "pilot") -> List<Body> {
+  bodies(send(client, token, :report(Report { round, arrived })))
+}
+
+fn delivery(round: Size, index: wire.Index, stamp: Size, block: Size) -> Body {
+  packet = Packet { stamp, end: stamp + 1000, cargo: :block(block) }
+  map = contents(map_size)
+  :delivery(Delivery { round, index, packet, bytes: map[block * 1024..].first_items(1024) })
+}
+
 test "each request gets the file's size and a token of its own" {
   with_server(() => {
     offers = request("ridge") + request("ridge")
@@ -63,6 +77,54 @@ test "only files inside the folder are offered" {
     for name in ["../secret", "/secret", "old/../../secret", "", "a\0"] {
       expect bodies(request(name)) == [:refusal(:bad_name)]
     }
+  })
+}
+
+test "blocks come with their stamps, and a lost one comes again" {
+  with_server(() => {
+    token = request("ridge")[0].token
+    expect report(token, 0, 0) == [
+      delivery(round: 1, index: 0, stamp: 0, block: 0),
+      delivery(round: 1, index: 1, stamp: 1000, block: 1),
+      delivery(round: 1, index: 2, stamp: 2000, block: 2),
+      :round_end(Progress { round: 1, clock: 3000, blocks_sent: 3 }),
+    ]
+    expect report(token, 1, 0b101) == [
+      delivery(round: 2, index: 0, stamp: 3000, block: 1),
+      :round_end(Progress { round: 2, clock: 4000, blocks_sent: 4 }),
+    ]
+
+    since = checkpoint()
+    expect report(token, 2, 1).is_empty()
+    expect since.was_logged("4 blocks sent in 4ms")
+    expect report(token, 2, 1) == [:refusal(:unknown_token)]
+  })
+}
+
+test "a repeated report gets only the end of the round" {
+  with_server(() => {
+    token = request("ridge")[0].token
+    first = report(token, 0, 0)
+    expect report(token, 0, 0) == first.last_items(1)
+  })
+}
+
+test "a token is worth nothing from another address" {
+  with_server(() => {
+    token = request("ridge")[0].token
+    expect report(token, 0, 0, client: "stranger") == [:refusal(:unknown_token)]
+    expect report(token, 0, 0).size == 4
+    expect report(token, 1, 0b111, client: "stranger") == [:refusal(:unknown_token)]
+    expect report(token, 1, 0).size == 4
+  })
+}
+
+test "a file that changes during a download is refused" {
+  with_server(() => {
+    token = request("ridge")[0].token
+    _ = report(token, 0, 0)
+    write_file("maps/ridge", "x".repeat(each(1, map_size)))
+    expect report(token, 1, 0b001) == [:refusal(:changed)]
   })
 }
 

@@ -4,8 +4,9 @@ import net
 import shared_state
 import tasks
 import ./source
-import ./state { Offer, Shared }
-import ./wire { Message, Request, Token }
+import ./state { Offer, Shared, Step }
+import ./transfer { Report }
+import ./wire { Body, Delivery, Message, Request, Token }
 
 data Datagram { sender: net.Peer, bytes: List<u8> }
 
@@ -43,9 +44,13 @@ fn handle_datagram(socket: net.Socket, root: Path, datagram: Datagram) {
 fn answer(root: Path, sender: Endpoint, message: Message) -> List<Message> {
   match message.body {
     :request(request) => [make_offer(root, sender, request)]
+    :report(report) => {
+      bodies = answer_report(root, sender, message.token, report)
+      bodies.map(body => Message { token: message.token, body })
+    }
 
     // Two servers that answered each other's replies would never stop.
-    :offer(_) | :refusal(_) => []
+    :offer(_) | :delivery(_) | :round_end(_) | :refusal(_) => []
   }
 }
 
@@ -57,3 +62,33 @@ fn make_offer(root: Path, receiver: Endpoint, request: Request) -> Message {
 }
 
 fn random_u64() -> u64 { Random.bytes(8).be64(0) else panic("eight bytes make a u64") }
+
+fn answer_report(root: Path, sender: Endpoint, token: Token, report: Report) -> List<Body> {
+  step = shared_state.change(Shared, (state, _) => state.hear(sender, token, report))
+  match step.outcome {
+    :next_round => deliveries(root, step) + [:round_end(step.progress)]
+
+    // The round's packets have had their time. Those that were lost get a new one in the next
+    // round.
+    :repeated => [:round_end(step.progress)]
+    :stale => []
+    :finished => {
+      Log.line("sent {step.source.name} to {sender}: {step.progress}")
+      []
+    }
+  }
+}
+
+fn deliveries(root: Path, step: Step) -> List<Body> {
+  contents = step.source.read_blocks(root, step.packets.filter_map(packet => packet.block()))
+  var bodies = List<Body>()
+  for index, packet in step.packets {
+    bytes = match packet.cargo {
+      :block(block) => contents.get(block) else panic("each of the round's blocks was read")
+    }
+
+    bodies.push(:delivery(Delivery { round: step.progress.round, index, packet, bytes }))
+  }
+
+  bodies
+}

@@ -12,6 +12,10 @@ pub fn Report.has(self, index: Size) -> Bool { ((@arrived >> index) & 1) == 1 }
 // Where a download stands once its latest round has been sent.
 pub data Progress { round: Size = 0, clock: Time = 0, blocks_sent: Size = 0 }
 
+pub Progress is Shown {
+  fn text(self) -> LogLine { "{@blocks_sent} blocks sent in {@clock * 1us}" }
+}
+
 // Round 0 has no packets, and the report on it starts the download.
 pub type Transfer {
   airtime: Airtime,

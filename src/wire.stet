@@ -1,6 +1,7 @@
 // The protocol's datagrams. PROTOCOL.md has their layout.
 import cursor { Cursor }
-import ./link { Airtime }
+import ./link { Airtime, Cargo, Packet, max_round_size }
+import ./transfer { Progress, Report }
 
 const magic = "RB"
 pub const max_datagram_size = 1200
@@ -14,11 +15,24 @@ pub table Refusal | code: u8 | message: Literal {
   not_found       | 1        | "there's no such file"
   bad_name        | 2        | "that name isn't allowed"
   read_failed     | 3        | "the file couldn't be read"
+  changed         | 4        | "the file changed during the download"
+  unknown_token   | 5        | "the server doesn't know this download"
 }
 
 pub data Request { airtime: Airtime, name: Text }
 
-pub type Body = request(Request) | offer(file_size: Size) | refusal(Refusal)
+pub type Index = Int where 0 <= it < max_round_size
+
+// A packet, with its place in its round and its block's bytes.
+pub data Delivery { round: Size, index: Index, packet: Packet, bytes: List<u8> }
+
+pub type Body =
+  | request(Request)
+  | offer(file_size: Size)
+  | report(Report)
+  | delivery(Delivery)
+  | round_end(Progress)
+  | refusal(Refusal)
 
 pub data Message { token: Token, body: Body }
 
@@ -38,6 +52,19 @@ pub fn encode(message: Message) -> List<u8> {
       out.push('O')
       put_number(edit out, file_size)
     }
+    :report(report) => {
+      out.push('R')
+      put_number(edit out, report.round)
+      out.put_be64(report.arrived)
+    }
+    :delivery(delivery) => {
+      out.push('D')
+      put_delivery(edit out, delivery)
+    }
+    :round_end(progress) => {
+      out.push('E')
+      put_progress(edit out, progress)
+    }
     :refusal(refusal) => out.extend(['X', refusal.code])
   }
 
@@ -56,6 +83,9 @@ fn read_message(edit input: Cursor) -> Message {
   body: Body = match input.u8() {
     'Q' => :request(read_request(edit input))
     'O' => :offer(read_number(edit input))
+    'R' => :report(Report { round: read_number(edit input), arrived: input.be64() })
+    'D' => :delivery(read_delivery(edit input))
+    'E' => :round_end(read_progress(edit input))
     'X' => :refusal(read_refusal(edit input))
     else => fail Malformed {}
   }
@@ -71,6 +101,49 @@ fn read_request(edit input: Cursor) -> Request {
   airtime = Airtime.of(read_number(edit input)) else fail Malformed {}
   name = input.bytes(input.remaining()).utf8() else fail Malformed {}
   Request { airtime, name }
+}
+
+fn put_delivery(edit out: List<u8>, delivery: Delivery) {
+  put_number(edit out, delivery.round)
+  out.push(u8(delivery.index))
+  put_number(edit out, delivery.packet.stamp)
+  put_number(edit out, delivery.packet.end)
+  match delivery.packet.cargo {
+    :block(block) => {
+      out.push('B')
+      put_number(edit out, block)
+    }
+  }
+
+  out.extend(delivery.bytes)
+}
+
+fn read_delivery(edit input: Cursor) -> Delivery {
+  round = read_number(edit input)
+  index = Index.of(input.u8()) else fail Malformed {}
+  stamp = read_number(edit input)
+  end = read_number(edit input)
+  cargo: Cargo = match input.u8() {
+    'B' => :block(read_number(edit input))
+    else => fail Malformed {}
+  }
+
+  bytes = input.bytes(input.remaining())
+  Delivery { round, index, packet: Packet { stamp, end, cargo }, bytes }
+}
+
+fn put_progress(edit out: List<u8>, progress: Progress) {
+  put_number(edit out, progress.round)
+  put_number(edit out, progress.clock)
+  put_number(edit out, progress.blocks_sent)
+}
+
+fn read_progress(edit input: Cursor) -> Progress {
+  Progress {
+    round: read_number(edit input),
+    clock: read_number(edit input),
+    blocks_sent: read_number(edit input),
+  }
 }
 
 fn read_refusal(edit input: Cursor) -> Refusal {
