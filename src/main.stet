@@ -2,12 +2,17 @@ import cli
 import io
 import net
 import serving
+import settings
 import tasks
+import ./fetch
+import ./link { Airtime }
 import ./server
+import ./wire { Request }
 
 // Times downloads to pass between a helicopter's rotor blades.
 type Command =
-  | serve(ServeOptions)  // serve the files in a folder
+  | serve(ServeOptions)              // serve the files in a folder
+  | fetch(name: Name, FetchOptions)  // download a file
 
 Command is cli.Cli
 
@@ -16,7 +21,17 @@ data ServeOptions {
   root: cli.File,       // the folder to serve
 }
 
-fn serve(options: ServeOptions) -> u8 {
+type Name = Text where it.size <= wire.max_name_size, "is too long for a datagram"
+
+type BlockTime = Duration where Airtime.of(it.micros()) is not none, "must be from 32us to 1s"
+
+data FetchOptions {
+  from: settings.Peer,       // the server's address
+  out: cli.File,             // where to save the file
+  airtime: BlockTime = 1ms,  // how long one block takes on the simulated link
+}
+
+fn run_serve(options: ServeOptions) -> u8 {
   root = options.root.path()
   _ = io.Folder.open_to_read(root) catch e { return io.report(2, "rotor: {e}") }
 
@@ -36,10 +51,19 @@ fn serve(options: ServeOptions) -> u8 {
   if was_told_to_stop { 0 } else { io.report(1, "rotor: the socket failed") }
 }
 
+fn run_fetch(name: Str, options: FetchOptions) -> u8 {
+  :ok(socket) = Udp.connect(options.from.host, options.from.port)
+    else return io.report(1, "rotor: the server can't be reached")
+  request = Request { airtime: options.airtime.micros(), name }
+  fetch.download(socket, request, options.out.path()) catch e { return io.report(1, "rotor: {e}") }
+  0
+}
+
 // The exit code is 2 for a bad option, and 1 for any other failure.
 fn main() -> u8 {
   command = cli.read<Command>("rotor") catch e { return cli.report(e) }
   match command {
-    :serve(options) => serve(options)
+    :serve(options) => run_serve(options)
+    :fetch(name, options) => run_fetch(name, options)
   }
 }

@@ -1,7 +1,8 @@
 // These tests run the real main on a simulated network and disk.
 import random
 import server/scenarios {
-  checkpoint, run_command, send_sigterm, udp_connect_to, write_bytes, write_file,
+  checkpoint, read_file_bytes, start_command, udp_listen_at, kill, CommandResult, run_command,
+  send_sigterm, udp_connect_to, write_bytes, write_file,
 }
 import ./link { Packet }
 import ./transfer { Progress, Report }
@@ -148,5 +149,97 @@ test "a shutdown doesn't wait for a receiver" {
     since = checkpoint()
     send_sigterm()
     expect since.exit_codes() == [0] and checkpoint().at - since.at < 1000
+  })
+}
+
+const fetch_from = "fetch --from 127.0.0.1:8090"
+
+test "a fetched file is exactly the server's" {
+  size = each(0, 1, 1024, 1025, 65_536, 70_000)
+  with_server(() => {
+    write_file("maps/sized", contents(size))
+    blocks = size.ceil_div(1024)
+    expect run_command("{fetch_from} sized --out copy")
+      == CommandResult { stdout: "saved {size} bytes: {blocks} blocks sent in {blocks * 1ms}\n" }
+    expect read_file_bytes("copy") == contents(size)
+  })
+}
+
+test "a failed fetch says why, and leaves the old file" {
+  with_server(() => {
+    write_file("copy", "old")
+    expect run_command("{fetch_from} valley --out copy")
+      == CommandResult { exit_code: 1, stderr: "rotor: there's no such file\n" }
+    kill()
+    expect run_command("{fetch_from} ridge --out copy")
+      == CommandResult { exit_code: 1, stderr: "rotor: the server doesn't answer\n" }
+    expect read_file_bytes("copy") == "old".bytes
+  })
+}
+
+test "receivers that fetch at the same time each get their own file" {
+  sizes = [1500, 2500, 3500]
+  with_server(() => {
+    for size in sizes { write_file("maps/{size}", contents(size)) }
+    simulate(only: [], () => {
+      receivers = sizes.map(size => start_command("{fetch_from} {size} --out copy{size}"))
+      for receiver in receivers { expect receiver.wait_for_exit(1m) == 0 }
+    })
+
+    for size in sizes { expect read_file_bytes("copy{size}") == contents(size) }
+  })
+}
+
+type Mishap = delivered | lost | doubled | delayed
+
+// Carries datagrams between a receiver and the server, and gives each the next of `mishaps`. A
+// delayed one follows the next datagram that goes its way. Returns the receiver's exit code.
+fn fetch_through_relay(mishaps: [Mishap], on_datagram: fn(Message)) -> Int {
+  udp_listen_at("relay", 9000)
+  receiver = start_command("fetch --from 127.0.0.1:9000 ridge --out copy")
+  ends = ["relay", "pilot"]
+  var count = 0, arrivals = Deque<(Int, List<u8>)>(), delayed: [List<List<u8>>; 2] = [[], []]
+  loop {
+    if receiver.exit_code() is some(code) { return code }
+    for end, name in ends {
+      arrivals.push_back((end, write_bytes(name, [], 10ms).bytes()))
+    }
+
+    while arrivals.pop_front() is some((from, datagram)) {
+      on_datagram(wire.decode(datagram) else continue)
+      mishap = mishaps.get(count) else :delivered
+      count += 1
+      to = 1 - from
+      var outgoing = List<List<u8>>()
+      match mishap {
+        :lost => {}
+        :delayed => delayed[to].push(datagram)
+        :doubled => outgoing = [datagram, datagram]
+        :delivered => outgoing = [datagram] + replace(edit delayed[to], [])
+      }
+
+      for bytes in outgoing {
+        arrivals.push_back((to, write_bytes(ends[to], bytes, 1ms).bytes()))
+      }
+    }
+  }
+}
+
+// With fewer than 30 mishaps, the receiver has no reason to give up.
+test "a download survives lost, doubled and reordered datagrams" (mishaps: [Mishap; 24]) {
+  with_server(() => {
+    expect fetch_through_relay(mishaps, _ => {}) == 0
+    expect read_file_bytes("copy") == contents(map_size)
+  })
+}
+
+test "a download that fails partway saves nothing" {
+  with_server(() => {
+    second_block_lost: [Mishap] = [:delivered, :delivered, :delivered, :delivered, :lost]
+    exit_code = fetch_through_relay(second_block_lost, message => {
+      if message.body is :round_end(_) { write_file("maps/ridge", "a new survey") }
+    })
+
+    expect exit_code == 1 and read_file_bytes("copy") is none
   })
 }

@@ -5,6 +5,7 @@ import ./transfer { Progress, Report }
 
 const magic = "RB"
 pub const max_datagram_size = 1200
+pub const max_name_size = max_datagram_size - 27  // That's all of a request but its name.
 
 // Names a download. Only its receiver is told it, and it can't be guessed.
 pub type Token = (u64, u64)
