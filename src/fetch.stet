@@ -2,6 +2,7 @@
 import io
 import net
 import tasks
+import ./antenna { Antenna }
 import ./inbox { Inbox }
 import ./transfer { Progress, Report }
 import ./wire { Message, Refusal, Request, Token }
@@ -23,9 +24,10 @@ pub FetchError is Shown {
 }
 
 // Saves the file at `out`, which is left as it was unless the whole file arrives.
-pub fn download(socket: net.Socket, request: Request, out: Path) {
+pub fn download(socket: net.Socket, request: Request, take antenna: Antenna, out: Path) {
   (token, file_size) = ask_for_offer(socket, request)
-  var inbox = Inbox(file_size), report = Report { round: 0, arrived: 0 }, progress = Progress {}
+  var inbox = Inbox(file_size, antenna)
+  var report = Report { round: 0, arrived: 0 }, progress = Progress {}
   io.save_with(out, save => {
     while not inbox.is_complete() {
       var bytes = List<u8>()

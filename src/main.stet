@@ -1,9 +1,11 @@
 import cli
 import io
 import net
+import random
 import serving
 import settings
 import tasks
+import ./antenna { Antenna, Rotor }
 import ./fetch
 import ./link { Airtime }
 import ./server
@@ -25,10 +27,40 @@ type Name = Text where it.size <= wire.max_name_size, "is too long for a datagra
 
 type BlockTime = Duration where Airtime.of(it.micros()) is not none, "must be from 32us to 1s"
 
+type Percent = F64 where 0.0 <= it < 100.0, "must be at least 0, and below 100"
+
 data FetchOptions {
   from: settings.Peer,       // the server's address
   out: cli.File,             // where to save the file
   airtime: BlockTime = 1ms,  // how long one block takes on the simulated link
+  period: Duration?,         // simulate a rotor, with this time from one blade to the next
+  blockage: Duration?,       // how long each blade blocks the antenna
+  sway: Percent = 0.0,       // the percentage by which the rotor's speed wanders each way, over 30s
+  rotor_stops: Duration?,    // when the rotor stops blocking the antenna
+  noise: Percent = 0.0,      // the percentage of packets that are lost at random
+  seed: Int = 1,             // chooses those packets
+}
+  where (period is none) == (blockage is none), "--period and --blockage go together",
+    leaves_room(period, blockage, airtime),
+    "--blockage must be above 0, and leave two airtimes of the period clear"
+
+// In a narrower gap, blocks that are sent back to back might all meet a blade, forever.
+fn leaves_room(period: Duration?, blockage: Duration?, airtime: Duration) -> Bool {
+  (some(whole), some(blocked)) = (period, blockage) else return true
+  0s < blocked <= whole - airtime * 2
+}
+
+fn FetchOptions.rotor(self) -> Rotor? {
+  Rotor {
+    period: try @period,
+    blockage: try @blockage,
+    sway: @sway / 100.0,
+    stops_at: @rotor_stops else forever,
+  }
+}
+
+fn FetchOptions.antenna(self) -> Antenna {
+  Antenna { rotor: @rotor(), noise: @noise / 100.0, rng: random.new(@seed) }
 }
 
 fn run_serve(options: ServeOptions) -> u8 {
@@ -55,7 +87,10 @@ fn run_fetch(name: Str, options: FetchOptions) -> u8 {
   :ok(socket) = Udp.connect(options.from.host, options.from.port)
     else return io.report(1, "rotor: the server can't be reached")
   request = Request { airtime: options.airtime.micros(), name }
-  fetch.download(socket, request, options.out.path()) catch e { return io.report(1, "rotor: {e}") }
+  fetch.download(socket, request, options.antenna(), options.out.path()) catch e {
+    return io.report(1, "rotor: {e}")
+  }
+
   0
 }
 

@@ -165,6 +165,28 @@ test "a fetched file is exactly the server's" {
   })
 }
 
+test "a file gets through a rotor and noise" {
+  with_server(() => {
+    write_file("maps/large", contents(100_000))
+    result = run_command("{fetch_from} large --out copy --period 40ms --blockage 10ms --noise 20")
+    expect result.exit_code == 0 and not result.stdout.contains(" 98 blocks sent")
+    expect read_file_bytes("copy") == contents(100_000)
+  })
+}
+
+test "a link that makes no sense is refused" {
+  options = each(
+    "--period 40ms",
+    "--period 40ms --blockage 39ms",
+    "--period 0s --blockage 0s",
+    "--noise 100",
+    "--airtime 0s",
+  )
+  with_server(() => {
+    expect run_command("{fetch_from} ridge --out copy {options}").exit_code == 2
+  })
+}
+
 test "a failed fetch says why, and leaves the old file" {
   with_server(() => {
     write_file("copy", "old")
