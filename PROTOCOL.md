@@ -10,7 +10,7 @@ ignored.
 | `Q` request | receiver | airtime of one block (32 to 1,000,000), then the file's name in UTF-8 |
 | `O` offer | server | the file's size in bytes |
 | `R` report | receiver | round; 64 bits, of which bit i (from the lowest) is set if packet i arrived |
-| `D` delivery | server | round; index in the round (1 byte); stamp; end; then `B`, a block's number and its bytes |
+| `D` delivery | server | round; index in the round (1 byte); stamp; end; then `B`, a block's number and its bytes, or `P` alone to mark a probe |
 | `E` end of round | server | round; clock; blocks sent so far |
 | `X` refusal | server | a code of 1 byte |
 

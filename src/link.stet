@@ -20,7 +20,11 @@ pub fn size_of_block(file_size: Size, block: Size) -> Size {
 
 pub type Time = Size
 
-pub type Cargo = block(Size)
+// A probe carries nothing, and is sent only to see whether it arrives.
+pub type Cargo = block(Size) | probe
+
+// A probe's datagram is about a twentieth the size of a block's.
+pub fn probe_time(airtime: Airtime) -> Size { airtime.ceil_div(20) }
 
 // A packet is on the link from its `stamp` until just before its `end`.
 pub data Packet { stamp: Time, end: Time, cargo: Cargo }

@@ -85,6 +85,7 @@ fn deliveries(root: Path, step: Step) -> List<Body> {
   for index, packet in step.packets {
     bytes = match packet.cargo {
       :block(block) => contents.get(block) else panic("each of the round's blocks was read")
+      :probe => []
     }
 
     bodies.push(:delivery(Delivery { round: step.progress.round, index, packet, bytes }))

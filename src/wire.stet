@@ -114,6 +114,7 @@ fn put_delivery(edit out: List<u8>, delivery: Delivery) {
       out.push('B')
       put_number(edit out, block)
     }
+    :probe => out.push('P')
   }
 
   out.extend(delivery.bytes)
@@ -126,6 +127,7 @@ fn read_delivery(edit input: Cursor) -> Delivery {
   end = read_number(edit input)
   cargo: Cargo = match input.u8() {
     'B' => :block(read_number(edit input))
+    'P' => :probe
     else => fail Malformed {}
   }
 

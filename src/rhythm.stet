@@ -1,0 +1,32 @@
+// A rhythm of blockages, and what it predicts.
+import ./link { Time }
+
+// The link is blocked for `length` from `start`, and likewise every `period` before and after.
+pub data Rhythm { period: Size, start: Time, length: Size } where 0 < length < period
+
+pub Rhythm is Shown {
+  fn text(self) -> LogLine { "blocked for {@length * 1us} in every {@period * 1us}" }
+}
+
+pub fn Rhythm.gap(self) -> Size { @period - @length }
+
+// Each blockage is over by `from`, or doesn't begin before `to`.
+pub spec fn Rhythm.is_clear(self, from: Int, to: Int) -> Bool {
+  every blade: Int {
+    @start + blade * @period + @length <= from or to <= @start + blade * @period
+  }
+}
+
+// How long it is at `time` since a blockage last began.
+fn Rhythm.phase(self, time: Int) -> Int { (time - @start).floor_mod(@period) }
+
+// Returns the first time from `from` on at which the link is clear for the whole of `span`.
+pub fn Rhythm.next_clear(self, from: Int, span: Size) -> Int {
+  require 0 < span <= @gap()
+  claim @is_clear(result, result + span)
+  claim from <= result < from + @period
+
+  phase = @phase(from)
+  gap_start = from - phase + @length
+  if phase + span > @period { gap_start + @period } else { max(from, gap_start) }
+}

@@ -1,0 +1,37 @@
+test "blocks wait for the gap, and the pause is probed" {
+  rhythm = Rhythm { period: 6400, start: 2500, length: 3000 }
+  packets = between_blockages([7, 8, 9], 0, 1000, rhythm)
+  blocks = packets.filter(packet => packet.cargo is not :probe)
+  expect blocks == [block_at(0, 7, 1000), block_at(1000, 8, 1000), block_at(5600, 9, 1000)]
+  expect packets.size == 11 and packets[2..10].all(packet => packet.cargo is :probe)
+}
+
+test "a gap of exactly one airtime is used" {
+  rhythm = Rhythm { period: 5000, start: 0, length: 4000 }
+  blocks = between_blockages([0, 1], 0, 1000, rhythm).filter(packet => packet.cargo is not :probe)
+  expect blocks.map(packet => packet.stamp) == [4000, 9000]
+}
+
+test "any round has its first blocks in order, and one packet on the link at a time" (
+  block_count: u8,
+  now: u32,
+  airtime: Airtime,
+  start: u32,
+  length: u32,
+  slack: u32,
+) {
+  rhythm = Rhythm { period: 1 + airtime + length + slack, start, length: 1 + Int(length) }
+  var blocks = List<Size>()
+  for block in 0..=block_count { blocks.push(block) }
+
+  packets = between_blockages(blocks, now, airtime, rhythm)
+  sent = packets.filter_map(packet => packet.block())
+  expect not sent.is_empty() and sent == blocks[..sent.size]
+
+  var clock = Int(now)
+  for packet in packets {
+    expect clock <= packet.stamp < packet.end
+    expect packet.cargo is :probe or packet.end - packet.stamp == airtime
+    clock = packet.end
+  }
+}
