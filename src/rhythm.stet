@@ -12,13 +12,28 @@ pub fn Rhythm.gap(self) -> Size { @period - @length }
 
 // Each blockage is over by `from`, or doesn't begin before `to`.
 pub spec fn Rhythm.is_clear(self, from: Int, to: Int) -> Bool {
-  every blade: Int {
-    @start + blade * @period + @length <= from or to <= @start + blade * @period
-  }
+  every blade: Int { @misses(blade, from, to) }
+}
+
+pub spec fn Rhythm.misses(self, blade: Int, from: Int, to: Int) -> Bool {
+  @start + blade * @period + @length <= from or to <= @start + blade * @period
 }
 
 // How long it is at `time` since a blockage last began.
 fn Rhythm.phase(self, time: Int) -> Int { (time - @start).floor_mod(@period) }
+
+pub fn Rhythm.meets(self, from: Time, to: Time) -> Bool {
+  require from < to
+  claim result == not @is_clear(from, to)
+
+  phase = @phase(from)
+
+  // If the packet meets any blockage, it meets the one that began last or the one that's next.
+  spec blade = (from - @start).floor_div(@period)
+  prove if phase < @length { not @misses(blade, from, to) }
+  prove if phase + (to - from) > @period { not @misses(blade + 1, from, to) }
+  phase < @length or phase + (to - from) > @period
+}
 
 // Returns the first time from `from` on at which the link is clear for the whole of `span`.
 pub fn Rhythm.next_clear(self, from: Int, span: Size) -> Int {

@@ -1,0 +1,111 @@
+// Finds the rhythm in a link's losses, follows it as it drifts, and drops it when it stops fitting.
+//
+// Each candidate period is folded over only its own last few cycles. So the estimate keeps up with
+// the rotor, and the candidates needn't be very close together.
+import ./fit { Fit }
+import ./fold { BinCount, Sample }
+import ./link { Airtime }
+import ./rhythm { Rhythm }
+
+// The periods that are looked for, in airtimes.
+const shortest_period = 4
+const longest_period = 1024
+
+// A period is judged on this many cycles, or on `min_window` airtimes if that's longer.
+const window_cycles = 8
+const min_window = 256
+
+// A period isn't tried until the history has this many cycles of it.
+const min_cycles = 6
+
+// Searching every period costs far more than following one, so it's done once in this many samples.
+const search_interval = 256
+const search_bins = 64
+
+// To refine a period, `refine_reach` others on each side of it are tried. They're `refine_ratio`
+// times closer together than a search's.
+const refine_reach = 16
+const refine_ratio = 12
+const refine_bins = 512
+
+pub type Tracker {
+  airtime: Airtime,
+  history: List<Sample> = [],
+  samples_since_search: Size = 0,
+  pub readonly rhythm: Rhythm? = none,
+}
+
+pub fn Tracker.new(airtime: Airtime) -> Tracker { Tracker { airtime } }
+
+// Adds samples, which follow the earlier ones in time, and estimates the rhythm again.
+pub fn Tracker.observe(edit self, samples: [Sample]) {
+  @history.extend(samples)
+  @history.remove_range(0, @history.size - @window(longest_period * @airtime).size)
+
+  var periods = List<Size>()
+  if @rhythm is some(rhythm) { periods.push(rhythm.period) }
+
+  // The search goes on while there's a rhythm, which might account for only every second blade.
+  @samples_since_search += samples.size
+  if @samples_since_search >= search_interval {
+    @samples_since_search = 0
+    if @search() is some(period) { periods.push(period) }
+  }
+
+  fits = periods.filter_map(period => @refine(period)).filter(found => @is_usable(found))
+  @rhythm = fits.max_by(found => found.quality())?.rhythm
+}
+
+// A rhythm whose gaps can't hold a block would stop the download.
+fn Tracker.is_usable(self, found: Fit) -> Bool {
+  found.rhythm.gap() >= @airtime and found.is_good_enough(@airtime)
+}
+
+// Returns the period that fits best, of all that the history is long enough to show.
+fn Tracker.search(self) -> Size? {
+  if not @history.any(sample => sample.is_lost) { return none }
+
+  span = @history[@history.size - 1].end - @history[0].stamp
+  var fits = List<Fit>(), period = shortest_period * @airtime
+  while period <= min(longest_period * @airtime, span / min_cycles) {
+    if best_fit(@window(period), period, search_bins) is some(found) { fits.push(found) }
+    period += @search_step(period)
+  }
+
+  fits.max_by(found => found.quality()).map(found => found.rhythm.period)
+}
+
+// Returns the best fit near this period.
+fn Tracker.refine(self, period: Size) -> Fit? {
+  samples = @window(period)
+  var fits = List<Fit>()
+  for offset in -refine_reach..=refine_reach {
+    candidate = period + offset * @search_step(period) / refine_ratio
+    if best_fit(samples, candidate, refine_bins) is some(found) { fits.push(found) }
+  }
+
+  // A whole range of periods often fits equally well, and its middle is the safest guess.
+  best = (try fits.max_by(found => found.quality())).quality()
+  tied = fits.filter(found => found.quality() == best)
+  tied[tied.size / 2]
+}
+
+fn best_fit(samples: [Sample], period: Size, bin_count: BinCount) -> Fit? {
+  fit.measure(try fold.best_blockage(samples, period, bin_count), samples)
+}
+
+// Neighboring candidates slip a sixteenth of a cycle apart, over their window.
+fn Tracker.search_step(self, period: Size) -> Size {
+  (period * period).ceil_div(16 * @window_span(period))
+}
+
+fn Tracker.window_span(self, period: Size) -> Size {
+  max(window_cycles * period, min_window * @airtime)
+}
+
+// The latest samples, on which this period is judged.
+fn Tracker.window(self, period: Size) -> [Sample] {
+  latest = @history.last() else return @history
+  from = latest.end - @window_span(period)
+  @history[@history.partition_point(sample => sample.stamp < from)..]
+}
