@@ -11,7 +11,7 @@ ignored.
 | `O` offer | server | the file's size in bytes |
 | `R` report | receiver | round; 64 bits, of which bit i (from the lowest) is set if packet i arrived |
 | `D` delivery | server | round; index in the round (1 byte); stamp; end; then `B`, a block's number and its bytes, or `P` alone to mark a probe |
-| `E` end of round | server | round; clock; blocks sent so far |
+| `E` end of round | server | round; clock; blocks sent so far; probes sent so far; and if there's a rhythm, its period, start and length |
 | `X` refusal | server | a code of 1 byte |
 
 1. The receiver sends a request, with a token of zeros. The offer has the download's token.
@@ -22,6 +22,10 @@ ignored.
    bytes from offset 1,024 × n, or the rest of the file.
 4. The receiver reports on each round when it ends. The report that acknowledges the last block
    gets no answer, and the server forgets the download.
+
+A rhythm predicts a blockage of its length at its start, and at every whole number of periods from
+there. An end of round has the rhythm that its round was planned around. A receiver reports on a
+probe as on any other packet.
 
 A receiver that hears nothing repeats its last message. A repeated report is answered with the end
 of round alone, and the receiver then reports the packets that it never saw as lost.

@@ -97,7 +97,7 @@ test "blocks come with their stamps, and a lost one comes again" {
 
     since = checkpoint()
     expect report(token, 2, 1).is_empty()
-    expect since.was_logged("4 blocks sent in 4ms")
+    expect since.was_logged("4 blocks and 0 probes sent in 4ms, no rhythm")
     expect report(token, 2, 1) == [:refusal(:unknown_token)]
   })
 }
@@ -159,8 +159,9 @@ test "a fetched file is exactly the server's" {
   with_server(() => {
     write_file("maps/sized", contents(size))
     blocks = size.ceil_div(1024)
+    summary = "{blocks} blocks and 0 probes sent in {blocks * 1ms}, no rhythm"
     expect run_command("{fetch_from} sized --out copy")
-      == CommandResult { stdout: "saved {size} bytes: {blocks} blocks sent in {blocks * 1ms}\n" }
+      == CommandResult { stdout: "saved {size} bytes: {summary}\n" }
     expect read_file_bytes("copy") == contents(size)
   })
 }
@@ -169,7 +170,7 @@ test "a file gets through a rotor and noise" {
   with_server(() => {
     write_file("maps/large", contents(100_000))
     result = run_command("{fetch_from} large --out copy --period 40ms --blockage 10ms --noise 20")
-    expect result.exit_code == 0 and not result.stdout.contains(" 98 blocks sent")
+    expect result.exit_code == 0 and not result.stdout.contains(" 98 blocks")
     expect read_file_bytes("copy") == contents(100_000)
   })
 }

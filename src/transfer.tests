@@ -1,3 +1,5 @@
+import ./antenna { Antenna, Rotor }
+
 fn started(block_count: Size) -> Transfer {
   var transfer = Transfer(block_count, 1000)
   expect transfer.hear(Report { round: 0, arrived: 0 }) == :next_round
@@ -34,4 +36,114 @@ test "bits past the end of a round acknowledge nothing" {
 test "an empty file is finished at once" {
   var transfer = Transfer(0, 1000)
   expect transfer.hear(Report { round: 0, arrived: 0 }) == :finished
+}
+
+// A transfer that never runs out of blocks, with the antenna that it's sent through.
+type Flight { transfer: Transfer = Transfer(1 << 40, 1000), antenna: Antenna }
+
+data Counts { sent: Size = 0, lost: Size = 0 }
+
+// Returns how many blocks were sent and lost on the way.
+fn Flight.fly_until(edit self, time: Duration) -> Counts {
+  var counts = Counts {}
+  while @transfer.progress.clock < time.micros() {
+    var arrived = u64(0)
+    for i, packet in @transfer.packets {
+      has_arrived = @antenna.receives(packet)
+      if has_arrived { arrived |= u64(1) << i }
+      if packet.cargo is :probe { continue }
+      counts.sent += 1
+      if not has_arrived { counts.lost += 1 }
+    }
+
+    expect @transfer.hear(Report { round: @transfer.progress.round, arrived }) == :next_round
+  }
+
+  counts
+}
+
+fn Flight.rhythm(self) -> Rhythm { @transfer.progress.rhythm else panic("no rhythm was found") }
+
+const cruising = Rotor { period: 41_300us, blockage: 9500us }
+
+test "a steady rotor is found, and then its gaps are filled and hardly a block is lost" {
+  (period, blockage) = each((9870us, 2ms), (40ms, 10ms), (41_300us, 500us), (97ms, 30ms))
+  var flight = Flight { antenna: Antenna { rotor: Rotor { period, blockage } } }
+  _ = flight.fly_until(1s)
+  counts = flight.fly_until(3s)
+  expect counts.lost * 500 <= counts.sent
+  clear_time = 2s - blockage * (2s / period)
+  expect counts.sent * 1ms >= clear_time * 85 / 100
+
+  rhythm = flight.rhythm()
+  tolerance = period.micros() / 40
+  expect (rhythm.period - period.micros()).abs() <= period.micros() / 400
+  expect (rhythm.length - blockage.micros()).abs() <= tolerance
+  expect (rhythm.start + tolerance) % period.micros() <= 2 * tolerance
+}
+
+test "a rotor is followed as it speeds up and slows down" {
+  set_time_limit(120s)
+  var flight = Flight { antenna: Antenna { rotor: Rotor { ..cruising, sway: 0.05 } } }
+  _ = flight.fly_until(1s)
+  for (time, period) in [(7500ms, 39_333), (15s, 41_300), (22_500ms, 43_474)] {
+    counts = flight.fly_until(time)
+    expect counts.lost * 500 <= counts.sent
+    expect (flight.rhythm().period - period).abs() <= 200
+  }
+}
+
+test "a rotor is found through noise" {
+  var flight = Flight { antenna: Antenna { rotor: cruising, noise: 0.15 } }
+  _ = flight.fly_until(2s)
+  expect (flight.rhythm().period - 41_300).abs() <= 200
+}
+
+test "ordinary sending comes back when the rotor stops, and ends when another starts" {
+  var flight = Flight {
+    antenna: Antenna { rotor: Rotor { ..cruising, stops_at: 1s }, noise: each(0.0, 0.1) },
+  }
+
+  _ = flight.fly_until(1s)
+  expect flight.transfer.progress.rhythm is not none
+
+  _ = flight.fly_until(1400ms)
+  before = flight.transfer.progress
+  _ = flight.fly_until(2500ms)
+  after = flight.transfer.progress
+  expect after.rhythm is none and after.probes_sent == before.probes_sent
+  expect after.clock - before.clock == 1000 * (after.blocks_sent - before.blocks_sent)
+
+  flight.antenna.rotor = Rotor { period: 57ms, blockage: 8ms }
+  _ = flight.fly_until(4s)
+  expect (flight.rhythm().period - 57_000).abs() <= 200
+}
+
+test "blocks that are lost in a predicted gap are sent again" {
+  var flight = Flight { antenna: Antenna { rotor: cruising } }
+  _ = flight.fly_until(1s)
+  expect flight.transfer.progress.rhythm is not none
+  blocks = flight.transfer.packets.filter_map(packet => packet.block())
+
+  flight.antenna.noise = 1.0
+  _ = flight.fly_until(2s)
+  expect flight.transfer.packets.filter_map(packet => packet.block())[..blocks.size] == blocks
+}
+
+// Each report is repeated, which makes rhythms of all kinds.
+test "whatever was reported before, a download finishes once the link is clear" (
+  airtime: Airtime,
+  reports: [u64; 3],
+) {
+  var transfer = Transfer(600, airtime), received = Set<Size>()
+  for round in 0..=600 {
+    report = Report { round, arrived: reports.get(round / 5) else u64.max_value() }
+    for i, packet in transfer.packets {
+      if report.has(i) and packet.cargo is :block(block) { expect received.add(block) }
+    }
+
+    if transfer.hear(report) is :finished { break }
+  }
+
+  expect received.size == 600 and transfer.backlog.is_empty()
 }

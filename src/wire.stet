@@ -1,6 +1,7 @@
 // The protocol's datagrams. PROTOCOL.md has their layout.
 import cursor { Cursor }
 import ./link { Airtime, Cargo, Packet, max_round_size }
+import ./rhythm { Rhythm }
 import ./transfer { Progress, Report }
 
 const magic = "RB"
@@ -139,6 +140,12 @@ fn put_progress(edit out: List<u8>, progress: Progress) {
   put_number(edit out, progress.round)
   put_number(edit out, progress.clock)
   put_number(edit out, progress.blocks_sent)
+  put_number(edit out, progress.probes_sent)
+  if progress.rhythm is some(rhythm) {
+    put_number(edit out, rhythm.period)
+    put_number(edit out, rhythm.start)
+    put_number(edit out, rhythm.length)
+  }
 }
 
 fn read_progress(edit input: Cursor) -> Progress {
@@ -146,7 +153,17 @@ fn read_progress(edit input: Cursor) -> Progress {
     round: read_number(edit input),
     clock: read_number(edit input),
     blocks_sent: read_number(edit input),
+    probes_sent: read_number(edit input),
+    rhythm: if input.is_at_end() { none } else { read_rhythm(edit input) },
   }
+}
+
+fn read_rhythm(edit input: Cursor) -> Rhythm {
+  period = read_number(edit input)
+  start = read_number(edit input)
+  length = read_number(edit input)
+  if not (0 < length < period) { fail Malformed {} }
+  Rhythm { period, start, length }
 }
 
 fn read_refusal(edit input: Cursor) -> Refusal {
