@@ -22,18 +22,26 @@ pub fn measure(rhythm: Rhythm, samples: [Sample]) -> Fit {
   Fit { rhythm, across, between }
 }
 
+// The share of the losses that a rhythm has to account for. With a single bar, a link whose noise
+// is near it would switch between the two ways of sending every second or so.
+pub table Bar | min_share: F64 {
+  to_adopt    | 0.5
+  to_keep     | 0.25
+}
+
 // The rule for "explains the losses well enough".
-pub fn Fit.is_good_enough(self, airtime: Size) -> Bool {
+pub fn Fit.is_good_enough(self, bar: Bar, airtime: Size) -> Bool {
   4 * @across.lost >= 3 * @across.sent
     and @evidence() >= min_evidence
-    and @explains_most_losses(airtime)
+    and @share_of_losses(airtime) >= bar.min_share
 }
 
 // This goes by what ordinary sending would lose in one period. Counting the history's own losses
 // would turn against a rhythm as soon as blocks were kept out of its blockages.
-fn Fit.explains_most_losses(self, airtime: Size) -> Bool {
-  @across.loss_rate() * F64(@rhythm.length + airtime)
-    >= @between.loss_rate() * F64(@rhythm.gap() - airtime)
+fn Fit.share_of_losses(self, airtime: Size) -> F64 {
+  explained = @across.loss_rate() * F64(@rhythm.length + airtime)
+  unexplained = @between.loss_rate() * F64(@rhythm.gap() - airtime)
+  explained / (explained + unexplained)
 }
 
 // From 0, if the rhythm says nothing of which packets were lost, to 1 if it says exactly. Unlike

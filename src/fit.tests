@@ -4,7 +4,9 @@ fn fit_of(pattern: Str) -> Fit {
   measure(Rhythm { period: 10_000, start: 0, length: 2000 }, samples(pattern))
 }
 
-fn is_accepted(pattern: Str) -> Bool { fit_of(pattern).is_good_enough(1000) }
+fn is_accepted(pattern: Str, bar: Bar = :to_adopt) -> Bool {
+  fit_of(pattern).is_good_enough(bar, 1000)
+}
 
 test "packets are counted on the side that they fall" {
   fit = fit_of("xx...x....x........x")
@@ -25,6 +27,13 @@ test "three quarters of the packets across a blockage have to be lost" {
 test "the blockages have to account for most losses" {
   expect is_accepted("xx.x..x...".repeat(100))
   expect not is_accepted("xx.x.x.xx.".repeat(100))
+}
+
+test "a rhythm is kept while it accounts for a quarter of the losses" {
+  expect is_accepted("xx.x.x.xx.".repeat(100), :to_keep)
+
+  brief = Rhythm { period: 10_000, start: 0, length: 1000 }
+  expect not measure(brief, samples("x.xxxxxxxx".repeat(500))).is_good_enough(:to_keep, 1000)
 }
 
 test "a clear link and a dead one have no rhythm" {

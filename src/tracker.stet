@@ -58,7 +58,8 @@ pub fn Tracker.observe(edit self, samples: [Sample]) {
 
 // A rhythm whose gaps can't hold a block would stop the download.
 fn Tracker.is_usable(self, found: Fit) -> Bool {
-  found.rhythm.gap() >= @airtime and found.is_good_enough(@airtime)
+  bar: fit.Bar = if @rhythm is none { :to_adopt } else { :to_keep }
+  found.rhythm.gap() >= @airtime and found.is_good_enough(bar, @airtime)
 }
 
 // Returns the period that fits best, of all that the history is long enough to show.

@@ -99,6 +99,15 @@ test "a rotor is found through noise" {
   expect (flight.rhythm().period - 41_300).abs() <= 200
 }
 
+test "a rotor that causes about half of the losses isn't dropped once it's found" {
+  rotor = Rotor { ..cruising, blockage: 3ms }
+  var flight = Flight { antenna: Antenna { rotor, noise: 0.1 } }
+  for tenths in 20..80 {
+    _ = flight.fly_until(100ms * tenths)
+    expect flight.transfer.progress.rhythm is not none
+  }
+}
+
 test "ordinary sending comes back when the rotor stops, and ends when another starts" {
   var flight = Flight {
     antenna: Antenna { rotor: Rotor { ..cruising, stops_at: 1s }, noise: each(0.0, 0.1) },
