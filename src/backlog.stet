@@ -7,10 +7,17 @@ import ./link { max_round_size }
 pub type Backlog { pub readonly front: List<Size>, rest: Size, block_count: Size }
   claim @rest <= @block_count
   claim every block in @front { block < @rest }
+  claim @front.is_sorted()
   claim if @front.is_empty() { @rest == @block_count }
 
 pub spec fn Backlog.owes(self, block: Size) -> Bool {
   @front.has(block) or @rest <= block < @block_count
+}
+
+pub spec fn Backlog.owes_first(self, block: Size) -> Bool {
+  @owes(block) and every other: Size {
+    if @owes(other) { block <= other }
+  }
 }
 
 pub fn Backlog.new(block_count: Size) -> Backlog {
@@ -23,7 +30,7 @@ pub fn Backlog.is_empty(self) -> Bool {
   claim if result {
     every block: Size { not @owes(block) }
   } else {
-    @owes(@front[0])
+    @owes_first(@front[0])
   }
 
   @front.is_empty()
@@ -40,14 +47,14 @@ pub fn Backlog.acknowledge(edit self, blocks: [Size]) {
 
 // Moves blocks to the front until it could fill a round.
 fn topped_up(take front: List<Size>, rest: Size, block_count: Size) -> Backlog {
-  proved require rest <= block_count and every block in front { block < rest }
+  proved require front.is_sorted() and rest <= block_count and every block in front { block < rest }
   claim every block: Size {
     result.owes(block) == ((old front).has(block) or rest <= block < block_count)
   }
 
   var next = rest
   while front.size < max_round_size and next < block_count {
-    invariant rest <= next <= block_count
+    invariant front.is_sorted() and rest <= next <= block_count
     invariant every block in front { block < next }
     invariant every block: Size {
       front.has(block) == ((old front).has(block) or rest <= block < next)

@@ -5,14 +5,27 @@ import ./rhythm { Rhythm }
 
 const max_probes_per_pause = 8
 
-// Ordinary sending: the blocks go back to back, from `now`.
-pub fn back_to_back(blocks: [Size], now: Time, airtime: Airtime) -> List<Packet> {
-  claim result.size == min(blocks.size, max_round_size)
-  claim every i, packet in result {
-    packet.cargo == :block(blocks[i])
-      and packet.stamp == now + i * airtime
-      and packet.end == packet.stamp + airtime
+// Plans one round, from `now`, with as many of `blocks` as it has room for.
+pub fn plan(blocks: [Size], now: Time, airtime: Airtime, rhythm: Rhythm?) -> List<Packet> {
+  claim result.size <= max_round_size and carries_only(result, blocks)
+  claim if not blocks.is_empty() { carries(result, blocks[0]) }
+  claim if rhythm is some(found) {
+    avoids(result, found, airtime)
+  } else {
+    is_back_to_back(result, now, airtime)
   }
+
+  match rhythm {
+    some(found) => between_blockages(blocks, now, airtime, found)
+    none => back_to_back(blocks, now, airtime)
+  }
+}
+
+// Ordinary sending: the blocks go back to back, from `now`.
+fn back_to_back(blocks: [Size], now: Time, airtime: Airtime) -> List<Packet> {
+  claim result.size == min(blocks.size, max_round_size)
+  claim is_back_to_back(result, now, airtime)
+  claim every i, packet in result { packet.cargo == :block(blocks[i]) }
 
   List.filled_by(
     min(blocks.size, max_round_size),
@@ -22,18 +35,11 @@ pub fn back_to_back(blocks: [Size], now: Time, airtime: Airtime) -> List<Packet>
 
 // Fits blocks into the rhythm's gaps, in order, until the round is full. The link would be idle in
 // the pauses between them, so those are probed.
-pub fn between_blockages(
-  blocks: [Size],
-  now: Time,
-  airtime: Airtime,
-  rhythm: Rhythm,
-) -> List<Packet> {
+fn between_blockages(blocks: [Size], now: Time, airtime: Airtime, rhythm: Rhythm) -> List<Packet> {
   require airtime <= rhythm.gap()
-  claim avoids(result, rhythm)
-  claim result.size <= max_round_size
-  claim if not blocks.is_empty() {
-    result.size > 0 and result[result.size - 1].cargo is :block(_) and carries(result, blocks[0])
-  }
+  claim avoids(result, rhythm, airtime)
+  claim result.size <= max_round_size and carries_only(result, blocks)
+  claim if not blocks.is_empty() { carries(result, blocks[0]) }
 
   margin = margin_for(rhythm, airtime)
   var packets = List<Packet>(), clock = now
@@ -49,14 +55,30 @@ pub fn between_blockages(
   packets
 }
 
-pub spec fn avoids(packets: [Packet], rhythm: Rhythm) -> Bool {
+pub spec fn is_back_to_back(packets: [Packet], from: Int, airtime: Int) -> Bool {
+  every i, packet in packets {
+    packet.cargo is :block(_)
+      and packet.stamp == from + i * airtime
+      and packet.end == packet.stamp + airtime
+  }
+}
+
+// Each block is given its whole airtime, and none of that is in a blockage.
+pub spec fn avoids(packets: [Packet], rhythm: Rhythm, airtime: Int) -> Bool {
   every packet in packets {
-    packet.cargo is :probe or rhythm.is_clear(packet.stamp, packet.end)
+    packet.cargo is :probe
+      or (packet.end == packet.stamp + airtime and rhythm.is_clear(packet.stamp, packet.end))
   }
 }
 
 pub spec fn carries(packets: [Packet], block: Size) -> Bool {
   any packet in packets { packet.cargo == :block(block) }
+}
+
+pub spec fn carries_only(packets: [Packet], blocks: [Size]) -> Bool {
+  every packet in packets {
+    if packet.cargo is :block(block) { blocks.has(block) }
+  }
 }
 
 // How far blocks keep from each end of a blockage, since the rotor's speed may have changed.

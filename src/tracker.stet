@@ -2,7 +2,7 @@
 //
 // Each candidate period is folded over only its own last few cycles. So the estimate keeps up with
 // the rotor, and the candidates needn't be very close together.
-import ./fit { Fit }
+import ./fit { Bar, Fit }
 import ./fold { BinCount, Sample }
 import ./link { Airtime }
 import ./rhythm { Rhythm }
@@ -29,16 +29,21 @@ const refine_ratio = 12
 const refine_bins = 512
 
 pub type Tracker {
-  airtime: Airtime,
+  pub readonly airtime: Airtime,
   history: List<Sample> = [],
   samples_since_search: Size = 0,
   pub readonly rhythm: Rhythm? = none,
 }
+  // A rhythm whose gaps can't hold a block would stop the download.
+  claim if @rhythm is some(rhythm) { rhythm.gap() >= @airtime }
 
 pub fn Tracker.new(airtime: Airtime) -> Tracker { Tracker { airtime } }
 
 // Adds samples, which follow the earlier ones in time, and estimates the rhythm again.
 pub fn Tracker.observe(edit self, samples: [Sample]) {
+  claim @airtime == old @airtime
+  claim if @rhythm is some(rhythm) { @is_explained_by(rhythm, bar_after(old @rhythm)) }
+
   @history.extend(samples)
   @history.remove_range(0, @history.size - @window(longest_period * @airtime).size)
 
@@ -52,14 +57,22 @@ pub fn Tracker.observe(edit self, samples: [Sample]) {
     if @search() is some(period) { periods.push(period) }
   }
 
-  fits = periods.filter_map(period => @refine(period)).filter(found => @is_usable(found))
-  @rhythm = fits.max_by(found => found.quality())?.rhythm
+  bar = bar_after(@rhythm)
+  @rhythm = none
+  for found in periods.filter_map(period => @refine(period)).sorted_by(found => -found.quality()) {
+    if found.rhythm.gap() >= @airtime and @is_explained_by(found.rhythm, bar) {
+      @rhythm = found.rhythm
+      return
+    }
+  }
 }
 
-// A rhythm whose gaps can't hold a block would stop the download.
-fn Tracker.is_usable(self, found: Fit) -> Bool {
-  bar: fit.Bar = if @rhythm is none { :to_adopt } else { :to_keep }
-  found.rhythm.gap() >= @airtime and found.is_good_enough(bar, @airtime)
+fn bar_after(held: Rhythm?) -> Bar {
+  if held is none { :to_adopt } else { :to_keep }
+}
+
+fn Tracker.is_explained_by(self, rhythm: Rhythm, bar: Bar) -> Bool {
+  fit.measure(rhythm, @window(rhythm.period)).is_good_enough(bar, @airtime)
 }
 
 // Returns the period that fits best, of all that the history is long enough to show.

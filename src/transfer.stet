@@ -32,6 +32,17 @@ pub fn Progress.finding(self) -> LogLine {
   if @rhythm is some(rhythm) { "{rhythm}" } else { "no rhythm" }
 }
 
+fn Progress.after(self, packets: [Packet], rhythm: Rhythm?) -> Progress {
+  probe_count = packets.count(packet => packet.cargo is :probe)
+  Progress {
+    round: @round + 1,
+    clock: packets[packets.size - 1].end,
+    blocks_sent: @blocks_sent + packets.size - probe_count,
+    probes_sent: @probes_sent + probe_count,
+    rhythm,
+  }
+}
+
 // Round 0 has no packets, and the report on it starts the download.
 pub type Transfer {
   airtime: Airtime,
@@ -40,8 +51,20 @@ pub type Transfer {
   pub readonly packets: List<Packet> = [],
   pub readonly progress: Progress = Progress {},
 }
+  // No packet but a probe is scheduled across a predicted blockage.
+  claim if @tracker.rhythm is some(rhythm) { schedule.avoids(@packets, rhythm, @airtime) }
+
+  // The rhythm that's reported is the one that was found.
+  claim @progress.rhythm == @tracker.rhythm
+  claim @tracker.airtime == @airtime
+
+  // A report can acknowledge any block of the round.
+  claim @packets.size <= link.max_round_size
+  claim schedule.carries_only(@packets, @backlog.front)
 
 pub fn Transfer.new(block_count: Size, airtime: Airtime) -> Transfer {
+  claim every block: Size { result.backlog.owes(block) == (block < block_count) }
+
   Transfer { airtime, backlog: Backlog(block_count), tracker: Tracker(airtime) }
 }
 
@@ -52,18 +75,52 @@ pub type Outcome =
   | stale
 
 pub fn Transfer.hear(edit self, report: Report) -> Outcome {
+  // A block is owed until a report on the latest round says that it arrived.
+  claim every block: Size {
+    @backlog.owes(block)
+      == ((old @backlog).owes(block)
+        and not (report.round == old @progress.round and confirms(report, old @packets, block)))
+  }
+
+  // Such a report finishes the download only if nothing is owed. Otherwise the next round has the
+  // first block that is, whatever the prediction.
+  claim (result is :finished | :next_round) == (report.round == old @progress.round)
+  claim if result is :finished {
+    every block: Size { not @backlog.owes(block) }
+  }
+
+  claim if result is :next_round {
+    @backlog.owes_first(@backlog.front[0]) and schedule.carries(@packets, @backlog.front[0])
+  }
+
+  // With no rhythm, sending is ordinary.
+  claim if result is :next_round and @tracker.rhythm is none {
+    schedule.is_back_to_back(@packets, old @progress.clock, @airtime)
+  }
+
   if report.round + 1 == @progress.round { return :repeated }
   if report.round != @progress.round { return :stale }
 
   @backlog.acknowledge(arrived_blocks(@packets, report))
-  if @backlog.is_empty() { return :finished }
+  if @backlog.is_empty() {
+    @packets = []
+    return :finished
+  }
 
   @tracker.observe(samples_of(@packets, report))
-  @plan_round()
+  @packets = schedule.plan(@backlog.front, @progress.clock, @airtime, @tracker.rhythm)
+  @progress = @progress.after(@packets, @tracker.rhythm)
   :next_round
 }
 
+spec fn confirms(report: Report, packets: [Packet], block: Size) -> Bool {
+  any i in 0..packets.size { packets[i].cargo == :block(block) and report.has(i) }
+}
+
 fn arrived_blocks(packets: [Packet], report: Report) -> List<Size> {
+  require packets.size <= link.max_round_size
+  claim every block: Size { result.has(block) == confirms(report, packets, block) }
+
   var blocks = List<Size>()
   for i, packet in packets {
     if report.has(i) and packet.cargo is :block(block) { blocks.push(block) }
@@ -78,23 +135,4 @@ fn samples_of(packets: [Packet], report: Report) -> List<Sample> {
     end: packets[i].end,
     is_lost: not report.has(i),
   })
-}
-
-fn Transfer.plan_round(edit self) {
-  rhythm = @tracker.rhythm
-  packets = match rhythm {
-    some(found) => schedule.between_blockages(@backlog.front, @progress.clock, @airtime, found)
-    none => schedule.back_to_back(@backlog.front, @progress.clock, @airtime)
-  }
-
-  probe_count = packets.count(packet => packet.cargo is :probe)
-  @progress = Progress {
-    round: @progress.round + 1,
-    clock: packets[packets.size - 1].end,
-    blocks_sent: @progress.blocks_sent + packets.size - probe_count,
-    probes_sent: @progress.probes_sent + probe_count,
-    rhythm,
-  }
-
-  @packets = packets
 }
