@@ -30,5 +30,5 @@ probe as on any other packet.
 A receiver that hears nothing repeats its last message. A repeated report is answered with the end
 of round alone, and the receiver then reports the packets that it never saw as lost.
 
-The refusals are 1 no such file, 2 name not allowed, 3 file unreadable, 4 file changed, and
-5 unknown token.
+The refusals are 1 no such file, 2 name not allowed, 3 file unreadable, 4 file changed,
+5 unknown token, and 6 too many downloads.

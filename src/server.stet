@@ -64,7 +64,8 @@ fn make_offer(root: Path, receiver: Endpoint, request: Request) -> Message {
 fn random_u64() -> u64 { Random.bytes(8).be64(0) else panic("eight bytes make a u64") }
 
 fn answer_report(root: Path, sender: Endpoint, token: Token, report: Report) -> List<Body> {
-  step = shared_state.change(Shared, (state, _) => state.hear(sender, token, report))
+  now = Clock.monotonic()
+  step = shared_state.change(Shared, (state, _) => state.hear(sender, token, report, now))
   match step.outcome {
     :next_round => deliveries(root, step) + [:round_end(step.progress)]
 

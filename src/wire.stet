@@ -19,6 +19,7 @@ pub table Refusal | code: u8 | message: Literal {
   read_failed     | 3        | "the file couldn't be read"
   changed         | 4        | "the file changed during the download"
   unknown_token   | 5        | "the server doesn't know this download"
+  busy            | 6        | "the server has too many downloads"
 }
 
 pub data Request { airtime: Airtime, name: Text }
