@@ -4,6 +4,7 @@ import net
 import tasks
 import ./antenna { Antenna }
 import ./inbox { Inbox }
+import ./rhythm { Rhythm }
 import ./transfer { Progress, Report }
 import ./wire { Message, Refusal, Request, Token }
 
@@ -28,18 +29,33 @@ pub fn download(socket: net.Socket, request: Request, take antenna: Antenna, out
   (token, file_size) = ask_for_offer(socket, request)
   var inbox = Inbox(file_size, antenna)
   var report = Report { round: 0, arrived: 0 }, progress = Progress {}
+  var announced: Rhythm? = none
   io.save_with(out, save => {
     while not inbox.is_complete() {
       var bytes = List<u8>()
       progress = receive_round(socket, token, report, edit inbox, edit bytes)
       report = inbox.end_round()
       save(bytes)
+      if is_news(announced, progress.rhythm) {
+        announced = progress.rhythm
+        seconds = (progress.clock * 1us).float_seconds()
+        Console.line("at {seconds.to_fixed(1)}s: {progress.finding()}")
+      }
     }
   })
 
   // The file is safe by now, even if this is lost.
   _ = Udp.write(socket, wire.encode(Message { token, body: :report(report) }))
   Console.line("saved {file_size} bytes: {progress}")
+}
+
+// The estimate moves a little in every round, so a new period is only news if it differs by 2%.
+fn is_news(announced: Rhythm?, latest: Rhythm?) -> Bool {
+  match (announced, latest) {
+    (some(before), some(now)) => (now.period - before.period).abs() * 50 >= before.period
+    (none, none) => false
+    else => true
+  }
 }
 
 fn ask_for_offer(socket: net.Socket, request: Request) -> (Token, Size) {

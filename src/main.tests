@@ -1,8 +1,8 @@
 // These tests run the real main on a simulated network and disk.
 import random
 import server/scenarios {
-  checkpoint, read_file_bytes, start_command, udp_listen_at, kill, CommandResult, run_command,
-  send_sigterm, udp_connect_to, write_bytes, write_file,
+  becomes_true, checkpoint, read_file_bytes, start_command, udp_listen_at, kill, CommandResult,
+  run_command, send_sigterm, udp_connect_to, write_bytes, write_file,
 }
 import ./link { Packet }
 import ./transfer { Progress, Report }
@@ -172,6 +172,27 @@ test "a file gets through a rotor and noise" {
     result = run_command("{fetch_from} large --out copy --period 40ms --blockage 10ms --noise 20")
     expect result.exit_code == 0 and not result.stdout.contains(" 98 blocks")
     expect read_file_bytes("copy") == contents(100_000)
+  })
+}
+
+// An estimate is only as fine as the bins of its fold. transfer.tests says how close it has to be.
+test "the receiver is told when the rhythm is found, and when it's gone" {
+  with_server(() => {
+    write_file("maps/large", contents(700_000))
+    rotor = "--period 40ms --blockage 10ms --rotor-stops 500ms"
+    result = run_command("{fetch_from} large --out copy {rotor}")
+    expect result.stdout.lines()[..2]
+      == ["at 0.3s: blocked for 9.85ms in every 40.024ms", "at 0.7s: no rhythm"]
+    expect read_file_bytes("copy") == contents(700_000)
+  })
+}
+
+test "the server logs the rhythm that it found" {
+  with_server(() => {
+    write_file("maps/large", contents(220_000))
+    since = checkpoint()
+    _ = run_command("{fetch_from} large --out copy --period 40ms --blockage 10ms")
+    expect becomes_true(1s, () => since.was_logged("blocked for 9.85ms in every 40.024ms"))
   })
 }
 
