@@ -4,6 +4,7 @@ import net
 import random
 import serving
 import settings
+import sockets { Datagrams }
 import tasks
 import ./antenna { Antenna, Rotor }
 import ./fetch
@@ -72,7 +73,8 @@ fn run_serve(options: ServeOptions) -> u8 {
     return io.report(1, "rotor: {e}")
   }
 
-  Console.line("listening on {options.listen}")
+  address = Datagrams.local_address(socket) else panic("a listening socket has an address")
+  Console.line("listening on {address}")
   was_told_to_stop = tasks.cancel_when(
     () => {
       server.serve(socket, root)
@@ -87,7 +89,12 @@ fn run_fetch(name: Str, options: FetchOptions) -> u8 {
   :ok(socket) = Udp.connect(options.from.host, options.from.port)
     else return io.report(1, "rotor: the server can't be reached")
   request = Request { airtime: options.airtime.micros(), name }
-  fetch.download(socket, request, options.antenna(), options.out.path()) catch e {
+
+  // A signal cancels the download instead of ending the process, so that no partial file is left.
+  tasks.cancel_when(
+    () => fetch.download(socket, request, options.antenna(), options.out.path()),
+    () => { _ = Signal.wait_for_term() },
+  ) catch e {
     return io.report(1, "rotor: {e}")
   }
 

@@ -221,6 +221,17 @@ test "a failed fetch says why, and leaves the old file" {
   })
 }
 
+test "Ctrl-C ends a fetch at once" {
+  with_server(() => {
+    kill()
+    receiver = start_command("{fetch_from} ridge --out copy")
+    expect receiver.wait_for_exit(2s) is none
+    receiver.signal(:int)
+    expect receiver.wait_for_exit(100ms) == 1
+    expect receiver.stderr() == "rotor: the download was interrupted\n"
+  })
+}
+
 test "receivers that fetch at the same time each get their own file" {
   sizes = [1500, 2500, 3500]
   with_server(() => {
