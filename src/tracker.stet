@@ -48,7 +48,7 @@ pub fn Tracker.observe(edit self, samples: [Sample]) {
   @history.remove_range(0, @history.size - @window(longest_period * @airtime).size)
 
   var periods = List<Size>()
-  if @rhythm is some(rhythm) { periods.push(rhythm.period) }
+  if @rhythm is some(rhythm) { periods.push(min(rhythm.period, longest_period * @airtime)) }
 
   // The search goes on while there's a rhythm, which might account for only every second blade.
   @samples_since_search += samples.size

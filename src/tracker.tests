@@ -34,6 +34,13 @@ test "a rhythm that still fits gives way to one that explains more" {
   expect is_near(rhythm_after(cycles(80, 10, 10) + cycles(40, 10, 20)), 40, 10)
 }
 
+test "a rhythm isn't followed past the periods that the history can show" {
+  var pattern = cycles(1000, 200, 8)
+  for period in 1000..1100 by 4 { pattern.add(cycles(period, 200, 1)) }
+
+  expect (rhythm_after(pattern)?.period else 0) <= 1_040_000
+}
+
 test "one or two outages aren't a rhythm" {
   expect rhythm_after(".".repeat(2000) + cycles(300, 100, each(1, 2))) is none
 }
