@@ -1,0 +1,47 @@
+#!/bin/sh
+# Runs the built server and receiver against each other, on real sockets and a real disk.
+set -e
+
+mkdir maps saved
+head -c 50000000 /dev/urandom > maps/large
+head -c 1000000 /dev/urandom > maps/small
+echo private > secret
+ln -s ../secret maps/link
+
+# A receiver repeats its request, so there's no need to wait for the server.
+timeout 300 "$PROGRAM" serve --listen "127.0.0.1:$PORT" --root maps 2> server.log &
+server=$!
+trap 'kill $server' EXIT
+
+from="--from 127.0.0.1:$PORT"
+
+echo "A large map passes a swaying rotor, with under 0.5% of its 48,829 blocks resent."
+"$PROGRAM" fetch large $from --out large --period 41.3ms --blockage 9.5ms --sway 3 > large.log
+cmp large maps/large
+blocks_sent=$(sed -n 's/^saved .* bytes: \([0-9]*\) blocks.*/\1/p' large.log)
+test "$blocks_sent" -lt 49073
+
+echo "Forty helicopters download at once, and each is told its own rhythm."
+receivers=
+for period in $(seq 21 60); do
+  "$PROGRAM" fetch small $from --out "small$period" --period "$period.5ms" --blockage 5ms \
+    > "small$period.log" &
+  receivers="$receivers $!"
+done
+for receiver in $receivers; do wait "$receiver"; done
+for period in $(seq 21 60); do
+  cmp "small$period" maps/small
+  grep -q "^saved .* in every $period\.[0-9]*ms$" "small$period.log"
+done
+
+echo "A link can't lead out of the folder."
+if "$PROGRAM" fetch link $from --out saved/link; then exit 1; fi
+
+echo "An interrupted download leaves nothing behind."
+if timeout 1 "$PROGRAM" fetch large $from --out saved/large --noise 95; then exit 1; fi
+test -z "$(ls -A saved)"
+
+echo "The server stops cleanly."
+trap - EXIT
+kill $server
+wait $server

@@ -1,0 +1,104 @@
+#!/usr/bin/env python3
+"""A second receiver, written from PROTOCOL.md, which checks the rules on the built server's datagrams.
+
+Its links are odd on purpose: each one changes its rhythm and its noise twice, without warning.
+"""
+import os
+import random
+import socket
+import struct
+import subprocess
+
+BLOCK_COUNT = 1500
+CONTENTS = random.Random(0).randbytes(BLOCK_COUNT * 1024 - 7)
+
+
+def meets(rhythm, stamp, end):
+    period, start, length = rhythm
+    blades = range((stamp - start) // period, (end - start) // period + 1)
+    return any(stamp < start + n * period + length and start + n * period < end for n in blades)
+
+
+def receive(server):
+    datagram = server.recv(1200)
+    assert datagram[:2] == b"RB"
+    return datagram[2:18], datagram[18:19], datagram[19:]
+
+
+def receive_round(server, number):
+    """Returns the round's packets as (stamp, end, block or None), and its rhythm or None."""
+    packets = []
+    while True:
+        _, kind, fields = receive(server)
+        if kind == b"E":
+            return packets, struct.unpack(">3Q", fields[32:]) if fields[32:] else None
+
+        round_number, index, stamp, end, cargo = struct.unpack(">QBQQc", fields[:26])
+        assert (kind, round_number, index) == (b"D", number, len(packets))
+        block = None if cargo == b"P" else int.from_bytes(fields[26:34], "big")
+        if block is not None:
+            assert fields[34:] == CONTENTS[block * 1024 : (block + 1) * 1024]
+        packets.append((stamp, end, block))
+
+
+def random_link(rng, airtime):
+    period = int(airtime * 2 ** rng.uniform(1, 7))
+    blockage = (period, rng.randrange(period), rng.randrange(1, period))
+    return blockage, rng.choice([0, 0, 0.05, 0.3, 1])
+
+
+def download(server, rng, airtime):
+    """Returns how many rounds were planned around a rhythm."""
+    server.send(b"RB" + bytes(16) + b"Q" + struct.pack(">Q", airtime) + b"map")
+    token, kind, fields = receive(server)
+    assert (kind, fields) == (b"O", struct.pack(">Q", len(CONTENTS)))
+
+    owed = set(range(BLOCK_COUNT))
+    number = arrived = clock = rounds_with_rhythm = 0
+    while True:
+        server.send(b"RB" + token + b"R" + struct.pack(">QQ", number, arrived))
+        if not owed:
+            return rounds_with_rhythm
+        if number % 15 == 0:
+            blockage, noise = random_link(rng, airtime)
+
+        number += 1
+        packets, rhythm = receive_round(server, number)
+        rounds_with_rhythm += rhythm is not None
+        blocks = [block for _, _, block in packets if block is not None]
+        assert blocks and blocks == sorted(owed)[: len(blocks)]
+
+        arrived = 0
+        for index, (stamp, end, block) in enumerate(packets):
+            assert clock <= stamp < end
+            if rhythm is None:
+                assert block is not None and stamp == clock
+            if block is not None:
+                assert end - stamp == airtime and not (rhythm and meets(rhythm, stamp, end))
+            clock = end
+
+            if number > 45 or not (meets(blockage, stamp, end) or rng.random() < noise):
+                arrived |= 1 << index
+                owed.discard(block)
+
+
+def main():
+    with open("map", "wb") as file:
+        file.write(CONTENTS)
+
+    port = int(os.environ["PORT"])
+    command = [os.environ["PROGRAM"], "serve", "--listen", f"127.0.0.1:{port}", "--root", "."]
+    with subprocess.Popen(command, stdout=subprocess.PIPE) as process:
+        try:
+            process.stdout.readline()
+            server = socket.socket(type=socket.SOCK_DGRAM)
+            server.settimeout(30)
+            server.connect(("127.0.0.1", port))
+            rng = random.Random(1)
+            airtimes = [32, 33, 1000, 1_000_000] * 15
+            assert sum(download(server, rng, airtime) for airtime in airtimes) > 500
+        finally:
+            process.terminate()
+
+
+main()
