@@ -15,3 +15,22 @@
 4. A steady rotor is found, is followed as its speed slowly changes, and is reported to me.
 5. The file that I save is exactly the server's file, or else nothing is saved.
 6. A stranger can't read outside the served folder, disturb my download, or aim one at me.
+
+## Other rules that a user would notice
+- Periods from 4 to 1,024 airtimes are looked for, which is 4 ms to 1 s by default. Finding one takes
+  about six cycles, and at least 256 packets.
+- A rhythm is judged on its last eight cycles, or 256 airtimes if that's longer. It explains the
+  losses well enough if three quarters of the packets across its blockages were lost, it makes the
+  history e^25 times likelier than random loss does, and it accounts for half of what ordinary
+  sending would lose. While a rhythm is in use, a quarter will do.
+- A rhythm whose gap is shorter than one block isn't used.
+- Heavy losses in long bursts can pass for a rhythm, until probes disprove it a few rounds later.
+- Blocks keep a 64th of the period away from each end of a blockage, if the gap has room. A pause has
+  up to eight probes, and each takes a twentieth of an airtime.
+- Each download starts with no rhythm. The server saves nothing, so a restart ends its downloads.
+- A download is refused from the moment that its file's size, time or identity changes.
+- The server holds 512 downloads, of which one host (or IPv6 /64) may have 64. When a new one finds
+  no room, those that have been silent for a minute are forgotten. An offer lasts until 16,384 newer
+  ones are waiting.
+- The server logs each finished download with its last rhythm, unless the final report is lost.
+- The receiver repeats itself after a second of silence, and gives up after 30 tries.

@@ -1,4 +1,62 @@
 # Packets Between Rotor Blades
 
-A UDP server that finds the rhythm in a link's losses, and times a download to pass through the
-clear intervals. SPEC.md has the brief, and PROTOCOL.md has the datagrams.
+A helicopter's rotor blocks its satellite antenna in a steady rhythm. This UDP server works out that
+rhythm from which packets a receiver got, and fits a download into the gaps. The same program is the
+receiver, with a simulated rotor over its antenna. The clock is simulated too, so a long flight takes
+seconds.
+
+## Run it
+    stet build
+    mkdir -p tmp/maps && head -c 20000000 /dev/urandom > tmp/maps/ridge.map
+    tmp/main serve --listen 127.0.0.1:9400 --root tmp/maps &
+    tmp/main fetch ridge.map --from 127.0.0.1:9400 --out tmp/ridge.map \
+      --period 41.3ms --blockage 9.5ms --sway 3 --noise 1
+
+That rotor's speed wanders by 3%, and another 1% of packets are lost at random. The server is told
+none of it. The receiver prints what the server found:
+
+    at 0.3s: blocked for 9.492ms in every 41.184ms
+    at 4.7s: blocked for 9.448ms in every 40.311ms
+    at 14.6s: blocked for 10.123ms in every 41.131ms
+    at 17.6s: blocked for 10.007ms in every 41.993ms
+    saved 20000000 bytes: 19792 blocks and 5270 probes sent in 27.42197s, blocked for 9.761ms in every 41.994ms
+
+The file has 19,532 blocks, so about 1% were lost, where ordinary sending loses a quarter. That saves
+traffic and not time, since the gaps are no wider for being known. `fetch --help` has the other
+options, such as `--rotor-stops 10s`.
+
+Anyone who can reach the port can download any file in the folder, and nothing is encrypted.
+
+## How it works
+The server sends rounds of up to 64 time-stamped packets, and the receiver reports which arrived
+([PROTOCOL.md](PROTOCOL.md)). After each report, in src/:
+
+- **backlog** drops the acknowledged blocks.
+- **tracker** tries candidate periods on the recent history. For each, **fold** finds where the losses
+  pile up, and **fit** judges how well that explains them ([NOTES.md](NOTES.md) has the rule).
+- **schedule** puts the next blocks in the gaps, and small probes in the pauses, which show whether
+  the blockage has moved or gone.
+
+**transfer** ties those together, and **server** and **state** run one for each download. The receiver
+is **fetch**, **inbox** and **antenna**.
+
+## What's proved
+These hold of the rounds that the server plans, whatever a receiver reports:
+
+- No packet but a probe overlaps any blockage of the current rhythm, which is also the rhythm that the
+  round reports.
+- A block is owed until a report says that a packet with that block arrived. A download finishes only
+  when nothing is owed, and until then every round has the first block that is, with or without a
+  rhythm.
+- With no rhythm, a round's blocks go back to back, with no probes.
+
+The proofs cover calls that return. A panic would drop that one report, and change nothing.
+
+## What's only checked or tested
+That a rhythm explains the losses well enough is checked on every report, before it's used. The
+statistics in that check are only tested. So are:
+
+- finding the true rhythm, following it, dropping it, and seeing none in random losses
+- turning a plan into datagrams, which a second receiver in test/protocol.py checks
+- saving exactly the server's file or nothing, despite lost, doubled and reordered datagrams
+- keeping requests inside the folder, tying a download to its address, and each host's quota
