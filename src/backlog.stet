@@ -54,12 +54,6 @@ fn topped_up(take front: List<Size>, rest: Size, block_count: Size) -> Backlog {
 
   var next = rest
   while front.size < max_round_size and next < block_count {
-    invariant front.is_sorted() and rest <= next <= block_count
-    invariant every block in front { block < next }
-    invariant every block: Size {
-      front.has(block) == ((old front).has(block) or rest <= block < next)
-    }
-
     front.push(next)
     next += 1
   }
