@@ -20,9 +20,9 @@
 - Periods from 4 to 1,024 airtimes are looked for, which is 4 ms to 1 s by default. Finding one takes
   about six cycles, and at least 256 packets.
 - A rhythm is judged on its last eight cycles, or 256 airtimes if that's longer. It explains the
-  losses well enough if three quarters of the packets across its blockages were lost, it makes the
-  history e^25 times likelier than random loss does, and it accounts for half of what ordinary
-  sending would lose. While a rhythm is in use, a quarter will do.
+  losses well enough if three quarters of the packets across its blockages were lost, its gaps did
+  better, it makes the history e^25 times likelier than random loss does, and it accounts for half
+  of what ordinary sending would lose. While a rhythm is in use, a quarter will do.
 - A rhythm whose gap is shorter than one block isn't used.
 - Heavy losses in long bursts can pass for a rhythm, until probes disprove it a few rounds later.
 - Blocks keep a 64th of the period away from each end of a blockage, if the gap has room. A pause has

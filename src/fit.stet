@@ -32,6 +32,7 @@ pub table Bar | min_share: F64 {
 // The rule for "explains the losses well enough".
 pub fn Fit.is_good_enough(self, bar: Bar, airtime: Size) -> Bool {
   4 * @across.lost >= 3 * @across.sent
+    and @across.loss_rate() > @between.loss_rate()
     and @evidence() >= min_evidence
     and @share_of_losses(airtime) >= bar.min_share
 }

@@ -36,6 +36,11 @@ test "a rhythm is kept while it accounts for a quarter of the losses" {
   expect not measure(brief, samples("x.xxxxxxxx".repeat(500))).is_good_enough(:to_keep, 1000)
 }
 
+test "a rhythm whose gaps lose more than its blockages is refused" {
+  backward = Rhythm { period: 10_000, start: 0, length: 8000 }
+  expect not measure(backward, samples("xxx.xxxxxx".repeat(200))).is_good_enough(:to_keep, 1000)
+}
+
 test "a clear link and a dead one have no rhythm" {
   pattern = each("", ".", "x").repeat(500)
   expect not is_accepted(pattern) and fit_of(pattern).quality() == 0.0
