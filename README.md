@@ -57,6 +57,7 @@ That a rhythm explains the losses well enough is checked on every report, before
 statistics in that check are only tested. So are:
 
 - finding the true rhythm, following it, dropping it, and seeing none in random losses
-- turning a plan into datagrams, which a second receiver in test/protocol.py checks
+- turning a plan into datagrams, and reading a report's bits, which a second receiver in
+  test/protocol.py checks
 - saving exactly the server's file or nothing, despite lost, doubled and reordered datagrams
 - keeping requests inside the folder, tying a download to its address, and each host's quota
