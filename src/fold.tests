@@ -25,3 +25,8 @@ test "there's no blockage if the losses don't line up, or if nothing or everythi
   pattern = each("x......".repeat(10), "", ".".repeat(40), "x".repeat(40))
   expect folded_by_ten(pattern) is none
 }
+
+test "a blockage doesn't reach into the last microsecond of a packet that arrived" {
+  expect best_blockage(samples("..x".repeat(4)), 3000, 4096)
+    == Rhythm { period: 3000, start: 2000, length: 1000 }
+}
