@@ -30,3 +30,22 @@ test "a blockage doesn't reach into the last microsecond of a packet that arrive
   expect best_blockage(samples("..x".repeat(4)), 3000, 4096)
     == Rhythm { period: 3000, start: 2000, length: 1000 }
 }
+
+type BriefPeriod = Int where 65 <= it <= 512
+
+test "with a bin for each microsecond, a blockage meets just the packets that were lost" (
+  period: BriefPeriod,
+  start: u16,
+  length: u16,
+) {
+  rotor = Rhythm { period, start, length: 1 + length % (period - 64) }
+  history = List.filled_by(100, i => {
+    (stamp, end) = (i * 32, (i + 1) * 32)
+    Sample { stamp, end, is_lost: rotor.meets(stamp, end) }
+  })
+
+  found = best_blockage(history, period, 512) else panic("no blockage was found")
+  for sample in history {
+    expect found.meets(sample.stamp, sample.end) == sample.is_lost
+  }
+}
