@@ -26,9 +26,10 @@ pub fn best_blockage(samples: [Sample], period: Size, bin_count: BinCount) -> Rh
 
   origin = (try samples.first()).stamp
   run = heaviest_run(fold(samples, origin, period, bin_count))
-  length = (run.width * period).ceil_div(bin_count)
-  if run.weight <= 0 or length >= period { return none }
-  Rhythm { period, start: origin + run.first * period / bin_count, length }
+  start = bin_start(run.first, period, bin_count)
+  length = bin_start(run.first + run.width, period, bin_count) - start
+  if run.weight <= 0 or not (0 < length < period) { return none }
+  Rhythm { period, start: origin + start, length }
 }
 
 fn fold(samples: [Sample], origin: Time, period: Size, bin_count: BinCount) -> Folded {
@@ -54,6 +55,11 @@ fn fold(samples: [Sample], origin: Time, period: Size, bin_count: BinCount) -> F
 
 fn bin_at(phase: Size, bin_count: BinCount) -> Int {
   phase % whole_period * bin_count / whole_period
+}
+
+// The first whole microsecond that isn't in an earlier bin.
+fn bin_start(bin: Int, period: Size, bin_count: BinCount) -> Int {
+  (bin * period).ceil_div(bin_count)
 }
 
 // This is Kadane's algorithm, taken twice around the circle. The widest run wins a tie, so that
