@@ -64,6 +64,26 @@ fn Flight.fly_until(edit self, time: Duration) -> Counts {
 
 fn Flight.rhythm(self) -> Rhythm { @transfer.progress.rhythm else panic("no rhythm was found") }
 
+fn flight_through(rotor: Rotor, airtime: Airtime) -> Flight {
+  Flight { transfer: Transfer(1 << 40, airtime), antenna: Antenna { rotor } }
+}
+
+// Returns the period that each round on the way was planned around, if it had one.
+fn Flight.periods_until(edit self, time: Duration) -> List<Size?> {
+  var periods = List<Size?>()
+  while @transfer.progress.clock < time.micros() {
+    _ = @fly_until((@transfer.progress.clock + 1) * 1us)
+    periods.push(@transfer.progress.rhythm?.period)
+  }
+
+  periods
+}
+
+// Within 1%.
+fn Rotor.has_period(self, told: Size?) -> Bool {
+  told is some(period) and (period - @period.micros()).abs() * 100 <= @period.micros()
+}
+
 const cruising = Rotor { period: 41_300us, blockage: 9500us }
 
 test "a steady rotor is found, and then its gaps are filled and hardly a block is lost" {
@@ -80,6 +100,14 @@ test "a steady rotor is found, and then its gaps are filled and hardly a block i
   expect (rhythm.period - period.micros()).abs() <= period.micros() / 400
   expect (rhythm.length - blockage.micros()).abs() <= tolerance
   expect (rhythm.start + tolerance) % period.micros() <= 2 * tolerance
+}
+
+test "a rotor with a brief blockage isn't dropped once blocks keep clear of it" {
+  (period, blockage) = each((80_610us, 1310us), (88_425us, 63us))
+  rotor = Rotor { period, blockage }
+  var flight = flight_through(rotor, 19_000)
+  _ = flight.fly_until(5s)
+  for told in flight.periods_until(30s) { expect rotor.has_period(told) }
 }
 
 test "a rotor is followed as it speeds up and slows down" {
