@@ -35,3 +35,20 @@ test "any round has its first blocks in order, and one packet on the link at a t
     clock = packet.end
   }
 }
+
+test "every blockage between two blocks meets a probe" (
+  airtime: Airtime,
+  now: u32,
+  start: u32,
+  length: u16,
+  slack: u16,
+) {
+  rhythm = Rhythm { period: 2 * airtime + 1 + length + slack, start, length: 1 + Int(length) }
+  packets = between_blockages(List.filled_by(64, block => block), now, airtime, rhythm)
+  blocks = packets.filter(packet => packet.cargo is not :probe)
+  for i in 1..blocks.size {
+    (from, to) = (blocks[i - 1].end, blocks[i].stamp)
+    if from == to { continue }
+    expect packets.any(probe => from <= probe.stamp < to and rhythm.meets(probe.stamp, probe.end))
+  }
+}
