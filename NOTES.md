@@ -26,7 +26,8 @@
 - A rhythm whose gap is shorter than one block isn't used.
 - Heavy losses in long bursts can pass for a rhythm, until probes disprove it a few rounds later.
 - Blocks keep a 64th of the period away from each end of a blockage, if the gap has room. A pause has
-  up to eight probes, and each takes a twentieth of an airtime.
+  up to eight probes, and each takes a twentieth of an airtime. One of them is across the blockage,
+  however brief that is.
 - Each download starts with no rhythm. The server saves nothing, so a restart ends its downloads.
 - A download is refused from the moment that its file's size, time or identity changes.
 - The server holds 512 downloads, of which one host (or IPv6 /64) may have 64. When a new one finds

@@ -45,7 +45,13 @@ fn between_blockages(blocks: [Size], now: Time, airtime: Airtime, rhythm: Rhythm
   var packets = List<Packet>(), clock = now
   for block in blocks {
     stamp = rhythm.next_clear(clock - margin, airtime + 2 * margin) + margin
-    probes = probes_between(clock, stamp, airtime)
+    var probes = probes_between(clock, stamp, airtime)
+
+    // Only a probe can show that the blockage is still there.
+    if not probes.any(probe => rhythm.meets(probe.stamp, probe.end)) {
+      probes = probes_at_blockage(clock, stamp, airtime, stamp - margin, rhythm.length)
+    }
+
     if packets.size + probes.size >= max_round_size { break }
     packets.append(probes)
     packets.push(block_at(stamp, block, airtime))
@@ -82,10 +88,11 @@ pub spec fn carries_only(packets: [Packet], blocks: [Size]) -> Bool {
 }
 
 // How far blocks keep from each end of a blockage, since the rotor's speed may have changed.
+// Rounding up leaves room for a probe even in the shortest pause.
 fn margin_for(rhythm: Rhythm, airtime: Airtime) -> Size {
   require airtime <= rhythm.gap()
 
-  min(rhythm.period / 64, (rhythm.gap() - airtime) / 2)
+  min(rhythm.period.ceil_div(64), (rhythm.gap() - airtime) / 2)
 }
 
 // Spreads probes evenly over a pause. Each pause shifts them by a different amount, so that a few
@@ -106,6 +113,33 @@ fn probes_between(from: Time, to: Time, airtime: Airtime) -> List<Packet> {
     stamp = first + i * spacing
     Packet { stamp, end: stamp + length, cargo: :probe }
   })
+}
+
+// For a blockage that spread probes miss, puts one somewhere across it. Another on each side, where
+// the pause has room, shows how far it reaches.
+fn probes_at_blockage(
+  from: Time,
+  to: Time,
+  airtime: Airtime,
+  blockage_end: Int,
+  blockage_length: Size,
+) -> List<Packet> {
+  claim every packet in result { packet.cargo is :probe }
+  claim result.size <= max_probes_per_pause
+
+  length = link.probe_time(airtime)
+  if to - from < length { return [] }
+
+  var rng = random.new(to), probes = List<Packet>()
+  middle = (blockage_end - 1 - rng.below(blockage_length + length - 1)).clamp(from, to - length)
+  for side in -1..=1 {
+    stamp = middle + side * length
+    if from <= stamp <= to - length {
+      probes.push(Packet { stamp, end: stamp + length, cargo: :probe })
+    }
+  }
+
+  probes
 }
 
 fn block_at(stamp: Time, block: Size, airtime: Airtime) -> Packet {
