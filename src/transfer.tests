@@ -110,6 +110,15 @@ test "a rotor with a brief blockage isn't dropped once blocks keep clear of it" 
   for told in flight.periods_until(30s) { expect rotor.has_period(told) }
 }
 
+test "a rotor with a narrow gap isn't reported at a part of its period" {
+  (period, blockage) = each((18_941us, 16_941us), (7999us, 5999us), (4992us, 2992us))
+  rotor = Rotor { period, blockage }
+  var flight = flight_through(rotor, 1000)
+  for told in flight.periods_until(600ms) { expect told is none or rotor.has_period(told) }
+
+  expect rotor.has_period(flight.rhythm().period)
+}
+
 test "a rotor is followed as it speeds up and slows down" {
   set_time_limit(120s)
   var flight = Flight { antenna: Antenna { rotor: Rotor { ..cruising, sway: 0.05 } } }
