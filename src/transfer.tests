@@ -119,6 +119,30 @@ test "a rotor with a narrow gap isn't reported at a part of its period" {
   expect rotor.has_period(flight.rhythm().period)
 }
 
+// A rotor that the receiver accepts. The period and the gap are in thousandths of an airtime.
+fn rotor_for(airtime: Airtime, period: Size, gap: Size) -> Rotor {
+  micros = (period * airtime).ceil_div(1000)
+  Rotor { period: micros * 1us, blockage: max(micros - (gap * airtime).ceil_div(1000), 1) * 1us }
+}
+
+// A period is drawn in two parts, since one near a whole number of airtimes is the most ambiguous.
+type Airtimes = Int where 4 <= it <= 31
+type Thousandths = Int where 0 <= it < 1000
+
+test "a steady rotor is never reported at any period but its own" (
+  airtime: Airtime,
+  whole: Airtimes,
+  fraction: Thousandths,
+  slack: u16,
+) {
+  period = 1000 * whole + fraction
+  rotor = rotor_for(airtime, period, gap: 2000 + slack % (period - 2000))
+  var flight = flight_through(rotor, airtime)
+  periods = flight.periods_until(600 * airtime * 1us)
+  expect periods.any(told => told is not none)
+  for told in periods { expect told is none or rotor.has_period(told) }
+}
+
 test "a rotor is followed as it speeds up and slows down" {
   set_time_limit(120s)
   var flight = Flight { antenna: Antenna { rotor: Rotor { ..cruising, sway: 0.05 } } }
