@@ -80,13 +80,28 @@ fn Tracker.search(self) -> Size? {
   if not @history.any(sample => sample.is_lost) { return none }
 
   span = @history[@history.size - 1].end - @history[0].stamp
+  longest = min(longest_period * @airtime, span / min_cycles)
   var fits = List<Fit>(), period = shortest_period * @airtime
-  while period <= min(longest_period * @airtime, span / min_cycles) {
+  while period <= longest {
     if best_fit(@window(period), period, search_bins) is some(found) { fits.push(found) }
     period += @search_step(period)
   }
 
-  fits.max_by(found => found.quality()).map(found => found.rhythm.period)
+  best = (try fits.max_by(found => found.quality())).rhythm
+  whole = whole_period(best, @window(best.period))
+  if 0 < whole <= longest { whole } else { none }
+}
+
+// A part of a rotor's period fits as well as the whole, if no packet happened to fall in its extra
+// gaps. So this is the period of just the gaps that packets got through, or 0 without two of those.
+fn whole_period(rhythm: Rhythm, samples: [Sample]) -> Size {
+  open_gaps = samples
+    .filter(sample => not sample.is_lost and not rhythm.meets(sample.stamp, sample.end))
+    .map(sample => (sample.stamp - rhythm.start).floor_div(rhythm.period))
+  var cycles = 0
+  for gap in open_gaps { cycles = cycles.gcd(gap - open_gaps[0]) }
+
+  cycles * rhythm.period
 }
 
 // Returns the best fit near this period.
