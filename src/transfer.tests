@@ -126,8 +126,8 @@ fn rotor_for(airtime: Airtime, period: Size, gap: Size) -> Rotor {
 }
 
 // A period is drawn in two parts, since one near a whole number of airtimes is the most ambiguous.
-type Airtimes = Int where 4 <= it <= 31
-type Thousandths = Int where 0 <= it < 1000
+type Airtimes = Int where 2 <= it <= 31
+type Thousandths = Int where 1 <= it <= 1000
 
 test "a steady rotor is never reported at any period but its own" (
   airtime: Airtime,
@@ -141,6 +141,24 @@ test "a steady rotor is never reported at any period but its own" (
   periods = flight.periods_until(600 * airtime * 1us)
   expect periods.any(told => told is not none)
   for told in periods { expect told is none or rotor.has_period(told) }
+}
+
+type FewAirtimes = Int where 2 <= it <= 3
+
+test "the fastest rotors that the receiver accepts stay found, and take hardly a block" (
+  airtime: Airtime,
+  whole: FewAirtimes,
+  fraction: Thousandths,
+  slack: u16,
+) {
+  period = 1000 * whole + fraction
+  rotor = rotor_for(airtime, period, gap: 2000 + slack % (period - 2000))
+  var flight = flight_through(rotor, airtime)
+  _ = flight.fly_until(900 * airtime * 1us)
+  for told in flight.periods_until(1000 * airtime * 1us) { expect rotor.has_period(told) }
+
+  counts = flight.fly_until(1200 * airtime * 1us)
+  expect counts.lost * 50 <= counts.sent
 }
 
 test "a rotor is followed as it speeds up and slows down" {
