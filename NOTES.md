@@ -11,14 +11,15 @@
 1. No packet but a marked probe is scheduled across a predicted blockage.
 2. Every block is sent again until I acknowledge it, whatever the prediction said.
 3. When no period explains my losses well enough, the server sends in the ordinary way: back to
-   back, with no pauses and no probes.
-4. A steady rotor is found, is followed as its speed slowly changes, and is reported to me.
+   back, with no pauses and no probes. That goes for random losses on a slow link too.
+4. A steady rotor is found, is followed as its speed slowly changes, and is reported to me. Within
+   README.md's range of periods, the one that I'm told once it's learned is the rotor's own, and not
+   a multiple or a part of it.
 5. The file that I save is exactly the server's file, or else nothing is saved.
 6. A stranger can't read outside the served folder, disturb my download, or aim one at me.
 
 ## Other rules that a user would notice
-- Periods from 4 to 1,024 airtimes are looked for, which is 4 ms to 1 s by default. Finding one takes
-  about six cycles, and at least 256 packets.
+- Finding a period takes about six cycles, and at least 256 packets.
 - A rhythm is judged on its last eight cycles, or 256 airtimes if that's longer. It explains the
   losses well enough if three quarters of the packets across its blockages were lost, its gaps did
   better, it makes the history e^25 times likelier than random loss does, and it accounts for half

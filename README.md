@@ -27,6 +27,25 @@ options, such as `--rotor-stops 10s`.
 
 Anyone who can reach the port can download any file in the folder, and nothing is encrypted.
 
+## Which rotors are found
+Periods of more than 2 and up to 1,024 airtimes are found, where an airtime is how long one block
+takes (`--airtime`). That's about 2 ms to 1 s by default, and 38 ms to 19 s at 430 kbit/s.
+
+Outside that range you get no warning, and what's reported may be wrong:
+
+- **Two airtimes or less.** `fetch` refuses to simulate such a rotor, though `--sway` can take one
+  there. You may see a multiple of the period, an unrelated longer one, or "no rhythm".
+- **More than 1,024 airtimes.** You'll see "no rhythm", or if the blockage is long, a part of the
+  period on and off.
+
+Inside it, these are harder:
+
+- Until a long period has had about six cycles, you may see a rough guess at it, or a part of it.
+- Above about 8 airtimes, a blockage under a hundredth of the period, or a gap under a tenth, may be
+  found only on and off, or not at all.
+- The estimate looks back at least 256 airtimes, which is seconds on a slow link. So there it lags
+  behind a swaying rotor, and many blocks are lost.
+
 ## How it works
 The server sends rounds of up to 64 time-stamped packets, and the receiver reports which arrived
 ([PROTOCOL.md](PROTOCOL.md)). After each report, in src/:

@@ -7,9 +7,13 @@ import ./fold { BinCount, Sample }
 import ./link { Airtime }
 import ./rhythm { Rhythm }
 
-// The periods that are looked for, in airtimes.
-const shortest_period = 4
+// The periods that are looked for, in airtimes. Ordinary sending samples the link once in each
+// airtime, so it can't tell a period of less than two from a longer one.
+const shortest_period = 2
 const longest_period = 1024
+
+// Candidates are dense below this, so those are tried only on a link that's seldom clear so long.
+const short_period = 4
 
 // A period is judged on this many cycles, or on `min_window` airtimes if that's longer.
 const window_cycles = 8
@@ -81,15 +85,39 @@ fn Tracker.search(self) -> Size? {
 
   span = @history[@history.size - 1].end - @history[0].stamp
   longest = min(longest_period * @airtime, span / min_cycles)
-  var fits = List<Fit>(), period = shortest_period * @airtime
-  while period <= longest {
-    if best_fit(@window(period), period, search_bins) is some(found) { fits.push(found) }
-    period += @search_step(period)
+  short = short_period * @airtime
+  var fits = @coarse_fits(short, longest)
+  if mean_clear_time(@window(short)) < short {
+    fits.append(@coarse_fits(shortest_period * @airtime, min(short - 1, longest)))
   }
 
   best = (try fits.max_by(found => found.quality())).rhythm
   whole = whole_period(best, @window(best.period))
   if 0 < whole <= longest { whole } else { none }
+}
+
+fn Tracker.coarse_fits(self, shortest: Size, longest: Int) -> List<Fit> {
+  var fits = List<Fit>(), period = shortest
+  while period <= longest {
+    if best_fit(@window(period), period, search_bins) is some(found) { fits.push(found) }
+    period += @search_step(period)
+  }
+
+  fits
+}
+
+// How long packets go on arriving, on average, before one is lost.
+fn mean_clear_time(samples: [Sample]) -> Size {
+  var total = 0, stretches = 1
+  for i, sample in samples {
+    if not sample.is_lost {
+      total += sample.end - sample.stamp
+    } else if i > 0 and not samples[i - 1].is_lost {
+      stretches += 1
+    }
+  }
+
+  total / stretches
 }
 
 // A part of a rotor's period fits as well as the whole, if no packet happened to fall in its extra
