@@ -119,6 +119,14 @@ test "a rotor with a narrow gap isn't reported at a part of its period" {
   expect rotor.has_period(flight.rhythm().period)
 }
 
+test "a narrow gap that's missed for a while doesn't lead to a multiple of the period" {
+  (airtime, period, blockage) =
+    each((56_612, 2_166_497us, 2_053_273us), (19_000, 703_197us, 665_197us))
+  rotor = Rotor { period, blockage }
+  var flight = flight_through(rotor, airtime)
+  for told in flight.periods_until(period * 300) { expect told is none or rotor.has_period(told) }
+}
+
 // A rotor that the receiver accepts. The period and the gap are in thousandths of an airtime.
 fn rotor_for(airtime: Airtime, period: Size, gap: Size) -> Rotor {
   micros = (period * airtime).ceil_div(1000)
