@@ -25,7 +25,8 @@
   better, it makes the history e^25 times likelier than random loss does, and it accounts for half
   of what ordinary sending would lose. While a rhythm is in use, a quarter will do.
 - If packets got through only every second or third gap of a period, or the like, the rotor's
-  period is taken to be that multiple of it.
+  period is taken to be that multiple of it. A period isn't used if a half or a third of it
+  explains the same losses better.
 - A rhythm whose gap is shorter than one block isn't used.
 - Heavy losses in long bursts can pass for a rhythm, until probes disprove it a few rounds later.
 - Blocks keep a 64th of the period away from each end of a blockage, if the gap has room. A pause has

@@ -64,6 +64,7 @@ pub fn Tracker.observe(edit self, samples: [Sample]) {
   bar = bar_after(@rhythm)
   @rhythm = none
   for found in periods.filter_map(period => @refine(period)).sorted_by(found => -found.quality()) {
+    if @is_multiple(found) { continue }
     if found.rhythm.gap() >= @airtime and @is_explained_by(found.rhythm, bar) {
       @rhythm = found.rhythm
       return
@@ -77,6 +78,19 @@ fn bar_after(held: Rhythm?) -> Bar {
 
 fn Tracker.is_explained_by(self, rhythm: Rhythm, bar: Bar) -> Bool {
   fit.measure(rhythm, @window(rhythm.period)).is_good_enough(bar, @airtime)
+}
+
+// A multiple of the rotor's period has a longer window, so it can pass while the period itself is
+// having a bad spell. On the same samples, a half or a third of it fits better.
+fn Tracker.is_multiple(self, found: Fit) -> Bool {
+  samples = @window(found.rhythm.period)
+  [2, 3].any(parts => {
+    period = found.rhythm.period / parts
+    period >= shortest_period * @airtime
+      and best_fit(samples, period, refine_bins) is some(part)
+      and part.quality() > found.quality()
+      and whole_period(part.rhythm, samples) == period
+  })
 }
 
 // Returns the period that fits best, of all that the history is long enough to show.
