@@ -151,6 +151,14 @@ test "a steady rotor is never reported at any period but its own" (
   for told in periods { expect told is none or rotor.has_period(told) }
 }
 
+test "a period just off a whole number of airtimes takes hardly a block once it's found" {
+  (airtime, period, blockage) = each((252, 757us, 128us), (16_000, 48_149us, 1754us))
+  var flight = flight_through(Rotor { period, blockage }, airtime)
+  _ = flight.fly_until(period * 130)
+  counts = flight.fly_until(period * 400)
+  expect counts.lost * 50 <= counts.sent
+}
+
 type FewAirtimes = Int where 2 <= it <= 3
 
 test "the fastest rotors that the receiver accepts stay found, and take hardly a block" (
