@@ -105,7 +105,9 @@ fn Tracker.search(self) -> Size? {
     fits.append(@coarse_fits(shortest_period * @airtime, min(short - 1, longest)))
   }
 
-  best = (try fits.max_by(found => found.quality())).rhythm
+  // Near a whole number of airtimes, a range of periods fits equally well. Those at its ends have
+  // only a sliver of the blockage, and would put blocks in the rest.
+  best = (try fits.max_by(found => (found.quality(), found.rhythm.length))).rhythm
   whole = whole_period(best, @window(best.period))
   if 0 < whole <= longest { whole } else { none }
 }
