@@ -16,10 +16,10 @@ That rotor's speed wanders by 3%, and another 1% of packets are lost at random. 
 none of it. The receiver prints what the server found:
 
     at 0.3s: blocked for 9.492ms in every 41.184ms
-    at 4.7s: blocked for 9.448ms in every 40.311ms
-    at 14.6s: blocked for 10.123ms in every 41.131ms
-    at 17.6s: blocked for 10.007ms in every 41.993ms
-    saved 20000000 bytes: 19792 blocks and 5270 probes sent in 27.42197s, blocked for 9.761ms in every 41.994ms
+    at 4.5s: blocked for 9.684ms in every 40.31ms
+    at 14.3s: blocked for 10.061ms in every 41.208ms
+    at 18.1s: blocked for 9.855ms in every 42.047ms
+    saved 20000000 bytes: 19795 blocks and 5262 probes sent in 27.37332s, blocked for 10.088ms in every 41.994ms
 
 The file has 19,532 blocks, so about 1% were lost, where ordinary sending loses a quarter. That saves
 traffic and not time, since the gaps are no wider for being known. `fetch --help` has the other
@@ -75,7 +75,9 @@ The proofs cover calls that return. A panic would drop that one report, and chan
 That a rhythm explains the losses well enough is checked on every report, before it's used. The
 statistics in that check are only tested. So are:
 
-- finding the true rhythm, following it, dropping it, and seeing none in random losses
+- finding the true rhythm and not a multiple or a part of it, following it, dropping it, and seeing
+  none in random losses
+- putting a probe across every blockage
 - turning a plan into datagrams, and reading a report's bits, which a second receiver in
   test/protocol.py checks
 - saving exactly the server's file or nothing, despite lost, doubled and reordered datagrams
