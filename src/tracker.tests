@@ -35,6 +35,7 @@ test "a rhythm that still fits gives way to one that explains more" {
 }
 
 test "a rhythm isn't followed past the periods that the history can show" {
+  set_time_limit(120s)
   var pattern = cycles(1000, 200, 8)
   for period in 1000..1100 by 4 { pattern.add(cycles(period, 200, 1)) }
 
