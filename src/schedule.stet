@@ -9,6 +9,7 @@ const max_probes_per_pause = 8
 pub fn plan(blocks: [Size], now: Time, airtime: Airtime, rhythm: Rhythm?) -> List<Packet> {
   claim result.size <= max_round_size and carries_only(result, blocks)
   claim if not blocks.is_empty() { carries(result, blocks[0]) }
+  claim take_turns(result, now, end_of(result, now))
   claim if rhythm is some(found) {
     avoids(result, found, airtime)
   } else {
@@ -40,10 +41,13 @@ fn between_blockages(blocks: [Size], now: Time, airtime: Airtime, rhythm: Rhythm
   claim avoids(result, rhythm, airtime)
   claim result.size <= max_round_size and carries_only(result, blocks)
   claim if not blocks.is_empty() { carries(result, blocks[0]) }
+  claim take_turns(result, now, end_of(result, now))
 
   margin = margin_for(rhythm, airtime)
   var packets = List<Packet>(), clock = now
   for block in blocks {
+    invariant clock == end_of(packets, now) and take_turns(packets, now, clock)
+
     stamp = rhythm.next_clear(clock - margin, airtime + 2 * margin) + margin
     var probes = probes_between(clock, stamp, airtime)
 
@@ -59,6 +63,20 @@ fn between_blockages(blocks: [Size], now: Time, airtime: Airtime, rhythm: Rhythm
   }
 
   packets
+}
+
+// The packets are on the link one at a time, in their order, and all between `from` and `to`.
+pub spec fn take_turns(packets: [Packet], from: Int, to: Int) -> Bool {
+  from <= to
+    and (every packet in packets { from <= packet.stamp < packet.end <= to })
+    and every later in 0..packets.size {
+      every earlier in 0..later { packets[earlier].end <= packets[later].stamp }
+    }
+}
+
+// When a round that began at `from` is over.
+pub spec fn end_of(packets: [Packet], from: Int) -> Int {
+  if packets.is_empty() { from } else { packets[packets.size - 1].end }
 }
 
 pub spec fn is_back_to_back(packets: [Packet], from: Int, airtime: Int) -> Bool {
@@ -101,6 +119,7 @@ fn probes_between(from: Time, to: Time, airtime: Airtime) -> List<Packet> {
   require from <= to
   claim result.size <= max_probes_per_pause
   claim every packet in result { packet.cargo is :probe }
+  claim take_turns(result, from, to)
 
   count = min((to - from) / (airtime / 4), max_probes_per_pause)
   if count == 0 { return [] }
@@ -126,6 +145,7 @@ fn probes_at_blockage(
 ) -> List<Packet> {
   claim every packet in result { packet.cargo is :probe }
   claim result.size <= max_probes_per_pause
+  claim if from <= to { take_turns(result, from, to) }
 
   length = link.probe_time(airtime)
   if to - from < length { return [] }

@@ -93,6 +93,16 @@ pub fn Transfer.hear(edit self, report: Report) -> Outcome {
     @backlog.owes_first(@backlog.front[0]) and schedule.carries(@packets, @backlog.front[0])
   }
 
+  // A round's packets go one at a time, from where the clock stood, and the clock stops at the end
+  // of the last. Nothing else moves it, so no two packets of a download overlap.
+  claim if result is :next_round {
+    schedule.take_turns(@packets, old @progress.clock, @progress.clock)
+      and @progress.clock == schedule.end_of(@packets, old @progress.clock)
+      and @progress.round == old @progress.round + 1
+  } else {
+    @progress == old @progress
+  }
+
   // With no rhythm, sending is ordinary.
   claim if result is :next_round and @tracker.rhythm is none {
     schedule.is_back_to_back(@packets, old @progress.clock, @airtime)

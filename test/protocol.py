@@ -26,12 +26,13 @@ def receive(server):
 
 
 def receive_round(server, number):
-    """Returns the round's packets as (stamp, end, block or None), and its rhythm or None."""
+    """Returns the round's packets as (stamp, end, block or None), its totals, and any rhythm."""
     packets = []
     while True:
         _, kind, fields = receive(server)
         if kind == b"E":
-            return packets, struct.unpack(">3Q", fields[32:]) if fields[32:] else None
+            rhythm = struct.unpack(">3Q", fields[32:]) if fields[32:] else None
+            return packets, struct.unpack(">4Q", fields[:32]), rhythm
 
         round_number, index, stamp, end, cargo = struct.unpack(">QBQQc", fields[:26])
         assert (kind, round_number, index) == (b"D", number, len(packets))
@@ -54,7 +55,7 @@ def download(server, rng, airtime):
     assert (kind, fields) == (b"O", struct.pack(">Q", len(CONTENTS)))
 
     owed = set(range(BLOCK_COUNT))
-    number = arrived = clock = rounds_with_rhythm = 0
+    number = arrived = clock = blocks_sent = probes_sent = rounds_with_rhythm = 0
     while True:
         server.send(b"RB" + token + b"R" + struct.pack(">QQ", number, arrived))
         if not owed:
@@ -63,10 +64,13 @@ def download(server, rng, airtime):
             blockage, noise = random_link(rng, airtime)
 
         number += 1
-        packets, rhythm = receive_round(server, number)
+        packets, totals, rhythm = receive_round(server, number)
         rounds_with_rhythm += rhythm is not None
         blocks = [block for _, _, block in packets if block is not None]
         assert blocks and blocks == sorted(owed)[: len(blocks)]
+        blocks_sent += len(blocks)
+        probes_sent += len(packets) - len(blocks)
+        assert totals == (number, packets[-1][1], blocks_sent, probes_sent)
 
         arrived = 0
         for index, (stamp, end, block) in enumerate(packets):
