@@ -7,8 +7,14 @@ import ./link { max_round_size }
 pub type Backlog { pub readonly front: List<Size>, rest: Size, block_count: Size }
   claim @rest <= @block_count
   claim every block in @front { block < @rest }
-  claim @front.is_sorted()
-  claim if @front.is_empty() { @rest == @block_count }
+  claim is_rising(@front)
+  claim if @front.size < max_round_size { @rest == @block_count }
+
+spec fn is_rising(blocks: [Size]) -> Bool {
+  every later in 0..blocks.size {
+    every earlier in 0..later { blocks[earlier] < blocks[later] }
+  }
+}
 
 pub spec fn Backlog.owes(self, block: Size) -> Bool {
   @front.has(block) or @rest <= block < @block_count
@@ -18,6 +24,27 @@ pub spec fn Backlog.owes_first(self, block: Size) -> Bool {
   @owes(block) and every other: Size {
     if @owes(other) { block <= other }
   }
+}
+
+// `blocks` are the lowest that are owed, in order and each just once.
+pub spec fn Backlog.begins_with(self, blocks: [Size]) -> Bool {
+  is_rising(blocks) and every block in blocks {
+    @owes(block) and every lower: Size {
+      if lower < block and @owes(lower) { blocks.has(lower) }
+    }
+  }
+}
+
+pub spec fn Backlog.owes_only(self, blocks: [Size]) -> Bool {
+  every block: Size {
+    if @owes(block) { blocks.has(block) }
+  }
+}
+
+pub proof fn front_is_lowest(backlog: Backlog, blocks: [Size]) {
+  require blocks.is_prefix_of(backlog.front)
+  claim backlog.begins_with(blocks)
+  claim if blocks.size == backlog.front.size < max_round_size { backlog.owes_only(blocks) }
 }
 
 pub fn Backlog.new(block_count: Size) -> Backlog {
@@ -47,7 +74,7 @@ pub fn Backlog.acknowledge(edit self, blocks: [Size]) {
 
 // Moves blocks to the front until it could fill a round.
 fn topped_up(take front: List<Size>, rest: Size, block_count: Size) -> Backlog {
-  proved require front.is_sorted() and rest <= block_count and every block in front { block < rest }
+  proved require is_rising(front) and rest <= block_count and every block in front { block < rest }
   claim every block: Size {
     result.owes(block) == ((old front).has(block) or rest <= block < block_count)
   }

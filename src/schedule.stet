@@ -9,6 +9,7 @@ const max_probes_per_pause = 8
 pub fn plan(blocks: [Size], now: Time, airtime: Airtime, rhythm: Rhythm?) -> List<Packet> {
   claim result.size <= max_round_size and carries_only(result, blocks)
   claim if not blocks.is_empty() { carries(result, blocks[0]) }
+  claim takes_all_that_fit(result, blocks, rhythm)
   claim take_turns(result, now, end_of(result, now))
   claim if rhythm is some(found) {
     avoids(result, found, airtime)
@@ -41,11 +42,13 @@ fn between_blockages(blocks: [Size], now: Time, airtime: Airtime, rhythm: Rhythm
   claim avoids(result, rhythm, airtime)
   claim result.size <= max_round_size and carries_only(result, blocks)
   claim if not blocks.is_empty() { carries(result, blocks[0]) }
+  claim takes_all_that_fit(result, blocks, rhythm)
   claim take_turns(result, now, end_of(result, now))
 
   margin = margin_for(rhythm, airtime)
   var packets = List<Packet>(), clock = now
-  for block in blocks {
+  for count, block in blocks {
+    invariant blocks_in(packets) == blocks[..count] and packets.size <= 9 * count
     invariant clock == end_of(packets, now) and take_turns(packets, now, clock)
 
     stamp = rhythm.next_clear(clock - margin, airtime + 2 * margin) + margin
@@ -93,6 +96,26 @@ pub spec fn avoids(packets: [Packet], rhythm: Rhythm, airtime: Int) -> Bool {
     packet.cargo is :probe
       or (packet.end == packet.stamp + airtime and rhythm.is_clear(packet.stamp, packet.end))
   }
+}
+
+// The round has the first of `blocks`, in order, with at most eight probes for each. It leaves one
+// out only if it's full.
+pub spec fn takes_all_that_fit(packets: [Packet], blocks: [Size], rhythm: Rhythm?) -> Bool {
+  taken = blocks_in(packets)
+  taken.is_prefix_of(blocks)
+    and packets.size <= 9 * taken.size
+    and (taken.size == blocks.size or is_full(packets, rhythm))
+}
+
+// A round holds 64 packets. With a rhythm, a block may need room for eight probes before it.
+pub spec fn is_full(packets: [Packet], rhythm: Rhythm?) -> Bool {
+  packets.size + (if rhythm is none { 1 } else { 9 }) > 64
+}
+
+pub spec fn blocks_in(packets: [Packet]) -> [Size] {
+  claim result.size <= packets.size
+
+  packets.filter_map(packet => if packet.cargo is :block(block) { block } else { none })
 }
 
 pub spec fn carries(packets: [Packet], block: Size) -> Bool {

@@ -93,6 +93,14 @@ pub fn Transfer.hear(edit self, report: Report) -> Outcome {
     @backlog.owes_first(@backlog.front[0]) and schedule.carries(@packets, @backlog.front[0])
   }
 
+  // It goes on with the next that are owed, in order, until it's full or has them all.
+  claim if result is :next_round {
+    sent = schedule.blocks_in(@packets)
+    @backlog.begins_with(sent)
+      and @packets.size <= 9 * sent.size
+      and (schedule.is_full(@packets, @progress.rhythm) or @backlog.owes_only(sent))
+  }
+
   // A round's packets go one at a time, from where the clock stood, and the clock stops at the end
   // of the last. Nothing else moves it, so no two packets of a download overlap.
   claim if result is :next_round {
@@ -119,6 +127,7 @@ pub fn Transfer.hear(edit self, report: Report) -> Outcome {
 
   @tracker.observe(samples_of(@packets, report))
   @packets = schedule.plan(@backlog.front, @progress.clock, @airtime, @tracker.rhythm)
+  proof backlog.front_is_lowest(@backlog, schedule.blocks_in(@packets))
   @progress = @progress.after(@packets, @tracker.rhythm)
   :next_round
 }

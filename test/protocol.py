@@ -68,6 +68,7 @@ def download(server, rng, airtime):
         rounds_with_rhythm += rhythm is not None
         blocks = [block for _, _, block in packets if block is not None]
         assert blocks and blocks == sorted(owed)[: len(blocks)]
+        assert len(blocks) == len(owed) or len(packets) >= (56 if rhythm else 64)
         blocks_sent += len(blocks)
         probes_sent += len(packets) - len(blocks)
         assert totals == (number, packets[-1][1], blocks_sent, probes_sent)
