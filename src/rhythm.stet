@@ -40,8 +40,17 @@ pub fn Rhythm.next_clear(self, from: Int, span: Size) -> Int {
   require 0 < span <= @gap()
   claim @is_clear(result, result + span)
   claim from <= result < from + @period
+  claim every earlier in from..result { not @is_clear(earlier, earlier + span) }
 
   phase = @phase(from)
+
+  // Any earlier time meets the blockage that began last, or the one that's next.
+  spec blade = (from - @start).floor_div(@period) + (if phase + span > @period { 1 } else { 0 })
+  spec blade_end = @start + blade * @period + @length
+  prove every earlier in from..blade_end { not @is_clear(earlier, earlier + span) } by {
+    prove not @misses(blade, earlier, earlier + span)
+  }
+
   gap_start = from - phase + @length
   if phase + span > @period { gap_start + @period } else { max(from, gap_start) }
 }

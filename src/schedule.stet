@@ -12,7 +12,7 @@ pub fn plan(blocks: [Size], now: Time, airtime: Airtime, rhythm: Rhythm?) -> Lis
   claim takes_all_that_fit(result, blocks, rhythm)
   claim take_turns(result, now, end_of(result, now))
   claim if rhythm is some(found) {
-    avoids(result, found, airtime)
+    avoids(result, found, airtime) and fills_gaps(result, now, found, airtime)
   } else {
     is_back_to_back(result, now, airtime)
   }
@@ -39,7 +39,7 @@ fn back_to_back(blocks: [Size], now: Time, airtime: Airtime) -> List<Packet> {
 // the pauses between them, so those are probed.
 fn between_blockages(blocks: [Size], now: Time, airtime: Airtime, rhythm: Rhythm) -> List<Packet> {
   require airtime <= rhythm.gap()
-  claim avoids(result, rhythm, airtime)
+  claim avoids(result, rhythm, airtime) and fills_gaps(result, now, rhythm, airtime)
   claim result.size <= max_round_size and carries_only(result, blocks)
   claim if not blocks.is_empty() { carries(result, blocks[0]) }
   claim takes_all_that_fit(result, blocks, rhythm)
@@ -50,6 +50,7 @@ fn between_blockages(blocks: [Size], now: Time, airtime: Airtime, rhythm: Rhythm
   for count, block in blocks {
     invariant blocks_in(packets) == blocks[..count] and packets.size <= 9 * count
     invariant clock == end_of(packets, now) and take_turns(packets, now, clock)
+    invariant fills_gaps(packets, now, rhythm, airtime)
 
     stamp = rhythm.next_clear(clock - margin, airtime + 2 * margin) + margin
     var probes = probes_between(clock, stamp, airtime)
@@ -95,6 +96,31 @@ pub spec fn avoids(packets: [Packet], rhythm: Rhythm, airtime: Int) -> Bool {
   every packet in packets {
     packet.cargo is :probe
       or (packet.end == packet.stamp + airtime and rhythm.is_clear(packet.stamp, packet.end))
+  }
+}
+
+// A block starts only where there's room for one. And wherever there's room, from `from` until the
+// round ends, a block is on the link. So none waits for a probe, or for a later gap.
+pub spec fn fills_gaps(packets: [Packet], from: Int, rhythm: Rhythm, airtime: Int) -> Bool {
+  (every packet in packets {
+    packet.cargo is :probe or has_room(rhythm, packet.stamp, airtime)
+  })
+    and every time in from..end_of(packets, from) {
+      if has_room(rhythm, time, airtime) { has_block_at(packets, time) }
+    }
+}
+
+// A block from `time` would keep a 64th of the period away from the blockages on both sides, or as
+// far as the gap allows.
+pub spec fn has_room(rhythm: Rhythm, time: Int, airtime: Int) -> Bool {
+  spare = rhythm.period - rhythm.length - airtime
+  margin = min((rhythm.period + 63) / 64, spare / 2)
+  rhythm.is_clear(time - margin, time + airtime + margin)
+}
+
+pub spec fn has_block_at(packets: [Packet], time: Int) -> Bool {
+  any packet in packets {
+    packet.cargo is :block(_) and packet.stamp <= time < packet.end
   }
 }
 

@@ -111,6 +111,11 @@ pub fn Transfer.hear(edit self, report: Report) -> Outcome {
     @progress == old @progress
   }
 
+  // With a rhythm, no gap is passed over.
+  claim if result is :next_round and @progress.rhythm is some(rhythm) {
+    schedule.fills_gaps(@packets, old @progress.clock, rhythm, @airtime)
+  }
+
   // With no rhythm, sending is ordinary.
   claim if result is :next_round and @tracker.rhythm is none {
     schedule.is_back_to_back(@packets, old @progress.clock, @airtime)

@@ -19,6 +19,15 @@ def meets(rhythm, stamp, end):
     return any(stamp < start + n * period + length and start + n * period < end for n in blades)
 
 
+def first_room(rhythm, clock, airtime):
+    """The first time from `clock` at which a block keeps NOTES.md's distance from the blockages."""
+    period, start, length = rhythm
+    margin = min(-(-period // 64), (period - length - airtime) // 2)
+    if not meets(rhythm, clock - margin, clock + airtime + margin):
+        return clock
+    return clock + (start + length + margin - clock) % period
+
+
 def receive(server):
     datagram = server.recv(1200)
     assert datagram[:2] == b"RB"
@@ -73,13 +82,15 @@ def download(server, rng, airtime):
         probes_sent += len(packets) - len(blocks)
         assert totals == (number, packets[-1][1], blocks_sent, probes_sent)
 
-        arrived = 0
+        arrived, last_block_end = 0, clock
         for index, (stamp, end, block) in enumerate(packets):
             assert clock <= stamp < end
             if rhythm is None:
                 assert block is not None and stamp == clock
             if block is not None:
                 assert end - stamp == airtime and not (rhythm and meets(rhythm, stamp, end))
+                assert not rhythm or stamp == first_room(rhythm, last_block_end, airtime)
+                last_block_end = end
             clock = end
 
             if number > 45 or not (meets(blockage, stamp, end) or rng.random() < noise):
