@@ -10,7 +10,11 @@ import ./tracker { Tracker }
 // Bit i of `arrived` is set if packet i of that round arrived.
 pub data Report { round: Size, arrived: u64 }
 
-pub fn Report.has(self, index: Size) -> Bool { ((@arrived >> index) & 1) == 1 }
+pub fn Report.has(self, index: Size) -> Bool {
+  claim result == has_bit(@arrived, index)
+
+  ((@arrived >> index) & 1) == 1
+}
 
 // Where a download stands once its latest round has been sent. `rhythm` is the one that the round
 // was planned around, or none if it was sent in the ordinary way.
@@ -138,7 +142,9 @@ pub fn Transfer.hear(edit self, report: Report) -> Outcome {
 }
 
 spec fn confirms(report: Report, packets: [Packet], block: Size) -> Bool {
-  any i in 0..packets.size { packets[i].cargo == :block(block) and report.has(i) }
+  any i in 0..packets.size {
+    packets[i].cargo == :block(block) and has_bit(report.arrived, i)
+  }
 }
 
 fn arrived_blocks(packets: [Packet], report: Report) -> List<Size> {
