@@ -1,6 +1,7 @@
 // Judges how well a rhythm explains a history's losses.
 import ./fold { Sample }
 import ./rhythm { Rhythm }
+import ./well_enough { is_across }
 
 // A search tries millions of blockages, so one of them always fits a little by chance. This is the
 // natural log of how much likelier a rhythm has to make the history than random loss does.
@@ -12,6 +13,13 @@ pub data Tally { sent: Size = 0, lost: Size = 0 }
 pub data Fit { rhythm: Rhythm, across: Tally, between: Tally }
 
 pub fn measure(rhythm: Rhythm, samples: [Sample]) -> Fit {
+  claim result.rhythm == rhythm
+  claim result.across.sent == samples.count(sample => is_across(rhythm, sample))
+  claim result.across.lost == samples.count(sample => is_across(rhythm, sample) and sample.is_lost)
+  claim result.between.sent == samples.count(sample => not is_across(rhythm, sample))
+  claim result.between.lost
+    == samples.count(sample => not is_across(rhythm, sample) and sample.is_lost)
+
   var across = Tally {}, between = Tally {}
   for sample in samples {
     edit tally = if rhythm.meets(sample.stamp, sample.end) { across } else { between }
@@ -24,25 +32,30 @@ pub fn measure(rhythm: Rhythm, samples: [Sample]) -> Fit {
 
 // The share of the losses that a rhythm has to account for. With a single bar, a link whose noise
 // is near it would switch between the two ways of sending every second or so.
-pub table Bar | min_share: F64 {
-  to_adopt    | 0.5
-  to_keep     | 0.25
+pub table Bar | min_percent: Int {
+  to_adopt    | 50
+  to_keep     | 25
 }
 
 // The rule for "explains the losses well enough".
-pub fn Fit.is_good_enough(self, bar: Bar, airtime: Size) -> Bool {
-  4 * @across.lost >= 3 * @across.sent
-    and @across.loss_rate() > @between.loss_rate()
-    and @evidence() >= min_evidence
-    and @share_of_losses(airtime) >= bar.min_share
-}
+pub fn is_good_enough(rhythm: Rhythm, samples: [Sample], bar: Bar, airtime: Size) -> Bool {
+  claim result == well_enough.explains(rhythm, samples, airtime, bar is :to_keep)
 
-// This goes by what ordinary sending would lose in one period. Counting the history's own losses
-// would turn against a rhythm as soon as blocks were kept out of its blockages.
-fn Fit.share_of_losses(self, airtime: Size) -> F64 {
-  explained = @across.loss_rate() * F64(@rhythm.length + airtime)
-  unexplained = @between.loss_rate() * F64(@rhythm.gap() - airtime)
-  explained / (explained + unexplained)
+  found = measure(rhythm, samples)
+
+  // Over a common denominator, the loss rates compare exactly.
+  rate_across = i128(found.across.lost) * found.between.sent
+  rate_between = i128(found.between.lost) * found.across.sent
+
+  // These go by what ordinary sending would lose in one period. Counting the history's own losses
+  // would turn against a rhythm as soon as blocks were kept out of its blockages.
+  explained = rate_across * (rhythm.length + airtime)
+  unexplained = rate_between * (rhythm.gap() - airtime)
+
+  4 * found.across.lost >= 3 * found.across.sent
+    and rate_across > rate_between
+    and found.evidence() >= min_evidence
+    and 100 * explained >= bar.min_percent * (explained + unexplained)
 }
 
 // From 0, if the rhythm says nothing of which packets were lost, to 1 if it says exactly. Unlike
@@ -58,8 +71,6 @@ fn Fit.evidence(self) -> F64 {
 fn Fit.total(self) -> Tally {
   Tally { sent: @across.sent + @between.sent, lost: @across.lost + @between.lost }
 }
-
-fn Tally.loss_rate(self) -> F64 { F64(@lost) / F64(@sent) }
 
 // The negative log-likelihood of these outcomes, if each packet had the same chance of being lost.
 fn Tally.surprise(self) -> F64 {

@@ -1,17 +1,22 @@
 import ./patterns { samples }
 
-fn fit_of(pattern: Str) -> Fit {
-  measure(Rhythm { period: 10_000, start: 0, length: 2000 }, samples(pattern))
-}
+const two_in_ten = Rhythm { period: 10_000, start: 0, length: 2000 }
+
+fn fit_of(pattern: Str) -> Fit { measure(two_in_ten, samples(pattern)) }
 
 fn is_accepted(pattern: Str, bar: Bar = :to_adopt) -> Bool {
-  fit_of(pattern).is_good_enough(bar, 1000)
+  is_good_enough(two_in_ten, samples(pattern), bar, 1000)
 }
 
 test "packets are counted on the side that they fall" {
   fit = fit_of("xx...x....x........x")
   expect fit.across == Tally { sent: 4, lost: 3 } and fit.between == Tally { sent: 16, lost: 2 }
 }
+
+// The proofs show only that the code and the rule have the same formula. This is worked another
+// way, from the counts that were seen and expected: 3 ln(3/1) + 1 ln(1/3) + 2 ln(2/4) + 14
+// ln(14/12).
+expect fit_of("xx...x....x........x").evidence().to_fixed(9) == "2.969039734"
 
 test "a perfect fit needs enough history" {
   expect fit_of("xx........").quality() == 1.0
@@ -29,16 +34,22 @@ test "the blockages have to account for most losses" {
   expect not is_accepted("xx.x.x.xx.".repeat(100))
 }
 
+// Ordinary sending would lose 3 blocks to each blockage, and 3 of the other 7 to noise.
+test "exactly half of the losses is enough" {
+  half = ("xxx.x.x...".repeat(4) + "xxx.x.x.x.".repeat(3)).repeat(20)
+  expect is_accepted(half) and not is_accepted(half + "xxx")
+}
+
 test "a rhythm is kept while it accounts for a quarter of the losses" {
   expect is_accepted("xx.x.x.xx.".repeat(100), :to_keep)
 
   brief = Rhythm { period: 10_000, start: 0, length: 1000 }
-  expect not measure(brief, samples("x.xxxxxxxx".repeat(500))).is_good_enough(:to_keep, 1000)
+  expect not is_good_enough(brief, samples("x.xxxxxxxx".repeat(500)), :to_keep, 1000)
 }
 
 test "a rhythm whose gaps lose more than its blockages is refused" {
   backward = Rhythm { period: 10_000, start: 0, length: 8000 }
-  expect not measure(backward, samples("xxx.xxxxxx".repeat(200))).is_good_enough(:to_keep, 1000)
+  expect not is_good_enough(backward, samples("xxx.xxxxxx".repeat(200)), :to_keep, 1000)
 }
 
 test "a clear link and a dead one have no rhythm" {

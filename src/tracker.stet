@@ -77,7 +77,7 @@ fn bar_after(held: Rhythm?) -> Bar {
 }
 
 fn Tracker.is_explained_by(self, rhythm: Rhythm, bar: Bar) -> Bool {
-  fit.measure(rhythm, @window(rhythm.period)).is_good_enough(bar, @airtime)
+  fit.is_good_enough(rhythm, @window(rhythm.period), bar, @airtime)
 }
 
 // A multiple of the rotor's period has a longer window, so it can pass while the period itself is
