@@ -6,6 +6,7 @@ import ./fit { Bar, Fit }
 import ./fold { BinCount, Sample }
 import ./link { Airtime }
 import ./rhythm { Rhythm }
+import ./well_enough
 
 // The periods that are looked for, in airtimes. Ordinary sending samples the link once in each
 // airtime, so it can't tell a period of less than two from a longer one.
@@ -34,19 +35,30 @@ const refine_bins = 512
 
 pub type Tracker {
   pub readonly airtime: Airtime,
-  history: List<Sample> = [],
+  pub readonly history: List<Sample> = [],
   samples_since_search: Size = 0,
   pub readonly rhythm: Rhythm? = none,
 }
   // A rhythm whose gaps can't hold a block would stop the download.
   claim if @rhythm is some(rhythm) { rhythm.gap() >= @airtime }
+  claim is_in_order(@history)
+
+pub spec fn is_in_order(samples: [Sample]) -> Bool {
+  every later in 0..samples.size {
+    every earlier in 0..later { samples[earlier].stamp <= samples[later].stamp }
+  }
+}
 
 pub fn Tracker.new(airtime: Airtime) -> Tracker { Tracker { airtime } }
 
 // Adds samples, which follow the earlier ones in time, and estimates the rhythm again.
 pub fn Tracker.observe(edit self, samples: [Sample]) {
+  proved require is_in_order(@history + samples)
   claim @airtime == old @airtime
-  claim if @rhythm is some(rhythm) { @is_explained_by(rhythm, bar_after(old @rhythm)) }
+  claim @history == well_enough.latest(old @history + samples, 8192 * @airtime)
+  claim if @rhythm is some(rhythm) {
+    well_enough.passes(rhythm, @history, @airtime, is_in_use: old @rhythm is not none)
+  }
 
   @history.extend(samples)
   @history.remove_range(0, @history.size - @window(longest_period * @airtime).size)
@@ -77,6 +89,8 @@ fn bar_after(held: Rhythm?) -> Bar {
 }
 
 fn Tracker.is_explained_by(self, rhythm: Rhythm, bar: Bar) -> Bool {
+  claim result == well_enough.passes(rhythm, @history, @airtime, is_in_use: bar is :to_keep)
+
   fit.is_good_enough(rhythm, @window(rhythm.period), bar, @airtime)
 }
 
@@ -178,6 +192,9 @@ fn Tracker.window_span(self, period: Size) -> Size {
 
 // The latest samples, on which this period is judged.
 fn Tracker.window(self, period: Size) -> [Sample] {
+  claim result == well_enough.latest(@history, max(8 * period, 256 * @airtime))
+  claim result.size <= @history.size and result == @history[@history.size - result.size..]
+
   latest = @history.last() else return @history
   from = latest.end - @window_span(period)
   @history[@history.partition_point(sample => sample.stamp < from)..]

@@ -6,6 +6,7 @@ import ./link { Airtime, Packet, Time }
 import ./rhythm { Rhythm }
 import ./schedule
 import ./tracker { Tracker }
+import ./well_enough
 
 // Bit i of `arrived` is set if packet i of that round arrived.
 pub data Report { round: Size, arrived: u64 }
@@ -62,6 +63,9 @@ pub type Transfer {
   claim @progress.rhythm == @tracker.rhythm
   claim @tracker.airtime == @airtime
 
+  // The history is of earlier rounds.
+  claim schedule.take_turns(@packets, @tracker.history.last()?.stamp else 0, @progress.clock)
+
   // A report can acknowledge any block of the round.
   claim @packets.size <= link.max_round_size
   claim schedule.carries_only(@packets, @backlog.front)
@@ -115,6 +119,19 @@ pub fn Transfer.hear(edit self, report: Report) -> Outcome {
     @progress == old @progress
   }
 
+  // The history is just what the reports said of the last 8,192 airtimes, and a rhythm is used only
+  // if it explains that well enough.
+  claim if result is :next_round {
+    heard = old @tracker.history + as_reported(old @packets, report)
+    @tracker.history == well_enough.latest(heard, 8192 * @airtime)
+  } else {
+    @tracker == old @tracker
+  }
+
+  claim if result is :next_round and @progress.rhythm is some(rhythm) {
+    well_enough.passes(rhythm, @tracker.history, @airtime, old @progress.rhythm is not none)
+  }
+
   // With a rhythm, no gap is passed over.
   claim if result is :next_round and @progress.rhythm is some(rhythm) {
     schedule.fills_gaps(@packets, old @progress.clock, rhythm, @airtime)
@@ -159,7 +176,17 @@ fn arrived_blocks(packets: [Packet], report: Report) -> List<Size> {
   blocks
 }
 
+spec fn as_reported(packets: [Packet], report: Report) -> [Sample] {
+  range_list(0, packets.size).map(i => Sample {
+    stamp: packets[i].stamp,
+    end: packets[i].end,
+    is_lost: not has_bit(report.arrived, i),
+  })
+}
+
 fn samples_of(packets: [Packet], report: Report) -> List<Sample> {
+  claim result == as_reported(packets, report)
+
   List.filled_by(packets.size, i => Sample {
     stamp: packets[i].stamp,
     end: packets[i].end,

@@ -3,6 +3,17 @@
 import ./fold { Sample }
 import ./rhythm { Rhythm }
 
+// A rhythm is judged on its last eight cycles, or 256 airtimes if that's longer.
+pub spec fn passes(rhythm: Rhythm, history: [Sample], airtime: Int, is_in_use: Bool) -> Bool {
+  explains(rhythm, latest(history, max(8 * rhythm.period, 256 * airtime)), airtime, is_in_use)
+}
+
+// The samples that lie in the history's last `span`.
+pub spec fn latest(history: [Sample], span: Int) -> [Sample] {
+  last = history.last() else return []
+  history.filter(sample => sample.stamp >= last.end - span)
+}
+
 // A rhythm that's already in use has to account for only a quarter of the losses, and not half.
 pub spec fn explains(rhythm: Rhythm, samples: [Sample], airtime: Int, is_in_use: Bool) -> Bool {
   sent_across = samples.count(sample => is_across(rhythm, sample))
