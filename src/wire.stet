@@ -1,5 +1,6 @@
 // The protocol's datagrams. PROTOCOL.md has their layout.
 import cursor { Cursor }
+import ./layout
 import ./link { Airtime, Cargo, Packet, max_round_size }
 import ./rhythm { Rhythm }
 import ./transfer { Progress, Report }
@@ -42,6 +43,8 @@ pub data Message { token: Token, body: Body }
 data Malformed {}
 
 pub fn encode(message: Message) -> List<u8> {
+  claim result == layout.of_message(message)
+
   var out = copy magic.bytes
   out.put_be64(message.token.0)
   out.put_be64(message.token.1)
@@ -76,31 +79,77 @@ pub fn encode(message: Message) -> List<u8> {
 
 // Returns none unless the whole datagram is one message.
 pub fn decode(datagram: [u8]) -> Message? {
-  var input = cursor.new(try datagram.strip_prefix(magic))
+  claim if result is some(found) { datagram == layout.of_message(found) }
+  claim every sent: Message {
+    if datagram == layout.of_message(sent) { result == sent }
+  }
+
+  var input = cursor.new(datagram)
   message = read_message(edit input) catch _ { return none }
   if input.is_at_end() { message } else { none }
 }
 
+// Each reader claims that it reads only its part's layout, and that it always reads that.
 fn read_message(edit input: Cursor) -> Message {
-  token = (input.be64(), input.be64())
-  body: Body = match input.u8() {
+  claim if succeeds { old input.rest == layout.of_message(result) + input.rest }
+  claim every sent: Message {
+    if old input.rest == layout.of_message(sent) {
+      succeeds and result == sent and input.rest.is_empty()
+    }
+  }
+
+  if input.bytes(magic.size) != magic.bytes { fail Malformed {} }
+  token = (read_field(edit input), read_field(edit input))
+  Message { token, body: read_body(edit input) }
+}
+
+fn read_body(edit input: Cursor) -> Body {
+  claim if succeeds { old input.rest == layout.of_body(result) + input.rest }
+  claim every sent: Body {
+    if old input.rest == layout.of_body(sent) {
+      succeeds and result == sent and input.rest.is_empty()
+    }
+  }
+
+  match input.u8() {
     'Q' => :request(read_request(edit input))
     'O' => :offer(read_number(edit input))
-    'R' => :report(Report { round: read_number(edit input), arrived: input.be64() })
+    'R' => :report(Report { round: read_number(edit input), arrived: read_field(edit input) })
     'D' => :delivery(read_delivery(edit input))
     'E' => :round_end(read_progress(edit input))
     'X' => :refusal(read_refusal(edit input))
     else => fail Malformed {}
   }
-
-  Message { token, body }
 }
 
 fn put_number(edit out: List<u8>, number: Size) { out.put_be64(u64(number)) }
 
-fn read_number(edit input: Cursor) -> Size { Size.of(input.be64()) else fail Malformed {} }
+fn read_field(edit input: Cursor) -> u64 {
+  claim if succeeds { old input.rest == layout.field(result) + input.rest }
+  claim every sent: u64 {
+    if (old input.rest).starts_with(layout.field(sent)) { succeeds and result == sent }
+  }
+
+  input.be64()
+}
+
+fn read_number(edit input: Cursor) -> Size {
+  claim if succeeds { old input.rest == layout.field(result) + input.rest }
+  claim every sent: Size {
+    if (old input.rest).starts_with(layout.field(sent)) { succeeds and result == sent }
+  }
+
+  Size.of(read_field(edit input)) else fail Malformed {}
+}
 
 fn read_request(edit input: Cursor) -> Request {
+  claim if succeeds { old input.rest == layout.of_request(result) + input.rest }
+  claim every sent: Request {
+    if old input.rest == layout.of_request(sent) {
+      succeeds and result == sent and input.rest.is_empty()
+    }
+  }
+
   airtime = Airtime.of(read_number(edit input)) else fail Malformed {}
   name = input.bytes(input.remaining()).utf8() else fail Malformed {}
   Request { airtime, name }
@@ -123,6 +172,13 @@ fn put_delivery(edit out: List<u8>, delivery: Delivery) {
 }
 
 fn read_delivery(edit input: Cursor) -> Delivery {
+  claim if succeeds { old input.rest == layout.of_delivery(result) + input.rest }
+  claim every sent: Delivery {
+    if old input.rest == layout.of_delivery(sent) {
+      succeeds and result == sent and input.rest.is_empty()
+    }
+  }
+
   round = read_number(edit input)
   index = Index.of(input.u8()) else fail Malformed {}
   stamp = read_number(edit input)
@@ -150,6 +206,13 @@ fn put_progress(edit out: List<u8>, progress: Progress) {
 }
 
 fn read_progress(edit input: Cursor) -> Progress {
+  claim if succeeds { old input.rest == layout.of_progress(result) + input.rest }
+  claim every sent: Progress {
+    if old input.rest == layout.of_progress(sent) {
+      succeeds and result == sent and input.rest.is_empty()
+    }
+  }
+
   Progress {
     round: read_number(edit input),
     clock: read_number(edit input),
@@ -160,6 +223,13 @@ fn read_progress(edit input: Cursor) -> Progress {
 }
 
 fn read_rhythm(edit input: Cursor) -> Rhythm {
+  claim if succeeds { old input.rest == layout.of_rhythm(result) + input.rest }
+  claim every sent: Rhythm {
+    if old input.rest == layout.of_rhythm(sent) {
+      succeeds and result == sent and input.rest.is_empty()
+    }
+  }
+
   period = read_number(edit input)
   start = read_number(edit input)
   length = read_number(edit input)

@@ -1,0 +1,60 @@
+// PROTOCOL.md's table of datagrams, for claims to use. wire is proved to write and read just these.
+import ./link { Cargo }
+import ./rhythm { Rhythm }
+import ./transfer { Progress }
+import ./wire { Body, Delivery, Message, Refusal, Request }
+
+pub spec fn of_message(message: Message) -> [u8] {
+  "RB".bytes + field(message.token.0) + field(message.token.1) + of_body(message.body)
+}
+
+pub spec fn field(number: Int) -> [u8] { big_endian_bytes(number, 8) }
+
+pub spec fn of_body(body: Body) -> [u8] {
+  match body {
+    :request(request) => "Q".bytes + of_request(request)
+    :offer(file_size) => "O".bytes + field(file_size)
+    :report(report) => "R".bytes + field(report.round) + field(report.arrived)
+    :delivery(delivery) => "D".bytes + of_delivery(delivery)
+    :round_end(progress) => "E".bytes + of_progress(progress)
+    :refusal(refusal) => "X".bytes + [code_of(refusal)]
+  }
+}
+
+pub spec fn of_request(request: Request) -> [u8] { field(request.airtime) + request.name.bytes }
+
+pub spec fn of_delivery(delivery: Delivery) -> [u8] {
+  field(delivery.round)
+    + [u8(delivery.index)]
+    + field(delivery.packet.stamp)
+    + field(delivery.packet.end)
+    + of_cargo(delivery.packet.cargo)
+    + delivery.bytes
+}
+
+spec fn of_cargo(cargo: Cargo) -> [u8] {
+  if cargo is :block(block) { "B".bytes + field(block) } else { "P".bytes }
+}
+
+pub spec fn of_progress(progress: Progress) -> [u8] {
+  field(progress.round)
+    + field(progress.clock)
+    + field(progress.blocks_sent)
+    + field(progress.probes_sent)
+    + if progress.rhythm is some(rhythm) { of_rhythm(rhythm) } else { [] }
+}
+
+pub spec fn of_rhythm(rhythm: Rhythm) -> [u8] {
+  field(rhythm.period) + field(rhythm.start) + field(rhythm.length)
+}
+
+pub spec fn code_of(refusal: Refusal) -> u8 {
+  match refusal {
+    :not_found => 1
+    :bad_name => 2
+    :read_failed => 3
+    :changed => 4
+    :unknown_token => 5
+    :busy => 6
+  }
+}
