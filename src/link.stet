@@ -9,7 +9,17 @@ pub const max_round_size = 64
 
 pub const block_size = 1024
 
-pub fn block_count(file_size: Size) -> Size { file_size.ceil_div(block_size) }
+pub fn block_count(file_size: Size) -> Size {
+  claim 1024 * (result - 1) < file_size <= 1024 * result
+
+  file_size.ceil_div(block_size)
+}
+
+// Block n is the 1,024 bytes from offset 1,024 × n, or the rest of the file.
+pub spec fn is_block_of(file: [u8], block: Size, bytes: [u8]) -> Bool {
+  from = 1024 * block
+  from < file.size and bytes == file[from..min(from + 1024, file.size)]
+}
 
 // Only a file's last block may be short.
 pub fn size_of_block(file_size: Size, block: Size) -> Size {

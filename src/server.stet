@@ -3,6 +3,7 @@ import addr { Endpoint }
 import net
 import shared_state
 import tasks
+import ./link
 import ./source
 import ./state { Offer, Shared, Step }
 import ./transfer { Report }
@@ -80,7 +81,25 @@ fn answer_report(root: Path, sender: Endpoint, token: Token, report: Report) -> 
   }
 }
 
+// Each packet of the plan is delivered under its own index, with its own block of `file`.
+spec fn delivers(bodies: [Body], step: Step, file: [u8]) -> Bool {
+  bodies.size == step.packets.size and every index, packet in step.packets {
+    bodies[index] is :delivery(sent)
+      and sent.round == step.progress.round
+      and sent.index == index
+      and sent.packet == packet
+      and match packet.cargo {
+        :block(block) => link.is_block_of(file, block, sent.bytes)
+        :probe => sent.bytes.is_empty()
+      }
+  }
+}
+
 fn deliveries(root: Path, step: Step) -> List<Body> {
+  claim every file: List<u8> {
+    if succeeds and step.source.holds(root, file) { delivers(result, step, file) }
+  }
+
   contents = step.source.read_blocks(root, step.packets.filter_map(packet => packet.block()))
   var bodies = List<Body>()
   for index, packet in step.packets {
