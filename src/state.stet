@@ -38,6 +38,8 @@ pub fn new() -> SharedState<State> { shared_state.new(State {}, State.visit_tabl
 
 // The oldest offer makes way for a new one, so that forged requests can't keep the table full.
 pub fn State.add_offer(edit self, token: Token, take offer: Offer) {
+  claim @offers.get(token) == offer and identical(@downloads, old @downloads)
+
   if @offers.size() >= max_offers and @offer_order.pop_front() is some(oldest) {
     @offers.remove(oldest)
   }
@@ -49,6 +51,21 @@ pub fn State.add_offer(edit self, token: Token, take offer: Offer) {
 // All that the server needs in order to answer a report.
 pub data Step { outcome: Outcome, source: Source, packets: List<Packet>, progress: Progress }
 
+spec fn State.offer_of(self, token: Token) -> Offer? {
+  if @downloads.get(token) is some(download) { download.offer } else { @offers.get(token) }
+}
+
+// Every download but `token`'s is as it was, unless it has been silent for a minute.
+spec fn State.spares_others(self, before: State, token: Token, now: MonotonicTime) -> Bool {
+  every other: Token {
+    if other != token
+        and before.downloads.get(other) is some(download)
+        and now - download.last_heard < 1m {
+      @downloads.get(other) == download
+    }
+  }
+}
+
 // A token counts only from the address that it was sent to. Otherwise its holder could forge a
 // report from someone else, and have the packets sent there.
 pub fn State.hear(
@@ -58,6 +75,38 @@ pub fn State.hear(
   report: Report,
   now: MonotonicTime,
 ) -> Step fails Refusal {
+  // A stranger is refused, just as if the token were false. Its owner is refused only at the start.
+  claim if (old self).offer_of(token) is some(offer) and offer.receiver == sender {
+    (succeeds and result.source == offer.source)
+      or (fails :busy and not (old @downloads).has(token))
+  } else {
+    fails :unknown_token
+  }
+
+  claim @spares_others(old self, token, now)
+
+  // The report goes to the token's own transfer, which begins by owing the whole file.
+  claim Transfer.hear.calls.size <= 1
+  claim before Transfer.hear(transfer, heard) {
+    heard == report and match (old @downloads).get(token) {
+      some(download) => transfer == download.transfer
+      none => (old @offers).get(token) is some(offer)
+        and transfer == Transfer(link.block_count(offer.source.stat.size), offer.airtime)
+    }
+  }
+
+  // The step is what that transfer planned, and it's kept until it's finished.
+  claim if succeeds {
+    any Transfer.hear(transfer, _) returned outcome {
+      result.outcome == outcome
+        and result.packets == transfer.packets
+        and result.progress == transfer.progress
+        and (outcome is :finished
+          or (@downloads.get(token)?.transfer == transfer
+            and @offer_of(token) == (old self).offer_of(token)))
+    }
+  }
+
   if not @downloads.has(token) { @start_download(sender, token, now) }
   edit download = @downloads.at_to_edit(token)
   if download.offer.receiver != sender { fail :unknown_token }
@@ -77,11 +126,18 @@ pub fn State.hear(
 
 fn State.start_download(edit self, sender: Endpoint, token: Token, now: MonotonicTime)
     fails Refusal {
+  claim @spares_others(old self, token, now)
+
   offer = @offers.get(token) else fail :unknown_token
   if offer.receiver != sender { fail :unknown_token }
 
   if not @has_room_for(sender) {
-    @downloads.retain((_, download) => now - download.last_heard < max_silence)
+    for held in @downloads.keys() {
+      invariant @spares_others(old self, token, now)
+
+      if now - @downloads.at(held).last_heard >= max_silence { @downloads.remove(held) }
+    }
+
     if not @has_room_for(sender) { fail :busy }
   }
 

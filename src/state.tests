@@ -66,3 +66,14 @@ test "a silent download is kept until its place is needed" {
   expect state.report(0, at("10.0.0.0:1"), 1) == :finished
   expect state.report(1, at("10.0.0.0:1"), 1) fails :unknown_token
 }
+
+test "a download loses its place only after a whole minute of silence" {
+  var state = State {}
+  (pilot, began) = (at("10.0.0.1:1"), Clock.monotonic())
+  first = Report { round: 0, arrived: 0 }
+  for number in 0..=64 { state.offer(number, pilot) }
+  for number in 0..64 { _ = state.hear(pilot, (0, u64(number)), first, began) }
+
+  expect state.hear(pilot, (0, 64), first, began + 1m - 1ms) fails :busy
+  expect state.hear(pilot, (0, 64), first, began + 1m).outcome == :next_round
+}
