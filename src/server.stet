@@ -3,6 +3,7 @@ import addr { Endpoint }
 import net
 import shared_state
 import tasks
+import ./layout
 import ./link
 import ./source
 import ./state { Offer, Shared, Step }
@@ -13,6 +14,10 @@ data Datagram { sender: net.Peer, bytes: List<u8> }
 
 // Serves until it's canceled, or the socket fails.
 pub fn serve(socket: net.Socket, root: Path) {
+  claim never uses Udp except [Udp.receive, Udp.reply]
+  claim never uses Udp.reply except [handle_datagram]
+  claim never uses files except [source.find, source.Source.read_blocks]
+
   with Shared = state.new() {
     tasks.workers<Datagram>(
       limits: tasks.request_limits,
@@ -32,6 +37,15 @@ fn next_datagram(socket: net.Socket) -> tasks.Next<Datagram> {
 }
 
 fn handle_datagram(socket: net.Socket, root: Path, datagram: Datagram) {
+  // A message is answered, and the answer goes out whole and in order, to its sender alone.
+  claim before answer(_, sender, message) {
+    datagram.bytes == layout.of_message(message) and datagram.sender.endpoint() == sender
+  }
+
+  claim answer.calls.size == if wire.decode(datagram.bytes) is none { 0 } else { 1 }
+  claim before Udp.reply(_, to, _) { identical(to, datagram.sender) }
+  claim every answer returned replies { has_sent(replies) }
+
   message = wire.decode(datagram.bytes) else return
   sender = datagram.sender.endpoint() else panic("a UDP sender has an address")
   replies = answer(root, sender, message) catch refusal {
@@ -39,10 +53,34 @@ fn handle_datagram(socket: net.Socket, root: Path, datagram: Datagram) {
   }
 
   // A reply that can't be sent is as good as lost, which the protocol recovers from.
-  for reply in replies { _ = Udp.reply(socket, datagram.sender, wire.encode(reply)) }
+  for i, reply in replies {
+    invariant has_sent(replies[..i])
+
+    _ = Udp.reply(socket, datagram.sender, wire.encode(reply))
+  }
+}
+
+spec fn has_sent(messages: [Message]) -> Bool {
+  Udp.reply.calls.size == messages.size
+    and every i, message in messages { Udp.reply.calls[i].args.bytes == layout.of_message(message) }
 }
 
 fn answer(root: Path, sender: Endpoint, message: Message) -> List<Message> {
+  claim before answer_report(_, from, token, report) {
+    from == sender and message == Message { token, body: :report(report) }
+  }
+
+  claim if succeeds and message.body is :report(_) {
+    any answer_report returned bodies {
+      result == bodies.map(body => Message { token: message.token, body })
+    }
+  }
+
+  // Anything else may have a forged sender, so it gets one offer at most.
+  claim if succeeds and message.body is not :report(_) {
+    result.size <= 1 and every reply in result { reply.body is :offer(_) }
+  }
+
   match message.body {
     :request(request) => [make_offer(root, sender, request)]
     :report(report) => {
@@ -56,6 +94,17 @@ fn answer(root: Path, sender: Endpoint, message: Message) -> List<Message> {
 }
 
 fn make_offer(root: Path, receiver: Endpoint, request: Request) -> Message {
+  claim if succeeds {
+    any state.State.add_offer(_, token, kept) returned _ {
+      kept.receiver == receiver
+        and kept.source.name == request.name
+        and kept.airtime == request.airtime
+        and result.token == token
+        and result.body is :offer(size)
+        and size == kept.source.stat.size
+    }
+  }
+
   offer = Offer { receiver, source: source.find(root, request.name), airtime: request.airtime }
   token: Token = (random_u64(), random_u64())
   shared_state.change(Shared, (state, _) => state.add_offer(token, offer))
@@ -65,6 +114,14 @@ fn make_offer(root: Path, receiver: Endpoint, request: Request) -> Message {
 fn random_u64() -> u64 { Random.bytes(8).be64(0) else panic("eight bytes make a u64") }
 
 fn answer_report(root: Path, sender: Endpoint, token: Token, report: Report) -> List<Body> {
+  claim before state.State.hear(_, from, named, heard, _) {
+    (from, named, heard) == (sender, token, report)
+  }
+
+  claim if succeeds {
+    any state.State.hear returned step { carries_out(result, step, root) }
+  }
+
   now = Clock.monotonic()
   step = shared_state.change(Shared, (state, _) => state.hear(sender, token, report, now))
   match step.outcome {
@@ -78,6 +135,18 @@ fn answer_report(root: Path, sender: Endpoint, token: Token, report: Report) -> 
       Log.line("sent {step.source.name} to {sender}: {step.progress}")
       []
     }
+  }
+}
+
+// A new round is its deliveries, and then an end that has the rhythm which they were planned
+// around.
+spec fn carries_out(bodies: [Body], step: Step, root: Path) -> Bool {
+  match step.outcome {
+    :next_round => bodies.last() == :round_end(step.progress) and every file: List<u8> {
+      if step.source.holds(root, file) { delivers(bodies[..bodies.size - 1], step, file) }
+    }
+    :repeated => bodies == [:round_end(step.progress)]
+    :stale | :finished => bodies.is_empty()
   }
 }
 

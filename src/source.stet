@@ -7,6 +7,9 @@ import ./wire { Refusal }
 pub data Source { name: Text, stat: io.Stat }
 
 pub fn find(root: Path, name: Str) -> Source fails Refusal {
+  claim never uses files except [io.stat]
+  claim before io.stat(path) { identical(root.inside(name), some(path)) }
+
   path = root.inside(name) else fail :bad_name
   found = io.stat(path) catch e { fail refusal_for(e) }
   stat = found else fail :not_found
@@ -27,7 +30,8 @@ spec fn has_blocks_of(file: [u8], blocks: [Size], contents: Map<Size, List<u8>>)
 
 // The file is opened anew each time, so that a silent receiver holds nothing open.
 pub fn Source.read_blocks(self, root: Path, blocks: [Size]) -> Map<Size, List<u8>> fails Refusal {
-  claim never uses files except [files.read]
+  claim never uses files except [io.open, io.File.read_exact, io.File.stat]
+  claim before io.open(path) { identical(root.inside(@name), some(path)) }
   claim every file: List<u8> {
     if succeeds and @holds(root, file) { has_blocks_of(file, blocks, result) }
   }
