@@ -3,7 +3,7 @@ import io
 import net
 import tasks
 import ./antenna { Antenna }
-import ./inbox { Inbox }
+import ./inbox { Inbox, is_from }
 import ./rhythm { Rhythm }
 import ./transfer { Progress, Report }
 import ./wire { Message, Refusal, Request, Token }
@@ -24,30 +24,79 @@ pub FetchError is Shown {
   }
 }
 
+// Each block that has come under this token is that block of `file`.
+spec fn has_heard_only(token: Token, file: [u8]) -> Bool {
+  every wire.decode returned heard {
+    if heard is some(reply) and reply.token == token and reply.body is :delivery(delivery) {
+      is_from(file, delivery)
+    }
+  }
+}
+
 // Saves the file at `out`, which is left as it was unless the whole file arrives.
 pub fn download(socket: net.Socket, request: Request, take antenna: Antenna, out: Path) {
+  claim never uses files except [io.save_with]
+  claim before io.save_with(path, _, _) { identical(path, out) }
+  claim before receive_file(_, token, size, _, _) {
+    last ask_for_offer returned offer and offer == (token, size)
+  }
+
+  claim if io.save_with returned _ { receive_file.calls.size == 1 and receive_file never failed }
+
   (token, file_size) = ask_for_offer(socket, request)
-  var inbox = Inbox(file_size, antenna)
   var report = Report { round: 0, arrived: 0 }, progress = Progress {}
-  var announced: Rhythm? = none
   io.save_with(out, save => {
-    while not inbox.is_complete() {
-      var bytes = List<u8>()
-      progress = receive_round(socket, token, report, edit inbox, edit bytes)
-      report = inbox.end_round()
-      save(bytes)
-      if is_news(announced, progress.rhythm) {
-        announced = progress.rhythm
-        seconds = (progress.clock * 1us).float_seconds()
-        Console.line("at {seconds.to_fixed(1)}s: {progress.finding()}")
-      }
-    }
+    (report, progress) = receive_file(socket, token, file_size, antenna, save)
   })
 
   // The file is safe by now, even if this is lost.
   _ = Udp.write(socket, wire.encode(Message { token, body: :report(report) }))
   Console.line("saved {file_size} bytes: {progress}")
 }
+
+// Passes the file to `save`. Returns the last report, which isn't yet sent, and how things stood.
+fn receive_file(
+  socket: net.Socket,
+  token: Token,
+  file_size: Size,
+  take antenna: Antenna,
+  save: fn([u8]) fails io.Error,
+) -> (Report, Progress) {
+  claim every file: List<u8> {
+    if succeeds and file.size == file_size and has_heard_only(token, file) { saved_bytes() == file }
+  }
+
+  var inbox = Inbox(file_size, antenna)
+  var report = Report { round: 0, arrived: 0 }, progress = Progress {}
+  var announced: Rhythm? = none
+  while not inbox.is_complete() {
+    invariant every file: List<u8> {
+      if file.size == file_size and has_heard_only(token, file) {
+        inbox.is_for(file) and saved_bytes() == file[..inbox.position()]
+      }
+    }
+
+    var bytes = List<u8>()
+    progress = receive_round(socket, token, report, edit inbox, edit bytes)
+    report = inbox.end_round()
+    _ = add_to_file(bytes, save)
+    if is_news(announced, progress.rhythm) {
+      announced = progress.rhythm
+      seconds = (progress.clock * 1us).float_seconds()
+      Console.line("at {seconds.to_fixed(1)}s: {progress.finding()}")
+    }
+  }
+
+  (report, progress)
+}
+
+// A claim can't name the calls of `save`, so they all go through here.
+fn add_to_file(bytes: [u8], save: fn([u8]) fails io.Error) -> ProofOnly<List<u8>> {
+  save(bytes)
+  proof_only(bytes)
+}
+
+spec fn saved_bytes() -> [u8] { add_to_file.calls.flat_map(call => call.result else []) }
 
 // The estimate moves a little in every round, so a new period is only news if it differs by 2%.
 fn is_news(announced: Rhythm?, latest: Rhythm?) -> Bool {
@@ -59,6 +108,10 @@ fn is_news(announced: Rhythm?, latest: Rhythm?) -> Bool {
 }
 
 fn ask_for_offer(socket: net.Socket, request: Request) -> (Token, Size) {
+  claim if succeeds {
+    last wire.decode returned heard and heard == Message { token: result.0, body: :offer(result.1) }
+  }
+
   exchange(socket, Message { token: wire.no_token, body: :request(request) }, reply => {
     if reply.body is :offer(file_size) { (reply.token, file_size) } else { none }
   })
@@ -72,6 +125,14 @@ fn receive_round(
   edit inbox: Inbox,
   edit bytes: List<u8>,
 ) -> Progress {
+  claim every file: List<u8> {
+    if (old inbox).is_for(file) and has_heard_only(token, file) {
+      inbox.is_for(file)
+        and (old inbox).position() <= inbox.position()
+        and bytes == old bytes + file[(old inbox).position()..inbox.position()]
+    }
+  }
+
   exchange(socket, Message { token, body: :report(report) }, reply => {
     if reply.token != token { return none }
     match reply.body {
