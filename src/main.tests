@@ -1,8 +1,8 @@
 // These tests run the real main on a simulated network and disk.
 import random
 import server/scenarios {
-  becomes_true, checkpoint, read_file_bytes, start_command, udp_listen_at, kill, CommandResult,
-  run_command, send_sigterm, udp_connect_to, write_bytes, write_file,
+  becomes_true, checkpoint, main_host, read_file_bytes, start_command, udp_listen_at, kill,
+  CommandResult, run_command, send_sigterm, udp_connect_to, write_bytes, write_file,
 }
 import ./link { Packet }
 import ./transfer { Progress, Report }
@@ -126,6 +126,15 @@ test "a file that changes during a download is refused" {
     _ = report(token, 0, 0)
     write_file("maps/ridge", "x".repeat(each(1, map_size)))
     expect report(token, 1, 0b001) == [:refusal(:changed)]
+  })
+}
+
+test "a file that's removed during a download is refused" {
+  with_server(() => {
+    token = request("ridge")[0].token
+    _ = report(token, 0, 0)
+    main_host().edit_disk(disk => { _ = disk.files.swap_remove("maps/ridge") })
+    expect report(token, 1, 0b001) == [:refusal(:not_found)]
   })
 }
 
@@ -296,5 +305,45 @@ test "a download that fails partway saves nothing" {
     })
 
     expect exit_code == 1 and read_file_bytes("copy") is none
+  })
+}
+
+test "a kill, a power cut or a failing disk leaves the old file or the whole new one" {
+  with_server(() => {
+    write_file("copy", "old")
+    var exit_code = 0
+    simulate(() => {
+      exit_code = run_command("{fetch_from} ridge --out copy").exit_code
+    })
+
+    saved = read_file_bytes("copy")
+    expect saved == contents(map_size) or (exit_code != 0 and saved == "old".bytes)
+  })
+}
+
+test "the receiver takes no block, end of round or refusal without its own token" {
+  with_server(() => {
+    udp_listen_at("server", 9000)
+    receiver = start_command("fetch --from 127.0.0.1:9000 ridge --out copy")
+    expect bodies(send_bytes("server", [])) == [:request(Request { airtime: 1000, name: "ridge" })]
+
+    token: Token = (7, 7)
+    expect bodies(send("server", token, :offer(4))) == [:report(Report { round: 0, arrived: 0 })]
+
+    packet = Packet { stamp: 0, end: 1000, cargo: :block(0) }
+    real = Delivery { round: 1, index: 0, packet, bytes: "real".bytes }
+    end = Body.round_end(Progress { round: 1, clock: 1000, blocks_sent: 1 })
+    guess: Token = each(no_token, (7, 8), (8, 7))
+    for forged in [
+      Body.delivery(Delivery { ..real, bytes: "fake".bytes }),
+      end,
+      :refusal(:changed),
+    ] {
+      expect send("server", guess, forged).is_empty()
+    }
+
+    expect send("server", token, :delivery(real)).is_empty()
+    expect bodies(send("server", token, end)) == [:report(Report { round: 1, arrived: 1 })]
+    expect receiver.wait_for_exit(1s) == 0 and read_file_bytes("copy") == "real".bytes
   })
 }
