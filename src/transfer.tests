@@ -251,3 +251,31 @@ test "whatever was reported before, a download finishes once the link is clear" 
 
   expect received.size == 600 and transfer.backlog.is_empty()
 }
+
+// No real link need behave like this. The period is in eighths of an airtime, so it may be far
+// below the range that's searched, and the blockage is in 256ths of it.
+data OddLink { eighths: u8, blocked: u8, loses_blocks: Bool, loses_probes: Bool }
+
+fn OddLink.loses(self, packet: Packet, airtime: Airtime) -> Bool {
+  period = (1 + Int(@eighths)) * airtime / 8
+  packet.stamp % period * 256 < period * @blocked
+    or if packet.cargo is :probe { @loses_probes } else { @loses_blocks }
+}
+
+// The proofs are about calls that return. A report that made `hear` panic would do so each time
+// that it was repeated, and no block would be sent again.
+test "every report gets a next round, however odd the link" (
+  airtime: Airtime,
+  links: [OddLink; 3],
+) {
+  set_time_limit(120s)
+  var transfer = Transfer(1 << 40, airtime)
+  for round in 0..18 {
+    var arrived = u64(0)
+    for i, packet in transfer.packets {
+      if not links[round / 6].loses(packet, airtime) { arrived |= u64(1) << i }
+    }
+
+    expect transfer.hear(Report { round, arrived }) == :next_round
+  }
+}
