@@ -28,10 +28,13 @@ test "any round has its first blocks in order, and one packet on the link at a t
   sent = packets.filter_map(packet => packet.block())
   expect not sent.is_empty() and sent == blocks[..sent.size]
 
-  var clock = Int(now)
+  var clock = Int(now), probes_in_pause = 0
   for packet in packets {
     expect clock <= packet.stamp < packet.end
-    expect packet.cargo is :probe or packet.end - packet.stamp == airtime
+    is_probe = packet.cargo is :probe
+    expect packet.end - packet.stamp == if is_probe { (airtime + 19) / 20 } else { airtime }
+    probes_in_pause = if is_probe { probes_in_pause + 1 } else { 0 }
+    expect probes_in_pause <= 8
     clock = packet.end
   }
 }

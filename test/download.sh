@@ -4,6 +4,7 @@ set -e
 
 mkdir maps saved
 head -c 50000000 /dev/urandom > maps/large
+head -c 12000000 /dev/urandom > maps/medium
 head -c 1000000 /dev/urandom > maps/small
 echo private > secret
 ln -s ../secret maps/link
@@ -32,6 +33,15 @@ for receiver in $receivers; do wait "$receiver"; done
 for period in $(seq 21 60); do
   cmp "small$period" maps/small
   grep -q "^saved .* in every $period\.[0-9]*ms$" "small$period.log"
+done
+
+echo "Slow rotors, up to the longest period, are still reported within 1% after ten cycles or more."
+for period in 257 512 778 1024; do
+  "$PROGRAM" fetch medium $from --out medium --airtime 100us --period "${period}00us" \
+    --blockage "${period}0us" > medium.log
+  cmp medium maps/medium
+  sed -n 's/^saved .* in every \([0-9.]*\)ms$/\1/p' medium.log |
+    awk -v n="$period" '$1 >= n * 0.099 && $1 <= n * 0.101 { ok = 1 } END { exit !ok }'
 done
 
 echo "A link can't lead out of the folder."
