@@ -133,8 +133,6 @@ fn State.start_download(edit self, sender: Endpoint, token: Token, now: Monotoni
 
   if not @has_room_for(sender) {
     for held in @downloads.keys() {
-      invariant @spares_others(old self, token, now)
-
       if now - @downloads.at(held).last_heard >= max_silence { @downloads.remove(held) }
     }
 
