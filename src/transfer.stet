@@ -72,6 +72,8 @@ pub type Transfer {
 
 pub fn Transfer.new(block_count: Size, airtime: Airtime) -> Transfer {
   claim every block: Size { result.backlog.owes(block) == (block < block_count) }
+  claim result.airtime == airtime and result.progress == Progress {}
+  claim result.packets.is_empty() and result.tracker.history.is_empty()
 
   Transfer { airtime, backlog: Backlog(block_count), tracker: Tracker(airtime) }
 }
@@ -118,6 +120,11 @@ pub fn Transfer.hear(edit self, report: Report) -> Outcome {
   } else {
     @progress == old @progress
   }
+
+  // A report on another round changes nothing, and none changes the airtime.
+  claim (result is :repeated) == (report.round + 1 == old @progress.round)
+  claim if result is :repeated | :stale { self == old self }
+  claim @airtime == old @airtime
 
   // The history is just what the reports said of the last 8,192 airtimes, and a rhythm is used only
   // if it explains that well enough.
