@@ -45,6 +45,7 @@ fn handle_datagram(socket: net.Socket, root: Path, datagram: Datagram) {
   claim answer.calls.size == if wire.decode(datagram.bytes) is none { 0 } else { 1 }
   claim before Udp.reply(_, to, _) { identical(to, datagram.sender) }
   claim every answer returned replies { has_sent(replies) }
+  claim if answer failed _ { Udp.reply.calls.size <= 1 }
 
   message = wire.decode(datagram.bytes) else return
   sender = datagram.sender.endpoint() else panic("a UDP sender has an address")
@@ -66,6 +67,7 @@ spec fn has_sent(messages: [Message]) -> Bool {
 }
 
 fn answer(root: Path, sender: Endpoint, message: Message) -> List<Message> {
+  claim before make_offer(_, from, request) { from == sender and message.body == :request(request) }
   claim before answer_report(_, from, token, report) {
     from == sender and message == Message { token, body: :report(report) }
   }
@@ -138,8 +140,7 @@ fn answer_report(root: Path, sender: Endpoint, token: Token, report: Report) -> 
   }
 }
 
-// A new round is its deliveries, and then an end that has the rhythm which they were planned
-// around.
+// A new round is its deliveries, and then an end with the rhythm that they were planned around.
 spec fn carries_out(bodies: [Body], step: Step, root: Path) -> Bool {
   match step.outcome {
     :next_round => bodies.last() == :round_end(step.progress) and every file: List<u8> {
