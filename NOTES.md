@@ -20,6 +20,7 @@
 
 ## Other rules that a user would notice
 - Finding a period takes about six cycles, and at least 256 packets.
+- The server remembers what became of the last 8,192 airtimes' packets.
 - A rhythm is judged on its last eight cycles, or 256 airtimes if that's longer. It explains the
   losses well enough if three quarters of the packets across its blockages were lost, its gaps did
   better, it makes the history e^25 times likelier than random loss does, and it accounts for half

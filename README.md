@@ -60,25 +60,56 @@ The server sends rounds of up to 64 time-stamped packets, and the receiver repor
 is **fetch**, **inbox** and **antenna**.
 
 ## What's proved
-These hold of the rounds that the server plans, whatever a receiver reports:
+**The plan** (`Transfer.hear`), whatever a receiver reports:
 
 - No packet but a probe overlaps any blockage of the current rhythm, which is also the rhythm that the
   round reports.
-- A block is owed until a report says that a packet with that block arrived. A download finishes only
-  when nothing is owed, and until then every round has the first block that is, with or without a
-  rhythm.
-- With no rhythm, a round's blocks go back to back, with no probes.
+- A block is owed until a report on its round has the bit for its packet. A download finishes only
+  when nothing is owed.
+- Until then, each round has the lowest blocks that are owed, in order. It leaves some for later only
+  if it's full, which is 64 blocks, or with a rhythm at least 56 packets, probes included.
+- Packets go one at a time, none starts before the clock, and the clock stops at the end of the last.
+- With no rhythm, a round's blocks go back to back, with no probes. With one, a block is on the link
+  whenever one could start and keep its margin from the blockages, so no gap is skipped.
+- A rhythm is used only if it explains the reported losses well enough. The server checks that on
+  every report, and the check is proved to be the rule in NOTES.md, which src/well_enough.stet states
+  apart from the code. Its likelihood is a formula in floats, whose accuracy is only tested.
 
-The proofs cover calls that return. A panic would drop that one report, and change nothing.
+**From the plan to the network** (server, state, source and wire):
+
+- Unless it refuses the report, the server sends exactly the round's packets, in order, and then its
+  end. Each block has the right bytes of the file, if the file has the offered size and doesn't change
+  while it's read. After reading, the server checks that its size, time and identity are as offered.
+- Messages are written as PROTOCOL.md lays them out (src/layout.stet). Each reads back as itself, and
+  no other bytes read as it.
+- Replies go only to a datagram's sender, and anything but a report gets at most one. A report is
+  refused unless it comes from the address that its token was offered to. No request or report changes
+  another download, except to forget one that has been silent for a minute.
+
+**From the network to the disk** (fetch and inbox):
+
+- If the offer has a file's size, and the blocks that come with its token are that file's, then a
+  fetch that succeeds saves exactly that file, however datagrams are lost, doubled or reordered.
+- The inbox marks a block as arrived just when it keeps it.
+
+**Where the proofs stop.** They cover calls that return. A panic would drop that report and change
+nothing, so the download would stall if its repeats panicked too. They don't say that a rhythm is ever
+found, that a fair request is accepted, or that a fetch ends. Each end is proved by itself, and nothing
+detects a block that was altered on the way, apart from UDP's checksum. The receiver's proof ends where
+it hands the bytes to Stet's `io.save_with`.
 
 ## What's only checked or tested
-That a rhythm explains the losses well enough is checked on every report, before it's used. The
-statistics in that check are only tested. So are:
+Keeping requests inside the folder is checked at run time, by `Path.inside` and the limits in
+package.stet. It's proved that every file that the server opens goes through the first.
 
-- finding the true rhythm and not a multiple or a part of it, following it, dropping it, and seeing
-  none in random losses
-- putting a probe across every blockage
-- turning a plan into datagrams, and reading a report's bits, which a second receiver in
-  test/protocol.py checks
-- saving exactly the server's file or nothing, despite lost, doubled and reordered datagrams
-- keeping requests inside the folder, tying a download to its address, and each host's quota
+These are only tested:
+
+- finding the true rhythm and not a multiple or a part of it, following it, dropping it promptly, and
+  seeing none in random losses
+- putting a probe across every blockage, the probes' size, and the totals that a round reports
+- that fair requests are served, that no link makes a report panic, and that the receiver sends its
+  reports and repeats them
+- leaving the old file as it was when a fetch fails, is killed or loses power
+- each host's quota, and how long an offer lasts
+
+test/protocol.py is a second receiver, written from PROTOCOL.md, which checks the built server's rounds.
