@@ -1,9 +1,11 @@
 // These tests run the real main on a simulated network and disk.
+import file_details
 import random
 import server/scenarios {
   becomes_true, checkpoint, main_host, read_file_bytes, start_command, udp_listen_at, kill,
   CommandResult, run_command, send_sigterm, udp_connect_to, write_bytes, write_file,
 }
+import system
 import ./link { Packet }
 import ./transfer { Progress, Report }
 import ./wire { Body, Delivery, Message, Request, Token, no_token }
@@ -125,6 +127,23 @@ test "a file that changes during a download is refused" {
     token = request("ridge")[0].token
     _ = report(token, 0, 0)
     write_file("maps/ridge", "x".repeat(each(1, map_size)))
+    expect report(token, 1, 0b001) == [:refusal(:changed)]
+  })
+}
+
+// Gives the map the time of last change that every edition has, as `cp -p` or tar would.
+fn backdate_map() {
+  time = system.FileTime { seconds: 1_767_225_600, subsecond_nanos: 0 }
+  file_details.set_times("maps/ridge", time, time)
+}
+
+test "a file that's overwritten during a download is refused, though its size and time are kept" {
+  with_server(() => {
+    backdate_map()
+    token = request("ridge")[0].token
+    _ = report(token, 0, 0)
+    write_file("maps/ridge", "x".repeat(map_size))
+    backdate_map()
     expect report(token, 1, 0b001) == [:refusal(:changed)]
   })
 }
