@@ -1,9 +1,10 @@
 // These tests run the real main on a simulated network and disk.
 import file_details
+import io
 import random
 import server/scenarios {
   becomes_true, checkpoint, main_host, read_file_bytes, start_command, udp_listen_at, kill,
-  CommandResult, run_command, send_sigterm, udp_connect_to, write_bytes, write_file,
+  CommandResult, remove_file, run_command, send_sigterm, udp_connect_to, write_bytes, write_file,
 }
 import system
 import ./link { Packet }
@@ -324,6 +325,48 @@ test "a download that fails partway saves nothing" {
     })
 
     expect exit_code == 1 and read_file_bytes("copy") is none
+  })
+}
+
+type Update = overwrite | remove_and_create | rename_over
+
+fn update_map(update: Update, edition: [u8]) {
+  match update {
+    :overwrite => write_file("maps/ridge", edition)
+    :remove_and_create => {
+      remove_file("maps/ridge")
+      write_file("maps/ridge", edition)
+    }
+    :rename_over => {
+      write_file("maps/next", edition)
+      io.rename("maps/next", "maps/ridge")
+    }
+  }
+}
+
+test "however and whenever a file is updated, one whole edition is saved, or nothing" {
+  (update, keeps_time, moment) = (each(Update.all), each(false, true), each(0..10))
+  next_edition = contents(map_size).reversed()
+  with_server(() => {
+    backdate_map()
+    var count = 0
+    second_block_lost: [Mishap] = [:delivered, :delivered, :delivered, :delivered, :lost]
+    exit_code = fetch_through_relay(second_block_lost, _ => {
+      if count == moment {
+        update_map(update, next_edition)
+        if keeps_time { backdate_map() }
+      }
+
+      count += 1
+    })
+
+    saved = read_file_bytes("copy")
+    expect count > moment
+    expect if exit_code == 0 {
+      saved == contents(map_size) or saved == next_edition
+    } else {
+      saved is none
+    }
   })
 }
 
