@@ -34,7 +34,8 @@
   up to eight probes, and each takes a twentieth of an airtime. One of them is across the blockage,
   however brief that is.
 - Each download starts with no rhythm. The server saves nothing, so a restart ends its downloads.
-- A download is refused from the moment that its file's size, time or identity changes.
+- A download is refused from the moment that its file is written to or replaced, even if its size and
+  date are kept. Changing its permissions or its hard links counts too.
 - The server holds 512 downloads, of which one host (or IPv6 /64) may have 64. When a new one finds
   no room, those that have been silent for a minute are forgotten. An offer lasts until 16,384 newer
   ones are waiting.

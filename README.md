@@ -79,7 +79,7 @@ is **fetch**, **inbox** and **antenna**.
 
 - Unless it refuses the report, the server sends exactly the round's packets, in order, and then its
   end. Each block has the right bytes of the file, if the file has the offered size and doesn't change
-  while it's read. After reading, the server checks that its size, time and identity are as offered.
+  while it's read. After reading, the server checks that its size, times and identity are as offered.
 - Messages are written as PROTOCOL.md lays them out (src/layout.stet). Each reads back as itself, and
   no other bytes read as it.
 - Replies go only to a datagram's sender, and anything but a report gets at most one. A report is

@@ -103,14 +103,14 @@ fn make_offer(root: Path, receiver: Endpoint, request: Request) -> Message {
         and kept.airtime == request.airtime
         and result.token == token
         and result.body is :offer(size)
-        and size == kept.source.stat.size
+        and size == kept.source.edition.size
     }
   }
 
   offer = Offer { receiver, source: source.find(root, request.name), airtime: request.airtime }
   token: Token = (random_u64(), random_u64())
   shared_state.change(Shared, (state, _) => state.add_offer(token, offer))
-  Message { token, body: :offer(offer.source.stat.size) }
+  Message { token, body: :offer(offer.source.edition.size) }
 }
 
 fn random_u64() -> u64 { Random.bytes(8).be64(0) else panic("eight bytes make a u64") }

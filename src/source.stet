@@ -1,25 +1,42 @@
 // The files that the server offers.
+import file_details
 import io
+import system { FileTime }
+import unix { Metadata }
 import ./link
 import ./wire { Refusal }
 
+// Tells one state of a file from another. `cp -p` and tar put back the time of modification, and a
+// new file may get a removed one's inode, but no program can put back the time of a status change.
+pub data Edition { size: Int, modified: FileTime, changed: FileTime, device: Int, inode: Int }
+
+fn edition_of(file: Metadata) -> Edition {
+  Edition {
+    size: file.size,
+    modified: file.modified,
+    changed: file.changed,
+    device: file.device,
+    inode: file.inode,
+  }
+}
+
 // A file in the served folder, as it was when it was offered.
-pub data Source { name: Text, stat: io.Stat }
+pub data Source { name: Text, edition: Edition }
 
 pub fn find(root: Path, name: Str) -> Source fails Refusal {
-  claim never uses files except [io.stat]
-  claim before io.stat(path) { identical(root.inside(name), some(path)) }
+  claim never uses files except [file_details.metadata]
+  claim before file_details.metadata(path, _) { identical(root.inside(name), some(path)) }
 
   path = root.inside(name) else fail :bad_name
-  found = io.stat(path) catch e { fail refusal_for(e) }
-  stat = found else fail :not_found
-  if stat.kind is not :file { fail :not_found }
-  Source { name, stat }
+  found = file_details.metadata(path, follow: true) catch e { fail refusal_for(e) }
+  file = found else fail :not_found
+  if file.kind is not :file { fail :not_found }
+  Source { name, edition: edition_of(file) }
 }
 
 // `file` has the size that was offered, and agrees with every read of this source so far.
 pub spec fn Source.holds(self, root: Path, file: [u8]) -> Bool {
-  file.size == @stat.size and root.inside(@name) is some(path) and io.holds(path.display(), file)
+  file.size == @edition.size and root.inside(@name) is some(path) and io.holds(path.display(), file)
 }
 
 spec fn has_blocks_of(file: [u8], blocks: [Size], contents: Map<Size, List<u8>>) -> Bool {
@@ -30,7 +47,7 @@ spec fn has_blocks_of(file: [u8], blocks: [Size], contents: Map<Size, List<u8>>)
 
 // The file is opened anew each time, so that a silent receiver holds nothing open.
 pub fn Source.read_blocks(self, root: Path, blocks: [Size]) -> Map<Size, List<u8>> fails Refusal {
-  claim never uses files except [io.open, io.File.read_exact, io.File.stat]
+  claim never uses files except [io.open, io.File.read_exact, file_details.metadata_of]
   claim before io.open(path) { identical(root.inside(@name), some(path)) }
   claim every file: List<u8> {
     if succeeds and @holds(root, file) { has_blocks_of(file, blocks, result) }
@@ -42,7 +59,7 @@ pub fn Source.read_blocks(self, root: Path, blocks: [Size]) -> Map<Size, List<u8
 
 fn Source.read_unchanged(self, path: Path, blocks: [Size]) -> Map<Size, List<u8>> {
   claim every held: List<u8> {
-    if succeeds and held.size == @stat.size and io.holds(path.display(), held) {
+    if succeeds and held.size == @edition.size and io.holds(path.display(), held) {
       has_blocks_of(held, blocks, result)
     }
   }
@@ -50,19 +67,19 @@ fn Source.read_unchanged(self, path: Path, blocks: [Size]) -> Map<Size, List<u8>
   // After each read, the file is seen to be still as it was offered.
   claim if succeeds {
     after io.File.read_exact returned _ {
-      any io.File.stat returned stat { stat == @stat }
+      any file_details.metadata_of returned found { edition_of(found) == @edition }
     }
   }
 
   file = io.open(path)
   var contents = Map<Size, List<u8>>()
   for block in blocks {
-    bytes = file.read_exact(block * link.block_size, link.size_of_block(@stat.size, block))
+    bytes = file.read_exact(block * link.block_size, link.size_of_block(@edition.size, block))
     contents[block] = bytes else fail file.error(:changed)
   }
 
   // This comes last, so that it also catches a change between two of the reads.
-  if file.stat() != @stat { fail file.error(:changed) }
+  if edition_of(file_details.metadata_of(file)) != @edition { fail file.error(:changed) }
   contents
 }
 

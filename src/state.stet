@@ -91,7 +91,7 @@ pub fn State.hear(
     heard == report and match (old @downloads).get(token) {
       some(download) => transfer == download.transfer
       none => (old @offers).get(token) is some(offer)
-        and transfer == Transfer(link.block_count(offer.source.stat.size), offer.airtime)
+        and transfer == Transfer(link.block_count(offer.source.edition.size), offer.airtime)
     }
   }
 
@@ -139,7 +139,7 @@ fn State.start_download(edit self, sender: Endpoint, token: Token, now: Monotoni
     if not @has_room_for(sender) { fail :busy }
   }
 
-  transfer = Transfer(link.block_count(offer.source.stat.size), offer.airtime)
+  transfer = Transfer(link.block_count(offer.source.edition.size), offer.airtime)
   @downloads.put(token, Download { offer, transfer, last_heard: now })
   @offers.remove(token)
   @offer_order.remove(token)

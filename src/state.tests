@@ -1,21 +1,15 @@
-import io
 import system
 import tasks
+import ./source { Edition }
 
 fn at(address: Str) -> Endpoint { addr.parse_endpoint(address) else panic("a bad address") }
 
 fn State.offer(edit self, number: Size, receiver: Endpoint) {
-  stat = io.Stat {
-    kind: :file,
-    size: 1,
-    modified: system.FileTime { seconds: 0, subsecond_nanos: 0 },
-    device: 0,
-    inode: 0,
-  }
-
+  time = system.FileTime { seconds: 0, subsecond_nanos: 0 }
+  edition = Edition { size: 1, modified: time, changed: time, device: 0, inode: 0 }
   @add_offer((0, u64(number)), Offer {
     receiver,
-    source: Source { name: "map", stat },
+    source: Source { name: "map", edition },
     airtime: 1000,
   })
 }
