@@ -409,3 +409,21 @@ test "the receiver takes no block, end of round or refusal without its own token
     expect receiver.wait_for_exit(1s) == 0 and read_file_bytes("copy") == "real".bytes
   })
 }
+
+// Behind a NAT, two fetches in a row can have the same address and port.
+test "a late offer for an earlier fetch isn't taken for this one's" {
+  with_server(() => {
+    write_file("maps/valley", "another map")
+    late_offer = wire.encode(request("valley")[0])
+    udp_listen_at("relay", 9000)
+    receiver = start_command("fetch --from 127.0.0.1:9000 ridge --out copy")
+    var from_receiver = send_bytes("relay", []) + send_bytes("relay", late_offer)
+    while from_receiver.pop() is some(message) {
+      for reply in send("pilot", message.token, message.body) {
+        from_receiver += send("relay", reply.token, reply.body)
+      }
+    }
+
+    expect receiver.wait_for_exit(1s) == 0 and read_file_bytes("copy") == contents(map_size)
+  })
+}
