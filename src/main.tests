@@ -410,20 +410,42 @@ test "the receiver takes no block, end of round or refusal without its own token
   })
 }
 
+// Fetches through the relay, which sends `stray` ahead of the server's offer. Returns the exit
+// code.
+fn fetch_after(stray: Message) -> Int? {
+  receiver = start_command("fetch --from 127.0.0.1:9000 ridge --out copy")
+  var from_receiver = send_bytes("relay", []) + send("relay", stray.token, stray.body)
+  while from_receiver.pop() is some(message) {
+    for reply in send("pilot", message.token, message.body) {
+      from_receiver += send("relay", reply.token, reply.body)
+    }
+  }
+
+  receiver.wait_for_exit(1s)
+}
+
 // Behind a NAT, two fetches in a row can have the same address and port.
 test "a late offer for an earlier fetch isn't taken for this one's" {
   with_server(() => {
-    write_file("maps/valley", "another map")
-    late_offer = wire.encode(request("valley")[0])
     udp_listen_at("relay", 9000)
-    receiver = start_command("fetch --from 127.0.0.1:9000 ridge --out copy")
-    var from_receiver = send_bytes("relay", []) + send_bytes("relay", late_offer)
-    while from_receiver.pop() is some(message) {
-      for reply in send("pilot", message.token, message.body) {
-        from_receiver += send("relay", reply.token, reply.body)
-      }
-    }
+    write_file("maps/valley", "another map")
+    expect fetch_after(request("valley")[0]) == 0
+    expect read_file_bytes("copy") == contents(map_size)
+  })
+}
 
-    expect receiver.wait_for_exit(1s) == 0 and read_file_bytes("copy") == contents(map_size)
+test "no message with a guessed token, or an earlier fetch's, is taken for the answer to a request" (
+  body: Body,
+  guess: Token,
+) {
+  with_server(() => {
+    udp_listen_at("relay", 9000)
+    earlier = start_command("fetch --from 127.0.0.1:9000 ridge --out earlier")
+    asked = send_bytes("relay", [])[0]
+    earlier.signal(:int)
+    offer = send("pilot", asked.token, asked.body)[0]
+
+    expect fetch_after(Message { token: each(guess, asked.token, offer.token), body }) == 0
+    expect read_file_bytes("copy") == contents(map_size)
   })
 }
