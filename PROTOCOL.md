@@ -14,8 +14,10 @@ ignored.
 | `E` end of round | server | round; clock; blocks sent so far; probes sent so far; and if there's a rhythm, its period, start and length |
 | `X` refusal | server | a code of 1 byte |
 
-1. The receiver sends a request, with a token of zeros. The offer has the download's token.
-   Every later message carries it, and it counts only from the same address and port.
+1. The receiver sends a request, whose token is 8 random bytes and 8 zeros. The offer has the
+   download's token, which begins with the same 8 bytes, and the receiver ignores any other offer.
+   Every later message carries that token, and it counts only from the same address and port. A
+   refusal has the token of the message that it refuses.
 2. The receiver reports on round 0, which has no packets.
 3. The server answers a report with the next round: up to 64 deliveries, and an end of round. Each
    packet is on the simulated link from its stamp until just before its end. Block n is the 1,024

@@ -112,7 +112,14 @@ fn ask_for_offer(socket: net.Socket, request: Request) -> (Token, Size) {
     last wire.decode returned heard and heard == Message { token: result.0, body: :offer(result.1) }
   }
 
-  exchange(socket, Message { token: wire.no_token, body: :request(request) }, reply => {
+  // The offer is for this request, and no other.
+  claim if succeeds {
+    any wire.random_half returned half { result.0.0 == half }
+  }
+
+  half = wire.random_half()
+  exchange(socket, Message { token: (half, 0), body: :request(request) }, reply => {
+    if reply.token.0 != half { return none }
     if reply.body is :offer(file_size) { (reply.token, file_size) } else { none }
   })
 }

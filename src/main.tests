@@ -9,11 +9,12 @@ import server/scenarios {
 import system
 import ./link { Packet }
 import ./transfer { Progress, Report }
-import ./wire { Body, Delivery, Message, Request, Token, no_token }
+import ./wire { Body, Delivery, Message, Request, Token }
 
 with scenarios
 
 const map_size = 2500
+const no_token: Token = (0, 0)
 
 fn contents(size: Size) -> List<u8> {
   var rng = random.new(size)
@@ -387,15 +388,16 @@ test "the receiver takes no block, end of round or refusal without its own token
   with_server(() => {
     udp_listen_at("server", 9000)
     receiver = start_command("fetch --from 127.0.0.1:9000 ridge --out copy")
-    expect bodies(send_bytes("server", [])) == [:request(Request { airtime: 1000, name: "ridge" })]
+    asked = send_bytes("server", [])
+    expect bodies(asked) == [:request(Request { airtime: 1000, name: "ridge" })]
 
-    token: Token = (7, 7)
+    token: Token = (asked[0].token.0, 7)
     expect bodies(send("server", token, :offer(4))) == [:report(Report { round: 0, arrived: 0 })]
 
     packet = Packet { stamp: 0, end: 1000, cargo: :block(0) }
     real = Delivery { round: 1, index: 0, packet, bytes: "real".bytes }
     end = Body.round_end(Progress { round: 1, clock: 1000, blocks_sent: 1 })
-    guess: Token = each(no_token, (7, 8), (8, 7))
+    guess: Token = each(no_token, (token.0, 8), (8, 7))
     for forged in [
       Body.delivery(Delivery { ..real, bytes: "fake".bytes }),
       end,

@@ -67,7 +67,10 @@ spec fn has_sent(messages: [Message]) -> Bool {
 }
 
 fn answer(root: Path, sender: Endpoint, message: Message) -> List<Message> {
-  claim before make_offer(_, from, request) { from == sender and message.body == :request(request) }
+  claim before make_offer(_, from, asked, request) {
+    from == sender and message == Message { token: asked, body: :request(request) }
+  }
+
   claim before answer_report(_, from, token, report) {
     from == sender and message == Message { token, body: :report(report) }
   }
@@ -84,7 +87,7 @@ fn answer(root: Path, sender: Endpoint, message: Message) -> List<Message> {
   }
 
   match message.body {
-    :request(request) => [make_offer(root, sender, request)]
+    :request(request) => [make_offer(root, sender, message.token, request)]
     :report(report) => {
       bodies = answer_report(root, sender, message.token, report)
       bodies.map(body => Message { token: message.token, body })
@@ -95,7 +98,8 @@ fn answer(root: Path, sender: Endpoint, message: Message) -> List<Message> {
   }
 }
 
-fn make_offer(root: Path, receiver: Endpoint, request: Request) -> Message {
+fn make_offer(root: Path, receiver: Endpoint, asked: Token, request: Request) -> Message {
+  claim if succeeds { result.token.0 == asked.0 }
   claim if succeeds {
     any state.State.add_offer(_, token, kept) returned _ {
       kept.receiver == receiver
@@ -108,12 +112,10 @@ fn make_offer(root: Path, receiver: Endpoint, request: Request) -> Message {
   }
 
   offer = Offer { receiver, source: source.find(root, request.name), airtime: request.airtime }
-  token: Token = (random_u64(), random_u64())
+  token: Token = (asked.0, wire.random_half())
   shared_state.change(Shared, (state, _) => state.add_offer(token, offer))
   Message { token, body: :offer(offer.source.edition.size) }
 }
-
-fn random_u64() -> u64 { Random.bytes(8).be64(0) else panic("eight bytes make a u64") }
 
 fn answer_report(root: Path, sender: Endpoint, token: Token, report: Report) -> List<Body> {
   claim before state.State.hear(_, from, named, heard, _) {

@@ -9,10 +9,11 @@ const magic = "RB"
 pub const max_datagram_size = 1200
 pub const max_name_size = max_datagram_size - 27  // That's all of a request but its name.
 
-// Names a download. Only its receiver is told it, and it can't be guessed.
+// Names a download. The receiver chooses the first half and the server the second, so that neither
+// end takes a stranger's datagram, or another download's, for one of its own.
 pub type Token = (u64, u64)
 
-pub const no_token: Token = (0, 0)
+pub fn random_half() -> u64 { Random.bytes(8).be64(0) else panic("eight bytes make a u64") }
 
 pub table Refusal | code: u8 | message: Literal {
   not_found       | 1        | "there's no such file"

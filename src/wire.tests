@@ -17,7 +17,7 @@ test "a damaged datagram is rejected, or is exactly some other message" (
 
 // A request's sender may be forged, so a larger answer would help to flood a third party.
 test "no answer to a request is larger than the smallest request" (size: Size, refusal: Refusal) {
-  request = Message { token: no_token, body: :request(Request { airtime: 1000, name: "" }) }
-  answer = Message { token: no_token, body: each(Body.offer(size), Body.refusal(refusal)) }
+  request = Message { token: (0, 0), body: :request(Request { airtime: 1000, name: "" }) }
+  answer = Message { token: (0, 0), body: each(Body.offer(size), Body.refusal(refusal)) }
   expect encode(answer).size <= encode(request).size
 }

@@ -59,9 +59,10 @@ def random_link(rng, airtime):
 
 def download(server, rng, airtime):
     """Returns how many rounds were planned around a rhythm."""
-    server.send(b"RB" + bytes(16) + b"Q" + struct.pack(">Q", airtime) + b"map")
+    half = os.urandom(8)
+    server.send(b"RB" + half + bytes(8) + b"Q" + struct.pack(">Q", airtime) + b"map")
     token, kind, fields = receive(server)
-    assert (kind, fields) == (b"O", struct.pack(">Q", len(CONTENTS)))
+    assert (token[:8], kind, fields) == (half, b"O", struct.pack(">Q", len(CONTENTS)))
 
     owed = set(range(BLOCK_COUNT))
     number = arrived = clock = blocks_sent = probes_sent = rounds_with_rhythm = 0
