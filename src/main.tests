@@ -451,3 +451,15 @@ test "no message with a guessed token, or an earlier fetch's, is taken for the a
     expect read_file_bytes("copy") == contents(map_size)
   })
 }
+
+test "junk doesn't keep a receiver from repeating a lost request" {
+  with_server(() => {
+    udp_listen_at("server", 9000)
+    _receiver = start_command("fetch --from 127.0.0.1:9000 ridge --out copy")
+    asked = send_bytes("server", [])
+    var repeats = List<Message>()
+    for _ in 0..12 { repeats += send_bytes("server", "junk") }
+
+    expect repeats == asked
+  })
+}
