@@ -463,3 +463,24 @@ test "junk doesn't keep a receiver from repeating a lost request" {
     expect repeats == asked
   })
 }
+
+// `size` may cut the stray message short, so that it's malformed.
+test "whatever strays keep coming, an unanswered receiver tries 30 times and gives up" (
+  stray: Message,
+  size: u8,
+  was_offered: Bool,
+) {
+  with_server(() => {
+    udp_listen_at("server", 9000)
+    receiver = start_command("fetch --from 127.0.0.1:9000 ridge --out copy")
+    var tries = send_bytes("server", [])
+    if was_offered { tries = send("server", (tries[0].token.0, 7), :offer(4)) }
+
+    for _ in 0..40 {
+      _ = receiver.wait_for_exit(700ms)
+      tries += send_bytes("server", wire.encode(stray).first_items(1 + Int(size)))
+    }
+
+    expect tries == List.filled(30, tries[0]) and receiver.exit_code() == 1
+  })
+}
