@@ -40,4 +40,5 @@
   no room, those that have been silent for a minute are forgotten. An offer lasts until 16,384 newer
   ones are waiting.
 - The server logs each finished download with its last rhythm, unless the final report is lost.
-- The receiver repeats itself after a second of silence, and gives up after 30 tries.
+- The receiver repeats itself after a second with no word of its download, whatever else arrives, and
+  gives up after 30 tries.

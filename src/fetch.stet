@@ -117,9 +117,7 @@ fn ask_for_offer(socket: net.Socket, request: Request) -> (Token, Size) {
     any wire.random_half returned half { result.0.0 == half }
   }
 
-  half = wire.random_half()
-  exchange(socket, Message { token: (half, 0), body: :request(request) }, reply => {
-    if reply.token.0 != half { return none }
+  exchange(socket, Message { token: (wire.random_half(), 0), body: :request(request) }, reply => {
     if reply.body is :offer(file_size) { (reply.token, file_size) } else { none }
   })
 }
@@ -157,8 +155,7 @@ fn receive_round(
 fn exchange<T: Owned>(socket: net.Socket, message: Message, handle: fn(Message) -> T?) -> T {
   for _ in 0..max_tries {
     _ = Udp.write(socket, wire.encode(message))  // If it fails, that's one more lost datagram.
-    while next_datagram(socket) is some(datagram) {
-      reply = wire.decode(datagram) else continue
+    while next_reply(socket, message.token) is some(reply) {
       if reply.token == message.token and reply.body is :refusal(refusal) {
         fail FetchError.refused(refusal)
       }
@@ -170,13 +167,16 @@ fn exchange<T: Owned>(socket: net.Socket, message: Message, handle: fn(Message) 
   fail FetchError.no_answer
 }
 
-// Returns none if nothing arrives in time.
-fn next_datagram(socket: net.Socket) -> List<u8>? {
+// Returns the next message with the receiver's half of `token`, or none if it doesn't come in time.
+// Anyone could have sent another datagram, so that doesn't put off the deadline.
+fn next_reply(socket: net.Socket, token: Token) -> Message? {
   tasks.limit_waits(repeat_interval, () => {
-    var bytes = List<u8>()
     loop {
+      var bytes = List<u8>()
       match Udp.receive(socket, edit bytes, wire.max_datagram_size) {
-        :ok(_, _) => return bytes
+        :ok(_, _) => {
+          if wire.decode(bytes) is some(reply) and reply.token.0 == token.0 { return reply }
+        }
         :refused => {}  // Nothing listens there, but the server may be about to start.
         :timed_out => return none
         :closed | :canceled | :malformed => fail FetchError.interrupted
