@@ -484,3 +484,20 @@ test "whatever strays keep coming, an unanswered receiver tries 30 times and giv
     expect tries == List.filled(30, tries[0]) and receiver.exit_code() == 1
   })
 }
+
+// UDP's checksum is a sum of pairs of bytes, so it's the same if two pairs change places.
+test "a block that's altered on the way counts as lost" {
+  with_server(() => {
+    udp_listen_at("server", 9000)
+    _receiver = start_command("fetch --from 127.0.0.1:9000 ridge --out copy")
+    token: Token = (send_bytes("server", [])[0].token.0, 7)
+    _ = send("server", token, :offer(4))
+
+    packet = Packet { stamp: 0, end: 1000, cargo: :block(0) }
+    body = Body.delivery(Delivery { round: 1, index: 0, packet, bytes: "real".bytes })
+    _ = send_bytes("server", wire.encode(Message { token, body }).replace("real", "alre"))
+    end = Body.round_end(Progress { round: 1, clock: 1000, blocks_sent: 1 })
+    expect bodies(send("server", token, end)) == [:report(Report { round: 1, arrived: 0 })]
+    expect read_file_bytes("copy") is none
+  })
+}
