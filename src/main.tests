@@ -275,7 +275,7 @@ test "receivers that fetch at the same time each get their own file" {
   })
 }
 
-type Mishap = delivered | lost | doubled | delayed
+type Mishap = delivered | lost | doubled | delayed | altered(at: u16, flips: u8)
 
 // Carries datagrams between a receiver and the server, and gives each the next of `mishaps`. A
 // delayed one follows the next datagram that goes its way. Returns the receiver's exit code.
@@ -300,6 +300,10 @@ fn fetch_through_relay(mishaps: [Mishap], on_datagram: fn(Message)) -> Int {
         :lost => {}
         :delayed => delayed[to].push(datagram)
         :doubled => outgoing = [datagram, datagram]
+        :altered(at, flips) => {
+          outgoing = [datagram]
+          outgoing[0][Int(at) % datagram.size] ^= flips
+        }
         :delivered => outgoing = [datagram] + replace(edit delayed[to], [])
       }
 
@@ -311,7 +315,7 @@ fn fetch_through_relay(mishaps: [Mishap], on_datagram: fn(Message)) -> Int {
 }
 
 // With fewer than 30 mishaps, the receiver has no reason to give up.
-test "a download survives lost, doubled and reordered datagrams" (mishaps: [Mishap; 24]) {
+test "a download survives lost, doubled, reordered and altered datagrams" (mishaps: [Mishap; 24]) {
   with_server(() => {
     expect fetch_through_relay(mishaps, _ => {}) == 0
     expect read_file_bytes("copy") == contents(map_size)

@@ -15,6 +15,18 @@ test "a damaged datagram is rejected, or is exactly some other message" (
   if decode(datagram) is some(other) { expect encode(other) == datagram }
 }
 
+test "a datagram with any four bytes in a row altered is rejected" (
+  message: Message,
+  at: u16,
+  flips: [u8; 4],
+) {
+  var datagram = encode(message)
+  from = Int(at) % (datagram.size - 3)
+  for i, flip in flips { datagram[from + i] ^= flip }
+
+  expect (decode(datagram) is none) == (datagram != encode(message))
+}
+
 // A request's sender may be forged, so a larger answer would help to flood a third party.
 test "no answer to a request is larger than the smallest request" (size: Size, refusal: Refusal) {
   request = Message { token: (0, 0), body: :request(Request { airtime: 1000, name: "" }) }
