@@ -1,9 +1,10 @@
 # The protocol
 
 Each UDP datagram is one message of at most 1,200 bytes: `RB`, a token of 16 bytes, one letter for
-its kind, and then the fields below. A field is a big-endian number of 8 bytes, up to 2^56, unless
-it says otherwise. Times are microseconds on the download's simulated clock. Anything malformed is
-ignored.
+its kind, the fields below, and a checksum. A field is a big-endian number of 8 bytes, up to 2^56,
+unless it says otherwise. Times are microseconds on the download's simulated clock. The checksum is
+the CRC-32 of all that comes before it, in 4 bytes with the lowest first, as in gzip. Anything
+malformed is ignored, and so is a datagram with the wrong checksum.
 
 | Kind | From | Fields |
 |-|-|-|

@@ -1,10 +1,15 @@
 // PROTOCOL.md's table of datagrams, for claims to use. wire is proved to write and read just these.
+import crc
 import ./link { Cargo }
 import ./rhythm { Rhythm }
 import ./transfer { Progress }
 import ./wire { Body, Delivery, Message, Refusal, Request }
 
-pub spec fn of_message(message: Message) -> [u8] {
+pub spec fn of_message(message: Message) -> [u8] { sealed(of_contents(message)) }
+
+pub spec fn sealed(contents: [u8]) -> [u8] { contents + crc.crc32_of(0, contents).le_bytes() }
+
+pub spec fn of_contents(message: Message) -> [u8] {
   "RB".bytes + field(message.token.0) + field(message.token.1) + of_body(message.body)
 }
 

@@ -1,4 +1,5 @@
 // The protocol's datagrams. PROTOCOL.md has their layout.
+import crc
 import cursor { Cursor }
 import ./layout
 import ./link { Airtime, Cargo, Packet, max_round_size }
@@ -7,7 +8,7 @@ import ./transfer { Progress, Report }
 
 const magic = "RB"
 pub const max_datagram_size = 1200
-pub const max_name_size = max_datagram_size - 27  // That's all of a request but its name.
+pub const max_name_size = max_datagram_size - 31  // That's all of a request but its name.
 
 // Names a download. The receiver chooses the first half and the server the second, so that neither
 // end takes a stranger's datagram, or another download's, for one of its own.
@@ -46,6 +47,12 @@ data Malformed {}
 pub fn encode(message: Message) -> List<u8> {
   claim result == layout.of_message(message)
 
+  seal(contents_of(message))
+}
+
+fn contents_of(message: Message) -> List<u8> {
+  claim result == layout.of_contents(message)
+
   var out = copy magic.bytes
   out.put_be64(message.token.0)
   out.put_be64(message.token.1)
@@ -78,6 +85,25 @@ pub fn encode(message: Message) -> List<u8> {
   out
 }
 
+// UDP's own checksum is optional, and misses such damage as two pairs of bytes changing places.
+fn seal(take contents: List<u8>) -> List<u8> {
+  claim result == layout.sealed(old contents)
+
+  contents.put_le32(crc.crc32(0, contents))
+  contents
+}
+
+// Returns what was sealed, or none if the datagram has been altered.
+fn unseal(datagram: [u8]) -> [u8]? {
+  claim if result is some(found) { datagram == layout.sealed(found) }
+  claim every sent: List<u8> {
+    if datagram == layout.sealed(sent) { result is some(found) and found == sent }
+  }
+
+  size = try Size.of(datagram.size - 4)
+  if datagram.le32(size) == crc.crc32(0, datagram[..size]) { datagram[..size] } else { none }
+}
+
 // Returns none unless the whole datagram is one message.
 pub fn decode(datagram: [u8]) -> Message? {
   claim if result is some(found) { datagram == layout.of_message(found) }
@@ -85,16 +111,16 @@ pub fn decode(datagram: [u8]) -> Message? {
     if datagram == layout.of_message(sent) { result == sent }
   }
 
-  var input = cursor.new(datagram)
+  var input = cursor.new(try unseal(datagram))
   message = read_message(edit input) catch _ { return none }
   if input.is_at_end() { message } else { none }
 }
 
 // Each reader claims that it reads only its part's layout, and that it always reads that.
 fn read_message(edit input: Cursor) -> Message {
-  claim if succeeds { old input.rest == layout.of_message(result) + input.rest }
+  claim if succeeds { old input.rest == layout.of_contents(result) + input.rest }
   claim every sent: Message {
-    if old input.rest == layout.of_message(sent) {
+    if old input.rest == layout.of_contents(sent) {
       succeeds and result == sent and input.rest.is_empty()
     }
   }

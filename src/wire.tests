@@ -2,16 +2,17 @@ test "a message reads back as it was written" (message: Message) {
   expect decode(encode(message)) == message
 }
 
-test "a damaged datagram is rejected, or is exactly some other message" (
+test "a damaged datagram with a true checksum is rejected, or is exactly some other message" (
   message: Message,
   at: u8,
   byte: u8,
   size: u8,
 ) {
-  var datagram = encode(message)
-  datagram[at % datagram.size] = byte
-  datagram.grow_to(size, 0)
-  datagram.truncate(size)
+  var contents = contents_of(message)
+  contents[at % contents.size] = byte
+  contents.grow_to(size, 0)
+  contents.truncate(size)
+  datagram = seal(contents)
   if decode(datagram) is some(other) { expect encode(other) == datagram }
 }
 
@@ -25,6 +26,11 @@ test "a datagram with any four bytes in a row altered is rejected" (
   for i, flip in flips { datagram[from + i] ^= flip }
 
   expect (decode(datagram) is none) == (datagram != encode(message))
+}
+
+test "the longest name just fits in a datagram" {
+  request = Request { airtime: 1000, name: "n".repeat(max_name_size) }
+  expect encode(Message { token: (0, 0), body: :request(request) }).size == 1200
 }
 
 // A request's sender may be forged, so a larger answer would help to flood a third party.

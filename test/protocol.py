@@ -8,6 +8,7 @@ import random
 import socket
 import struct
 import subprocess
+import zlib
 
 BLOCK_COUNT = 1500
 CONTENTS = random.Random(0).randbytes(BLOCK_COUNT * 1024 - 7)
@@ -28,10 +29,19 @@ def first_room(rhythm, clock, airtime):
     return clock + (start + length + margin - clock) % period
 
 
+def checksum(contents):
+    return struct.pack("<I", zlib.crc32(contents))
+
+
+def send(server, token, kind, fields):
+    contents = b"RB" + token + kind + fields
+    server.send(contents + checksum(contents))
+
+
 def receive(server):
     datagram = server.recv(1200)
-    assert datagram[:2] == b"RB"
-    return datagram[2:18], datagram[18:19], datagram[19:]
+    assert datagram[:2] == b"RB" and datagram[-4:] == checksum(datagram[:-4])
+    return datagram[2:18], datagram[18:19], datagram[19:-4]
 
 
 def receive_round(server, number):
@@ -60,14 +70,14 @@ def random_link(rng, airtime):
 def download(server, rng, airtime):
     """Returns how many rounds were planned around a rhythm."""
     half = os.urandom(8)
-    server.send(b"RB" + half + bytes(8) + b"Q" + struct.pack(">Q", airtime) + b"map")
+    send(server, half + bytes(8), b"Q", struct.pack(">Q", airtime) + b"map")
     token, kind, fields = receive(server)
     assert (token[:8], kind, fields) == (half, b"O", struct.pack(">Q", len(CONTENTS)))
 
     owed = set(range(BLOCK_COUNT))
     number = arrived = clock = blocks_sent = probes_sent = rounds_with_rhythm = 0
     while True:
-        server.send(b"RB" + token + b"R" + struct.pack(">QQ", number, arrived))
+        send(server, token, b"R", struct.pack(">QQ", number, arrived))
         if not owed:
             return rounds_with_rhythm
         if number % 15 == 0:
