@@ -28,6 +28,12 @@ test "a datagram with any four bytes in a row altered is rejected" (
   expect (decode(datagram) is none) == (datagram != encode(message))
 }
 
+test "a probe with anything after its P is malformed" {
+  packet = Packet { stamp: 0, end: 50, cargo: :probe }
+  body = Body.delivery(Delivery { round: 1, index: 0, packet, bytes: [] })
+  expect decode(seal(contents_of(Message { token: (0, 0), body }) + "x".bytes)) is none
+}
+
 test "the longest name just fits in a datagram" {
   request = Request { airtime: 1000, name: "n".repeat(max_name_size) }
   expect encode(Message { token: (0, 0), body: :request(request) }).size == 1200
