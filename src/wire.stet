@@ -31,6 +31,7 @@ pub type Index = Int where 0 <= it < max_round_size
 
 // A packet, with its place in its round and its block's bytes.
 pub data Delivery { round: Size, index: Index, packet: Packet, bytes: List<u8> }
+  where packet.cargo is :block(_) or bytes.is_empty()
 
 pub type Body =
   | request(Request)
