@@ -218,6 +218,7 @@ fn read_delivery(edit input: Cursor) -> Delivery {
   }
 
   bytes = input.bytes(input.remaining())
+  if cargo is :probe and not bytes.is_empty() { fail Malformed {} }
   Delivery { round, index, packet: Packet { stamp, end, cargo }, bytes }
 }
 
