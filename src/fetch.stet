@@ -179,6 +179,9 @@ fn next_reply(socket: net.Socket, token: Token) -> Message? {
         }
         :refused => {}  // Nothing listens there, but the server may be about to start.
         :timed_out => return none
+
+        // The deadline can also pass while datagrams are still coming.
+        :canceled if tasks.cancel_reason() is :timed_out => return none
         :closed | :canceled | :malformed => fail FetchError.interrupted
       }
     }
