@@ -6,6 +6,24 @@
   satellite's delay isn't modeled. The real network may still lose them, and they're then repeated.
 - **Does "until acknowledged" cover a receiver that has gone silent?** Here the server sends only in
   answer to a report, so a silent receiver is sent nothing until it reports again.
+- **Should a file that's open for writing be refused?** Here it's served. A change that moves none of
+  its times goes unseen, so I can save a mix of two editions, against rule 5. That takes a write
+  through a memory mapping, or one within a tick of the disk's clock. Refusing would close the first,
+  but also shut out a file that some program merely keeps open. Renaming a new file into place is safe.
+- **Must the server stand up to a flood?** Here it doesn't, against rule 6. If 16,384 requests come
+  between my offer and my first report, my fetch fails. One host's 64 downloads can make mine 70 times
+  slower, and eight hosts can hold every place. A limit on each host's offers would let a forger push
+  mine out more cheaply, so the cure is offers that keep no state, or admitting only known receivers.
+- **Should long random outages be allowed to pass for a rhythm?** Here they often do, against rule 3,
+  since the rule below counts each lost packet as separate evidence. With outages and clear spells of
+  50 airtimes on average, two rounds in five had a rhythm, and the link was idle a fifth of the time.
+  Counting each outage once would stop that, but a slow rotor would take more cycles to find.
+- **With a narrow gap, which matters more, traffic or time?** Here it's traffic. With 90 ms blocked in
+  every 100, a download sends a ninth of the blocks that ordinary sending would, but takes twice as
+  long. With 97 ms, it takes two or three times as long. Narrower margins would trade that back.
+- **How fast a change counts as slow, on a slow link?** With an airtime of 19 ms and a period of 59 ms,
+  a sway of 1% over 30 s is followed, though a fifth of the blocks are lost. At 3% the rhythm comes and
+  goes, and saves almost nothing. Following that needs an estimate of how fast the period is changing.
 
 ## Rules that must always hold
 1. No packet but a marked probe is scheduled across a predicted blockage.
@@ -29,7 +47,6 @@
   period is taken to be that multiple of it. A period isn't used if a half or a third of it
   explains the same losses better.
 - A rhythm whose gap is shorter than one block isn't used.
-- Heavy losses in long bursts can pass for a rhythm, until probes disprove it a few rounds later.
 - Blocks keep a 64th of the period away from each end of a blockage, if the gap has room. A pause has
   up to eight probes, and each takes a twentieth of an airtime. One of them is across the blockage,
   however brief that is.
@@ -40,5 +57,7 @@
   no room, those that have been silent for a minute are forgotten. An offer lasts until 16,384 newer
   ones are waiting.
 - The server logs each finished download with its last rhythm, unless the final report is lost.
+- A fetch that's ended by anything but SIGINT or SIGTERM, such as a hangup or a closed pipe, leaves a
+  hidden partial file beside `--out`, until the next fetch to that path.
 - The receiver repeats itself after a second with no word of its download, whatever else arrives, and
   gives up after 30 tries.

@@ -22,10 +22,11 @@ none of it. The receiver prints what the server found:
     saved 20000000 bytes: 19795 blocks and 5262 probes sent in 27.37332s, blocked for 10.088ms in every 41.994ms
 
 The file has 19,532 blocks, so about 1% were lost, where ordinary sending loses a quarter. That saves
-traffic and not time, since the gaps are no wider for being known. `fetch --help` has the other
-options, such as `--rotor-stops 10s`.
+traffic and not time, since the gaps are no wider for being known. With a narrow gap it costs time.
+`fetch --help` has the other options, such as `--rotor-stops 10s`.
 
-Anyone who can reach the port can download any file in the folder, and nothing is encrypted.
+Anyone who can reach the port can download any file in the folder, and nothing is encrypted. Anyone
+who can flood the port can slow or end your download, and anyone on its path can forge its blocks.
 
 ## Which rotors are found
 Periods of more than 2 and up to 1,024 airtimes are found, where an airtime is how long one block
@@ -45,6 +46,7 @@ Inside it, these are harder:
   found only on and off, or not at all.
 - The estimate looks back at least 256 airtimes, which is seconds on a slow link. So there it lags
   behind a swaying rotor, and many blocks are lost.
+- Long outages at random times are often reported as a rhythm, which slows the download.
 
 ## How it works
 The server sends rounds of up to 64 time-stamped packets, and the receiver reports which arrived
@@ -81,22 +83,22 @@ is **fetch**, **inbox** and **antenna**.
   end. Each block has the right bytes of the file, if the file has the offered size and doesn't change
   while it's read. After reading, the server checks that its size, times and identity are as offered.
 - Messages are written as PROTOCOL.md lays them out (src/layout.stet). Each reads back as itself, and
-  no other bytes read as it.
+  no other bytes read as it, so a datagram with the wrong checksum is ignored.
 - Replies go only to a datagram's sender, and anything but a report gets at most one. A report is
   refused unless it comes from the address that its token was offered to. No request or report changes
   another download, except to forget one that has been silent for a minute.
 
 **From the network to the disk** (fetch and inbox):
 
+- The receiver takes an offer only if its token begins with the random bytes drawn for this fetch.
 - If the offer has a file's size, and the blocks that come with its token are that file's, then a
   fetch that succeeds saves exactly that file, however datagrams are lost, doubled or reordered.
 - The inbox marks a block as arrived just when it keeps it.
 
 **Where the proofs stop.** They cover calls that return. A panic would drop that report and change
 nothing, so the download would stall if its repeats panicked too. They don't say that a rhythm is ever
-found, that a fair request is accepted, or that a fetch ends. Each end is proved by itself, and nothing
-detects a block that was altered on the way, apart from UDP's checksum. The receiver's proof ends where
-it hands the bytes to Stet's `io.save_with`.
+found, that a fair request is accepted, or that a fetch ends. Each end is proved by itself. The
+receiver's proof ends where it hands the bytes to Stet's `io.save_with`.
 
 ## What's only checked or tested
 Keeping requests inside the folder is checked at run time, by `Path.inside` and the limits in
@@ -105,10 +107,12 @@ package.stet. It's proved that every file that the server opens goes through the
 These are only tested:
 
 - finding the true rhythm and not a multiple or a part of it, following it, dropping it promptly, and
-  seeing none in random losses
+  seeing none where each packet is lost by chance
 - putting a probe across every blockage, the probes' size, and the totals that a round reports
 - that fair requests are served, that no link makes a report panic, and that the receiver sends its
   reports and repeats them
+- that a datagram altered on the way fails its checksum, and that junk doesn't hold up the receiver
+- noticing that a file has changed during a download ([NOTES.md](NOTES.md) has a case that's missed)
 - leaving the old file as it was when a fetch fails, is killed or loses power
 - each host's quota, and how long an offer lasts
 
