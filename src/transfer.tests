@@ -1,3 +1,4 @@
+import random
 import ./antenna { Antenna, Rotor }
 
 fn started(block_count: Size) -> Transfer {
@@ -277,5 +278,67 @@ test "every report gets a next round, however odd the link" (
     }
 
     expect transfer.hear(Report { round, arrived }) == :next_round
+  }
+}
+
+// The link is cut from `from` until just before `to`.
+data Outage { from: Time, to: Time }
+
+// Downloads 4,000,000 bytes. Returns when each round began, and the period that it was planned
+// around, if it had one.
+fn rounds_through(outages: [Outage], take antenna: Antenna = Antenna {}) -> List<(Time, Size?)> {
+  var transfer = started(3907), rounds = List<(Time, Size?)>(), received = Set<Size>(), began = 0
+  loop {
+    rounds.push((began, transfer.progress.rhythm?.period))
+    began = transfer.progress.clock
+    var arrived = u64(0)
+    for i, packet in transfer.packets {
+      next = outages.get(outages.partition_point(outage => outage.to <= packet.stamp))
+      if next is some(outage) and outage.from < packet.end { continue }
+      if not antenna.receives(packet) { continue }
+      arrived |= u64(1) << i
+      if packet.block() is some(block) { received.add(block) }
+    }
+
+    if transfer.hear(Report { round: transfer.progress.round, arrived }) is :finished { break }
+  }
+
+  expect received.size == 3907
+  rounds
+}
+
+fn exponential(edit rng: random.Rng, mean: Duration) -> Size {
+  (-F64(mean.micros()) * (1.0 - rng.float()).ln()).to_int(0, 1 << 40) else panic("it's finite")
+}
+
+// Clear spells and outages of random lengths take turns, for a minute.
+fn random_outages(seed: Int, mean_clear: Duration, mean_outage: Duration) -> List<Outage> {
+  var rng = random.new(seed), outages = List<Outage>(), clock = 0
+  while clock < 60_000_000 {
+    from = clock + exponential(edit rng, mean_clear)
+    clock = from + exponential(edit rng, mean_outage)
+    outages.push(Outage { from, to: clock })
+  }
+
+  outages
+}
+
+test "over twenty links with random outages, at most one round in fifty has a rhythm" {
+  set_time_limit(120s)
+  mean = each(10ms, 20ms, 50ms, 200ms)
+  var rounds = List<(Time, Size?)>()
+  for seed in 0..20 { rounds += rounds_through(random_outages(seed, mean, mean)) }
+
+  expect rounds.count(((_, period)) => period is not none) * 50 <= rounds.size
+}
+
+test "a rotor is found again within a second of an outage" {
+  outage = Outage { from: 2_000_000, to: 2_500_000 }
+  rounds = rounds_through([outage], Antenna { rotor: cruising })
+  expect rounds[rounds.size - 1].0 > 5_000_000
+  for (began, told) in rounds {
+    if 1_000_000 <= began <= 1_900_000 or began > 3_500_000 {
+      expect told is some(period) and (period - 41_300).abs() * 50 <= 41_300
+    }
   }
 }
