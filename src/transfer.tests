@@ -307,16 +307,29 @@ fn rounds_through(outages: [Outage], take antenna: Antenna = Antenna {}) -> List
   rounds
 }
 
-fn exponential(edit rng: random.Rng, mean: Duration) -> Size {
-  (-F64(mean.micros()) * (1.0 - rng.float()).ln()).to_int(0, 1 << 40) else panic("it's finite")
+// How the lengths of clear spells, or of outages, are spread about their mean.
+type Spread = exponential | uniform | heavy_tailed | fixed
+
+data Spell { mean: Duration, spread: Spread = :exponential }
+
+fn Spell.draw(self, edit rng: random.Rng) -> Size {
+  share = 1.0 - rng.float()
+  scale = match @spread {
+    :exponential => -share.ln()
+    :uniform => 2.0 * share
+    :heavy_tailed => 0.5 / share.sqrt()
+    :fixed => 1.0
+  }
+
+  (F64(@mean.micros()) * scale).to_int(0, 1 << 50) else panic("the share is above 0")
 }
 
-// Clear spells and outages of random lengths take turns, for a minute.
-fn random_outages(seed: Int, mean_clear: Duration, mean_outage: Duration) -> List<Outage> {
+// Clear spells and outages take turns, for a minute.
+fn random_outages(seed: Int, clear: Spell, cut: Spell) -> List<Outage> {
   var rng = random.new(seed), outages = List<Outage>(), clock = 0
   while clock < 60_000_000 {
-    from = clock + exponential(edit rng, mean_clear)
-    clock = from + exponential(edit rng, mean_outage)
+    from = clock + clear.draw(edit rng)
+    clock = from + cut.draw(edit rng)
     outages.push(Outage { from, to: clock })
   }
 
@@ -325,11 +338,34 @@ fn random_outages(seed: Int, mean_clear: Duration, mean_outage: Duration) -> Lis
 
 test "over twenty links with random outages, at most one round in fifty has a rhythm" {
   set_time_limit(120s)
-  mean = each(10ms, 20ms, 50ms, 200ms)
+  spell = Spell { mean: each(10ms, 20ms, 50ms, 200ms) }
   var rounds = List<(Time, Size?)>()
-  for seed in 0..20 { rounds += rounds_through(random_outages(seed, mean, mean)) }
+  for seed in 0..20 { rounds += rounds_through(random_outages(seed, spell, spell)) }
 
   expect rounds.count(((_, period)) => period is not none) * 50 <= rounds.size
+}
+
+// The links are drawn from fixed seeds, since any one of them may happen to be regular for a while.
+test "outages of any length and spread, with or without noise, are seldom taken for a rhythm" {
+  set_time_limit(120s)
+  noise = each(0.0, 0.05, 0.15, 0.3)
+  var rng = random.new(1), rounds = List<(Time, Size?)>()
+  for seed in 0..16 {
+    mean = 2ms * (1 << (seed % 8))
+    clear = Spell { mean: mean * (2 + rng.below(7)) / 4, spread: Spread.all[rng.below(3)] }
+    cut = Spell { mean, spread: Spread.all[rng.below(4)] }
+    rounds += rounds_through(random_outages(seed, clear, cut), Antenna { noise })
+  }
+
+  expect rounds.count(((_, period)) => period is not none) * 50 <= rounds.size
+}
+
+test "a slow rotor is found within twelve cycles, in noise too" {
+  set_time_limit(120s)
+  (period, percent) = (each(47_700us, 130_300us, 391ms), each(15, 50, 85))
+  rotor = Rotor { period, blockage: period * percent / 100 }
+  var flight = Flight { antenna: Antenna { rotor, noise: each(0.0, 0.05) } }
+  expect flight.periods_until(period * 12).any(told => rotor.has_period(told))
 }
 
 test "a rotor is found again within a second of an outage" {
