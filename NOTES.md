@@ -14,10 +14,6 @@
   between my offer and my first report, my fetch fails. One host's 64 downloads can make mine 70 times
   slower, and eight hosts can hold every place. A limit on each host's offers would let a forger push
   mine out more cheaply, so the cure is offers that keep no state, or admitting only known receivers.
-- **Should long random outages be allowed to pass for a rhythm?** Here they often do, against rule 3,
-  since the rule below counts each lost packet as separate evidence. With outages and clear spells of
-  50 airtimes on average, two rounds in five had a rhythm, and the link was idle a fifth of the time.
-  Counting each outage once would stop that, but a slow rotor would take more cycles to find.
 - **With a narrow gap, which matters more, traffic or time?** Here it's traffic. With 90 ms blocked in
   every 100, a download sends a ninth of the blocks that ordinary sending would, but takes twice as
   long. With 97 ms, it takes two or three times as long. Narrower margins would trade that back.
@@ -28,8 +24,8 @@
 ## Rules that must always hold
 1. No packet but a marked probe is scheduled across a predicted blockage.
 2. Every block is sent again until I acknowledge it, whatever the prediction said.
-3. When no period explains my losses well enough, the server sends in the ordinary way: back to
-   back, with no pauses and no probes. That goes for random losses on a slow link too.
+3. When my losses have no rhythm, whether they come singly or in outages, the server sends in the
+   ordinary way: back to back, with no pauses and no probes. That goes for a slow link too.
 4. A steady rotor is found, is followed as its speed slowly changes, and is reported to me. Within
    README.md's range of periods, the one that I'm told once it's learned is the rotor's own, and not
    a multiple or a part of it.
@@ -37,12 +33,16 @@
 6. A stranger can't read outside the served folder, disturb my download, or aim one at me.
 
 ## Other rules that a user would notice
-- Finding a period takes about six cycles, and at least 256 packets.
+- Finding a period takes six to twelve cycles, and at least 256 packets.
 - The server remembers what became of the last 8,192 airtimes' packets.
 - A rhythm is judged on its last eight cycles, or 256 airtimes if that's longer. It explains the
   losses well enough if three quarters of the packets across its blockages were lost, its gaps did
   better, it makes the history e^25 times likelier than random loss does, and it accounts for half
   of what ordinary sending would lose. While a rhythm is in use, a quarter will do.
+- A run of losses is one event, so the rhythm must also make the history e^20 times likelier than
+  random outages do, or e^10 while it's in use. For that, a packet is compared only with those that
+  came after as many losses in a row: 0, 1, 2, 3, 4, or 5 and more. For a period of up to eight
+  airtimes, those losses are counted in whole tens.
 - If packets got through only every second or third gap of a period, or the like, the rotor's
   period is taken to be that multiple of it. A period isn't used if a half or a third of it
   explains the same losses better.

@@ -41,12 +41,14 @@ Outside that range you get no warning, and what's reported may be wrong:
 
 Inside it, these are harder:
 
-- Until a long period has had about six cycles, you may see a rough guess at it, or a part of it.
+- Until a long period has had six to twelve cycles, you may see a rough guess at it, or a part of it.
 - Above about 8 airtimes, a blockage under a hundredth of the period, or a gap under a tenth, may be
   found only on and off, or not at all.
 - The estimate looks back at least 256 airtimes, which is seconds on a slow link. So there it lags
   behind a swaying rotor, and many blocks are lost.
-- Long outages at random times are often reported as a rhythm, which slows the download.
+
+Outages that happen to be regular for six cycles or so can't be told from a rotor, and are treated as
+one until they stop fitting. With outages at random times, that's under one round in fifty.
 
 ## How it works
 The server sends rounds of up to 64 time-stamped packets, and the receiver reports which arrived
@@ -107,7 +109,7 @@ package.stet. It's proved that every file that the server opens goes through the
 These are only tested:
 
 - finding the true rhythm and not a multiple or a part of it, following it, dropping it promptly, and
-  seeing none where each packet is lost by chance
+  seeing none where packets are lost by chance, singly or in outages
 - putting a probe across every blockage, the probes' size, and the totals that a round reports
 - that fair requests are served, that no link makes a report panic, and that the receiver sends its
   reports and repeats them

@@ -7,6 +7,15 @@ import ./well_enough { is_across }
 // natural log of how much likelier a rhythm has to make the history than random loss does.
 const min_evidence = 25.0
 
+// How far into a run of losses packets are told apart. Noise seldom makes a run as long as this.
+const max_depth = 5
+
+// A rotor of up to `fast_period` airtimes makes runs that are so alike that a packet's depth would
+// give away its fate, and leave the rhythm nothing to explain. So there a step of depth is
+// `fast_step` losses, which is more than one of its blockages can take.
+const fast_period = 8
+const fast_step = 10
+
 pub data Tally { sent: Size = 0, lost: Size = 0 }
 
 // `across` is the packets that met one of the rhythm's blockages, and `between` is all the others.
@@ -30,11 +39,12 @@ pub fn measure(rhythm: Rhythm, samples: [Sample]) -> Fit {
   Fit { rhythm, across, between }
 }
 
-// The share of the losses that a rhythm has to account for. With a single bar, a link whose noise
-// is near it would switch between the two ways of sending every second or so.
-pub table Bar | min_percent: Int {
-  to_adopt    | 50
-  to_keep     | 25
+// The share of the losses that a rhythm has to account for, and its evidence against random
+// outages. With a single bar, a link that's near it would switch between the two ways of sending
+// every second or so.
+pub table Bar | min_percent: Int | min_run_evidence: F64 {
+  to_adopt    | 50               | 20.0
+  to_keep     | 25               | 10.0
 }
 
 // The rule for "explains the losses well enough".
@@ -56,6 +66,40 @@ pub fn is_good_enough(rhythm: Rhythm, samples: [Sample], bar: Bar, airtime: Size
     and rate_across > rate_between
     and found.evidence() >= min_evidence
     and 100 * explained >= bar.min_percent * (explained + unexplained)
+    and run_evidence(rhythm, samples, airtime) >= bar.min_run_evidence
+}
+
+// The evidence that's left when a run of losses is one event. Each packet is compared only with
+// those that are as deep into a run, so a rhythm gains by saying when runs begin and end, and not
+// by the losses in between.
+fn run_evidence(rhythm: Rhythm, samples: [Sample], airtime: Size) -> F64 {
+  claim identical(result, well_enough.run_evidence(rhythm, samples, airtime))
+
+  step = if rhythm.period <= fast_period * airtime { fast_step } else { 1 }
+  var total = 0.0
+  for depth in 0..max_depth + 1 {
+    invariant identical(total, well_enough.evidence_below(rhythm, samples, step, depth))
+
+    total += measure(rhythm, at_depth(samples, step, depth)).evidence()
+  }
+
+  total
+}
+
+fn at_depth(samples: [Sample], step: Size, depth: Size) -> List<Sample> {
+  require step > 0
+  claim result == well_enough.at_depth(samples, step, depth)
+
+  var found = List<Sample>(), run = 0
+  for i, sample in samples {
+    invariant run == well_enough.last_run(samples[..i])
+    invariant found == well_enough.at_depth(samples[..i], step, depth)
+
+    if min(run / step, max_depth) == depth { found.push(sample) }
+    run = if sample.is_lost { run + 1 } else { 0 }
+  }
+
+  found
 }
 
 // From 0, if the rhythm says nothing of which packets were lost, to 1 if it says exactly. Unlike

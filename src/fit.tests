@@ -20,8 +20,25 @@ expect fit_of("xx...x....x........x").evidence().to_fixed(9) == "2.969039734"
 
 test "a perfect fit needs enough history" {
   expect fit_of("xx........").quality() == 1.0
-  expect not is_accepted("xx........".repeat(4))
-  expect is_accepted("xx........".repeat(5))
+  (bar, cycles) = each((Bar.to_adopt, 7), (Bar.to_keep, 5))
+  expect not is_accepted("xx........".repeat(cycles - 1), bar)
+  expect is_accepted("xx........".repeat(cycles), bar)
+}
+
+test "a run of losses is evidence only for where it begins and ends" {
+  rhythm = Rhythm { period: 22_000, start: 0, length: 12_000 }
+
+  // One of the ten packets at depth 0 is lost, and one of the eight at depth 5 arrives.
+  expect run_evidence(rhythm, samples("xxxxxxxxxxxx.........."), 1000)
+    == Tally { sent: 10, lost: 1 }.surprise() + Tally { sent: 8, lost: 7 }.surprise()
+}
+
+test "three outages can't start a rhythm, though they line up exactly" {
+  rhythm = Rhythm { period: 20_000, start: 0, length: 10_000 }
+  history = samples("xxxxxxxxxx..........".repeat(3))
+  expect measure(rhythm, history).evidence() > min_evidence
+  expect not is_good_enough(rhythm, history, :to_adopt, 1000)
+  expect is_good_enough(rhythm, history, :to_keep, 1000)
 }
 
 test "three quarters of the packets across a blockage have to be lost" {

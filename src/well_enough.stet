@@ -14,7 +14,8 @@ pub spec fn latest(history: [Sample], span: Int) -> [Sample] {
   history.filter(sample => sample.stamp >= last.end - span)
 }
 
-// A rhythm that's already in use has to account for only a quarter of the losses, and not half.
+// A rhythm that's already in use has to account for only a quarter of the losses, and not half. It
+// needs only half of the evidence against random outages too.
 pub spec fn explains(rhythm: Rhythm, samples: [Sample], airtime: Int, is_in_use: Bool) -> Bool {
   sent_across = samples.count(sample => is_across(rhythm, sample))
   lost_across = samples.count(sample => is_across(rhythm, sample) and sample.is_lost)
@@ -32,7 +33,8 @@ pub spec fn explains(rhythm: Rhythm, samples: [Sample], airtime: Int, is_in_use:
 
   4 * lost_across >= 3 * sent_across
     and rate_between < rate_across
-    and evidence(lost_across, sent_across, lost_between, sent_between) >= 25.0
+    and evidence(rhythm, samples) >= 25.0
+    and run_evidence(rhythm, samples, airtime) >= (if is_in_use { 10.0 } else { 20.0 })
     and if is_in_use { 4 * to_blockage >= in_all } else { 2 * to_blockage >= in_all }
 }
 
@@ -41,10 +43,43 @@ pub spec fn is_across(rhythm: Rhythm, sample: Sample) -> Bool {
 }
 
 // The log of how much likelier the losses are with a rate for each side than with one for both.
-spec fn evidence(lost_across: Int, sent_across: Int, lost_between: Int, sent_between: Int) -> F64 {
+spec fn evidence(rhythm: Rhythm, samples: [Sample]) -> F64 {
+  sent_across = samples.count(sample => is_across(rhythm, sample))
+  lost_across = samples.count(sample => is_across(rhythm, sample) and sample.is_lost)
+  sent_between = samples.count(sample => not is_across(rhythm, sample))
+  lost_between = samples.count(sample => not is_across(rhythm, sample) and sample.is_lost)
   surprise(lost_across + lost_between, sent_across + sent_between)
     - surprise(lost_across, sent_across)
     - surprise(lost_between, sent_between)
+}
+
+// The same, where the packets at each depth into a run of losses have rates of their own.
+pub spec fn run_evidence(rhythm: Rhythm, samples: [Sample], airtime: Int) -> F64 {
+  evidence_below(rhythm, samples, if rhythm.period > 8 * airtime { 1 } else { 10 }, 6)
+}
+
+pub spec fn evidence_below(rhythm: Rhythm, samples: [Sample], step: Int, depth: Int) -> F64 {
+  require step > 0, samples.size <= Size.max_items()
+
+  if depth <= 0 { return 0.0 }
+  evidence_below(rhythm, samples, step, depth - 1)
+    + evidence(rhythm, at_depth(samples, step, depth - 1))
+}
+
+// A packet's depth is how many steps of losses came in a row just before it, up to five.
+pub spec fn at_depth(samples: [Sample], step: Int, depth: Int) -> [Sample] {
+  require step > 0
+  claim result.size <= samples.size
+
+  last = samples.last() else return []
+  before = samples[..samples.size - 1]
+  at_depth(before, step, depth) + if min(last_run(before) / step, 5) == depth { [last] } else { [] }
+}
+
+// How many losses in a row the samples end with.
+pub spec fn last_run(samples: [Sample]) -> Int {
+  last = samples.last() else return 0
+  if last.is_lost { last_run(samples[..samples.size - 1]) + 1 } else { 0 }
 }
 
 spec fn surprise(lost: Int, sent: Int) -> F64 { term(lost, sent) + term(sent - lost, sent) }

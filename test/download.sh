@@ -22,6 +22,13 @@ cmp large maps/large
 blocks_sent=$(sed -n 's/^saved .* bytes: \([0-9]*\) blocks.*/\1/p' large.log)
 test "$blocks_sent" -lt 49073
 
+echo "With noise too, 19,532 blocks take no more than 20,100."
+head -c 20000000 maps/large > maps/ridge
+"$PROGRAM" fetch ridge $from --out ridge --period 41.3ms --blockage 9.5ms --sway 3 --noise 1 \
+  > ridge.log
+cmp ridge maps/ridge
+test "$(sed -n 's/^saved .* bytes: \([0-9]*\) blocks.*/\1/p' ridge.log)" -le 20100
+
 echo "Forty helicopters download at once, and each is told its own rhythm."
 receivers=
 for period in $(seq 21 60); do

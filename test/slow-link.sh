@@ -32,7 +32,7 @@ finds() {
   test "$(sed -n 's/^saved .* bytes: \([0-9]*\) blocks.*/\1/p' log)" -le "$4"
 }
 
-finds 19 59.1 7 4400
+finds 19 59.1 7 4200
 finds 16 41 9 4400
 finds 16 48 6 4400
 finds 16 38.3 4.6 4400
