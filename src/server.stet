@@ -86,6 +86,9 @@ fn answer(root: Path, sender: Endpoint, message: Message) -> List<Message> {
     result.size <= 1 and every reply in result { reply.body is :offer(_) }
   }
 
+  // Nor does it change what the server remembers, so no number of them can take anything away.
+  claim if message.body is :request(_) { shared_state.change never called }
+
   match message.body {
     :request(request) => [make_offer(root, sender, message.token, request)]
     :report(report) => {
