@@ -10,10 +10,6 @@
   its times goes unseen, so I can save a mix of two editions, against rule 5. That takes a write
   through a memory mapping, or one within a tick of the disk's clock. Refusing would close the first,
   but also shut out a file that some program merely keeps open. Renaming a new file into place is safe.
-- **Must the server stand up to a flood?** Here it doesn't, against rule 6. If 16,384 requests come
-  between my offer and my first report, my fetch fails. One host's 64 downloads can make mine 70 times
-  slower, and eight hosts can hold every place. A limit on each host's offers would let a forger push
-  mine out more cheaply, so the cure is offers that keep no state, or admitting only known receivers.
 - **With a narrow gap, which matters more, traffic or time?** Here it's traffic. With 90 ms blocked in
   every 100, a download sends a ninth of the blocks that ordinary sending would, but takes twice as
   long. With 97 ms, it takes two or three times as long. Narrower margins would trade that back.
@@ -30,7 +26,9 @@
    README.md's range of periods, the one that I'm told once it's learned is the rotor's own, and not
    a multiple or a part of it.
 5. The file that I save is exactly the server's file, or else nothing is saved.
-6. A stranger can't read outside the served folder, disturb my download, or aim one at me.
+6. A stranger can't read outside the served folder. Nothing that a stranger asks of the server takes
+   away my offer or my download, or aims a download at me. Other people's downloads may slow mine, or
+   fill the server so that a new one is refused, and a flood may crowd my datagrams out of the network.
 
 ## Other rules that a user would notice
 - Finding a period takes six to twelve cycles, and at least 256 packets.
@@ -54,8 +52,10 @@
 - A download is refused from the moment that its file is written to or replaced, even if its size and
   date are kept. Changing its permissions or its hard links counts too.
 - The server holds 512 downloads, of which one host (or IPv6 /64) may have 64. When a new one finds
-  no room, those that have been silent for a minute are forgotten. An offer lasts until 16,384 newer
-  ones are waiting.
+  no room, those that have been silent for a minute are forgotten.
+- An offer lasts two minutes, however many others are made, or until a restart. It starts just one
+  download, unless its first report comes again after that has ended and 16,384 others have started.
+- The server's memory doesn't grow with requests, and its answer to one is never the larger.
 - The server logs each finished download with its last rhythm, unless the final report is lost.
 - A fetch that's ended by anything but SIGINT or SIGTERM, such as a hangup or a closed pipe, leaves a
   hidden partial file beside `--out`, until the next fetch to that path.

@@ -1,6 +1,6 @@
 # The protocol
 
-Each UDP datagram is one message of at most 1,200 bytes: `RB`, a token of 16 bytes, one letter for
+Each UDP datagram is one message of at most 1,224 bytes: `RB`, a token of 16 bytes, one letter for
 its kind, the fields below, and a checksum. A field is a big-endian number of 8 bytes, up to 2^56,
 unless it says otherwise. Times are microseconds on the download's simulated clock. The checksum is
 the CRC-32 of all that comes before it, in 4 bytes with the lowest first, as in gzip. Anything
@@ -8,8 +8,9 @@ malformed is ignored, and so is a datagram with the wrong checksum.
 
 | Kind | From | Fields |
 |-|-|-|
-| `Q` request | receiver | airtime of one block (32 to 1,000,000), then the file's name in UTF-8 |
-| `O` offer | server | the file's size in bytes |
+| `Q` request | receiver | 24 zero bytes; airtime of one block (32 to 1,000,000); then the file's name in UTF-8 |
+| `O` offer | server | the file's size in bytes; when the offer was made; 64 bits that stand for the file's edition |
+| `F` first report | receiver | the offer's three fields; then the request's airtime and name |
 | `R` report | receiver | round; 64 bits, of which bit i (from the lowest) is set if packet i arrived |
 | `D` delivery | server | round; index in the round (1 byte); stamp; end; then `B`, a block's number and its bytes, or `P` alone to mark a probe |
 | `E` end of round | server | round; clock; blocks sent so far; probes sent so far; and if there's a rhythm, its period, start and length |
@@ -19,7 +20,10 @@ malformed is ignored, and so is a datagram with the wrong checksum.
    download's token, which begins with the same 8 bytes, and the receiver ignores any other offer.
    Every later message carries that token, and it counts only from the same address and port. A
    refusal has the token of the message that it refuses.
-2. The receiver reports on round 0, which has no packets.
+2. The receiver sends its first report, which is on round 0. That round has no packets. The server
+   remembers no offers, so this repeats the offer and the request exactly, within two minutes. The
+   offer's last two fields mean nothing to a receiver, and nor does the rest of the token, which is
+   the server's signature on them, the request, the size and the receiver's address and port.
 3. The server answers a report with the next round: up to 64 deliveries, and an end of round. Each
    packet is on the simulated link from its stamp until just before its end. Block n is the 1,024
    bytes from offset 1,024 × n, or the rest of the file.
@@ -29,6 +33,8 @@ malformed is ignored, and so is a datagram with the wrong checksum.
 A rhythm predicts a blockage of its length at its start, and at every whole number of periods from
 there. An end of round has the rhythm that its round was planned around. A receiver reports on a
 probe as on any other packet.
+
+The zeros in a request make it larger than any answer to it.
 
 A receiver that hears nothing repeats its last message. A repeated report is answered with the end
 of round alone, and the receiver then reports the packets that it never saw as lost.

@@ -25,8 +25,9 @@ The file has 19,532 blocks, so about 1% were lost, where ordinary sending loses 
 traffic and not time, since the gaps are no wider for being known. With a narrow gap it costs time.
 `fetch --help` has the other options, such as `--rotor-stops 10s`.
 
-Anyone who can reach the port can download any file in the folder, and nothing is encrypted. Anyone
-who can flood the port can slow or end your download, and anyone on its path can forge its blocks.
+Anyone who can reach the port can download any file in the folder, and nothing is encrypted. Other
+people's downloads can slow yours or fill the server, a flood can crowd your datagrams out of the
+network, and anyone on their path can forge them.
 
 ## Which rotors are found
 Periods of more than 2 and up to 1,024 airtimes are found, where an airtime is how long one block
@@ -60,8 +61,8 @@ The server sends rounds of up to 64 time-stamped packets, and the receiver repor
 - **schedule** puts the next blocks in the gaps, and small probes in the pauses, which show whether
   the blockage has moved or gone.
 
-**transfer** ties those together, and **server** and **state** run one for each download. The receiver
-is **fetch**, **inbox** and **antenna**.
+**transfer** ties those together, and **server** and **state** run one for each download. **notary**
+signs offers, so that the server needn't remember them. The receiver is **fetch**, **inbox** and **antenna**.
 
 ## What's proved
 **The plan** (`Transfer.hear`), whatever a receiver reports:
@@ -79,16 +80,19 @@ is **fetch**, **inbox** and **antenna**.
   every report, and the check is proved to be the rule in NOTES.md, which src/well_enough.stet states
   apart from the code. Its likelihood is a formula in floats, whose accuracy is only tested.
 
-**From the plan to the network** (server, state, source and wire):
+**From the plan to the network** (server, notary, state, source and wire):
 
 - Unless it refuses the report, the server sends exactly the round's packets, in order, and then its
   end. Each block has the right bytes of the file, if the file has the offered size and doesn't change
   while it's read. After reading, the server checks that its size, times and identity are as offered.
 - Messages are written as PROTOCOL.md lays them out (src/layout.stet). Each reads back as itself, and
   no other bytes read as it, so a datagram with the wrong checksum is ignored.
-- Replies go only to a datagram's sender, and anything but a report gets at most one. A report is
-  refused unless it comes from the address that its token was offered to. No request or report changes
-  another download, except to forget one that has been silent for a minute.
+- Replies go only to a datagram's sender, and anything but a report gets at most one. A request changes
+  nothing that the server remembers. No report changes another download, except to forget one that has
+  been silent for a minute.
+- An offer's signature passes for at least a minute. A first report whose signature passes starts its
+  download, unless the file can't be found as it was offered or there's no room. No download starts
+  without that check, and its reports are refused from any address but the one that started it.
 
 **From the network to the disk** (fetch and inbox):
 
@@ -116,6 +120,7 @@ These are only tested:
 - that a datagram altered on the way fails its checksum, and that junk doesn't hold up the receiver
 - noticing that a file has changed during a download ([NOTES.md](NOTES.md) has a case that's missed)
 - leaving the old file as it was when a fetch fails, is killed or loses power
-- each host's quota, and how long an offer lasts
+- that a signature fails from another address, for an altered offer or after two minutes
+- each host's quota
 
 test/protocol.py is a second receiver, written from PROTOCOL.md, which checks the built server's rounds.

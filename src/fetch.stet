@@ -5,8 +5,8 @@ import tasks
 import ./antenna { Antenna }
 import ./inbox { Inbox, is_from }
 import ./rhythm { Rhythm }
-import ./transfer { Progress, Report }
-import ./wire { Message, Refusal, Request, Token }
+import ./transfer { Progress }
+import ./wire { Body, FirstReport, Message, Offer, Refusal, Request, Token }
 
 // These are real times. The first is well above a round trip by satellite.
 const repeat_interval = 1s
@@ -37,48 +37,53 @@ spec fn has_heard_only(token: Token, file: [u8]) -> Bool {
 pub fn download(socket: net.Socket, request: Request, take antenna: Antenna, out: Path) {
   claim never uses files except [io.save_with]
   claim before io.save_with(path, _, _) { identical(path, out) }
-  claim before receive_file(_, token, size, _, _) {
-    last ask_for_offer returned offer and offer == (token, size)
+  claim before receive_file(_, token, first, _, _) {
+    last ask_for_offer returned offered
+      and offered == (token, first.offer)
+      and first.request == request
   }
 
   claim if io.save_with returned _ { receive_file.calls.size == 1 and receive_file never failed }
 
-  (token, file_size) = ask_for_offer(socket, request)
-  var report = Report { round: 0, arrived: 0 }, progress = Progress {}
+  (token, offer) = ask_for_offer(socket, request)
+  first = FirstReport { offer, request }
+  var report = Body.first_report(first), progress = Progress {}
   io.save_with(out, save => {
-    (report, progress) = receive_file(socket, token, file_size, antenna, save)
+    (report, progress) = receive_file(socket, token, first, antenna, save)
   })
 
   // The file is safe by now, even if this is lost.
-  _ = Udp.write(socket, wire.encode(Message { token, body: :report(report) }))
-  Console.line("saved {file_size} bytes: {progress}")
+  _ = Udp.write(socket, wire.encode(Message { token, body: report }))
+  Console.line("saved {offer.file_size} bytes: {progress}")
 }
 
 // Passes the file to `save`. Returns the last report, which isn't yet sent, and how things stood.
 fn receive_file(
   socket: net.Socket,
   token: Token,
-  file_size: Size,
+  first: FirstReport,
   take antenna: Antenna,
   save: fn([u8]) fails io.Error,
-) -> (Report, Progress) {
+) -> (Body, Progress) {
   claim every file: List<u8> {
-    if succeeds and file.size == file_size and has_heard_only(token, file) { saved_bytes() == file }
+    if succeeds and file.size == first.offer.file_size and has_heard_only(token, file) {
+      saved_bytes() == file
+    }
   }
 
-  var inbox = Inbox(file_size, antenna)
-  var report = Report { round: 0, arrived: 0 }, progress = Progress {}
+  var inbox = Inbox(first.offer.file_size, antenna)
+  var report = Body.first_report(first), progress = Progress {}
   var announced: Rhythm? = none
   while not inbox.is_complete() {
     invariant every file: List<u8> {
-      if file.size == file_size and has_heard_only(token, file) {
+      if file.size == first.offer.file_size and has_heard_only(token, file) {
         inbox.is_for(file) and saved_bytes() == file[..inbox.position()]
       }
     }
 
     var bytes = List<u8>()
     progress = receive_round(socket, token, report, edit inbox, edit bytes)
-    report = inbox.end_round()
+    report = :report(inbox.end_round())
     _ = add_to_file(bytes, save)
     if is_news(announced, progress.rhythm) {
       announced = progress.rhythm
@@ -107,7 +112,7 @@ fn is_news(announced: Rhythm?, latest: Rhythm?) -> Bool {
   }
 }
 
-fn ask_for_offer(socket: net.Socket, request: Request) -> (Token, Size) {
+fn ask_for_offer(socket: net.Socket, request: Request) -> (Token, Offer) {
   claim if succeeds {
     last wire.decode returned heard and heard == Message { token: result.0, body: :offer(result.1) }
   }
@@ -118,7 +123,7 @@ fn ask_for_offer(socket: net.Socket, request: Request) -> (Token, Size) {
   }
 
   exchange(socket, Message { token: (wire.random_half(), 0), body: :request(request) }, reply => {
-    if reply.body is :offer(file_size) { (reply.token, file_size) } else { none }
+    if reply.body is :offer(offer) { (reply.token, offer) } else { none }
   })
 }
 
@@ -126,7 +131,7 @@ fn ask_for_offer(socket: net.Socket, request: Request) -> (Token, Size) {
 fn receive_round(
   socket: net.Socket,
   token: Token,
-  report: Report,
+  report: Body,
   edit inbox: Inbox,
   edit bytes: List<u8>,
 ) -> Progress {
@@ -138,7 +143,7 @@ fn receive_round(
     }
   }
 
-  exchange(socket, Message { token, body: :report(report) }, reply => {
+  exchange(socket, Message { token, body: report }, reply => {
     if reply.token != token { return none }
     match reply.body {
       :round_end(progress) if progress.round == inbox.round => return progress

@@ -3,7 +3,7 @@ import crc
 import ./link { Cargo }
 import ./rhythm { Rhythm }
 import ./transfer { Progress }
-import ./wire { Body, Delivery, Message, Refusal, Request }
+import ./wire { Body, Delivery, Message, Offer, Refusal, Request }
 
 pub spec fn of_message(message: Message) -> [u8] { sealed(of_contents(message)) }
 
@@ -17,8 +17,9 @@ pub spec fn field(number: Int) -> [u8] { big_endian_bytes(number, 8) }
 
 pub spec fn of_body(body: Body) -> [u8] {
   match body {
-    :request(request) => "Q".bytes + of_request(request)
-    :offer(file_size) => "O".bytes + field(file_size)
+    :request(request) => "Q".bytes + field(0) + field(0) + field(0) + of_request(request)
+    :offer(offer) => "O".bytes + of_offer(offer)
+    :first_report(first) => "F".bytes + of_offer(first.offer) + of_request(first.request)
     :report(report) => "R".bytes + field(report.round) + field(report.arrived)
     :delivery(delivery) => "D".bytes + of_delivery(delivery)
     :round_end(progress) => "E".bytes + of_progress(progress)
@@ -27,6 +28,10 @@ pub spec fn of_body(body: Body) -> [u8] {
 }
 
 pub spec fn of_request(request: Request) -> [u8] { field(request.airtime) + request.name.bytes }
+
+pub spec fn of_offer(offer: Offer) -> [u8] {
+  field(offer.file_size) + field(offer.made_at) + field(offer.edition)
+}
 
 pub spec fn of_delivery(delivery: Delivery) -> [u8] {
   field(delivery.round)

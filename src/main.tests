@@ -7,14 +7,16 @@ import server/scenarios {
   CommandResult, remove_file, run_command, send_sigterm, udp_connect_to, write_bytes, write_file,
 }
 import system
+import tasks
 import ./link { Packet }
 import ./transfer { Progress, Report }
-import ./wire { Body, Delivery, Message, Request, Token }
+import ./wire { Body, Delivery, FirstReport, Message, Offer, Request, Token }
 
 with scenarios
 
 const map_size = 2500
 const no_token: Token = (0, 0)
+const small_offer = Offer { file_size: 4, made_at: 5, edition: 6 }
 
 fn contents(size: Size) -> List<u8> {
   var rng = random.new(size)
@@ -59,6 +61,19 @@ fn report(token: Token, round: Size, arrived: u64, client: Str = "pilot") -> Lis
   bodies(send(client, token, :report(Report { round, arrived })))
 }
 
+fn first_report(offered: Message, client: Str = "pilot") -> List<Body> {
+  :offer(offer) = offered.body else panic("the request was refused")
+  first = FirstReport { offer, request: Request { airtime: 1000, name: "ridge" } }
+  bodies(send(client, offered.token, :first_report(first)))
+}
+
+// Gets as far as round 1.
+fn start_download() -> Token {
+  offer = request("ridge")[0]
+  _ = first_report(offer)
+  offer.token
+}
+
 fn delivery(round: Size, index: wire.Index, stamp: Size, block: Size) -> Body {
   packet = Packet { stamp, end: stamp + 1000, cargo: :block(block) }
   map = contents(map_size)
@@ -68,7 +83,11 @@ fn delivery(round: Size, index: wire.Index, stamp: Size, block: Size) -> Body {
 test "each request gets the file's size and a token of its own" {
   with_server(() => {
     offers = request("ridge") + request("ridge")
-    expect bodies(offers) == [:offer(map_size), :offer(map_size)]
+    expect offers.size == 2
+    for message in offers {
+      expect message.body is :offer(offer) and offer.file_size == map_size
+    }
+
     expect offers[0].token != offers[1].token
   })
 }
@@ -87,8 +106,9 @@ test "only files inside the folder are offered" {
 
 test "blocks come with their stamps, and a lost one comes again" {
   with_server(() => {
-    token = request("ridge")[0].token
-    expect report(token, 0, 0) == [
+    offer = request("ridge")[0]
+    token = offer.token
+    expect first_report(offer) == [
       delivery(round: 1, index: 0, stamp: 0, block: 0),
       delivery(round: 1, index: 1, stamp: 1000, block: 1),
       delivery(round: 1, index: 2, stamp: 2000, block: 2),
@@ -103,31 +123,56 @@ test "blocks come with their stamps, and a lost one comes again" {
     expect report(token, 2, 1).is_empty()
     expect since.was_logged("4 blocks and 0 probes sent in 4ms, no rhythm")
     expect report(token, 2, 1) == [:refusal(:unknown_token)]
+    expect first_report(offer) == [:refusal(:unknown_token)]
   })
 }
 
 test "a repeated report gets only the end of the round" {
   with_server(() => {
-    token = request("ridge")[0].token
-    first = report(token, 0, 0)
-    expect report(token, 0, 0) == first.last_items(1)
+    offer = request("ridge")[0]
+    first = first_report(offer)
+    expect first_report(offer) == first.last_items(1)
+    expect report(offer.token, 0, 0) == first.last_items(1)
   })
 }
 
 test "a token is worth nothing from another address" {
   with_server(() => {
-    token = request("ridge")[0].token
-    expect report(token, 0, 0, client: "stranger") == [:refusal(:unknown_token)]
-    expect report(token, 0, 0).size == 4
+    offer = request("ridge")[0]
+    token = offer.token
+    expect first_report(offer, client: "stranger") == [:refusal(:unknown_token)]
+    expect first_report(offer).size == 4
     expect report(token, 1, 0b111, client: "stranger") == [:refusal(:unknown_token)]
     expect report(token, 1, 0).size == 4
   })
 }
 
+test "an offer is good for two minutes, and a download outlasts its offer" {
+  with_server(() => {
+    (taken, left) = (request("ridge")[0], request("ridge")[0])
+    _ = tasks.sleep(119s)
+    round = first_report(taken)
+    expect round.size == 4
+
+    _ = tasks.sleep(2s)
+    expect first_report(left) == [:refusal(:unknown_token)]
+    expect first_report(taken) == round.last_items(1)
+  })
+}
+
+test "a first report is refused if the file has changed since its offer" {
+  with_server(() => {
+    backdate_map()
+    offer = request("ridge")[0]
+    write_file("maps/ridge", "x".repeat(each(0, 1, map_size)))
+    backdate_map()
+    expect first_report(offer) == [:refusal(:changed)]
+  })
+}
+
 test "a file that changes during a download is refused" {
   with_server(() => {
-    token = request("ridge")[0].token
-    _ = report(token, 0, 0)
+    token = start_download()
     write_file("maps/ridge", "x".repeat(each(1, map_size)))
     expect report(token, 1, 0b001) == [:refusal(:changed)]
   })
@@ -142,8 +187,7 @@ fn backdate_map() {
 test "a file that's overwritten during a download is refused, though its size and time are kept" {
   with_server(() => {
     backdate_map()
-    token = request("ridge")[0].token
-    _ = report(token, 0, 0)
+    token = start_download()
     write_file("maps/ridge", "x".repeat(map_size))
     backdate_map()
     expect report(token, 1, 0b001) == [:refusal(:changed)]
@@ -152,8 +196,7 @@ test "a file that's overwritten during a download is refused, though its size an
 
 test "a file that's removed during a download is refused" {
   with_server(() => {
-    token = request("ridge")[0].token
-    _ = report(token, 0, 0)
+    token = start_download()
     main_host().edit_disk(disk => { _ = disk.files.swap_remove("maps/ridge") })
     expect report(token, 1, 0b001) == [:refusal(:not_found)]
   })
@@ -163,7 +206,7 @@ test "noise, and another server's replies, get no answer" {
   with_server(() => {
     expect send_bytes("stranger", "GET / HTTP/1.1\r\n\r\n").is_empty()
     expect send("stranger", no_token, :refusal(:not_found)).is_empty()
-    expect send("stranger", no_token, :offer(1)).is_empty()
+    expect send("stranger", no_token, :offer(small_offer)).is_empty()
   })
 }
 
@@ -396,7 +439,8 @@ test "the receiver takes no block, end of round or refusal without its own token
     expect bodies(asked) == [:request(Request { airtime: 1000, name: "ridge" })]
 
     token: Token = (asked[0].token.0, 7)
-    expect bodies(send("server", token, :offer(4))) == [:report(Report { round: 0, arrived: 0 })]
+    first = FirstReport { offer: small_offer, request: Request { airtime: 1000, name: "ridge" } }
+    expect bodies(send("server", token, :offer(small_offer))) == [:first_report(first)]
 
     packet = Packet { stamp: 0, end: 1000, cargo: :block(0) }
     real = Delivery { round: 1, index: 0, packet, bytes: "real".bytes }
@@ -478,7 +522,9 @@ test "whatever strays keep coming, an unanswered receiver tries 30 times and giv
     udp_listen_at("server", 9000)
     receiver = start_command("fetch --from 127.0.0.1:9000 ridge --out copy")
     var tries = send_bytes("server", [])
-    if was_offered { tries = send("server", (tries[0].token.0, 7), :offer(4)) }
+    if was_offered {
+      tries = send("server", (tries[0].token.0, 7), :offer(small_offer))
+    }
 
     for _ in 0..40 {
       _ = receiver.wait_for_exit(700ms)
@@ -495,7 +541,7 @@ test "a block that's altered on the way counts as lost" {
     udp_listen_at("server", 9000)
     _receiver = start_command("fetch --from 127.0.0.1:9000 ridge --out copy")
     token: Token = (send_bytes("server", [])[0].token.0, 7)
-    _ = send("server", token, :offer(4))
+    _ = send("server", token, :offer(small_offer))
 
     packet = Packet { stamp: 0, end: 1000, cargo: :block(0) }
     body = Body.delivery(Delivery { round: 1, index: 0, packet, bytes: "real".bytes })

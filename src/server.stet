@@ -5,10 +5,11 @@ import shared_state
 import tasks
 import ./layout
 import ./link
+import ./notary { Notary }
 import ./source
-import ./state { Offer, Shared, Step }
+import ./state { Shared, Step, Terms }
 import ./transfer { Report }
-import ./wire { Body, Delivery, Message, Request, Token }
+import ./wire { Body, Delivery, FirstReport, Message, Refusal, Request, Token }
 
 data Datagram { sender: net.Peer, bytes: List<u8> }
 
@@ -18,11 +19,12 @@ pub fn serve(socket: net.Socket, root: Path) {
   claim never uses Udp.reply except [handle_datagram]
   claim never uses files except [source.find, source.Source.read_blocks]
 
+  notary = Notary(Clock.monotonic())
   with Shared = state.new() {
     tasks.workers<Datagram>(
       limits: tasks.request_limits,
       () => next_datagram(socket),
-      datagram => handle_datagram(socket, root, datagram),
+      datagram => handle_datagram(socket, root, notary, datagram),
     )
   }
 }
@@ -36,9 +38,9 @@ fn next_datagram(socket: net.Socket) -> tasks.Next<Datagram> {
   }
 }
 
-fn handle_datagram(socket: net.Socket, root: Path, datagram: Datagram) {
+fn handle_datagram(socket: net.Socket, root: Path, notary: Notary, datagram: Datagram) {
   // A message is answered, and the answer goes out whole and in order, to its sender alone.
-  claim before answer(_, sender, message) {
+  claim before answer(_, _, sender, message) {
     datagram.bytes == layout.of_message(message) and datagram.sender.endpoint() == sender
   }
 
@@ -49,7 +51,7 @@ fn handle_datagram(socket: net.Socket, root: Path, datagram: Datagram) {
 
   message = wire.decode(datagram.bytes) else return
   sender = datagram.sender.endpoint() else panic("a UDP sender has an address")
-  replies = answer(root, sender, message) catch refusal {
+  replies = answer(root, notary, sender, message) catch refusal {
     [Message { token: message.token, body: :refusal(refusal) }]
   }
 
@@ -66,58 +68,110 @@ spec fn has_sent(messages: [Message]) -> Bool {
     and every i, message in messages { Udp.reply.calls[i].args.bytes == layout.of_message(message) }
 }
 
-fn answer(root: Path, sender: Endpoint, message: Message) -> List<Message> {
-  claim before make_offer(_, from, asked, request) {
+fn answer(root: Path, notary: Notary, sender: Endpoint, message: Message) -> List<Message> {
+  claim before make_offer(_, _, from, asked, request) {
     from == sender and message == Message { token: asked, body: :request(request) }
   }
 
-  claim before answer_report(_, from, token, report) {
-    from == sender and message == Message { token, body: :report(report) }
+  claim before start_download(_, _, from, token, first) {
+    from == sender and message == Message { token, body: :first_report(first) }
   }
 
-  claim if succeeds and message.body is :report(_) {
+  claim before answer_report(_, from, token, report) {
+    from == sender
+      and token == message.token
+      and (message.body == :report(report)
+        or (message.body is :first_report(_) and report.round == 0))
+  }
+
+  claim if succeeds and message.body is :first_report(_) | :report(_) {
     any answer_report returned bodies {
       result == bodies.map(body => Message { token: message.token, body })
     }
   }
 
   // Anything else may have a forged sender, so it gets one offer at most.
-  claim if succeeds and message.body is not :report(_) {
+  claim if succeeds and message.body is not :first_report(_) | :report(_) {
     result.size <= 1 and every reply in result { reply.body is :offer(_) }
   }
 
   // Nor does it change what the server remembers, so no number of them can take anything away.
   claim if message.body is :request(_) { shared_state.change never called }
 
-  match message.body {
-    :request(request) => [make_offer(root, sender, message.token, request)]
-    :report(report) => {
-      bodies = answer_report(root, sender, message.token, report)
-      bodies.map(body => Message { token: message.token, body })
+  token = message.token
+  bodies = match message.body {
+    :request(request) => return [make_offer(root, notary, sender, token, request)]
+    :first_report(first) => {
+      start_download(root, notary, sender, token, first)
+      answer_report(root, sender, token, Report { round: 0, arrived: 0 })
     }
+    :report(report) => answer_report(root, sender, token, report)
 
     // Two servers that answered each other's replies would never stop.
     :offer(_) | :delivery(_) | :round_end(_) | :refusal(_) => []
   }
+
+  bodies.map(body => Message { token, body })
 }
 
-fn make_offer(root: Path, receiver: Endpoint, asked: Token, request: Request) -> Message {
-  claim if succeeds { result.token.0 == asked.0 }
+fn make_offer(
+  root: Path,
+  notary: Notary,
+  receiver: Endpoint,
+  asked: Token,
+  request: Request,
+) -> Message {
+  claim before Notary.make_offer(_, to, half, signed, edition, _) {
+    (to, half, signed) == (receiver, asked.0, request)
+      and last source.find(_, name) returned found
+      and name == request.name
+      and found.edition == edition
+  }
+
   claim if succeeds {
-    any state.State.add_offer(_, token, kept) returned _ {
-      kept.receiver == receiver
-        and kept.source.name == request.name
-        and kept.airtime == request.airtime
-        and result.token == token
-        and result.body is :offer(size)
-        and size == kept.source.edition.size
+    any Notary.make_offer returned made {
+      result == Message { token: made.0, body: :offer(made.1) }
     }
   }
 
-  offer = Offer { receiver, source: source.find(root, request.name), airtime: request.airtime }
-  token: Token = (asked.0, wire.random_half())
-  shared_state.change(Shared, (state, _) => state.add_offer(token, offer))
-  Message { token, body: :offer(offer.source.edition.size) }
+  edition = source.find(root, request.name).edition
+  (token, offer) = notary.make_offer(receiver, asked.0, request, edition, Clock.monotonic())
+  Message { token, body: :offer(offer) }
+}
+
+fn start_download(root: Path, notary: Notary, sender: Endpoint, token: Token, first: FirstReport) {
+  // A download starts only on the terms of an offer that was signed for this sender.
+  claim before state.State.start(_, named, terms, now) {
+    named == token
+      and notary.honors(sender, token, first, now)
+      and notary.is_of(first.offer, terms.source.edition)
+      and terms.receiver == sender
+      and terms.source.name == first.request.name
+      and terms.airtime == first.request.airtime
+  }
+
+  // Such an offer is refused only if its file has changed, or there's no room.
+  claim before Notary.honors(judge, from, named, shown, _) {
+    (judge, from, named, shown) == (notary, sender, token, first)
+  }
+
+  claim if fails {
+    Notary.honors returned false
+      or source.find failed _
+      or Notary.is_of returned false
+      or state.State.start failed _
+  }
+
+  if shared_state.read(Shared, state => state.has_started(token)) { return }
+
+  now = Clock.monotonic()
+  if not notary.honors(sender, token, first, now) { fail Refusal.unknown_token }
+
+  found = source.find(root, first.request.name)
+  if not notary.is_of(first.offer, found.edition) { fail Refusal.changed }
+
+  terms = Terms { receiver: sender, source: found, airtime: first.request.airtime }
+  shared_state.change(Shared, (state, _) => state.start(token, terms, now))
 }
 
 fn answer_report(root: Path, sender: Endpoint, token: Token, report: Report) -> List<Body> {

@@ -7,7 +7,7 @@ import ./source { Source }
 import ./transfer { Outcome, Progress, Report, Transfer }
 import ./wire { Refusal, Token }
 
-const max_offers = 16_384
+const max_used_tokens = 16_384
 const max_downloads = 512
 const max_downloads_per_host = 64
 
@@ -16,44 +16,66 @@ const max_silence = 1m
 
 pub shared port Shared = SharedState<State>
 
-// A request that has been answered. Its sender hasn't yet shown that its address is real.
-pub data Offer { receiver: Endpoint, source: Source, airtime: Airtime }
+// What a download was offered, and to whom.
+pub data Terms { receiver: Endpoint, source: Source, airtime: Airtime }
 
-type Download { offer: Offer, transfer: Transfer, last_heard: MonotonicTime }
+type Download { terms: Terms, transfer: Transfer, last_heard: MonotonicTime }
 
+// `used_tokens` are the latest downloads', so that a late copy of a first report doesn't start its
+// download again.
 pub type State {
-  offers: Table<Token, Offer> = Table(),
-  offer_order: KeyQueue<Token> = KeyQueue(),
   downloads: Table<Token, Download> = Table(),
+  used_tokens: KeyQueue<Token> = KeyQueue(),
 }
   claim @downloads.size() <= max_downloads
 
 fn State.visit_tables(edit self, edit visitor: Visitor) {
-  @offers.visit(edit visitor)
-  @offer_order.visit(edit visitor)
   @downloads.visit(edit visitor)
+  @used_tokens.visit(edit visitor)
 }
 
 pub fn new() -> SharedState<State> { shared_state.new(State {}, State.visit_tables) }
 
-// The oldest offer makes way for a new one, so that forged requests can't keep the table full.
-pub fn State.add_offer(edit self, token: Token, take offer: Offer) {
-  claim @offers.get(token) == offer and identical(@downloads, old @downloads)
+pub fn State.has_started(self, token: Token) -> Bool {
+  @downloads.has(token) or @used_tokens.has(token)
+}
 
-  if @offers.size() >= max_offers and @offer_order.pop_front() is some(oldest) {
-    @offers.remove(oldest)
+// Does nothing if this token's download has already started.
+pub fn State.start(edit self, token: Token, take terms: Terms, now: MonotonicTime) fails Refusal {
+  claim @spares_others(old self, token, now)
+
+  // The download begins by owing the whole file.
+  claim if (old self).has_started(token) {
+    succeeds and identical(self, old self)
+  } else {
+    fails :busy
+      or (succeeds
+        and @downloads.get(token) is some(download)
+        and download.terms == old terms
+        and download.transfer
+          == Transfer(link.block_count((old terms).source.edition.size), (old terms).airtime))
   }
 
-  @offers.put(token, offer)
-  @offer_order.push_back(token)
+  // It's refused only if the server was full, or the receiver's host had its share.
+  claim if fails { not (old self).has_room_for((old terms).receiver) }
+
+  if @has_started(token) { return }
+  if not @has_room_for(terms.receiver) {
+    for held in @downloads.keys() {
+      if now - @downloads.at(held).last_heard >= max_silence { @downloads.remove(held) }
+    }
+
+    if not @has_room_for(terms.receiver) { fail :busy }
+  }
+
+  transfer = Transfer(link.block_count(terms.source.edition.size), terms.airtime)
+  @downloads.put(token, Download { terms, transfer, last_heard: now })
+  if @used_tokens.size() >= max_used_tokens { _ = @used_tokens.pop_front() }
+  @used_tokens.push_back(token)
 }
 
 // All that the server needs in order to answer a report.
 pub data Step { outcome: Outcome, source: Source, packets: List<Packet>, progress: Progress }
-
-spec fn State.offer_of(self, token: Token) -> Offer? {
-  if @downloads.get(token) is some(download) { download.offer } else { @offers.get(token) }
-}
 
 // Every download but `token`'s is as it was, unless it has been silent for a minute.
 spec fn State.spares_others(self, before: State, token: Token, now: MonotonicTime) -> Bool {
@@ -75,24 +97,19 @@ pub fn State.hear(
   report: Report,
   now: MonotonicTime,
 ) -> Step fails Refusal {
-  // A stranger is refused, just as if the token were false. Its owner is refused only at the start.
-  claim if (old self).offer_of(token) is some(offer) and offer.receiver == sender {
-    (succeeds and result.source == offer.source)
-      or (fails :busy and not (old @downloads).has(token))
+  // A stranger is refused, just as if the token were false. Its owner never is.
+  claim if (old @downloads).get(token) is some(download) and download.terms.receiver == sender {
+    succeeds and result.source == download.terms.source
   } else {
     fails :unknown_token
   }
 
   claim @spares_others(old self, token, now)
 
-  // The report goes to the token's own transfer, which begins by owing the whole file.
+  // The report goes to the token's own transfer.
   claim Transfer.hear.calls.size <= 1
   claim before Transfer.hear(transfer, heard) {
-    heard == report and match (old @downloads).get(token) {
-      some(download) => transfer == download.transfer
-      none => (old @offers).get(token) is some(offer)
-        and transfer == Transfer(link.block_count(offer.source.edition.size), offer.airtime)
-    }
+    heard == report and (old @downloads).get(token)?.transfer == transfer
   }
 
   // The step is what that transfer planned, and it's kept until it's finished.
@@ -103,19 +120,18 @@ pub fn State.hear(
         and result.progress == transfer.progress
         and (outcome is :finished
           or (@downloads.get(token)?.transfer == transfer
-            and @offer_of(token) == (old self).offer_of(token)))
+            and @downloads.get(token)?.terms == (old @downloads).get(token)?.terms))
     }
   }
 
-  if not @downloads.has(token) { @start_download(sender, token, now) }
-  edit download = @downloads.at_to_edit(token)
-  if download.offer.receiver != sender { fail :unknown_token }
+  edit download = @downloads.get_to_edit(token) else fail :unknown_token
+  if download.terms.receiver != sender { fail :unknown_token }
 
   download.last_heard = now
   outcome = download.transfer.hear(report)
   step = Step {
     outcome,
-    source: download.offer.source,
+    source: download.terms.source,
     packets: download.transfer.packets,
     progress: download.transfer.progress,
   }
@@ -124,29 +140,8 @@ pub fn State.hear(
   step
 }
 
-fn State.start_download(edit self, sender: Endpoint, token: Token, now: MonotonicTime)
-    fails Refusal {
-  claim @spares_others(old self, token, now)
-
-  offer = @offers.get(token) else fail :unknown_token
-  if offer.receiver != sender { fail :unknown_token }
-
-  if not @has_room_for(sender) {
-    for held in @downloads.keys() {
-      if now - @downloads.at(held).last_heard >= max_silence { @downloads.remove(held) }
-    }
-
-    if not @has_room_for(sender) { fail :busy }
-  }
-
-  transfer = Transfer(link.block_count(offer.source.edition.size), offer.airtime)
-  @downloads.put(token, Download { offer, transfer, last_heard: now })
-  @offers.remove(token)
-  @offer_order.remove(token)
-}
-
 fn State.has_room_for(self, receiver: Endpoint) -> Bool {
-  held = @downloads.count((_, download) => host_of(download.offer.receiver) == host_of(receiver))
+  held = @downloads.count((_, download) => host_of(download.terms.receiver) == host_of(receiver))
   held < max_downloads_per_host and @downloads.size() < max_downloads
 }
 

@@ -7,8 +7,8 @@ import ./rhythm { Rhythm }
 import ./transfer { Progress, Report }
 
 const magic = "RB"
-pub const max_datagram_size = 1200
-pub const max_name_size = max_datagram_size - 31  // That's all of a request but its name.
+pub const max_datagram_size = 1224
+pub const max_name_size = max_datagram_size - 55  // That's all of a request but its name.
 
 // Names a download. The receiver chooses the first half and the server the second, so that neither
 // end takes a stranger's datagram, or another download's, for one of its own.
@@ -27,6 +27,15 @@ pub table Refusal | code: u8 | message: Literal {
 
 pub data Request { airtime: Airtime, name: Text }
 
+// Only the server makes sense of `made_at` and `edition`. It gets them back in the first report.
+pub data Offer { file_size: Size, made_at: Size, edition: u64 }
+
+// A request has this where a first report has its offer, so that no offer is larger than a request.
+const blank_offer = Offer { file_size: 0, made_at: 0, edition: 0 }
+
+// The report on round 0, which reminds the server of what it offered.
+pub data FirstReport { offer: Offer, request: Request }
+
 pub type Index = Int where 0 <= it < max_round_size
 
 // A packet, with its place in its round and its block's bytes.
@@ -35,7 +44,8 @@ pub data Delivery { round: Size, index: Index, packet: Packet, bytes: List<u8> }
 
 pub type Body =
   | request(Request)
-  | offer(file_size: Size)
+  | offer(Offer)
+  | first_report(FirstReport)
   | report(Report)
   | delivery(Delivery)
   | round_end(Progress)
@@ -60,12 +70,17 @@ fn contents_of(message: Message) -> List<u8> {
   match message.body {
     :request(request) => {
       out.push('Q')
-      put_number(edit out, request.airtime)
-      out.extend(request.name)
+      put_offer(edit out, blank_offer)
+      put_request(edit out, request)
     }
-    :offer(file_size) => {
+    :offer(offer) => {
       out.push('O')
-      put_number(edit out, file_size)
+      put_offer(edit out, offer)
+    }
+    :first_report(first) => {
+      out.push('F')
+      put_offer(edit out, first.offer)
+      put_request(edit out, first.request)
     }
     :report(report) => {
       out.push('R')
@@ -140,8 +155,15 @@ fn read_body(edit input: Cursor) -> Body {
   }
 
   match input.u8() {
-    'Q' => :request(read_request(edit input))
-    'O' => :offer(read_number(edit input))
+    'Q' => {
+      if read_offer(edit input) != blank_offer { fail Malformed {} }
+      :request(read_request(edit input))
+    }
+    'O' => :offer(read_offer(edit input))
+    'F' => :first_report(FirstReport {
+      offer: read_offer(edit input),
+      request: read_request(edit input),
+    })
     'R' => :report(Report { round: read_number(edit input), arrived: read_field(edit input) })
     'D' => :delivery(read_delivery(edit input))
     'E' => :round_end(read_progress(edit input))
@@ -170,6 +192,11 @@ fn read_number(edit input: Cursor) -> Size {
   Size.of(read_field(edit input)) else fail Malformed {}
 }
 
+fn put_request(edit out: List<u8>, request: Request) {
+  put_number(edit out, request.airtime)
+  out.extend(request.name)
+}
+
 fn read_request(edit input: Cursor) -> Request {
   claim if succeeds { old input.rest == layout.of_request(result) + input.rest }
   claim every sent: Request {
@@ -181,6 +208,25 @@ fn read_request(edit input: Cursor) -> Request {
   airtime = Airtime.of(read_number(edit input)) else fail Malformed {}
   name = input.bytes(input.remaining()).utf8() else fail Malformed {}
   Request { airtime, name }
+}
+
+fn put_offer(edit out: List<u8>, offer: Offer) {
+  put_number(edit out, offer.file_size)
+  put_number(edit out, offer.made_at)
+  out.put_be64(offer.edition)
+}
+
+fn read_offer(edit input: Cursor) -> Offer {
+  claim if succeeds { old input.rest == layout.of_offer(result) + input.rest }
+  claim every sent: Offer {
+    if (old input.rest).starts_with(layout.of_offer(sent)) { succeeds and result == sent }
+  }
+
+  Offer {
+    file_size: read_number(edit input),
+    made_at: read_number(edit input),
+    edition: read_field(edit input),
+  }
 }
 
 fn put_delivery(edit out: List<u8>, delivery: Delivery) {

@@ -35,13 +35,14 @@ test "a probe with anything after its P is malformed" {
 }
 
 test "the longest name just fits in a datagram" {
-  request = Request { airtime: 1000, name: "n".repeat(max_name_size) }
-  expect encode(Message { token: (0, 0), body: :request(request) }).size == 1200
+  request = Request { airtime: 1000, name: "n".repeat(1169) }
+  body = each(Body.request(request), Body.first_report(FirstReport { offer: blank_offer, request }))
+  expect request.name.size == max_name_size and encode(Message { token: (0, 0), body }).size == 1224
 }
 
 // A request's sender may be forged, so a larger answer would help to flood a third party.
-test "no answer to a request is larger than the smallest request" (size: Size, refusal: Refusal) {
+test "no answer to a request is larger than the smallest request" (offer: Offer, refusal: Refusal) {
   request = Message { token: (0, 0), body: :request(Request { airtime: 1000, name: "" }) }
-  answer = Message { token: (0, 0), body: each(Body.offer(size), Body.refusal(refusal)) }
+  answer = Message { token: (0, 0), body: each(Body.offer(offer), Body.refusal(refusal)) }
   expect encode(answer).size <= encode(request).size
 }

@@ -39,7 +39,7 @@ def send(server, token, kind, fields):
 
 
 def receive(server):
-    datagram = server.recv(1200)
+    datagram = server.recv(1224)
     assert datagram[:2] == b"RB" and datagram[-4:] == checksum(datagram[:-4])
     return datagram[2:18], datagram[18:19], datagram[19:-4]
 
@@ -70,14 +70,18 @@ def random_link(rng, airtime):
 def download(server, rng, airtime):
     """Returns how many rounds were planned around a rhythm."""
     half = os.urandom(8)
-    send(server, half + bytes(8), b"Q", struct.pack(">Q", airtime) + b"map")
-    token, kind, fields = receive(server)
-    assert (token[:8], kind, fields) == (half, b"O", struct.pack(">Q", len(CONTENTS)))
+    request = struct.pack(">Q", airtime) + b"map"
+    send(server, half + bytes(8), b"Q", bytes(24) + request)
+    token, kind, offer = receive(server)
+    assert (token[:8], kind, struct.unpack(">3Q", offer)[0]) == (half, b"O", len(CONTENTS))
 
     owed = set(range(BLOCK_COUNT))
     number = arrived = clock = blocks_sent = probes_sent = rounds_with_rhythm = 0
     while True:
-        send(server, token, b"R", struct.pack(">QQ", number, arrived))
+        if number == 0:
+            send(server, token, b"F", offer + request)
+        else:
+            send(server, token, b"R", struct.pack(">QQ", number, arrived))
         if not owed:
             return rounds_with_rhythm
         if number % 15 == 0:
