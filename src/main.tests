@@ -418,6 +418,48 @@ test "however and whenever a file is updated, one whole edition is saved, or not
   })
 }
 
+// Changes a byte of the map and none of its times, as a write through a memory mapping can.
+fn flip_unseen(at: Size) {
+  main_host().edit_disk(disk => {
+    edit map = disk.files.get("maps/ridge") else panic("the map is there")
+    map[at] = ~map[at]
+  })
+}
+
+type Turn = Int where 0 <= it <= 15
+
+test "whichever bytes change unseen, and whenever, only the file as it was after the last block is saved" (
+  moment: Turn,
+  places: [u16; 2],
+) {
+  with_server(() => {
+    write_file("copy", "old")
+    var count = 0, map = contents(map_size), after_last_block = List<List<u8>>()
+    second_block_lost: [Mishap] = [:delivered, :delivered, :delivered, :delivered, :lost]
+    exit_code = fetch_through_relay(second_block_lost, message => {
+      if message.body is :delivery(_) { after_last_block = [map] }
+      if count == moment {
+        for place in places {
+          at = Int(place) % map_size
+          flip_unseen(at)
+          map[at] = ~map[at]
+        }
+
+        after_last_block.push(map)
+      }
+
+      count += 1
+    })
+
+    saved = read_file_bytes("copy") else panic("the copy is gone")
+    expect if exit_code == 0 {
+      after_last_block.has(saved)
+    } else {
+      exit_code == 1 and saved == "old".bytes and map != contents(map_size)
+    }
+  })
+}
+
 test "a kill, a power cut or a failing disk leaves the old file or the whole new one" {
   with_server(() => {
     write_file("copy", "old")
