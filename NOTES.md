@@ -6,10 +6,6 @@
   satellite's delay isn't modeled. The real network may still lose them, and they're then repeated.
 - **Does "until acknowledged" cover a receiver that has gone silent?** Here the server sends only in
   answer to a report, so a silent receiver is sent nothing until it reports again.
-- **Should a file that's open for writing be refused?** Here it's served. A change that moves none of
-  its times goes unseen, so I can save a mix of two editions, against rule 5. That takes a write
-  through a memory mapping, or one within a tick of the disk's clock. Refusing would close the first,
-  but also shut out a file that some program merely keeps open. Renaming a new file into place is safe.
 - **With a narrow gap, which matters more, traffic or time?** Here it's traffic. With 90 ms blocked in
   every 100, a download sends a ninth of the blocks that ordinary sending would, but takes twice as
   long. With 97 ms, it takes two or three times as long. Narrower margins would trade that back.
@@ -51,6 +47,11 @@
 - Each download starts with no rhythm. The server saves nothing, so a restart ends its downloads.
 - A download is refused from the moment that its file is written to or replaced, even if its size and
   date are kept. Changing its permissions or its hard links counts too.
+- A file isn't refused for being open. A fetch succeeds only if what it got matches a fresh reading of
+  the whole file, begun after its last block was sent. Otherwise it says that the file changed, even if
+  the file is gone, unless it's still as offered and merely can't be read. That reading takes no
+  simulated time, and goes 1 MiB at a time, so it neither stalls others nor makes me give up.
+- An empty file is checked too, so it needs a place on the server like any other download.
 - The server holds 512 downloads, of which one host (or IPv6 /64) may have 64. When a new one finds
   no room, those that have been silent for a minute are forgotten.
 - An offer lasts two minutes, however many others are made, or until a restart. It starts just one

@@ -29,6 +29,18 @@ Anyone who can reach the port can download any file in the folder, and nothing i
 people's downloads can slow yours or fill the server, a flood can crowd your datagrams out of the
 network, and anyone on their path can forge them.
 
+## If a file changes
+A download ends as soon as the file's size or times move. Some writes move neither, such as those
+through a memory mapping. So after the last block, the server reads the whole file again, and `fetch`
+saves it only if each MiB has the SHA-256 of what arrived. That can't catch:
+
+- a writer that has stopped halfway for the whole download. You get the half-written file.
+- a byte that changes and changes back, between being sent and being read again. You may get a mix
+  that the file never held all at once.
+- a write to a part that has already been read again. You get the file as it was before that write.
+
+Renaming a finished file into place avoids the first two.
+
 ## Which rotors are found
 Periods of more than 2 and up to 1,024 airtimes are found, where an airtime is how long one block
 takes (`--airtime`). That's about 2 ms to 1 s by default, and 38 ms to 19 s at 430 kbit/s.
@@ -62,7 +74,7 @@ The server sends rounds of up to 64 time-stamped packets, and the receiver repor
   the blockage has moved or gone.
 
 **transfer** ties those together, and **server** and **state** run one for each download. **notary**
-signs offers, so that the server needn't remember them. The receiver is **fetch**, **inbox** and **antenna**.
+signs offers, so that the server needn't remember them. The receiver is **fetch**, **inbox** and **antenna**, and **pieces** hashes the file for its last check.
 
 ## What's proved
 **The plan** (`Transfer.hear`), whatever a receiver reports:
@@ -85,20 +97,23 @@ signs offers, so that the server needn't remember them. The receiver is **fetch*
 - Unless it refuses the report, the server sends exactly the round's packets, in order, and then its
   end. Each block has the right bytes of the file, if the file has the offered size and doesn't change
   while it's read. After reading, the server checks that its size, times and identity are as offered.
+- A check's digest is the SHA-256 of that piece of the file, as it's read while answering that check.
 - Messages are written as PROTOCOL.md lays them out (src/layout.stet). Each reads back as itself, and
   no other bytes read as it, so a datagram with the wrong checksum is ignored.
-- Replies go only to a datagram's sender, and anything but a report gets at most one. A request changes
-  nothing that the server remembers. No report changes another download, except to forget one that has
+- Replies go only to a datagram's sender, and anything but a report or a check gets at most one. A request changes
+  nothing that the server remembers. No report or check changes another download, except to forget one that has
   been silent for a minute.
 - An offer's signature passes for at least a minute. A first report whose signature passes starts its
   download, unless the file can't be found as it was offered or there's no room. No download starts
-  without that check, and its reports are refused from any address but the one that started it.
+  without that check, and its reports and checks are refused from any address but the one that started it.
 
 **From the network to the disk** (fetch and inbox):
 
 - The receiver takes an offer only if its token begins with the random bytes drawn for this fetch.
 - If the offer has a file's size, and the blocks that come with its token are that file's, then a
   fetch that succeeds saves exactly that file, however datagrams are lost, doubled or reordered.
+- Even if they aren't, a fetch succeeds only if, for every piece of what it saves, a digest with its
+  token has that piece's SHA-256. It checks them only after its last round.
 - The inbox marks a block as arrived just when it keeps it.
 
 **Where the proofs stop.** They cover calls that return. A panic would drop that report and change
@@ -118,7 +133,7 @@ These are only tested:
 - that fair requests are served, that no link makes a report panic, and that the receiver sends its
   reports and repeats them
 - that a datagram altered on the way fails its checksum, and that junk doesn't hold up the receiver
-- noticing that a file has changed during a download ([NOTES.md](NOTES.md) has a case that's missed)
+- that both ends together notice a changed file, and that checking a large one holds nobody up
 - leaving the old file as it was when a fetch fails, is killed or loses power
 - that a signature fails from another address, for an altered offer or after two minutes
 - each host's quota

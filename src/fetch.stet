@@ -4,9 +4,10 @@ import net
 import tasks
 import ./antenna { Antenna }
 import ./inbox { Inbox, is_from }
+import ./pieces { Hash, Hasher }
 import ./rhythm { Rhythm }
-import ./transfer { Progress }
-import ./wire { Body, FirstReport, Message, Offer, Refusal, Request, Token }
+import ./transfer { Progress, Report }
+import ./wire { Body, Digest, FirstReport, Message, Offer, Refusal, Request, Token }
 
 // These are real times. The first is well above a round trip by satellite.
 const repeat_interval = 1s
@@ -33,7 +34,8 @@ spec fn has_heard_only(token: Token, file: [u8]) -> Bool {
   }
 }
 
-// Saves the file at `out`, which is left as it was unless the whole file arrives.
+// Saves the file at `out`, which is left as it was unless the whole file arrives and passes its
+// check.
 pub fn download(socket: net.Socket, request: Request, take antenna: Antenna, out: Path) {
   claim never uses files except [io.save_with]
   claim before io.save_with(path, _, _) { identical(path, out) }
@@ -47,13 +49,13 @@ pub fn download(socket: net.Socket, request: Request, take antenna: Antenna, out
 
   (token, offer) = ask_for_offer(socket, request)
   first = FirstReport { offer, request }
-  var report = Body.first_report(first), progress = Progress {}
+  var report = Report { round: 0, arrived: 0 }, progress = Progress {}
   io.save_with(out, save => {
     (report, progress) = receive_file(socket, token, first, antenna, save)
   })
 
   // The file is safe by now, even if this is lost.
-  _ = Udp.write(socket, wire.encode(Message { token, body: report }))
+  _ = Udp.write(socket, wire.encode(Message { token, body: :report(report) }))
   Console.line("saved {offer.file_size} bytes: {progress}")
 }
 
@@ -64,15 +66,23 @@ fn receive_file(
   first: FirstReport,
   take antenna: Antenna,
   save: fn([u8]) fails io.Error,
-) -> (Body, Progress) {
+) -> (Report, Progress) {
   claim every file: List<u8> {
     if succeeds and file.size == first.offer.file_size and has_heard_only(token, file) {
       saved_bytes() == file
     }
   }
 
-  var inbox = Inbox(first.offer.file_size, antenna)
-  var report = Body.first_report(first), progress = Progress {}
+  // Whatever was saved is checked, once no more blocks are to come.
+  claim if succeeds { check_file returned _ }
+  claim before check_file(_, named, _, hashes) {
+    named == token and pieces.are_hashes_of(saved_bytes(), hashes)
+  }
+
+  claim after check_file returned _ { receive_round never called and add_to_file never called }
+
+  var inbox = Inbox(first.offer.file_size, antenna), hasher = Hasher()
+  var report = Report { round: 0, arrived: 0 }, progress = Progress {}
   var announced: Rhythm? = none
   while not inbox.is_complete() {
     invariant every file: List<u8> {
@@ -81,10 +91,14 @@ fn receive_file(
       }
     }
 
+    invariant hasher.input == saved_bytes()
+
     var bytes = List<u8>()
-    progress = receive_round(socket, token, report, edit inbox, edit bytes)
-    report = :report(inbox.end_round())
+    question: Body = if report.round == 0 { :first_report(first) } else { :report(report) }
+    progress = receive_round(socket, token, question, edit inbox, edit bytes)
+    report = inbox.end_round()
     _ = add_to_file(bytes, save)
+    hasher.add(bytes)
     if is_news(announced, progress.rhythm) {
       announced = progress.rhythm
       seconds = (progress.clock * 1us).float_seconds()
@@ -92,7 +106,41 @@ fn receive_file(
     }
   }
 
+  check_file(socket, token, first, hasher.hashes())
   (report, progress)
+}
+
+// Has the server read the file again, and fails unless its pieces have these hashes.
+fn check_file(socket: net.Socket, token: Token, first: FirstReport, hashes: [Hash]) {
+  claim if succeeds { has_heard_all(token, hashes) }
+
+  for piece, hash in hashes {
+    invariant has_heard_all(token, hashes[..piece])
+
+    // An empty file has had no rounds, so its first report is still to be sent.
+    question: Body = if first.offer.file_size == 0 { :first_report(first) } else { :check(piece) }
+    if ask_for_hash(socket, token, question, piece) != hash { fail FetchError.refused(:changed) }
+  }
+}
+
+spec fn has_heard_all(token: Token, hashes: [Hash]) -> Bool {
+  every piece, hash in hashes {
+    any wire.decode returned heard {
+      heard == Message { token, body: :digest(Digest { piece, hash }) }
+    }
+  }
+}
+
+fn ask_for_hash(socket: net.Socket, token: Token, question: Body, piece: Size) -> Hash {
+  claim if succeeds {
+    last wire.decode returned heard
+      and heard == Message { token, body: :digest(Digest { piece, hash: result }) }
+  }
+
+  exchange(socket, Message { token, body: question }, reply => {
+    :digest(digest) = reply.body else return none
+    if reply.token == token and digest.piece == piece { digest.hash } else { none }
+  })
 }
 
 // A claim can't name the calls of `save`, so they all go through here.

@@ -3,7 +3,7 @@ import crc
 import ./link { Cargo }
 import ./rhythm { Rhythm }
 import ./transfer { Progress }
-import ./wire { Body, Delivery, Message, Offer, Refusal, Request }
+import ./wire { Body, Delivery, Digest, Message, Offer, Refusal, Request }
 
 pub spec fn of_message(message: Message) -> [u8] { sealed(of_contents(message)) }
 
@@ -23,6 +23,8 @@ pub spec fn of_body(body: Body) -> [u8] {
     :report(report) => "R".bytes + field(report.round) + field(report.arrived)
     :delivery(delivery) => "D".bytes + of_delivery(delivery)
     :round_end(progress) => "E".bytes + of_progress(progress)
+    :check(piece) => "C".bytes + field(piece)
+    :digest(digest) => "H".bytes + of_digest(digest)
     :refusal(refusal) => "X".bytes + [code_of(refusal)]
   }
 }
@@ -57,6 +59,8 @@ pub spec fn of_progress(progress: Progress) -> [u8] {
 pub spec fn of_rhythm(rhythm: Rhythm) -> [u8] {
   field(rhythm.period) + field(rhythm.start) + field(rhythm.length)
 }
+
+pub spec fn of_digest(digest: Digest) -> [u8] { field(digest.piece) + digest.hash[..] }
 
 pub spec fn code_of(refusal: Refusal) -> u8 {
   match refusal {

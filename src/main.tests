@@ -6,11 +6,12 @@ import server/scenarios {
   becomes_true, checkpoint, main_host, read_file_bytes, start_command, udp_listen_at, kill,
   CommandResult, remove_file, run_command, send_sigterm, udp_connect_to, write_bytes, write_file,
 }
+import sha256
 import system
 import tasks
 import ./link { Packet }
 import ./transfer { Progress, Report }
-import ./wire { Body, Delivery, FirstReport, Message, Offer, Request, Token }
+import ./wire { Body, Delivery, Digest, FirstReport, Message, Offer, Request, Token }
 
 with scenarios
 
@@ -202,11 +203,43 @@ test "a file that's removed during a download is refused" {
   })
 }
 
+test "each check reads the file afresh, for its own receiver alone" {
+  with_server(() => {
+    token = start_download()
+    var map = contents(map_size)
+    for _ in 0..2 {
+      expect bodies(send("pilot", token, :check(0)))
+        == [:digest(Digest { piece: 0, hash: sha256.sha256(map) })]
+      flip_unseen(7)
+      map[7] = ~map[7]
+    }
+
+    expect send("pilot", token, :check(each(1, 1 << 56))).is_empty()
+    expect bodies(send("stranger", token, :check(0))) == [:refusal(:unknown_token)]
+  })
+}
+
+test "a file that has grown, shrunk or gone by its check has changed" {
+  with_server(() => {
+    token = start_download()
+    remove_file("maps/ridge")
+    match each(0..4) {
+      0 => write_file("maps/ridge", contents(map_size) + "x".bytes)
+      1 => write_file("maps/ridge", "")
+      2 => io.make_folders("maps/ridge")
+      else => {}
+    }
+
+    expect bodies(send("pilot", token, :check(0))) == [:refusal(:changed)]
+  })
+}
+
 test "noise, and another server's replies, get no answer" {
   with_server(() => {
     expect send_bytes("stranger", "GET / HTTP/1.1\r\n\r\n").is_empty()
     expect send("stranger", no_token, :refusal(:not_found)).is_empty()
     expect send("stranger", no_token, :offer(small_offer)).is_empty()
+    expect send("stranger", no_token, :digest(Digest { piece: 0, hash: [0; 32] })).is_empty()
   })
 }
 
@@ -228,7 +261,7 @@ test "a shutdown doesn't wait for a receiver" {
 const fetch_from = "fetch --from 127.0.0.1:8090"
 
 test "a fetched file is exactly the server's" {
-  size = each(0, 1, 1024, 1025, 65_536, 70_000)
+  size = each(0, 1, 1024, 1025, 65_536, 70_000, 1_048_576, 1_048_577)
   with_server(() => {
     write_file("maps/sized", contents(size))
     blocks = size.ceil_div(1024)
@@ -365,6 +398,25 @@ test "a download survives lost, doubled, reordered and altered datagrams" (misha
   })
 }
 
+test "an empty file survives the same mishaps" (mishaps: [Mishap; 8]) {
+  with_server(() => {
+    write_file("maps/ridge", "")
+    expect fetch_through_relay(mishaps, _ => {}) == 0
+    expect read_file_bytes("copy") == "".bytes
+  })
+}
+
+test "an empty file that's written after its offer isn't saved" {
+  with_server(() => {
+    write_file("maps/ridge", "")
+    exit_code = fetch_through_relay([], message => {
+      if message.body is :offer(_) { write_file("maps/ridge", "a new survey") }
+    })
+
+    expect exit_code == 1 and read_file_bytes("copy") is none
+  })
+}
+
 test "a download that fails partway saves nothing" {
   with_server(() => {
     second_block_lost: [Mishap] = [:delivered, :delivered, :delivered, :delivered, :lost]
@@ -473,7 +525,7 @@ test "a kill, a power cut or a failing disk leaves the old file or the whole new
   })
 }
 
-test "the receiver takes no block, end of round or refusal without its own token" {
+test "the receiver takes no block, end of round, digest or refusal without its own token" {
   with_server(() => {
     udp_listen_at("server", 9000)
     receiver = start_command("fetch --from 127.0.0.1:9000 ridge --out copy")
@@ -497,7 +549,14 @@ test "the receiver takes no block, end of round or refusal without its own token
     }
 
     expect send("server", token, :delivery(real)).is_empty()
-    expect bodies(send("server", token, end)) == [:report(Report { round: 1, arrived: 1 })]
+    expect bodies(send("server", token, end)) == [:check(0)]
+
+    digest = Digest { piece: 0, hash: sha256.sha256("real") }
+    expect send("server", guess, :digest(digest)).is_empty()
+    expect send("server", token, :digest(Digest { ..digest, piece: 1 })).is_empty()
+    expect read_file_bytes("copy") is none
+    expect bodies(send("server", token, :digest(digest)))
+      == [:report(Report { round: 1, arrived: 1 })]
     expect receiver.wait_for_exit(1s) == 0 and read_file_bytes("copy") == "real".bytes
   })
 }

@@ -6,10 +6,11 @@ import tasks
 import ./layout
 import ./link
 import ./notary { Notary }
+import ./pieces
 import ./source
 import ./state { Shared, Step, Terms }
 import ./transfer { Report }
-import ./wire { Body, Delivery, FirstReport, Message, Refusal, Request, Token }
+import ./wire { Body, Delivery, Digest, FirstReport, Message, Refusal, Request, Token }
 
 data Datagram { sender: net.Peer, bytes: List<u8> }
 
@@ -17,7 +18,7 @@ data Datagram { sender: net.Peer, bytes: List<u8> }
 pub fn serve(socket: net.Socket, root: Path) {
   claim never uses Udp except [Udp.receive, Udp.reply]
   claim never uses Udp.reply except [handle_datagram]
-  claim never uses files except [source.find, source.Source.read_blocks]
+  claim never uses files except [source.find, source.Source.read_blocks, source.Source.hash_piece]
 
   notary = Notary(Clock.monotonic())
   with Shared = state.new() {
@@ -84,14 +85,24 @@ fn answer(root: Path, notary: Notary, sender: Endpoint, message: Message) -> Lis
         or (message.body is :first_report(_) and report.round == 0))
   }
 
-  claim if succeeds and message.body is :first_report(_) | :report(_) {
+  claim before answer_check(_, from, token, piece) {
+    from == sender
+      and token == message.token
+      and (message.body == :check(piece) or (starts_empty_file(message.body) and piece == 0))
+  }
+
+  claim if succeeds and (message.body is :check(_) or starts_empty_file(message.body)) {
+    any answer_check returned bodies {
+      result == bodies.map(body => Message { token: message.token, body })
+    }
+  } else if succeeds and message.body is :first_report(_) | :report(_) {
     any answer_report returned bodies {
       result == bodies.map(body => Message { token: message.token, body })
     }
   }
 
   // Anything else may have a forged sender, so it gets one offer at most.
-  claim if succeeds and message.body is not :first_report(_) | :report(_) {
+  claim if succeeds and message.body is not :first_report(_) | :report(_) | :check(_) {
     result.size <= 1 and every reply in result { reply.body is :offer(_) }
   }
 
@@ -103,15 +114,26 @@ fn answer(root: Path, notary: Notary, sender: Endpoint, message: Message) -> Lis
     :request(request) => return [make_offer(root, notary, sender, token, request)]
     :first_report(first) => {
       start_download(root, notary, sender, token, first)
-      answer_report(root, sender, token, Report { round: 0, arrived: 0 })
+
+      // An empty file has no rounds, and goes straight to its check.
+      if first.offer.file_size == 0 {
+        answer_check(root, sender, token, 0)
+      } else {
+        answer_report(root, sender, token, Report { round: 0, arrived: 0 })
+      }
     }
     :report(report) => answer_report(root, sender, token, report)
+    :check(piece) => answer_check(root, sender, token, piece)
 
     // Two servers that answered each other's replies would never stop.
-    :offer(_) | :delivery(_) | :round_end(_) | :refusal(_) => []
+    :offer(_) | :delivery(_) | :round_end(_) | :digest(_) | :refusal(_) => []
   }
 
   bodies.map(body => Message { token, body })
+}
+
+spec fn starts_empty_file(body: Body) -> Bool {
+  body is :first_report(first) and first.offer.file_size == 0
 }
 
 fn make_offer(
@@ -241,4 +263,23 @@ fn deliveries(root: Path, step: Step) -> List<Body> {
   }
 
   bodies
+}
+
+fn answer_check(root: Path, sender: Endpoint, token: Token, piece: Size) -> List<Body> {
+  claim before state.State.hear_check(_, from, named, _) { (from, named) == (sender, token) }
+  claim before source.Source.hash_piece(file, folder, hashed) {
+    identical(folder, root)
+      and hashed == piece
+      and last state.State.hear_check returned offered
+      and offered == file
+  }
+
+  claim if succeeds and not result.is_empty() {
+    any source.Source.hash_piece returned hash { result == [:digest(Digest { piece, hash })] }
+  }
+
+  now = Clock.monotonic()
+  file = shared_state.change(Shared, (state, _) => state.hear_check(sender, token, now))
+  if piece >= pieces.count(file.edition.size) { return [] }
+  [:digest(Digest { piece, hash: file.hash_piece(root, piece) })]
 }

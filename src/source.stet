@@ -1,9 +1,11 @@
 // The files that the server offers.
 import file_details
 import io
+import sha256
 import system { FileTime }
 import unix { Metadata }
 import ./link
+import ./pieces { Hash, piece_size }
 import ./wire { Refusal }
 
 // Tells one state of a file from another. `cp -p` and tar put back the time of modification, and a
@@ -79,8 +81,48 @@ fn Source.read_unchanged(self, path: Path, blocks: [Size]) -> Map<Size, List<u8>
   }
 
   // This comes last, so that it also catches a change between two of the reads.
-  if edition_of(file_details.metadata_of(file)) != @edition { fail file.error(:changed) }
+  @check_edition(file)
   contents
+}
+
+// A write through a memory mapping may move none of a file's times. Reading it again shows that.
+pub fn Source.hash_piece(self, root: Path, piece: Size) -> Hash fails Refusal {
+  require piece < pieces.count(@edition.size)
+  claim never uses files except [io.open, io.File.read_exact, file_details.metadata_of, find]
+  claim before io.open(path) { identical(root.inside(@name), some(path)) }
+
+  // The hash comes from a reading in this call, after which the file is still as it was offered.
+  claim if succeeds {
+    io.File.read_exact returned _ and after io.File.read_exact returned _ {
+      any file_details.metadata_of returned found { edition_of(found) == @edition }
+    }
+  }
+
+  claim every file: List<u8> {
+    if succeeds and @holds(root, file) { pieces.is_hash_of(file, piece, result) }
+  }
+
+  path = root.inside(@name) else panic("the name was checked when the file was offered")
+  bytes = @read_piece(path, piece) catch e {
+    // By now, a file that's gone or that something else has replaced counts as changed.
+    found = find(root, @name) catch _ { fail Refusal.changed }
+    fail if found == self { refusal_for(e) } else { Refusal.changed }
+  }
+
+  sha256.sha256(bytes)
+}
+
+fn Source.read_piece(self, path: Path, piece: Size) -> List<u8> {
+  file = io.open(path)
+  from = piece * piece_size
+  bytes =
+    file.read_exact(from, min(piece_size, @edition.size - from)) else fail file.error(:changed)
+  @check_edition(file)
+  bytes
+}
+
+fn Source.check_edition(self, file: io.File) {
+  if edition_of(file_details.metadata_of(file)) != @edition { fail file.error(:changed) }
 }
 
 fn refusal_for(error: io.Error) -> Refusal {

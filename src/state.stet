@@ -140,6 +140,26 @@ pub fn State.hear(
   step
 }
 
+// Returns the file to check. Checking a large one takes a while, so it doesn't count as silence.
+pub fn State.hear_check(edit self, sender: Endpoint, token: Token, now: MonotonicTime) -> Source
+    fails Refusal {
+  claim if (old @downloads).get(token) is some(download) and download.terms.receiver == sender {
+    succeeds
+      and result == download.terms.source
+      and @downloads.get(token) == Download { ..download, last_heard: now }
+  } else {
+    fails :unknown_token
+  }
+
+  claim @spares_others(old self, token, now)
+
+  edit download = @downloads.get_to_edit(token) else fail :unknown_token
+  if download.terms.receiver != sender { fail :unknown_token }
+
+  download.last_heard = now
+  download.terms.source
+}
+
 fn State.has_room_for(self, receiver: Endpoint) -> Bool {
   held = @downloads.count((_, download) => host_of(download.terms.receiver) == host_of(receiver))
   held < max_downloads_per_host and @downloads.size() < max_downloads

@@ -3,6 +3,7 @@ import crc
 import cursor { Cursor }
 import ./layout
 import ./link { Airtime, Cargo, Packet, max_round_size }
+import ./pieces { Hash }
 import ./rhythm { Rhythm }
 import ./transfer { Progress, Report }
 
@@ -42,6 +43,9 @@ pub type Index = Int where 0 <= it < max_round_size
 pub data Delivery { round: Size, index: Index, packet: Packet, bytes: List<u8> }
   where packet.cargo is :block(_) or bytes.is_empty()
 
+// What the server found when it read one piece of the file again.
+pub data Digest { piece: Size, hash: Hash }
+
 pub type Body =
   | request(Request)
   | offer(Offer)
@@ -49,6 +53,8 @@ pub type Body =
   | report(Report)
   | delivery(Delivery)
   | round_end(Progress)
+  | check(piece: Size)
+  | digest(Digest)
   | refusal(Refusal)
 
 pub data Message { token: Token, body: Body }
@@ -94,6 +100,15 @@ fn contents_of(message: Message) -> List<u8> {
     :round_end(progress) => {
       out.push('E')
       put_progress(edit out, progress)
+    }
+    :check(piece) => {
+      out.push('C')
+      put_number(edit out, piece)
+    }
+    :digest(digest) => {
+      out.push('H')
+      put_number(edit out, digest.piece)
+      out.extend(digest.hash)
     }
     :refusal(refusal) => out.extend(['X', refusal.code])
   }
@@ -167,6 +182,8 @@ fn read_body(edit input: Cursor) -> Body {
     'R' => :report(Report { round: read_number(edit input), arrived: read_field(edit input) })
     'D' => :delivery(read_delivery(edit input))
     'E' => :round_end(read_progress(edit input))
+    'C' => :check(read_number(edit input))
+    'H' => :digest(read_digest(edit input))
     'X' => :refusal(read_refusal(edit input))
     else => fail Malformed {}
   }
@@ -310,6 +327,20 @@ fn read_rhythm(edit input: Cursor) -> Rhythm {
   length = read_number(edit input)
   if not (0 < length < period) { fail Malformed {} }
   Rhythm { period, start, length }
+}
+
+fn read_digest(edit input: Cursor) -> Digest {
+  claim if succeeds { old input.rest == layout.of_digest(result) + input.rest }
+  claim every sent: Digest {
+    if old input.rest == layout.of_digest(sent) {
+      succeeds and result == sent and input.rest.is_empty()
+    }
+  }
+
+  piece = read_number(edit input)
+  var hash: Hash = [0; 32]
+  hash.copy_from(input.bytes(hash.size))
+  Digest { piece, hash }
 }
 
 fn read_refusal(edit input: Cursor) -> Refusal {

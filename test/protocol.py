@@ -3,6 +3,7 @@
 
 Its links are odd on purpose: each one changes its rhythm and its noise twice, without warning.
 """
+import hashlib
 import os
 import random
 import socket
@@ -61,6 +62,14 @@ def receive_round(server, number):
         packets.append((stamp, end, block))
 
 
+def check_pieces(server, token):
+    for piece in range(len(CONTENTS) // 2**20 + 1):
+        number = struct.pack(">Q", piece)
+        send(server, token, b"C", number)
+        digest = hashlib.sha256(CONTENTS[piece * 2**20 : (piece + 1) * 2**20]).digest()
+        assert receive(server) == (token, b"H", number + digest)
+
+
 def random_link(rng, airtime):
     period = int(airtime * 2 ** rng.uniform(1, 7))
     blockage = (period, rng.randrange(period), rng.randrange(1, period))
@@ -78,6 +87,8 @@ def download(server, rng, airtime):
     owed = set(range(BLOCK_COUNT))
     number = arrived = clock = blocks_sent = probes_sent = rounds_with_rhythm = 0
     while True:
+        if not owed:
+            check_pieces(server, token)
         if number == 0:
             send(server, token, b"F", offer + request)
         else:

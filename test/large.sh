@@ -1,0 +1,24 @@
+#!/bin/sh
+# Fetches 1,000,000,000 bytes. From start to end, and so during its check too, small fetches follow
+# one another, and each has to finish within two seconds.
+set -e
+
+mkdir maps
+head -c 1000000000 /dev/urandom > maps/large
+head -c 100000 /dev/urandom > maps/small
+
+timeout 600 "$PROGRAM" serve --listen "127.0.0.1:$PORT" --root maps > listening 2> server.log &
+server=$!
+trap 'kill $server; rm -f large maps/large' EXIT
+until test -s listening; do kill -0 $server; sleep 0.1; done
+
+"$PROGRAM" fetch large --from "127.0.0.1:$PORT" --out large &
+receiver=$!
+while kill -0 $receiver 2> /dev/null; do
+  timeout 2 "$PROGRAM" fetch small --from "127.0.0.1:$PORT" --out small > /dev/null
+  cmp small maps/small
+  sleep 0.1
+done
+
+wait $receiver
+cmp large maps/large
