@@ -315,6 +315,22 @@ test "a link that makes no sense is refused" {
   })
 }
 
+test "a sway or a stop with no rotor is refused" {
+  (option, value) = each(("--sway", "3"), ("--rotor-stops", "10s"), ("--rotor-stops", "0s"))
+  with_server(() => {
+    result = run_command("{fetch_from} ridge --out copy {option} {value}")
+    expect result.exit_code == 2 and result.stderr.contains(option)
+    expect read_file_bytes("copy") is none
+  })
+}
+
+test "a sway of 0 needs no rotor" {
+  with_server(() => {
+    expect run_command("{fetch_from} ridge --out copy --sway 0").exit_code == 0
+    expect read_file_bytes("copy") == contents(map_size)
+  })
+}
+
 test "a failed fetch says why, and leaves the old file" {
   with_server(() => {
     write_file("copy", "old")
