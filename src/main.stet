@@ -52,6 +52,11 @@ fn leaves_room(period: Duration?, blockage: Duration?, airtime: Duration) -> Boo
 }
 
 fn FetchOptions.rotor(self) -> Rotor? {
+  // No option that describes a rotor goes unused.
+  claim if result is none {
+    @period is none and @blockage is none and @sway == 0.0 and @rotor_stops is none
+  }
+
   Rotor {
     period: try @period,
     blockage: try @blockage,
