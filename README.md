@@ -23,7 +23,8 @@ none of it. The receiver prints what the server found:
 
 The file has 19,532 blocks, so about 1% were lost, where ordinary sending loses a quarter. That saves
 traffic and not time, since the gaps are no wider for being known. With a narrow gap it costs time.
-`fetch --help` has the other options, such as `--rotor-stops 10s`.
+`fetch --help` has the other options, such as `--rotor-stops 10s`. That, or a `--sway` above 0, is
+refused without `--period`.
 
 Anyone who can reach the port can download any file in the folder, and nothing is encrypted. Other
 people's downloads can slow yours or fill the server, a flood can crowd your datagrams out of the

@@ -41,7 +41,9 @@ data FetchOptions {
   noise: Percent = 0.0,      // the percentage of packets that are lost at random
   seed: Int = 1,             // chooses those packets
 }
-  where (period is none) == (blockage is none), "--period and --blockage go together",
+  where period is not none or sway == 0.0, "--sway needs --period",
+    period is not none or rotor_stops is none, "--rotor-stops needs --period",
+    (period is none) == (blockage is none), "--period and --blockage go together",
     leaves_room(period, blockage, airtime),
     "--blockage must be above 0, and leave two airtimes of the period clear"
 
