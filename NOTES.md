@@ -1,17 +1,9 @@
 # Notes
 
 ## Open questions about the spec
-- **What else is on the simulated link?** Here only blocks and probes are. Requests, reports and the
-  mark that ends a round take no simulated time, and the simulated rotor doesn't block them, so a
-  satellite's delay isn't modeled. The real network may still lose them, and they're then repeated.
-- **Does "until acknowledged" cover a receiver that has gone silent?** Here the server sends only in
-  answer to a report, so a silent receiver is sent nothing until it reports again.
-- **With a narrow gap, which matters more, traffic or time?** Here it's traffic. With 90 ms blocked in
-  every 100, a download sends a ninth of the blocks that ordinary sending would, but takes twice as
-  long. With 97 ms, it takes two or three times as long. Narrower margins would trade that back.
-- **How fast a change counts as slow, on a slow link?** With an airtime of 19 ms and a period of 59 ms,
-  a sway of 1% over 30 s is followed, though a fifth of the blocks are lost. At 3% the rhythm comes and
-  goes, and saves almost nothing. Following that needs an estimate of how fast the period is changing.
+- **May a stranger's new download take the place of one that has been silent for a minute?** Here it
+  may, when there's no room for it. Rule 6 doesn't list that, so such a download is taken to be
+  abandoned: `fetch` gives up after 30 s, and keeping them all would fill the server for good.
 
 ## Rules that must always hold
 1. No packet but a marked probe is scheduled across a predicted blockage.
@@ -27,6 +19,13 @@
    fill the server so that a new one is refused, and a flood may crowd my datagrams out of the network.
 
 ## Other rules that a user would notice
+- Only blocks and probes are on the simulated link. Every other message takes no simulated time, and
+  the simulated rotor doesn't block it. The real network may still lose it, and it's then repeated.
+- A silent receiver is sent nothing until it reports again.
+- With a narrow gap, traffic matters more than time. With 90 ms blocked in every 100, a download sends
+  a ninth of the blocks that ordinary sending would, but takes twice as long.
+- On a slow link, a swaying rotor may be followed poorly. With an airtime of 19 ms and a period of
+  59 ms, a sway of 1% loses a fifth of the blocks, and at 3% the rhythm comes and goes.
 - Finding a period takes six to twelve cycles, and at least 256 packets.
 - The server remembers what became of the last 8,192 airtimes' packets.
 - A rhythm is judged on its last eight cycles, or 256 airtimes if that's longer. It explains the
