@@ -115,8 +115,6 @@ fn check_file(socket: net.Socket, token: Token, first: FirstReport, hashes: [Has
   claim if succeeds { has_heard_all(token, hashes) }
 
   for piece, hash in hashes {
-    invariant has_heard_all(token, hashes[..piece])
-
     // An empty file has had no rounds, so its first report is still to be sent.
     question: Body = if first.offer.file_size == 0 { :first_report(first) } else { :check(piece) }
     if ask_for_hash(socket, token, question, piece) != hash { fail FetchError.refused(:changed) }

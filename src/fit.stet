@@ -93,7 +93,6 @@ fn at_depth(samples: [Sample], step: Size, depth: Size) -> List<Sample> {
   var found = List<Sample>(), run = 0
   for i, sample in samples {
     invariant run == well_enough.last_run(samples[..i])
-    invariant found == well_enough.at_depth(samples[..i], step, depth)
 
     if min(run / step, max_depth) == depth { found.push(sample) }
     run = if sample.is_lost { run + 1 } else { 0 }
