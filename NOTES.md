@@ -44,8 +44,8 @@
   up to eight probes, and each takes a twentieth of an airtime. One of them is across the blockage,
   however brief that is.
 - Each download starts with no rhythm. The server saves nothing, so a restart ends its downloads.
-- A download is refused from the moment that its file is written to or replaced, even if its size and
-  date are kept. Changing its permissions or its hard links counts too.
+- A download is refused from the moment that its file is replaced or its times move, even if its size
+  and date are put back. Changing its permissions or its hard links counts too.
 - A file isn't refused for being open. A fetch succeeds only if what it got matches a fresh reading of
   the whole file, begun after its last block was sent. Otherwise it says that the file changed, even if
   the file is gone, unless it's still as offered and merely can't be read. That reading takes no

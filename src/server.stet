@@ -19,6 +19,7 @@ pub fn serve(socket: net.Socket, root: Path) {
   claim never uses Udp except [Udp.receive, Udp.reply]
   claim never uses Udp.reply except [handle_datagram]
   claim never uses files except [source.find, source.Source.read_blocks, source.Source.hash_piece]
+  claim never uses state.State.start except [start_download]
 
   notary = Notary(Clock.monotonic())
   with Shared = state.new() {
@@ -175,6 +176,10 @@ fn start_download(root: Path, notary: Notary, sender: Endpoint, token: Token, fi
   // Such an offer is refused only if its file has changed, or there's no room.
   claim before Notary.honors(judge, from, named, shown, _) {
     (judge, from, named, shown) == (notary, sender, token, first)
+  }
+
+  claim if succeeds {
+    state.State.has_started returned true or state.State.start returned _
   }
 
   claim if fails {
