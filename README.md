@@ -75,7 +75,8 @@ The server sends rounds of up to 64 time-stamped packets, and the receiver repor
   the blockage has moved or gone.
 
 **transfer** ties those together, and **server** and **state** run one for each download. **notary**
-signs offers, so that the server needn't remember them. The receiver is **fetch**, **inbox** and **antenna**, and **pieces** hashes the file for its last check.
+signs offers, so that the server needn't remember them. The receiver is **fetch**, **inbox** and
+**antenna**, and **pieces** hashes the file for its last check.
 
 ## What's proved
 **The plan** (`Transfer.hear`), whatever a receiver reports:
@@ -101,12 +102,13 @@ signs offers, so that the server needn't remember them. The receiver is **fetch*
 - A check's digest is the SHA-256 of that piece of the file, as it's read while answering that check.
 - Messages are written as PROTOCOL.md lays them out (src/layout.stet). Each reads back as itself, and
   no other bytes read as it, so a datagram with the wrong checksum is ignored.
-- Replies go only to a datagram's sender, and anything but a report or a check gets at most one. A request changes
-  nothing that the server remembers. No report or check changes another download, except to forget one that has
-  been silent for a minute.
+- Replies go only to a datagram's sender, and anything but a report or a check gets at most one. A
+  request changes nothing that the server remembers. No report or check changes another download,
+  except to forget one that has been silent for a minute.
 - An offer's signature passes for at least a minute. A first report whose signature passes starts its
-  download, unless the file can't be found as it was offered or there's no room. No download starts
-  without that check, and its reports and checks are refused from any address but the one that started it.
+  download, unless it has started before, the file can't be found as it was offered, or there's no
+  room. No download starts unless its signature passes, and its reports and checks are refused from
+  any address but the one that started it.
 
 **From the network to the disk** (fetch and inbox):
 
@@ -137,6 +139,7 @@ These are only tested:
 - that both ends together notice a changed file, and that checking a large one holds nobody up
 - leaving the old file as it was when a fetch fails, is killed or loses power
 - that a signature fails from another address, for an altered offer or after two minutes
+- that no answer to a request is larger than the request
 - each host's quota
 
 test/protocol.py is a second receiver, written from PROTOCOL.md, which checks the built server's rounds.

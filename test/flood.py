@@ -1,5 +1,5 @@
 #!/usr/bin/env python3
-"""Holds back a receiver's first report while a stranger sends 100,000 requests for the same file."""
+"""Holds back a receiver's first report while a stranger asks for the same file 100,000 times."""
 import os
 import select
 import signal
@@ -75,7 +75,8 @@ def main():
 
     relay = bound("127.0.0.1")
     serve = [PROGRAM, "serve", "--listen", f"127.0.0.1:{PORT}", "--root", "."]
-    fetch = [PROGRAM, "fetch", "map", "--from", f"127.0.0.1:{relay.getsockname()[1]}", "--out", "copy"]
+    via = f"127.0.0.1:{relay.getsockname()[1]}"
+    fetch = [PROGRAM, "fetch", "map", "--from", via, "--out", "copy"]
     with subprocess.Popen(serve, stdout=subprocess.PIPE) as server:
         server.stdout.readline()
         with subprocess.Popen(fetch) as receiver:

@@ -19,7 +19,8 @@ def fetch(name, on_first_block=lambda: None):
     relay, pilot = socket.socket(type=socket.SOCK_DGRAM), socket.socket(type=socket.SOCK_DGRAM)
     relay.bind(("127.0.0.1", 0))
     pilot.connect(("127.0.0.1", PORT))
-    command = [PROGRAM, "fetch", name, "--from", f"127.0.0.1:{relay.getsockname()[1]}", "--out", "copy"]
+    via = f"127.0.0.1:{relay.getsockname()[1]}"
+    command = [PROGRAM, "fetch", name, "--from", via, "--out", "copy"]
     with subprocess.Popen(command, stderr=subprocess.PIPE) as receiver:
         has_seen_block = False
         while receiver.poll() is None:
