@@ -1,25 +1,35 @@
 # Notes
 
 ## Open questions about the spec
-- **May a stranger's new download take the place of one that has been silent for a minute?** Here it
-  may, when there's no room for it. Rule 6 doesn't list that, so such a download is taken to be
-  abandoned: `fetch` gives up after 30 s, and keeping them all would fill the server for good.
+None.
 
 ## Rules that must always hold
 1. No packet but a marked probe is scheduled across a predicted blockage.
-2. Every block is sent again until I acknowledge it, whatever the prediction said.
+2. Every slice is sent again until I acknowledge it, and never after, however the packets are cut and
+   whatever the prediction said.
 3. When my losses have no rhythm, whether they come singly or in outages, the server sends in the
-   ordinary way: back to back, with no pauses and no probes. That goes for a slow link too.
+   ordinary way: back to back, with no pauses and no probes. That goes for a slow link too, and for
+   any mix of packet sizes. Until something is lost, every packet is as full as it can be.
 4. A steady rotor is found, is followed as its speed slowly changes, and is reported to me. Within
    README.md's range of periods, the one that I'm told once it's learned is the rotor's own, and not
    a multiple or a part of it.
 5. The file that I save is exactly the server's file, or else nothing is saved.
 6. A stranger can't read outside the served folder. Nothing that a stranger asks of the server takes
-   away my offer or my download, or aims a download at me. Other people's downloads may slow mine, or
+   away my offer or my download, or aims a download at me. But when there's no room, a new download may
+   take the place of one that has been silent for a minute. Other people's downloads may slow mine, or
    fill the server so that a new one is refused, and a flood may crowd my datagrams out of the network.
+7. With a rhythm, the link is never idle where one more slice that's owed would fit with its margins.
 
 ## Other rules that a user would notice
-- Only blocks and probes are on the simulated link. Every other message takes no simulated time, and
+- A file is divided into slices of `--slice` bytes, and a slice of 1,024 is a block. A packet carries
+  consecutive slices, up to 1,024 bytes, and the lowest that are owed go first. A *slice time* is how
+  long a packet of one slice takes.
+- `fetch` refuses a slice time under 32 microseconds, and a gap under two slice times.
+- With a slice under 1,024, the last line and the server's log count slices and packets. Both counts
+  include resends, and neither includes probes.
+- With no rhythm, the server may send smaller packets after losses, to get through narrow gaps and to
+  look for a faster rotor. That has to cost little on a link with no rotor.
+- Only slices and probes are on the simulated link. Every other message takes no simulated time, and
   the simulated rotor doesn't block it. The real network may still lose it, and it's then repeated.
 - A silent receiver is sent nothing until it reports again.
 - With a narrow gap, traffic matters more than time. With 90 ms blocked in every 100, a download sends
@@ -39,15 +49,15 @@
 - If packets got through only every second or third gap of a period, or the like, the rotor's
   period is taken to be that multiple of it. A period isn't used if a half or a third of it
   explains the same losses better.
-- A rhythm whose gap is shorter than one block isn't used.
-- Blocks keep a 64th of the period away from each end of a blockage, if the gap has room. A pause has
-  up to eight probes, and each takes a twentieth of an airtime. One of them is across the blockage,
-  however brief that is.
+- A rhythm whose gap is shorter than a slice time isn't used.
+- Packets keep a 64th of the period away from each end of a blockage, or less if that's the only way
+  to fit one slice. A pause has up to eight probes, and each takes a twentieth of an airtime. One of
+  them is across the blockage, however brief that is.
 - Each download starts with no rhythm. The server saves nothing, so a restart ends its downloads.
 - A download is refused from the moment that its file is replaced or its times move, even if its size
   and date are put back. Changing its permissions or its hard links counts too.
 - A file isn't refused for being open. A fetch succeeds only if what it got matches a fresh reading of
-  the whole file, begun after its last block was sent. Otherwise it says that the file changed, even if
+  the whole file, begun after its last slice was sent. Otherwise it says that the file changed, even if
   the file is gone, unless it's still as offered and merely can't be read. That reading takes no
   simulated time, and goes 1 MiB at a time, so it neither stalls others nor makes me give up.
 - An empty file is checked too, so it needs a place on the server like any other download.
