@@ -9,6 +9,42 @@ pub const max_round_size = 64
 
 pub const block_size = 1024
 
+pub type SliceSize = Int where it is 128 | 256 | 512 | 1024
+
+// How many slices a packet carries.
+pub type SliceCount = Int where 1 <= it <= 8
+
+pub const min_slice_time = 32
+
+// How one download uses the link. A full packet has a block's worth of slices.
+pub data Channel { airtime: Airtime, slice_size: SliceSize }
+  where time_for_bytes(airtime, slice_size) >= min_slice_time
+
+// A packet's headers take a twentieth of an airtime, however few bytes it has.
+pub fn time_for_bytes(airtime: Airtime, bytes: Size) -> Size {
+  (airtime * (block_size + 19 * bytes)).ceil_div(20 * block_size)
+}
+
+// The rule for a packet's time on the link, for claims to use.
+pub spec fn Channel.duration(self, count: Int) -> Int {
+  (@airtime * (1024 + 19 * count * @slice_size) + 20_479) / 20_480
+}
+
+pub fn Channel.time_for(self, count: SliceCount) -> Size {
+  claim result == @duration(count)
+
+  time_for_bytes(@airtime, count * @slice_size)
+}
+
+// How long the smallest packet takes.
+pub fn Channel.slice_time(self) -> Size { @time_for(1) }
+
+pub fn Channel.full_count(self) -> SliceCount {
+  claim result * @slice_size == 1024
+
+  block_size / @slice_size
+}
+
 pub fn block_count(file_size: Size) -> Size {
   claim 1024 * (result - 1) < file_size <= 1024 * result
 
