@@ -1,7 +1,7 @@
 const steady = Rotor { period: 40ms, blockage: 10ms }
 
 fn packet(stamp: Time, length: Size = 1000) -> Packet {
-  Packet { stamp, end: stamp + length, cargo: :block(0) }
+  Packet { stamp, end: stamp + length, cargo: :slice(0) }
 }
 
 test "a packet is lost if any of it meets a blade" {

@@ -1,61 +1,61 @@
-// The blocks of a download that haven't been acknowledged. Nothing here knows what was sent or
-// predicted, so only an acknowledgment can take a block off the backlog.
+// The slices of a download that haven't been acknowledged. Nothing here knows what was sent or
+// predicted, so only an acknowledgment can take a slice off the backlog.
 import ./link { max_round_size }
 
-// `front` has the lowest blocks that are owed, in order, and every block from `rest` on is owed
+// `front` has the lowest slices that are owed, in order, and every slice from `rest` on is owed
 // too. So a backlog is small, however large its file is.
-pub type Backlog { pub readonly front: List<Size>, rest: Size, block_count: Size }
-  claim @rest <= @block_count
-  claim every block in @front { block < @rest }
+pub type Backlog { pub readonly front: List<Size>, rest: Size, slice_count: Size }
+  claim @rest <= @slice_count
+  claim every slice in @front { slice < @rest }
   claim is_rising(@front)
-  claim if @front.size < max_round_size { @rest == @block_count }
+  claim if @front.size < max_round_size { @rest == @slice_count }
 
-spec fn is_rising(blocks: [Size]) -> Bool {
-  every later in 0..blocks.size {
-    every earlier in 0..later { blocks[earlier] < blocks[later] }
+spec fn is_rising(slices: [Size]) -> Bool {
+  every later in 0..slices.size {
+    every earlier in 0..later { slices[earlier] < slices[later] }
   }
 }
 
-pub spec fn Backlog.owes(self, block: Size) -> Bool {
-  @front.has(block) or @rest <= block < @block_count
+pub spec fn Backlog.owes(self, slice: Size) -> Bool {
+  @front.has(slice) or @rest <= slice < @slice_count
 }
 
-pub spec fn Backlog.owes_first(self, block: Size) -> Bool {
-  @owes(block) and every other: Size {
-    if @owes(other) { block <= other }
+pub spec fn Backlog.owes_first(self, slice: Size) -> Bool {
+  @owes(slice) and every other: Size {
+    if @owes(other) { slice <= other }
   }
 }
 
-// `blocks` are the lowest that are owed, in order and each just once.
-pub spec fn Backlog.begins_with(self, blocks: [Size]) -> Bool {
-  is_rising(blocks) and every block in blocks {
-    @owes(block) and every lower: Size {
-      if lower < block and @owes(lower) { blocks.has(lower) }
+// `slices` are the lowest that are owed, in order and each just once.
+pub spec fn Backlog.begins_with(self, slices: [Size]) -> Bool {
+  is_rising(slices) and every slice in slices {
+    @owes(slice) and every lower: Size {
+      if lower < slice and @owes(lower) { slices.has(lower) }
     }
   }
 }
 
-pub spec fn Backlog.owes_only(self, blocks: [Size]) -> Bool {
-  every block: Size {
-    if @owes(block) { blocks.has(block) }
+pub spec fn Backlog.owes_only(self, slices: [Size]) -> Bool {
+  every slice: Size {
+    if @owes(slice) { slices.has(slice) }
   }
 }
 
-pub proof fn front_is_lowest(backlog: Backlog, blocks: [Size]) {
-  require blocks.is_prefix_of(backlog.front)
-  claim backlog.begins_with(blocks)
-  claim if blocks.size == backlog.front.size < max_round_size { backlog.owes_only(blocks) }
+pub proof fn front_is_lowest(backlog: Backlog, slices: [Size]) {
+  require slices.is_prefix_of(backlog.front)
+  claim backlog.begins_with(slices)
+  claim if slices.size == backlog.front.size < max_round_size { backlog.owes_only(slices) }
 }
 
-pub fn Backlog.new(block_count: Size) -> Backlog {
-  claim every block: Size { result.owes(block) == (block < block_count) }
+pub fn Backlog.new(slice_count: Size) -> Backlog {
+  claim every slice: Size { result.owes(slice) == (slice < slice_count) }
 
-  topped_up([], 0, block_count)
+  topped_up([], 0, slice_count)
 }
 
 pub fn Backlog.is_empty(self) -> Bool {
   claim if result {
-    every block: Size { not @owes(block) }
+    every slice: Size { not @owes(slice) }
   } else {
     @owes_first(@front[0])
   }
@@ -63,27 +63,27 @@ pub fn Backlog.is_empty(self) -> Bool {
   @front.is_empty()
 }
 
-// Only the front's blocks are ever sent, so only they can be acknowledged.
-pub fn Backlog.acknowledge(edit self, blocks: [Size]) {
-  claim every block: Size {
-    @owes(block) == ((old self).owes(block) and not ((old @front).has(block) and blocks.has(block)))
+// Only the front's slices are ever sent, so only they can be acknowledged.
+pub fn Backlog.acknowledge(edit self, slices: [Size]) {
+  claim every slice: Size {
+    @owes(slice) == ((old self).owes(slice) and not ((old @front).has(slice) and slices.has(slice)))
   }
 
-  self = topped_up(@front.filter(block => not blocks.has(block)), @rest, @block_count)
+  self = topped_up(@front.filter(slice => not slices.has(slice)), @rest, @slice_count)
 }
 
-// Moves blocks to the front until it could fill a round.
-fn topped_up(take front: List<Size>, rest: Size, block_count: Size) -> Backlog {
-  proved require is_rising(front) and rest <= block_count and every block in front { block < rest }
-  claim every block: Size {
-    result.owes(block) == ((old front).has(block) or rest <= block < block_count)
+// Moves slices to the front until it could fill a round.
+fn topped_up(take front: List<Size>, rest: Size, slice_count: Size) -> Backlog {
+  proved require is_rising(front) and rest <= slice_count and every slice in front { slice < rest }
+  claim every slice: Size {
+    result.owes(slice) == ((old front).has(slice) or rest <= slice < slice_count)
   }
 
   var next = rest
-  while front.size < max_round_size and next < block_count {
+  while front.size < max_round_size and next < slice_count {
     front.push(next)
     next += 1
   }
 
-  Backlog { front, rest: next, block_count }
+  Backlog { front, rest: next, slice_count }
 }

@@ -1,14 +1,14 @@
-test "the front is the lowest blocks that weren't acknowledged" (
-  block_count: u8,
+test "the front is the lowest slices that weren't acknowledged" (
+  slice_count: u8,
   reports: List<u64>,
 ) {
-  var backlog = Backlog(block_count), owed = List<Size>()
-  for block in 0..block_count { owed.push(block) }
+  var backlog = Backlog(slice_count), owed = List<Size>()
+  for slice in 0..slice_count { owed.push(slice) }
 
   for arrived in reports {
-    blocks = backlog.front.filter(block => ((arrived >> (block % 64)) & 1) == 1)
-    backlog.acknowledge(blocks)
-    owed.retain(block => not blocks.has(block))
+    slices = backlog.front.filter(slice => ((arrived >> (slice % 64)) & 1) == 1)
+    backlog.acknowledge(slices)
+    owed.retain(slice => not slices.has(slice))
     expect backlog.front == owed.first_items(64)
     expect backlog.is_empty() == owed.is_empty()
   }

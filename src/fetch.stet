@@ -4,6 +4,7 @@ import net
 import tasks
 import ./antenna { Antenna }
 import ./inbox { Inbox, is_from }
+import ./link { SliceSize }
 import ./pieces { Hash, Hasher }
 import ./rhythm { Rhythm }
 import ./transfer { Progress, Report }
@@ -25,11 +26,11 @@ pub FetchError is Shown {
   }
 }
 
-// Each block that has come under this token is that block of `file`.
-spec fn has_heard_only(token: Token, file: [u8]) -> Bool {
+// Each slice that has come under this token is that slice of `file`.
+spec fn has_heard_only(token: Token, file: [u8], slice_size: SliceSize) -> Bool {
   every wire.decode returned heard {
     if heard is some(reply) and reply.token == token and reply.body is :delivery(delivery) {
-      is_from(file, delivery)
+      is_from(file, slice_size, delivery)
     }
   }
 }
@@ -56,7 +57,7 @@ pub fn download(socket: net.Socket, request: Request, take antenna: Antenna, out
 
   // The file is safe by now, even if this is lost.
   _ = Udp.write(socket, wire.encode(Message { token, body: :report(report) }))
-  Console.line("saved {offer.file_size} bytes: {progress}")
+  Console.line("saved {offer.file_size} bytes: {progress.summary(request.channel.slice_size)}")
 }
 
 // Passes the file to `save`. Returns the last report, which isn't yet sent, and how things stood.
@@ -68,12 +69,14 @@ fn receive_file(
   save: fn([u8]) fails io.Error,
 ) -> (Report, Progress) {
   claim every file: List<u8> {
-    if succeeds and file.size == first.offer.file_size and has_heard_only(token, file) {
+    if succeeds
+        and file.size == first.offer.file_size
+        and has_heard_only(token, file, first.request.channel.slice_size) {
       saved_bytes() == file
     }
   }
 
-  // Whatever was saved is checked, once no more blocks are to come.
+  // Whatever was saved is checked, once no more slices are to come.
   claim if succeeds { check_file returned _ }
   claim before check_file(_, named, _, hashes) {
     named == token and pieces.are_hashes_of(saved_bytes(), hashes)
@@ -81,13 +84,14 @@ fn receive_file(
 
   claim after check_file returned _ { receive_round never called and add_to_file never called }
 
-  var inbox = Inbox(first.offer.file_size, antenna), hasher = Hasher()
+  slice_size = first.request.channel.slice_size
+  var inbox = Inbox(first.offer.file_size, slice_size, antenna), hasher = Hasher()
   var report = Report { round: 0, arrived: 0 }, progress = Progress {}
   var announced: Rhythm? = none
   while not inbox.is_complete() {
     invariant every file: List<u8> {
-      if file.size == first.offer.file_size and has_heard_only(token, file) {
-        inbox.is_for(file) and saved_bytes() == file[..inbox.position()]
+      if file.size == first.offer.file_size and has_heard_only(token, file, slice_size) {
+        inbox.is_for(file, slice_size) and saved_bytes() == file[..inbox.position()]
       }
     }
 
@@ -181,9 +185,9 @@ fn receive_round(
   edit inbox: Inbox,
   edit bytes: List<u8>,
 ) -> Progress {
-  claim every file: List<u8> {
-    if (old inbox).is_for(file) and has_heard_only(token, file) {
-      inbox.is_for(file)
+  claim every file: List<u8>, slice_size: SliceSize {
+    if (old inbox).is_for(file, slice_size) and has_heard_only(token, file, slice_size) {
+      inbox.is_for(file, slice_size)
         and (old inbox).position() <= inbox.position()
         and bytes == old bytes + file[(old inbox).position()..inbox.position()]
     }

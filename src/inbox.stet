@@ -1,103 +1,112 @@
 // The receiving side of one download. It notes which packets of each round arrived, and puts their
-// blocks in order.
+// slices in order.
 import ./antenna { Antenna }
-import ./link
+import ./link { SliceSize }
 import ./transfer { Report }
 import ./wire { Delivery }
 
 pub type Inbox {
   file_size: Size,
+  slice_size: SliceSize,
   antenna: Antenna,
   pub readonly round: Size = 1,
   arrived: u64 = 0,
-  next_block: Size = 0,
-  early_blocks: Map<Size, List<u8>> = Map(),
+  next_slice: Size = 0,
+  early_slices: Map<Size, List<u8>> = Map(),
 }
-  claim @next_block <= link.block_count(@file_size)
+  claim @next_slice <= link.slice_count(@file_size, @slice_size)
 
-  // A block is held back only while one before it is missing.
-  claim every block, _ in @early_blocks { @next_block < block < link.block_count(@file_size) }
+  // A slice is held back only while one before it is missing.
+  claim every slice, _ in @early_slices {
+    @next_slice < slice < link.slice_count(@file_size, @slice_size)
+  }
 
-pub spec fn Inbox.has(self, block: Size) -> Bool { block < @next_block or @early_blocks.has(block) }
+pub spec fn Inbox.has(self, slice: Size) -> Bool { slice < @next_slice or @early_slices.has(slice) }
 
 // How many bytes `accept` has returned.
-pub spec fn Inbox.position(self) -> Int { min(1024 * @next_block, @file_size) }
+pub spec fn Inbox.position(self) -> Int { min(@slice_size * @next_slice, @file_size) }
 
-pub spec fn Inbox.is_for(self, file: [u8]) -> Bool {
+pub spec fn Inbox.is_for(self, file: [u8], slice_size: SliceSize) -> Bool {
   file.size == @file_size
-    and every block, bytes in @early_blocks { link.is_block_of(file, block, bytes) }
+    and slice_size == @slice_size
+    and every slice, bytes in @early_slices { link.is_slice_of(file, slice_size, slice, bytes) }
 }
 
-pub spec fn is_from(file: [u8], delivery: Delivery) -> Bool {
-  delivery.packet.cargo is not :block(block) or link.is_block_of(file, block, delivery.bytes)
+pub spec fn is_from(file: [u8], slice_size: SliceSize, delivery: Delivery) -> Bool {
+  delivery.packet.cargo is not :slice(slice)
+    or link.is_slice_of(file, slice_size, slice, delivery.bytes)
 }
 
-pub fn Inbox.new(file_size: Size, take antenna: Antenna) -> Inbox { Inbox { file_size, antenna } }
+pub fn Inbox.new(file_size: Size, slice_size: SliceSize, take antenna: Antenna) -> Inbox {
+  Inbox { file_size, slice_size, antenna }
+}
 
 pub fn Inbox.is_complete(self) -> Bool {
   claim result == (@position() == @file_size)
 
-  @next_block == link.block_count(@file_size)
+  @next_slice == link.slice_count(@file_size, @slice_size)
 }
 
 // Returns the bytes that now follow on from those that it returned before. A packet that's late, or
-// whose block can't be part of the file, counts as lost.
+// whose slice can't be part of the file, counts as lost.
 pub fn Inbox.accept(edit self, take delivery: Delivery) -> List<u8> {
   claim @round == old @round
     and @file_size == old @file_size
+    and @slice_size == old @slice_size
     and @position() >= (old self).position()
   claim every file: List<u8> {
-    if (old self).is_for(file) and is_from(file, old delivery) {
-      @is_for(file) and result == file[(old self).position()..@position()]
+    if (old self).is_for(file, @slice_size) and is_from(file, @slice_size, old delivery) {
+      @is_for(file, @slice_size) and result == file[(old self).position()..@position()]
     }
   }
 
-  // A packet's bit is set just when its block is kept, and no block is ever dropped.
+  // A packet's bit is set just when its slice is kept, and no slice is ever dropped.
   claim if (old delivery).round == @round { Antenna.receives called }
   claim every index in 0..64 {
     has_bit(@arrived, index)
       == (has_bit(old @arrived, index) or (@takes(old delivery) and index == (old delivery).index))
   }
 
-  claim every block: Size {
-    @has(block)
-      == ((old self).has(block)
-        or (@takes(old delivery) and (old delivery).packet.cargo == :block(block)))
+  claim every slice: Size {
+    @has(slice)
+      == ((old self).has(slice)
+        or (@takes(old delivery) and (old delivery).packet.cargo == :slice(slice)))
   }
 
   if delivery.round != @round or not @antenna.receives(delivery.packet) { return [] }
-  if delivery.packet.block() is some(block) {
-    if not @fits(block, delivery.bytes) { return [] }
-    if block >= @next_block { @early_blocks[block] = delivery.bytes }
+  if delivery.packet.slice() is some(slice) {
+    if not @fits(slice, delivery.bytes) { return [] }
+    if slice >= @next_slice { @early_slices[slice] = delivery.bytes }
   }
 
   @arrived |= u64(1) << delivery.index
 
   var ready = List<u8>()
-  spec early_blocks = @early_blocks
-  while @early_blocks.swap_remove(@next_block) is some(bytes) {
-    invariant every block: Size {
-      (block < @next_block or @early_blocks.has(block))
-        == (block < old @next_block or early_blocks.has(block))
+  spec early_slices = @early_slices
+  while @early_slices.swap_remove(@next_slice) is some(bytes) {
+    invariant every slice: Size {
+      (slice < @next_slice or @early_slices.has(slice))
+        == (slice < old @next_slice or early_slices.has(slice))
     }
 
     ready.append(bytes)
-    @next_block += 1
+    @next_slice += 1
   }
 
   ready
 }
 
-// The delivery is of this round, got past the antenna, and has as many bytes as its block should.
+// The delivery is of this round, got past the antenna, and has as many bytes as its slice should.
 spec fn Inbox.takes(self, delivery: Delivery) -> Bool {
   delivery.round == @round
     and Antenna.receives returned true
-    and (delivery.packet.cargo is not :block(block)
-      or 0 < delivery.bytes.size == min(1024, @file_size - 1024 * block))
+    and (delivery.packet.cargo is not :slice(slice)
+      or 0 < delivery.bytes.size == min(@slice_size, @file_size - @slice_size * slice))
 }
 
-fn Inbox.fits(self, block: Size, bytes: [u8]) -> Bool {
-  block < link.block_count(@file_size) and bytes.size == link.size_of_block(@file_size, block)
+fn Inbox.fits(self, slice: Size, bytes: [u8]) -> Bool {
+  slice < link.slice_count(@file_size, @slice_size)
+    and bytes.size == link.size_of_slice(@file_size, @slice_size, slice)
 }
 
 pub fn Inbox.end_round(edit self) -> Report {

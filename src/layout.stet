@@ -29,7 +29,9 @@ pub spec fn of_body(body: Body) -> [u8] {
   }
 }
 
-pub spec fn of_request(request: Request) -> [u8] { field(request.airtime) + request.name.bytes }
+pub spec fn of_request(request: Request) -> [u8] {
+  field(request.channel.airtime) + field(request.channel.slice_size) + request.name.bytes
+}
 
 pub spec fn of_offer(offer: Offer) -> [u8] {
   field(offer.file_size) + field(offer.made_at) + field(offer.edition)
@@ -45,13 +47,14 @@ pub spec fn of_delivery(delivery: Delivery) -> [u8] {
 }
 
 spec fn of_cargo(cargo: Cargo) -> [u8] {
-  if cargo is :block(block) { "B".bytes + field(block) } else { "P".bytes }
+  if cargo is :slice(slice) { "S".bytes + field(slice) } else { "P".bytes }
 }
 
 pub spec fn of_progress(progress: Progress) -> [u8] {
   field(progress.round)
     + field(progress.clock)
-    + field(progress.blocks_sent)
+    + field(progress.slices_sent)
+    + field(progress.packets_sent)
     + field(progress.probes_sent)
     + if progress.rhythm is some(rhythm) { of_rhythm(rhythm) } else { [] }
 }

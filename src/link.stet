@@ -45,29 +45,29 @@ pub fn Channel.full_count(self) -> SliceCount {
   block_size / @slice_size
 }
 
-pub fn block_count(file_size: Size) -> Size {
-  claim 1024 * (result - 1) < file_size <= 1024 * result
+pub fn slice_count(file_size: Size, slice_size: SliceSize) -> Size {
+  claim slice_size * (result - 1) < file_size <= slice_size * result
 
-  file_size.ceil_div(block_size)
+  file_size.ceil_div(slice_size)
 }
 
-// Block n is the 1,024 bytes from offset 1,024 × n, or the rest of the file.
-pub spec fn is_block_of(file: [u8], block: Size, bytes: [u8]) -> Bool {
-  from = 1024 * block
-  from < file.size and bytes == file[from..min(from + 1024, file.size)]
+// Slice n is the `slice_size` bytes from offset `slice_size` × n, or the rest of the file.
+pub spec fn is_slice_of(file: [u8], slice_size: SliceSize, slice: Size, bytes: [u8]) -> Bool {
+  from = slice_size * slice
+  from < file.size and bytes == file[from..min(from + slice_size, file.size)]
 }
 
-// Only a file's last block may be short.
-pub fn size_of_block(file_size: Size, block: Size) -> Size {
-  require block < block_count(file_size)
+// Only a file's last slice may be short.
+pub fn size_of_slice(file_size: Size, slice_size: SliceSize, slice: Size) -> Size {
+  require slice < slice_count(file_size, slice_size)
 
-  min(block_size, file_size - block * block_size)
+  min(slice_size, file_size - slice * slice_size)
 }
 
 pub type Time = Size
 
 // A probe carries nothing, and is sent only to see whether it arrives.
-pub type Cargo = block(Size) | probe
+pub type Cargo = slice(Size) | probe
 
 // A probe's datagram is about a twentieth the size of a block's.
 pub fn probe_time(airtime: Airtime) -> Size { airtime.ceil_div(20) }
@@ -75,6 +75,6 @@ pub fn probe_time(airtime: Airtime) -> Size { airtime.ceil_div(20) }
 // A packet is on the link from its `stamp` until just before its `end`.
 pub data Packet { stamp: Time, end: Time, cargo: Cargo }
 
-pub fn Packet.block(self) -> Size? {
-  if @cargo is :block(block) { block } else { none }
+pub fn Packet.slice(self) -> Size? {
+  if @cargo is :slice(slice) { slice } else { none }
 }

@@ -8,7 +8,7 @@ import sockets { Datagrams }
 import tasks
 import ./antenna { Antenna, Rotor }
 import ./fetch
-import ./link { Airtime }
+import ./link { Airtime, Channel, SliceSize }
 import ./server
 import ./wire { Request }
 
@@ -28,12 +28,15 @@ type Name = Text where it.size <= wire.max_name_size, "is too long for a datagra
 
 type BlockTime = Duration where Airtime.of(it.micros()) is not none, "must be from 32us to 1s"
 
+type SliceBytes = Int where SliceSize.of(it) is not none, "must be 128, 256, 512 or 1024"
+
 type Percent = F64 where 0.0 <= it < 100.0, "must be at least 0, and below 100"
 
 data FetchOptions {
   from: settings.Peer,       // the server's address
   out: cli.File,             // where to save the file
   airtime: BlockTime = 1ms,  // how long one block takes on the simulated link
+  slice: SliceBytes = 1024,  // the smallest packet to send, in bytes: 128, 256, 512 or 1024
   period: Duration?,         // simulate a rotor, with this time from one blade to the next
   blockage: Duration?,       // how long each blade blocks the antenna
   sway: Percent = 0.0,       // the percentage by which the rotor's speed wanders each way, over 30s
@@ -44,13 +47,19 @@ data FetchOptions {
   where period is not none or sway == 0.0, "--sway needs --period",
     period is not none or rotor_stops is none, "--rotor-stops needs --period",
     (period is none) == (blockage is none), "--period and --blockage go together",
-    leaves_room(period, blockage, airtime),
-    "--blockage must be above 0, and leave two airtimes of the period clear"
+    link.time_for_bytes(airtime.micros(), slice) >= link.min_slice_time,
+    "--slice is too small for this --airtime, since one slice must take at least 32us",
+    slice != link.block_size or leaves_room(period, blockage, airtime),
+    "--blockage must be above 0, and leave two airtimes of the period clear",
+    leaves_room(period, blockage, link.time_for_bytes(airtime.micros(), slice) * 1us),
+    "--blockage must be above 0, and leave two one-slice packets' time of the period clear"
 
-// In a narrower gap, blocks that are sent back to back might all meet a blade, forever.
-fn leaves_room(period: Duration?, blockage: Duration?, airtime: Duration) -> Bool {
+FetchOptions is cli.Cli { slice as "--slice BYTES" }
+
+// In a narrower gap, packets that are sent back to back might all meet a blade, forever.
+fn leaves_room(period: Duration?, blockage: Duration?, packet_time: Duration) -> Bool {
   (some(whole), some(blocked)) = (period, blockage) else return true
-  0s < blocked <= whole - airtime * 2
+  0s < blocked <= whole - packet_time * 2
 }
 
 fn FetchOptions.rotor(self) -> Rotor? {
@@ -95,7 +104,8 @@ fn run_serve(options: ServeOptions) -> u8 {
 fn run_fetch(name: Str, options: FetchOptions) -> u8 {
   :ok(socket) = Udp.connect(options.from.host, options.from.port)
     else return io.report(1, "rotor: the server can't be reached")
-  request = Request { airtime: options.airtime.micros(), name }
+  channel = Channel { airtime: options.airtime.micros(), slice_size: options.slice }
+  request = Request { channel, name }
 
   // A signal cancels the download instead of ending the process, so that no partial file is left.
   tasks.cancel_when(

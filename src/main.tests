@@ -9,7 +9,8 @@ import server/scenarios {
 import sha256
 import system
 import tasks
-import ./link { Packet }
+import ./link { Channel, Packet }
+import ./patterns { whole_blocks }
 import ./transfer { Progress, Report }
 import ./wire { Body, Delivery, Digest, FirstReport, Message, Offer, Request, Token }
 
@@ -53,7 +54,7 @@ fn send(client: Str, token: Token, body: Body) -> List<Message> {
 }
 
 fn request(name: Str) -> List<Message> {
-  send("pilot", no_token, :request(Request { airtime: 1000, name }))
+  send("pilot", no_token, :request(Request { channel: whole_blocks(), name }))
 }
 
 fn bodies(messages: [Message]) -> List<Body> { messages.map(message => message.body) }
@@ -64,7 +65,7 @@ fn report(token: Token, round: Size, arrived: u64, client: Str = "pilot") -> Lis
 
 fn first_report(offered: Message, client: Str = "pilot") -> List<Body> {
   :offer(offer) = offered.body else panic("the request was refused")
-  first = FirstReport { offer, request: Request { airtime: 1000, name: "ridge" } }
+  first = FirstReport { offer, request: Request { channel: whole_blocks(), name: "ridge" } }
   bodies(send(client, offered.token, :first_report(first)))
 }
 
@@ -76,7 +77,7 @@ fn start_download() -> Token {
 }
 
 fn delivery(round: Size, index: wire.Index, stamp: Size, block: Size) -> Body {
-  packet = Packet { stamp, end: stamp + 1000, cargo: :block(block) }
+  packet = Packet { stamp, end: stamp + 1000, cargo: :slice(block) }
   map = contents(map_size)
   :delivery(Delivery { round, index, packet, bytes: map[block * 1024..].first_items(1024) })
 }
@@ -113,11 +114,11 @@ test "blocks come with their stamps, and a lost one comes again" {
       delivery(round: 1, index: 0, stamp: 0, block: 0),
       delivery(round: 1, index: 1, stamp: 1000, block: 1),
       delivery(round: 1, index: 2, stamp: 2000, block: 2),
-      :round_end(Progress { round: 1, clock: 3000, blocks_sent: 3 }),
+      :round_end(Progress { round: 1, clock: 3000, slices_sent: 3, packets_sent: 3 }),
     ]
     expect report(token, 1, 0b101) == [
       delivery(round: 2, index: 0, stamp: 3000, block: 1),
-      :round_end(Progress { round: 2, clock: 4000, blocks_sent: 4 }),
+      :round_end(Progress { round: 2, clock: 4000, slices_sent: 4, packets_sent: 4 }),
     ]
 
     since = checkpoint()
@@ -312,6 +313,31 @@ test "a link that makes no sense is refused" {
   )
   with_server(() => {
     expect run_command("{fetch_from} ridge --out copy {options}").exit_code == 2
+  })
+}
+
+test "a slice that isn't offered, or that doesn't suit the link, is refused" {
+  (options, blamed) = each(
+    ("--slice 100", "--slice"),
+    ("--slice 64", "--slice"),
+    ("--slice 2048", "--slice"),
+    ("--slice 128 --airtime 183us", "--slice"),
+    ("--slice 128 --airtime 32ms --period 30ms --blockage 19.3ms", "--blockage"),
+    ("--airtime 32ms --period 38.3ms --blockage 4.6ms", "--blockage"),
+  )
+  with_server(() => {
+    result = run_command("{fetch_from} ridge --out copy {options}")
+    expect result.exit_code == 2 and result.stderr.contains(blamed)
+    expect read_file_bytes("copy") is none
+  })
+}
+
+test "a file gets through the fastest link and the narrowest gap that a slice allows" {
+  options = each("--airtime 184us", "--airtime 32ms --period 30ms --blockage 19.2ms")
+  with_server(() => {
+    write_file("maps/large", contents(100_000))
+    expect run_command("{fetch_from} large --out copy --slice 128 {options}").exit_code == 0
+    expect read_file_bytes("copy") == contents(100_000)
   })
 }
 
@@ -546,15 +572,19 @@ test "the receiver takes no block, end of round, digest or refusal without its o
     udp_listen_at("server", 9000)
     receiver = start_command("fetch --from 127.0.0.1:9000 ridge --out copy")
     asked = send_bytes("server", [])
-    expect bodies(asked) == [:request(Request { airtime: 1000, name: "ridge" })]
+    expect bodies(asked) == [:request(Request { channel: whole_blocks(), name: "ridge" })]
 
     token: Token = (asked[0].token.0, 7)
-    first = FirstReport { offer: small_offer, request: Request { airtime: 1000, name: "ridge" } }
+    first = FirstReport {
+      offer: small_offer,
+      request: Request { channel: whole_blocks(), name: "ridge" },
+    }
+
     expect bodies(send("server", token, :offer(small_offer))) == [:first_report(first)]
 
-    packet = Packet { stamp: 0, end: 1000, cargo: :block(0) }
+    packet = Packet { stamp: 0, end: 1000, cargo: :slice(0) }
     real = Delivery { round: 1, index: 0, packet, bytes: "real".bytes }
-    end = Body.round_end(Progress { round: 1, clock: 1000, blocks_sent: 1 })
+    end = Body.round_end(Progress { round: 1, clock: 1000, slices_sent: 1, packets_sent: 1 })
     guess: Token = each(no_token, (token.0, 8), (8, 7))
     for forged in [
       Body.delivery(Delivery { ..real, bytes: "fake".bytes }),
@@ -660,10 +690,10 @@ test "a block that's altered on the way counts as lost" {
     token: Token = (send_bytes("server", [])[0].token.0, 7)
     _ = send("server", token, :offer(small_offer))
 
-    packet = Packet { stamp: 0, end: 1000, cargo: :block(0) }
+    packet = Packet { stamp: 0, end: 1000, cargo: :slice(0) }
     body = Body.delivery(Delivery { round: 1, index: 0, packet, bytes: "real".bytes })
     _ = send_bytes("server", wire.encode(Message { token, body }).replace("real", "alre"))
-    end = Body.round_end(Progress { round: 1, clock: 1000, blocks_sent: 1 })
+    end = Body.round_end(Progress { round: 1, clock: 1000, slices_sent: 1, packets_sent: 1 })
     expect bodies(send("server", token, end)) == [:report(Report { round: 1, arrived: 0 })]
     expect read_file_bytes("copy") is none
   })

@@ -25,7 +25,7 @@ test "an offer is honored from its receiver, and with nothing altered" (
     4 => shown.first.offer.file_size = other.first.offer.file_size
     5 => shown.first.offer.made_at = other.first.offer.made_at
     6 => shown.first.offer.edition = other.first.offer.edition
-    7 => shown.first.request.airtime = other.first.request.airtime
+    7 => shown.first.request.channel = other.first.request.channel
     8 => shown.first.request.name = other.first.request.name
     else => {}
   }

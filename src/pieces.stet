@@ -1,4 +1,4 @@
-// Once its blocks have all arrived, a file is checked against a fresh reading of it. That goes a
+// Once its slices have all arrived, a file is checked against a fresh reading of it. That goes a
 // piece at a time, so that no answer takes the server long, however large the file is.
 import sha256
 

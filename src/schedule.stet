@@ -1,69 +1,69 @@
 // Gives each packet of a round its time on the link.
 import random
-import ./link { Airtime, Packet, Time, max_round_size }
+import ./link { Airtime, Channel, Packet, Time, max_round_size }
 import ./rhythm { Rhythm }
 
 const max_probes_per_pause = 8
 
-// Plans one round, from `now`, with as many of `blocks` as it has room for.
-pub fn plan(blocks: [Size], now: Time, airtime: Airtime, rhythm: Rhythm?) -> List<Packet> {
-  claim result.size <= max_round_size and carries_only(result, blocks)
-  claim if not blocks.is_empty() { carries(result, blocks[0]) }
-  claim takes_all_that_fit(result, blocks, rhythm)
+// Plans one round, from `now`, with as many of `slices` as it has room for.
+pub fn plan(slices: [Size], now: Time, channel: Channel, rhythm: Rhythm?) -> List<Packet> {
+  claim result.size <= max_round_size and carries_only(result, slices)
+  claim if not slices.is_empty() { carries(result, slices[0]) }
+  claim takes_all_that_fit(result, slices, rhythm)
   claim take_turns(result, now, end_of(result, now))
   claim if rhythm is some(found) {
-    avoids(result, found, airtime) and fills_gaps(result, now, found, airtime)
+    avoids(result, found, channel) and fills_gaps(result, now, found, channel)
   } else {
-    is_back_to_back(result, now, airtime)
+    is_back_to_back(result, now, channel)
   }
 
   match rhythm {
-    some(found) => between_blockages(blocks, now, airtime, found)
-    none => back_to_back(blocks, now, airtime)
+    some(found) => between_blockages(slices, now, channel, found)
+    none => back_to_back(slices, now, channel)
   }
 }
 
-// Ordinary sending: the blocks go back to back, from `now`.
-fn back_to_back(blocks: [Size], now: Time, airtime: Airtime) -> List<Packet> {
-  claim result.size == min(blocks.size, max_round_size)
-  claim is_back_to_back(result, now, airtime)
-  claim every i, packet in result { packet.cargo == :block(blocks[i]) }
+// Ordinary sending: the slices go back to back, from `now`.
+fn back_to_back(slices: [Size], now: Time, channel: Channel) -> List<Packet> {
+  claim result.size == min(slices.size, max_round_size)
+  claim is_back_to_back(result, now, channel)
+  claim every i, packet in result { packet.cargo == :slice(slices[i]) }
 
   List.filled_by(
-    min(blocks.size, max_round_size),
-    i => block_at(now + i * airtime, blocks[i], airtime),
+    min(slices.size, max_round_size),
+    i => slice_at(now + i * channel.slice_time(), slices[i], channel),
   )
 }
 
-// Fits blocks into the rhythm's gaps, in order, until the round is full. The link would be idle in
+// Fits slices into the rhythm's gaps, in order, until the round is full. The link would be idle in
 // the pauses between them, so those are probed.
-fn between_blockages(blocks: [Size], now: Time, airtime: Airtime, rhythm: Rhythm) -> List<Packet> {
-  require airtime <= rhythm.gap()
-  claim avoids(result, rhythm, airtime) and fills_gaps(result, now, rhythm, airtime)
-  claim result.size <= max_round_size and carries_only(result, blocks)
-  claim if not blocks.is_empty() { carries(result, blocks[0]) }
-  claim takes_all_that_fit(result, blocks, rhythm)
+fn between_blockages(slices: [Size], now: Time, channel: Channel, rhythm: Rhythm) -> List<Packet> {
+  require channel.slice_time() <= rhythm.gap()
+  claim avoids(result, rhythm, channel) and fills_gaps(result, now, rhythm, channel)
+  claim result.size <= max_round_size and carries_only(result, slices)
+  claim if not slices.is_empty() { carries(result, slices[0]) }
+  claim takes_all_that_fit(result, slices, rhythm)
   claim take_turns(result, now, end_of(result, now))
 
-  margin = margin_for(rhythm, airtime)
+  margin = margin_for(rhythm, channel)
   var packets = List<Packet>(), clock = now
-  for count, block in blocks {
-    invariant blocks_in(packets) == blocks[..count] and packets.size <= 9 * count
+  for count, slice in slices {
+    invariant slices_in(packets) == slices[..count] and packets.size <= 9 * count
     invariant clock == end_of(packets, now) and take_turns(packets, now, clock)
-    invariant fills_gaps(packets, now, rhythm, airtime)
+    invariant fills_gaps(packets, now, rhythm, channel)
 
-    stamp = rhythm.next_clear(clock - margin, airtime + 2 * margin) + margin
-    var probes = probes_between(clock, stamp, airtime)
+    stamp = rhythm.next_clear(clock - margin, channel.slice_time() + 2 * margin) + margin
+    var probes = probes_between(clock, stamp, channel.airtime)
 
     // Only a probe can show that the blockage is still there.
     if not probes.any(probe => rhythm.meets(probe.stamp, probe.end)) {
-      probes = probes_at_blockage(clock, stamp, airtime, stamp - margin, rhythm.length)
+      probes = probes_at_blockage(clock, stamp, channel.airtime, stamp - margin, rhythm.length)
     }
 
     if packets.size + probes.size >= max_round_size { break }
     packets.append(probes)
-    packets.push(block_at(stamp, block, airtime))
-    clock = stamp + airtime
+    packets.push(slice_at(stamp, slice, channel))
+    clock = stamp + channel.slice_time()
   }
 
   packets
@@ -83,83 +83,84 @@ pub spec fn end_of(packets: [Packet], from: Int) -> Int {
   if packets.is_empty() { from } else { packets[packets.size - 1].end }
 }
 
-pub spec fn is_back_to_back(packets: [Packet], from: Int, airtime: Int) -> Bool {
+pub spec fn is_back_to_back(packets: [Packet], from: Int, channel: Channel) -> Bool {
   every i, packet in packets {
-    packet.cargo is :block(_)
-      and packet.stamp == from + i * airtime
-      and packet.end == packet.stamp + airtime
+    packet.cargo is :slice(_)
+      and packet.stamp == from + i * channel.duration(1)
+      and packet.end == packet.stamp + channel.duration(1)
   }
 }
 
-// Each block is given its whole airtime, and none of that is in a blockage.
-pub spec fn avoids(packets: [Packet], rhythm: Rhythm, airtime: Int) -> Bool {
+// Each slice is given its whole time, and none of that is in a blockage.
+pub spec fn avoids(packets: [Packet], rhythm: Rhythm, channel: Channel) -> Bool {
   every packet in packets {
     packet.cargo is :probe
-      or (packet.end == packet.stamp + airtime and rhythm.is_clear(packet.stamp, packet.end))
+      or (packet.end == packet.stamp + channel.duration(1)
+        and rhythm.is_clear(packet.stamp, packet.end))
   }
 }
 
-// A block starts only where there's room for one. And wherever there's room, from `from` until the
-// round ends, a block is on the link. So none waits for a probe, or for a later gap.
-pub spec fn fills_gaps(packets: [Packet], from: Int, rhythm: Rhythm, airtime: Int) -> Bool {
+// A slice starts only where there's room for one. And wherever there's room, from `from` until the
+// round ends, a slice is on the link. So none waits for a probe, or for a later gap.
+pub spec fn fills_gaps(packets: [Packet], from: Int, rhythm: Rhythm, channel: Channel) -> Bool {
   (every packet in packets {
-    packet.cargo is :probe or has_room(rhythm, packet.stamp, airtime)
+    packet.cargo is :probe or has_room(rhythm, packet.stamp, channel)
   })
     and every time in from..end_of(packets, from) {
-      if has_room(rhythm, time, airtime) { has_block_at(packets, time) }
+      if has_room(rhythm, time, channel) { has_slice_at(packets, time) }
     }
 }
 
-// A block from `time` would keep a 64th of the period away from the blockages on both sides, or as
+// A slice from `time` would keep a 64th of the period away from the blockages on both sides, or as
 // far as the gap allows.
-pub spec fn has_room(rhythm: Rhythm, time: Int, airtime: Int) -> Bool {
-  spare = rhythm.period - rhythm.length - airtime
+pub spec fn has_room(rhythm: Rhythm, time: Int, channel: Channel) -> Bool {
+  spare = rhythm.period - rhythm.length - channel.duration(1)
   margin = min((rhythm.period + 63) / 64, spare / 2)
-  rhythm.is_clear(time - margin, time + airtime + margin)
+  rhythm.is_clear(time - margin, time + channel.duration(1) + margin)
 }
 
-pub spec fn has_block_at(packets: [Packet], time: Int) -> Bool {
+pub spec fn has_slice_at(packets: [Packet], time: Int) -> Bool {
   any packet in packets {
-    packet.cargo is :block(_) and packet.stamp <= time < packet.end
+    packet.cargo is :slice(_) and packet.stamp <= time < packet.end
   }
 }
 
-// The round has the first of `blocks`, in order, with at most eight probes for each. It leaves one
+// The round has the first of `slices`, in order, with at most eight probes for each. It leaves one
 // out only if it's full.
-pub spec fn takes_all_that_fit(packets: [Packet], blocks: [Size], rhythm: Rhythm?) -> Bool {
-  taken = blocks_in(packets)
-  taken.is_prefix_of(blocks)
+pub spec fn takes_all_that_fit(packets: [Packet], slices: [Size], rhythm: Rhythm?) -> Bool {
+  taken = slices_in(packets)
+  taken.is_prefix_of(slices)
     and packets.size <= 9 * taken.size
-    and (taken.size == blocks.size or is_full(packets, rhythm))
+    and (taken.size == slices.size or is_full(packets, rhythm))
 }
 
-// A round holds 64 packets. With a rhythm, a block may need room for eight probes before it.
+// A round holds 64 packets. With a rhythm, a slice may need room for eight probes before it.
 pub spec fn is_full(packets: [Packet], rhythm: Rhythm?) -> Bool {
   packets.size + (if rhythm is none { 1 } else { 9 }) > 64
 }
 
-pub spec fn blocks_in(packets: [Packet]) -> [Size] {
+pub spec fn slices_in(packets: [Packet]) -> [Size] {
   claim result.size <= packets.size
 
-  packets.filter_map(packet => if packet.cargo is :block(block) { block } else { none })
+  packets.filter_map(packet => if packet.cargo is :slice(slice) { slice } else { none })
 }
 
-pub spec fn carries(packets: [Packet], block: Size) -> Bool {
-  any packet in packets { packet.cargo == :block(block) }
+pub spec fn carries(packets: [Packet], slice: Size) -> Bool {
+  any packet in packets { packet.cargo == :slice(slice) }
 }
 
-pub spec fn carries_only(packets: [Packet], blocks: [Size]) -> Bool {
+pub spec fn carries_only(packets: [Packet], slices: [Size]) -> Bool {
   every packet in packets {
-    if packet.cargo is :block(block) { blocks.has(block) }
+    if packet.cargo is :slice(slice) { slices.has(slice) }
   }
 }
 
-// How far blocks keep from each end of a blockage, since the rotor's speed may have changed.
+// How far slices keep from each end of a blockage, since the rotor's speed may have changed.
 // Rounding up leaves room for a probe even in the shortest pause.
-fn margin_for(rhythm: Rhythm, airtime: Airtime) -> Size {
-  require airtime <= rhythm.gap()
+fn margin_for(rhythm: Rhythm, channel: Channel) -> Size {
+  require channel.slice_time() <= rhythm.gap()
 
-  min(rhythm.period.ceil_div(64), (rhythm.gap() - airtime) / 2)
+  min(rhythm.period.ceil_div(64), (rhythm.gap() - channel.slice_time()) / 2)
 }
 
 // Spreads probes evenly over a pause. Each pause shifts them by a different amount, so that a few
@@ -211,6 +212,6 @@ fn probes_at_blockage(
   probes
 }
 
-fn block_at(stamp: Time, block: Size, airtime: Airtime) -> Packet {
-  Packet { stamp, end: stamp + airtime, cargo: :block(block) }
+fn slice_at(stamp: Time, slice: Size, channel: Channel) -> Packet {
+  Packet { stamp, end: stamp + channel.slice_time(), cargo: :slice(slice) }
 }

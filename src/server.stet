@@ -18,7 +18,7 @@ data Datagram { sender: net.Peer, bytes: List<u8> }
 pub fn serve(socket: net.Socket, root: Path) {
   claim never uses Udp except [Udp.receive, Udp.reply]
   claim never uses Udp.reply except [handle_datagram]
-  claim never uses files except [source.find, source.Source.read_blocks, source.Source.hash_piece]
+  claim never uses files except [source.find, source.Source.read_slices, source.Source.hash_piece]
   claim never uses state.State.start except [start_download]
 
   notary = Notary(Clock.monotonic())
@@ -170,7 +170,7 @@ fn start_download(root: Path, notary: Notary, sender: Endpoint, token: Token, fi
       and notary.is_of(first.offer, terms.source.edition)
       and terms.receiver == sender
       and terms.source.name == first.request.name
-      and terms.airtime == first.request.airtime
+      and terms.channel == first.request.channel
   }
 
   // Such an offer is refused only if its file has changed, or there's no room.
@@ -197,7 +197,7 @@ fn start_download(root: Path, notary: Notary, sender: Endpoint, token: Token, fi
   found = source.find(root, first.request.name)
   if not notary.is_of(first.offer, found.edition) { fail Refusal.changed }
 
-  terms = Terms { receiver: sender, source: found, airtime: first.request.airtime }
+  terms = Terms { receiver: sender, source: found, channel: first.request.channel }
   shared_state.change(Shared, (state, _) => state.start(token, terms, now))
 }
 
@@ -220,7 +220,7 @@ fn answer_report(root: Path, sender: Endpoint, token: Token, report: Report) -> 
     :repeated => [:round_end(step.progress)]
     :stale => []
     :finished => {
-      Log.line("sent {step.source.name} to {sender}: {step.progress}")
+      Log.line("sent {step.source.name} to {sender}: {step.progress.summary(step.slice_size)}")
       []
     }
   }
@@ -237,7 +237,7 @@ spec fn carries_out(bodies: [Body], step: Step, root: Path) -> Bool {
   }
 }
 
-// Each packet of the plan is delivered under its own index, with its own block of `file`.
+// Each packet of the plan is delivered under its own index, with its own slice of `file`.
 spec fn delivers(bodies: [Body], step: Step, file: [u8]) -> Bool {
   bodies.size == step.packets.size and every index, packet in step.packets {
     bodies[index] is :delivery(sent)
@@ -245,7 +245,7 @@ spec fn delivers(bodies: [Body], step: Step, file: [u8]) -> Bool {
       and sent.index == index
       and sent.packet == packet
       and match packet.cargo {
-        :block(block) => link.is_block_of(file, block, sent.bytes)
+        :slice(slice) => link.is_slice_of(file, step.slice_size, slice, sent.bytes)
         :probe => sent.bytes.is_empty()
       }
   }
@@ -256,11 +256,15 @@ fn deliveries(root: Path, step: Step) -> List<Body> {
     if succeeds and step.source.holds(root, file) { delivers(result, step, file) }
   }
 
-  contents = step.source.read_blocks(root, step.packets.filter_map(packet => packet.block()))
+  contents = step.source.read_slices(
+    root,
+    step.slice_size,
+    step.packets.filter_map(packet => packet.slice()),
+  )
   var bodies = List<Body>()
   for index, packet in step.packets {
     bytes = match packet.cargo {
-      :block(block) => contents.get(block) else panic("each of the round's blocks was read")
+      :slice(slice) => contents.get(slice) else panic("each of the round's slices was read")
       :probe => []
     }
 

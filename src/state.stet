@@ -2,7 +2,7 @@
 // the state stays as it was and the other receivers carry on.
 import addr { Endpoint }
 import shared_state { KeyQueue, SharedState, Table, Visitor }
-import ./link { Airtime, Packet }
+import ./link { Channel, Packet, SliceSize }
 import ./source { Source }
 import ./transfer { Outcome, Progress, Report, Transfer }
 import ./wire { Refusal, Token }
@@ -17,7 +17,7 @@ const max_silence = 1m
 pub shared port Shared = SharedState<State>
 
 // What a download was offered, and to whom.
-pub data Terms { receiver: Endpoint, source: Source, airtime: Airtime }
+pub data Terms { receiver: Endpoint, source: Source, channel: Channel }
 
 type Download { terms: Terms, transfer: Transfer, last_heard: MonotonicTime }
 
@@ -52,8 +52,10 @@ pub fn State.start(edit self, token: Token, take terms: Terms, now: MonotonicTim
       or (succeeds
         and @downloads.get(token) is some(download)
         and download.terms == old terms
-        and download.transfer
-          == Transfer(link.block_count((old terms).source.edition.size), (old terms).airtime))
+        and download.transfer == Transfer(
+          link.slice_count((old terms).source.edition.size, (old terms).channel.slice_size),
+          (old terms).channel,
+        ))
   }
 
   // It's refused only if the server was full, or the receiver's host had its share.
@@ -68,14 +70,21 @@ pub fn State.start(edit self, token: Token, take terms: Terms, now: MonotonicTim
     if not @has_room_for(terms.receiver) { fail :busy }
   }
 
-  transfer = Transfer(link.block_count(terms.source.edition.size), terms.airtime)
+  slice_count = link.slice_count(terms.source.edition.size, terms.channel.slice_size)
+  transfer = Transfer(slice_count, terms.channel)
   @downloads.put(token, Download { terms, transfer, last_heard: now })
   if @used_tokens.size() >= max_used_tokens { _ = @used_tokens.pop_front() }
   @used_tokens.push_back(token)
 }
 
 // All that the server needs in order to answer a report.
-pub data Step { outcome: Outcome, source: Source, packets: List<Packet>, progress: Progress }
+pub data Step {
+  outcome: Outcome,
+  source: Source,
+  slice_size: SliceSize,
+  packets: List<Packet>,
+  progress: Progress,
+}
 
 // Every download but `token`'s is as it was, unless it has been silent for a minute.
 spec fn State.spares_others(self, before: State, token: Token, now: MonotonicTime) -> Bool {
@@ -99,7 +108,9 @@ pub fn State.hear(
 ) -> Step fails Refusal {
   // A stranger is refused, just as if the token were false. Its owner never is.
   claim if (old @downloads).get(token) is some(download) and download.terms.receiver == sender {
-    succeeds and result.source == download.terms.source
+    succeeds
+      and result.source == download.terms.source
+      and result.slice_size == download.terms.channel.slice_size
   } else {
     fails :unknown_token
   }
@@ -132,6 +143,7 @@ pub fn State.hear(
   step = Step {
     outcome,
     source: download.terms.source,
+    slice_size: download.terms.channel.slice_size,
     packets: download.transfer.packets,
     progress: download.transfer.progress,
   }

@@ -1,5 +1,6 @@
 import system
 import tasks
+import ./patterns { whole_blocks }
 import ./source { Edition }
 
 fn at(address: Str) -> Endpoint { addr.parse_endpoint(address) else panic("a bad address") }
@@ -7,7 +8,7 @@ fn at(address: Str) -> Endpoint { addr.parse_endpoint(address) else panic("a bad
 fn terms_for(receiver: Endpoint) -> Terms {
   time = system.FileTime { seconds: 0, subsecond_nanos: 0 }
   edition = Edition { size: 1, modified: time, changed: time, device: 0, inode: 0 }
-  Terms { receiver, source: Source { name: "map", edition }, airtime: 1000 }
+  Terms { receiver, source: Source { name: "map", edition }, channel: whole_blocks() }
 }
 
 // The file has one block, so round 0 starts a download and round 1 finishes it.

@@ -4,19 +4,19 @@
 // the rotor, and the candidates needn't be very close together.
 import ./fit { Bar, Fit }
 import ./fold { BinCount, Sample }
-import ./link { Airtime }
+import ./link { Channel }
 import ./rhythm { Rhythm }
 import ./well_enough
 
-// The periods that are looked for, in airtimes. Ordinary sending samples the link once in each
-// airtime, so it can't tell a period of less than two from a longer one.
+// The periods that are looked for, in slice times. The smallest packets sample the link once in
+// each, so they can't tell a period of less than two from a longer one.
 const shortest_period = 2
 const longest_period = 1024
 
 // Candidates are dense below this, so those are tried only on a link that's seldom clear so long.
 const short_period = 4
 
-// A period is judged on this many cycles, or on `min_window` airtimes if that's longer.
+// A period is judged on this many cycles, or on `min_window` slice times if that's longer.
 const window_cycles = 8
 const min_window = 256
 
@@ -34,13 +34,13 @@ const refine_ratio = 12
 const refine_bins = 512
 
 pub type Tracker {
-  pub readonly airtime: Airtime,
+  pub readonly channel: Channel,
   pub readonly history: List<Sample> = [],
   samples_since_search: Size = 0,
   pub readonly rhythm: Rhythm? = none,
 }
-  // A rhythm whose gaps can't hold a block would stop the download.
-  claim if @rhythm is some(rhythm) { rhythm.gap() >= @airtime }
+  // A rhythm whose gaps can't hold a slice would stop the download.
+  claim if @rhythm is some(rhythm) { rhythm.gap() >= @channel.duration(1) }
   claim is_in_order(@history)
 
 pub spec fn is_in_order(samples: [Sample]) -> Bool {
@@ -49,22 +49,24 @@ pub spec fn is_in_order(samples: [Sample]) -> Bool {
   }
 }
 
-pub fn Tracker.new(airtime: Airtime) -> Tracker { Tracker { airtime } }
+pub fn Tracker.new(channel: Channel) -> Tracker { Tracker { channel } }
 
 // Adds samples, which follow the earlier ones in time, and estimates the rhythm again.
 pub fn Tracker.observe(edit self, samples: [Sample]) {
   proved require is_in_order(@history + samples)
-  claim @airtime == old @airtime
-  claim @history == well_enough.latest(old @history + samples, 8192 * @airtime)
+  claim @channel == old @channel
+  claim @history == well_enough.latest(old @history + samples, 8192 * @channel.duration(1))
   claim if @rhythm is some(rhythm) {
-    well_enough.passes(rhythm, @history, @airtime, is_in_use: old @rhythm is not none)
+    well_enough.passes(rhythm, @history, @channel, is_in_use: old @rhythm is not none)
   }
 
   @history.extend(samples)
-  @history.remove_range(0, @history.size - @window(longest_period * @airtime).size)
+  @history.remove_range(0, @history.size - @window(longest_period * @channel.slice_time()).size)
 
   var periods = List<Size>()
-  if @rhythm is some(rhythm) { periods.push(min(rhythm.period, longest_period * @airtime)) }
+  if @rhythm is some(rhythm) {
+    periods.push(min(rhythm.period, longest_period * @channel.slice_time()))
+  }
 
   // The search goes on while there's a rhythm, which might account for only every second blade.
   @samples_since_search += samples.size
@@ -77,7 +79,7 @@ pub fn Tracker.observe(edit self, samples: [Sample]) {
   @rhythm = none
   for found in periods.filter_map(period => @refine(period)).sorted_by(found => -found.quality()) {
     if @is_multiple(found) { continue }
-    if found.rhythm.gap() >= @airtime and @is_explained_by(found.rhythm, bar) {
+    if found.rhythm.gap() >= @channel.slice_time() and @is_explained_by(found.rhythm, bar) {
       @rhythm = found.rhythm
       return
     }
@@ -89,9 +91,9 @@ fn bar_after(held: Rhythm?) -> Bar {
 }
 
 fn Tracker.is_explained_by(self, rhythm: Rhythm, bar: Bar) -> Bool {
-  claim result == well_enough.passes(rhythm, @history, @airtime, is_in_use: bar is :to_keep)
+  claim result == well_enough.passes(rhythm, @history, @channel, is_in_use: bar is :to_keep)
 
-  fit.is_good_enough(rhythm, @window(rhythm.period), bar, @airtime)
+  fit.is_good_enough(rhythm, @window(rhythm.period), bar, @channel.slice_time())
 }
 
 // A multiple of the rotor's period has a longer window, so it can pass while the period itself is
@@ -100,7 +102,7 @@ fn Tracker.is_multiple(self, found: Fit) -> Bool {
   samples = @window(found.rhythm.period)
   [2, 3].any(parts => {
     period = found.rhythm.period / parts
-    period >= shortest_period * @airtime
+    period >= shortest_period * @channel.slice_time()
       and best_fit(samples, period, refine_bins) is some(part)
       and part.quality() > found.quality()
       and whole_period(part.rhythm, samples) == period
@@ -112,11 +114,11 @@ fn Tracker.search(self) -> Size? {
   if not @history.any(sample => sample.is_lost) { return none }
 
   span = @history[@history.size - 1].end - @history[0].stamp
-  longest = min(longest_period * @airtime, span / min_cycles)
-  short = short_period * @airtime
+  longest = min(longest_period * @channel.slice_time(), span / min_cycles)
+  short = short_period * @channel.slice_time()
   var fits = @coarse_fits(short, longest)
   if mean_clear_time(@window(short)) < short {
-    fits.append(@coarse_fits(shortest_period * @airtime, min(short - 1, longest)))
+    fits.append(@coarse_fits(shortest_period * @channel.slice_time(), min(short - 1, longest)))
   }
 
   // Near a whole number of airtimes, a range of periods fits equally well. Those at its ends have
@@ -187,12 +189,12 @@ fn Tracker.search_step(self, period: Size) -> Size {
 }
 
 fn Tracker.window_span(self, period: Size) -> Size {
-  max(window_cycles * period, min_window * @airtime)
+  max(window_cycles * period, min_window * @channel.slice_time())
 }
 
 // The latest samples, on which this period is judged.
 fn Tracker.window(self, period: Size) -> [Sample] {
-  claim result == well_enough.latest(@history, max(8 * period, 256 * @airtime))
+  claim result == well_enough.latest(@history, max(8 * period, 256 * @channel.duration(1)))
   claim result.size <= @history.size and result == @history[@history.size - result.size..]
 
   latest = @history.last() else return @history

@@ -1,8 +1,8 @@
 import random
-import ./patterns { samples }
+import ./patterns { samples, whole_blocks }
 
 fn rhythm_after(pattern: Str) -> Rhythm? {
-  var tracker = Tracker(1000)
+  var tracker = Tracker(whole_blocks())
   history = samples(pattern)
   for round in history.chunks(64) { tracker.observe(round) }
 
@@ -48,7 +48,7 @@ test "one or two outages aren't a rhythm" {
 
 test "random losses never look like a rhythm" {
   percent = each(2, 20, 50, 90)
-  var rng = random.new(percent), pattern = "", tracker = Tracker(1000)
+  var rng = random.new(percent), pattern = "", tracker = Tracker(whole_blocks())
   for _ in 0..2048 {
     pattern.add(if rng.below(100) < percent { "x" } else { "." })
   }
@@ -61,7 +61,7 @@ test "random losses never look like a rhythm" {
 }
 
 test "the history doesn't outgrow the longest window" {
-  var tracker = Tracker(1000)
+  var tracker = Tracker(whole_blocks())
   tracker.observe(samples(".".repeat(10_000)))
   expect tracker.history.size == 8192
 }

@@ -2,7 +2,7 @@
 // which of them arrived, and plans the next.
 import ./backlog { Backlog }
 import ./fold { Sample }
-import ./link { Airtime, Packet, Time }
+import ./link { Channel, Packet, SliceSize, Time }
 import ./rhythm { Rhythm }
 import ./schedule
 import ./tracker { Tracker }
@@ -22,15 +22,20 @@ pub fn Report.has(self, index: Size) -> Bool {
 pub data Progress {
   round: Size = 0,
   clock: Time = 0,
-  blocks_sent: Size = 0,
+  slices_sent: Size = 0,
+  packets_sent: Size = 0,  // This leaves out probes.
   probes_sent: Size = 0,
   rhythm: Rhythm? = none,
 }
 
-pub Progress is Shown {
-  fn text(self) -> LogLine {
-    "{@blocks_sent} blocks and {@probes_sent} probes sent in {@clock * 1us}, {@finding()}"
+pub fn Progress.summary(self, slice_size: SliceSize) -> LogLine {
+  sent: LogLine = if slice_size == link.block_size {
+    "{@slices_sent} blocks"
+  } else {
+    "{@slices_sent} slices in {@packets_sent} packets"
   }
+
+  "{sent} and {@probes_sent} probes sent in {@clock * 1us}, {@finding()}"
 }
 
 pub fn Progress.finding(self) -> LogLine {
@@ -42,7 +47,8 @@ fn Progress.after(self, packets: [Packet], rhythm: Rhythm?) -> Progress {
   Progress {
     round: @round + 1,
     clock: packets[packets.size - 1].end,
-    blocks_sent: @blocks_sent + packets.size - probe_count,
+    slices_sent: @slices_sent + packets.size - probe_count,
+    packets_sent: @packets_sent + packets.size - probe_count,
     probes_sent: @probes_sent + probe_count,
     rhythm,
   }
@@ -50,53 +56,53 @@ fn Progress.after(self, packets: [Packet], rhythm: Rhythm?) -> Progress {
 
 // Round 0 has no packets, and the report on it starts the download.
 pub type Transfer {
-  airtime: Airtime,
+  channel: Channel,
   backlog: Backlog,
   tracker: Tracker,
   pub readonly packets: List<Packet> = [],
   pub readonly progress: Progress = Progress {},
 }
   // No packet but a probe is scheduled across a predicted blockage.
-  claim if @tracker.rhythm is some(rhythm) { schedule.avoids(@packets, rhythm, @airtime) }
+  claim if @tracker.rhythm is some(rhythm) { schedule.avoids(@packets, rhythm, @channel) }
 
   // The rhythm that's reported is the one that was found.
   claim @progress.rhythm == @tracker.rhythm
-  claim @tracker.airtime == @airtime
+  claim @tracker.channel == @channel
 
   // The history is of earlier rounds.
   claim schedule.take_turns(@packets, @tracker.history.last()?.stamp else 0, @progress.clock)
 
-  // A report can acknowledge any block of the round.
+  // A report can acknowledge any slice of the round.
   claim @packets.size <= link.max_round_size
   claim schedule.carries_only(@packets, @backlog.front)
 
-pub fn Transfer.new(block_count: Size, airtime: Airtime) -> Transfer {
-  claim every block: Size { result.backlog.owes(block) == (block < block_count) }
-  claim result.airtime == airtime and result.progress == Progress {}
+pub fn Transfer.new(slice_count: Size, channel: Channel) -> Transfer {
+  claim every slice: Size { result.backlog.owes(slice) == (slice < slice_count) }
+  claim result.channel == channel and result.progress == Progress {}
   claim result.packets.is_empty() and result.tracker.history.is_empty()
 
-  Transfer { airtime, backlog: Backlog(block_count), tracker: Tracker(airtime) }
+  Transfer { channel, backlog: Backlog(slice_count), tracker: Tracker(channel) }
 }
 
 pub type Outcome =
   | next_round  // `packets` has a new round to send.
-  | finished    // Every block has been acknowledged.
+  | finished    // Every slice has been acknowledged.
   | repeated    // The receiver is still waiting for the end of the latest round.
   | stale
 
 pub fn Transfer.hear(edit self, report: Report) -> Outcome {
-  // A block is owed until a report on the latest round says that it arrived.
-  claim every block: Size {
-    @backlog.owes(block)
-      == ((old @backlog).owes(block)
-        and not (report.round == old @progress.round and confirms(report, old @packets, block)))
+  // A slice is owed until a report on the latest round says that it arrived.
+  claim every slice: Size {
+    @backlog.owes(slice)
+      == ((old @backlog).owes(slice)
+        and not (report.round == old @progress.round and confirms(report, old @packets, slice)))
   }
 
   // Such a report finishes the download only if nothing is owed. Otherwise the next round has the
-  // first block that is, whatever the prediction.
+  // first slice that is, whatever the prediction.
   claim (result is :finished | :next_round) == (report.round == old @progress.round)
   claim if result is :finished {
-    every block: Size { not @backlog.owes(block) }
+    every slice: Size { not @backlog.owes(slice) }
   }
 
   claim if result is :next_round {
@@ -105,7 +111,7 @@ pub fn Transfer.hear(edit self, report: Report) -> Outcome {
 
   // It goes on with the next that are owed, in order, until it's full or has them all.
   claim if result is :next_round {
-    sent = schedule.blocks_in(@packets)
+    sent = schedule.slices_in(@packets)
     @backlog.begins_with(sent)
       and @packets.size <= 9 * sent.size
       and (schedule.is_full(@packets, @progress.rhythm) or @backlog.owes_only(sent))
@@ -121,66 +127,66 @@ pub fn Transfer.hear(edit self, report: Report) -> Outcome {
     @progress == old @progress
   }
 
-  // A report on another round changes nothing, and none changes the airtime.
+  // A report on another round changes nothing, and none changes the channel.
   claim (result is :repeated) == (report.round + 1 == old @progress.round)
   claim if result is :repeated | :stale { self == old self }
-  claim @airtime == old @airtime
+  claim @channel == old @channel
 
-  // The history is just what the reports said of the last 8,192 airtimes, and a rhythm is used only
-  // if it explains that well enough.
+  // The history is just what the reports said of the last 8,192 slice times, and a rhythm is used
+  // only if it explains that well enough.
   claim if result is :next_round {
     heard = old @tracker.history + as_reported(old @packets, report)
-    @tracker.history == well_enough.latest(heard, 8192 * @airtime)
+    @tracker.history == well_enough.latest(heard, 8192 * @channel.duration(1))
   } else {
     @tracker == old @tracker
   }
 
   claim if result is :next_round and @progress.rhythm is some(rhythm) {
-    well_enough.passes(rhythm, @tracker.history, @airtime, old @progress.rhythm is not none)
+    well_enough.passes(rhythm, @tracker.history, @channel, old @progress.rhythm is not none)
   }
 
   // With a rhythm, no gap is passed over.
   claim if result is :next_round and @progress.rhythm is some(rhythm) {
-    schedule.fills_gaps(@packets, old @progress.clock, rhythm, @airtime)
+    schedule.fills_gaps(@packets, old @progress.clock, rhythm, @channel)
   }
 
   // With no rhythm, sending is ordinary.
   claim if result is :next_round and @tracker.rhythm is none {
-    schedule.is_back_to_back(@packets, old @progress.clock, @airtime)
+    schedule.is_back_to_back(@packets, old @progress.clock, @channel)
   }
 
   if report.round + 1 == @progress.round { return :repeated }
   if report.round != @progress.round { return :stale }
 
-  @backlog.acknowledge(arrived_blocks(@packets, report))
+  @backlog.acknowledge(arrived_slices(@packets, report))
   if @backlog.is_empty() {
     @packets = []
     return :finished
   }
 
   @tracker.observe(samples_of(@packets, report))
-  @packets = schedule.plan(@backlog.front, @progress.clock, @airtime, @tracker.rhythm)
-  proof backlog.front_is_lowest(@backlog, schedule.blocks_in(@packets))
+  @packets = schedule.plan(@backlog.front, @progress.clock, @channel, @tracker.rhythm)
+  proof backlog.front_is_lowest(@backlog, schedule.slices_in(@packets))
   @progress = @progress.after(@packets, @tracker.rhythm)
   :next_round
 }
 
-spec fn confirms(report: Report, packets: [Packet], block: Size) -> Bool {
+spec fn confirms(report: Report, packets: [Packet], slice: Size) -> Bool {
   any i in 0..packets.size {
-    packets[i].cargo == :block(block) and has_bit(report.arrived, i)
+    packets[i].cargo == :slice(slice) and has_bit(report.arrived, i)
   }
 }
 
-fn arrived_blocks(packets: [Packet], report: Report) -> List<Size> {
+fn arrived_slices(packets: [Packet], report: Report) -> List<Size> {
   require packets.size <= link.max_round_size
-  claim every block: Size { result.has(block) == confirms(report, packets, block) }
+  claim every slice: Size { result.has(slice) == confirms(report, packets, slice) }
 
-  var blocks = List<Size>()
+  var slices = List<Size>()
   for i, packet in packets {
-    if report.has(i) and packet.cargo is :block(block) { blocks.push(block) }
+    if report.has(i) and packet.cargo is :slice(slice) { slices.push(slice) }
   }
 
-  blocks
+  slices
 }
 
 spec fn as_reported(packets: [Packet], report: Report) -> [Sample] {

@@ -1,8 +1,10 @@
 import random
 import ./antenna { Antenna, Rotor }
+import ./link { Airtime }
+import ./patterns { whole_blocks }
 
 fn started(block_count: Size) -> Transfer {
-  var transfer = Transfer(block_count, 1000)
+  var transfer = Transfer(block_count, whole_blocks())
   expect transfer.hear(Report { round: 0, arrived: 0 }) == :next_round
   transfer
 }
@@ -13,7 +15,7 @@ test "a lost block is sent again, with a new stamp, until it's acknowledged" {
   expect transfer.hear(Report { round: 1, arrived: 0b101 }) == :next_round
   for round in 2..500 {
     stamp = (round + 1) * 1000
-    expect transfer.packets == [Packet { stamp, end: stamp + 1000, cargo: :block(1) }]
+    expect transfer.packets == [Packet { stamp, end: stamp + 1000, cargo: :slice(1) }]
     expect transfer.hear(Report { round, arrived: 0 }) == :next_round
   }
 
@@ -35,12 +37,12 @@ test "bits past the end of a round acknowledge nothing" {
 }
 
 test "an empty file is finished at once" {
-  var transfer = Transfer(0, 1000)
+  var transfer = Transfer(0, whole_blocks())
   expect transfer.hear(Report { round: 0, arrived: 0 }) == :finished
 }
 
 // A transfer that never runs out of blocks, with the antenna that it's sent through.
-type Flight { transfer: Transfer = Transfer(1 << 40, 1000), antenna: Antenna }
+type Flight { transfer: Transfer = Transfer(1 << 40, whole_blocks()), antenna: Antenna }
 
 data Counts { sent: Size = 0, lost: Size = 0 }
 
@@ -66,7 +68,7 @@ fn Flight.fly_until(edit self, time: Duration) -> Counts {
 fn Flight.rhythm(self) -> Rhythm { @transfer.progress.rhythm else panic("no rhythm was found") }
 
 fn flight_through(rotor: Rotor, airtime: Airtime) -> Flight {
-  Flight { transfer: Transfer(1 << 40, airtime), antenna: Antenna { rotor } }
+  Flight { transfer: Transfer(1 << 40, whole_blocks(airtime)), antenna: Antenna { rotor } }
 }
 
 // Returns the period that each round on the way was planned around, if it had one.
@@ -217,7 +219,7 @@ test "ordinary sending comes back when the rotor stops, and ends when another st
   _ = flight.fly_until(2500ms)
   after = flight.transfer.progress
   expect after.rhythm is none and after.probes_sent == before.probes_sent
-  expect after.clock - before.clock == 1000 * (after.blocks_sent - before.blocks_sent)
+  expect after.clock - before.clock == 1000 * (after.slices_sent - before.slices_sent)
 
   flight.antenna.rotor = Rotor { period: 57ms, blockage: 8ms }
   _ = flight.fly_until(4s)
@@ -228,11 +230,11 @@ test "blocks that are lost in a predicted gap are sent again" {
   var flight = Flight { antenna: Antenna { rotor: cruising } }
   _ = flight.fly_until(1s)
   expect flight.transfer.progress.rhythm is not none
-  blocks = flight.transfer.packets.filter_map(packet => packet.block())
+  blocks = flight.transfer.packets.filter_map(packet => packet.slice())
 
   flight.antenna.noise = 1.0
   _ = flight.fly_until(2s)
-  expect flight.transfer.packets.filter_map(packet => packet.block())[..blocks.size] == blocks
+  expect flight.transfer.packets.filter_map(packet => packet.slice())[..blocks.size] == blocks
 }
 
 // Each report is repeated, which makes rhythms of all kinds.
@@ -240,11 +242,11 @@ test "whatever was reported before, a download finishes once the link is clear" 
   airtime: Airtime,
   reports: [u64; 3],
 ) {
-  var transfer = Transfer(600, airtime), received = Set<Size>()
+  var transfer = Transfer(600, whole_blocks(airtime)), received = Set<Size>()
   for round in 0..=600 {
     report = Report { round, arrived: reports.get(round / 5) else u64.max_value() }
     for i, packet in transfer.packets {
-      if report.has(i) and packet.cargo is :block(block) { expect received.add(block) }
+      if report.has(i) and packet.cargo is :slice(block) { expect received.add(block) }
     }
 
     if transfer.hear(report) is :finished { break }
@@ -270,7 +272,7 @@ test "every report gets a next round, however odd the link" (
   links: [OddLink; 3],
 ) {
   set_time_limit(120s)
-  var transfer = Transfer(1 << 40, airtime)
+  var transfer = Transfer(1 << 40, whole_blocks(airtime))
   for round in 0..18 {
     var arrived = u64(0)
     for i, packet in transfer.packets {
@@ -297,7 +299,7 @@ fn rounds_through(outages: [Outage], take antenna: Antenna = Antenna {}) -> List
       if next is some(outage) and outage.from < packet.end { continue }
       if not antenna.receives(packet) { continue }
       arrived |= u64(1) << i
-      if packet.block() is some(block) { received.add(block) }
+      if packet.slice() is some(block) { received.add(block) }
     }
 
     if transfer.hear(Report { round: transfer.progress.round, arrived }) is :finished { break }

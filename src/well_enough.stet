@@ -1,10 +1,12 @@
 // NOTES.md's rule for "explains the losses well enough", for claims to use. It shares no helper and
 // no constant with the code in fit and tracker, so that one slip can't change both.
 import ./fold { Sample }
+import ./link { Channel }
 import ./rhythm { Rhythm }
 
 // A rhythm is judged on its last eight cycles, or 256 airtimes if that's longer.
-pub spec fn passes(rhythm: Rhythm, history: [Sample], airtime: Int, is_in_use: Bool) -> Bool {
+pub spec fn passes(rhythm: Rhythm, history: [Sample], channel: Channel, is_in_use: Bool) -> Bool {
+  airtime = channel.duration(1)
   explains(rhythm, latest(history, max(8 * rhythm.period, 256 * airtime)), airtime, is_in_use)
 }
 

@@ -2,14 +2,14 @@
 import crc
 import cursor { Cursor }
 import ./layout
-import ./link { Airtime, Cargo, Packet, max_round_size }
+import ./link { Airtime, Cargo, Channel, Packet, SliceSize, max_round_size }
 import ./pieces { Hash }
 import ./rhythm { Rhythm }
 import ./transfer { Progress, Report }
 
 const magic = "RB"
-pub const max_datagram_size = 1224
-pub const max_name_size = max_datagram_size - 55  // That's all of a request but its name.
+pub const max_datagram_size = 1232
+pub const max_name_size = max_datagram_size - 63  // That's all of a request but its name.
 
 // Names a download. The receiver chooses the first half and the server the second, so that neither
 // end takes a stranger's datagram, or another download's, for one of its own.
@@ -26,7 +26,7 @@ pub table Refusal | code: u8 | message: Literal {
   busy            | 6        | "the server has too many downloads"
 }
 
-pub data Request { airtime: Airtime, name: Text }
+pub data Request { channel: Channel, name: Text }
 
 // Only the server makes sense of `made_at` and `edition`. It gets them back in the first report.
 pub data Offer { file_size: Size, made_at: Size, edition: u64 }
@@ -39,9 +39,9 @@ pub data FirstReport { offer: Offer, request: Request }
 
 pub type Index = Int where 0 <= it < max_round_size
 
-// A packet, with its place in its round and its block's bytes.
+// A packet, with its place in its round and its slice's bytes.
 pub data Delivery { round: Size, index: Index, packet: Packet, bytes: List<u8> }
-  where packet.cargo is :block(_) or bytes.is_empty()
+  where packet.cargo is :slice(_) or bytes.is_empty()
 
 // What the server found when it read one piece of the file again.
 pub data Digest { piece: Size, hash: Hash }
@@ -210,7 +210,8 @@ fn read_number(edit input: Cursor) -> Size {
 }
 
 fn put_request(edit out: List<u8>, request: Request) {
-  put_number(edit out, request.airtime)
+  put_number(edit out, request.channel.airtime)
+  put_number(edit out, request.channel.slice_size)
   out.extend(request.name)
 }
 
@@ -223,8 +224,11 @@ fn read_request(edit input: Cursor) -> Request {
   }
 
   airtime = Airtime.of(read_number(edit input)) else fail Malformed {}
+  slice_size = SliceSize.of(read_number(edit input)) else fail Malformed {}
+  if link.time_for_bytes(airtime, slice_size) < link.min_slice_time { fail Malformed {} }
+
   name = input.bytes(input.remaining()).utf8() else fail Malformed {}
-  Request { airtime, name }
+  Request { channel: Channel { airtime, slice_size }, name }
 }
 
 fn put_offer(edit out: List<u8>, offer: Offer) {
@@ -252,9 +256,9 @@ fn put_delivery(edit out: List<u8>, delivery: Delivery) {
   put_number(edit out, delivery.packet.stamp)
   put_number(edit out, delivery.packet.end)
   match delivery.packet.cargo {
-    :block(block) => {
-      out.push('B')
-      put_number(edit out, block)
+    :slice(slice) => {
+      out.push('S')
+      put_number(edit out, slice)
     }
     :probe => out.push('P')
   }
@@ -275,7 +279,7 @@ fn read_delivery(edit input: Cursor) -> Delivery {
   stamp = read_number(edit input)
   end = read_number(edit input)
   cargo: Cargo = match input.u8() {
-    'B' => :block(read_number(edit input))
+    'S' => :slice(read_number(edit input))
     'P' => :probe
     else => fail Malformed {}
   }
@@ -288,7 +292,8 @@ fn read_delivery(edit input: Cursor) -> Delivery {
 fn put_progress(edit out: List<u8>, progress: Progress) {
   put_number(edit out, progress.round)
   put_number(edit out, progress.clock)
-  put_number(edit out, progress.blocks_sent)
+  put_number(edit out, progress.slices_sent)
+  put_number(edit out, progress.packets_sent)
   put_number(edit out, progress.probes_sent)
   if progress.rhythm is some(rhythm) {
     put_number(edit out, rhythm.period)
@@ -308,7 +313,8 @@ fn read_progress(edit input: Cursor) -> Progress {
   Progress {
     round: read_number(edit input),
     clock: read_number(edit input),
-    blocks_sent: read_number(edit input),
+    slices_sent: read_number(edit input),
+    packets_sent: read_number(edit input),
     probes_sent: read_number(edit input),
     rhythm: if input.is_at_end() { none } else { read_rhythm(edit input) },
   }

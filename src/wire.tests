@@ -1,3 +1,5 @@
+import ./patterns { whole_blocks }
+
 test "a message reads back as it was written" (message: Message) {
   expect decode(encode(message)) == message
 }
@@ -34,15 +36,23 @@ test "a probe with anything after its P is malformed" {
   expect decode(seal(contents_of(Message { token: (0, 0), body }) + "x".bytes)) is none
 }
 
+test "a request for a slice that isn't offered, or that takes under 32us, is malformed" {
+  (airtime, slice_size) = each((184, 128), (183, 128), (1000, 64), (1000, 129), (1000, 2048))
+  var contents = concat(["RB", [0; 16], "Q", [0; 24]])
+  for number in [airtime, slice_size] { put_number(edit contents, number) }
+
+  expect (decode(seal(contents)) is not none) == (airtime == 184)
+}
+
 test "the longest name just fits in a datagram" {
-  request = Request { airtime: 1000, name: "n".repeat(1169) }
+  request = Request { channel: whole_blocks(), name: "n".repeat(1169) }
   body = each(Body.request(request), Body.first_report(FirstReport { offer: blank_offer, request }))
-  expect request.name.size == max_name_size and encode(Message { token: (0, 0), body }).size == 1224
+  expect request.name.size == max_name_size and encode(Message { token: (0, 0), body }).size == 1232
 }
 
 // A request's sender may be forged, so a larger answer would help to flood a third party.
 test "no answer to a request is larger than the smallest request" (offer: Offer, refusal: Refusal) {
-  request = Message { token: (0, 0), body: :request(Request { airtime: 1000, name: "" }) }
+  request = Message { token: (0, 0), body: :request(Request { channel: whole_blocks(), name: "" }) }
   answer = Message { token: (0, 0), body: each(Body.offer(offer), Body.refusal(refusal)) }
   expect encode(answer).size <= encode(request).size
 }

@@ -40,7 +40,7 @@ def send(server, token, kind, fields):
 
 
 def receive(server):
-    datagram = server.recv(1224)
+    datagram = server.recv(1232)
     assert datagram[:2] == b"RB" and datagram[-4:] == checksum(datagram[:-4])
     return datagram[2:18], datagram[18:19], datagram[19:-4]
 
@@ -51,8 +51,8 @@ def receive_round(server, number):
     while True:
         _, kind, fields = receive(server)
         if kind == b"E":
-            rhythm = struct.unpack(">3Q", fields[32:]) if fields[32:] else None
-            return packets, struct.unpack(">4Q", fields[:32]), rhythm
+            rhythm = struct.unpack(">3Q", fields[40:]) if fields[40:] else None
+            return packets, struct.unpack(">5Q", fields[:40]), rhythm
 
         round_number, index, stamp, end, cargo = struct.unpack(">QBQQc", fields[:26])
         assert (kind, round_number, index) == (b"D", number, len(packets))
@@ -79,7 +79,7 @@ def random_link(rng, airtime):
 def download(server, rng, airtime):
     """Returns how many rounds were planned around a rhythm."""
     half = os.urandom(8)
-    request = struct.pack(">Q", airtime) + b"map"
+    request = struct.pack(">QQ", airtime, 1024) + b"map"
     send(server, half + bytes(8), b"Q", bytes(24) + request)
     token, kind, offer = receive(server)
     assert (token[:8], kind, struct.unpack(">3Q", offer)[0]) == (half, b"O", len(CONTENTS))
@@ -106,7 +106,7 @@ def download(server, rng, airtime):
         assert len(blocks) == len(owed) or len(packets) >= (56 if rhythm else 64)
         blocks_sent += len(blocks)
         probes_sent += len(packets) - len(blocks)
-        assert totals == (number, packets[-1][1], blocks_sent, probes_sent)
+        assert totals == (number, packets[-1][1], blocks_sent, blocks_sent, probes_sent)
 
         arrived, last_block_end = 0, clock
         for index, (stamp, end, block) in enumerate(packets):
