@@ -12,7 +12,7 @@ malformed is ignored, and so is a datagram with the wrong checksum.
 | `O` offer | server | the file's size in bytes; when the offer was made, on a clock of the server's own; 64 bits that stand for the file's edition |
 | `F` first report | receiver | the offer's three fields; then the request's airtime, slice size and name |
 | `R` report | receiver | round; 64 bits, of which bit i (from the lowest) is set if packet i arrived |
-| `D` delivery | server | round; index in the round (1 byte); stamp; end; then `S`, a slice's number and its bytes, or `P` alone to mark a probe |
+| `D` delivery | server | round; index in the round (1 byte); stamp; end; then `S`, its first slice's number, how many slices it has (1 byte, from 1 to 8) and their bytes, or `P` alone to mark a probe |
 | `E` end of round | server | round; clock; slices sent so far; the packets that carried them; probes sent so far; and if there's a rhythm, its period, start and length |
 | `C` check | receiver | a piece's number |
 | `H` digest | server | the piece's number; then its SHA-256, in 32 bytes |
@@ -28,7 +28,8 @@ malformed is ignored, and so is a datagram with the wrong checksum.
    the server's signature on them, the request, the size and the receiver's address and port.
 3. The server answers a report with the next round: up to 64 deliveries, and an end of round. Each
    packet is on the simulated link from its stamp until just before its end. With a slice size of s,
-   slice n is the s bytes from offset s × n, or the rest of the file.
+   slice n is the s bytes from offset s × n, or the rest of the file. A packet's slices are
+   consecutive, have at most 1,024 bytes in all, and arrive or are lost together.
 4. The receiver reports on each round when it ends, until it has every slice.
 5. It holds back that last report, and sends a check for each piece in turn. Piece n is the 1,048,576
    bytes from offset 1,048,576 × n, or the rest of the file. The last piece is always shorter than

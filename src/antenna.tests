@@ -1,7 +1,9 @@
+import ./patterns { slices_from }
+
 const steady = Rotor { period: 40ms, blockage: 10ms }
 
 fn packet(stamp: Time, length: Size = 1000) -> Packet {
-  Packet { stamp, end: stamp + length, cargo: :slice(0) }
+  Packet { stamp, end: stamp + length, cargo: slices_from(0) }
 }
 
 test "a packet is lost if any of it meets a blade" {

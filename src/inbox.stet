@@ -1,7 +1,7 @@
 // The receiving side of one download. It notes which packets of each round arrived, and puts their
 // slices in order.
 import ./antenna { Antenna }
-import ./link { SliceSize }
+import ./link { Run, SliceSize }
 import ./transfer { Report }
 import ./wire { Delivery }
 
@@ -33,8 +33,7 @@ pub spec fn Inbox.is_for(self, file: [u8], slice_size: SliceSize) -> Bool {
 }
 
 pub spec fn is_from(file: [u8], slice_size: SliceSize, delivery: Delivery) -> Bool {
-  delivery.packet.cargo is not :slice(slice)
-    or link.is_slice_of(file, slice_size, slice, delivery.bytes)
+  delivery.packet.cargo is not :slices(run) or link.is_run_of(file, slice_size, run, delivery.bytes)
 }
 
 pub fn Inbox.new(file_size: Size, slice_size: SliceSize, take antenna: Antenna) -> Inbox {
@@ -48,7 +47,7 @@ pub fn Inbox.is_complete(self) -> Bool {
 }
 
 // Returns the bytes that now follow on from those that it returned before. A packet that's late, or
-// whose slice can't be part of the file, counts as lost.
+// whose slices can't be part of the file, counts as lost.
 pub fn Inbox.accept(edit self, take delivery: Delivery) -> List<u8> {
   claim @round == old @round
     and @file_size == old @file_size
@@ -60,7 +59,7 @@ pub fn Inbox.accept(edit self, take delivery: Delivery) -> List<u8> {
     }
   }
 
-  // A packet's bit is set just when its slice is kept, and no slice is ever dropped.
+  // A packet's bit is set just when its slices are kept, and no slice is ever dropped.
   claim if (old delivery).round == @round { Antenna.receives called }
   claim every index in 0..64 {
     has_bit(@arrived, index)
@@ -69,14 +68,16 @@ pub fn Inbox.accept(edit self, take delivery: Delivery) -> List<u8> {
 
   claim every slice: Size {
     @has(slice)
-      == ((old self).has(slice)
-        or (@takes(old delivery) and (old delivery).packet.cargo == :slice(slice)))
+      == ((old self).has(slice) or (@takes(old delivery) and (old delivery).packet.has(slice)))
   }
 
   if delivery.round != @round or not @antenna.receives(delivery.packet) { return [] }
-  if delivery.packet.slice() is some(slice) {
-    if not @fits(slice, delivery.bytes) { return [] }
-    if slice >= @next_slice { @early_slices[slice] = delivery.bytes }
+  if delivery.packet.run() is some(run) {
+    if not @fits(run, delivery.bytes) { return [] }
+    for i in 0..run.count {
+      if run.first + i < @next_slice { continue }
+      @early_slices[run.first + i] = delivery.bytes[i * @slice_size..].first_items(@slice_size)
+    }
   }
 
   @arrived |= u64(1) << delivery.index
@@ -96,17 +97,19 @@ pub fn Inbox.accept(edit self, take delivery: Delivery) -> List<u8> {
   ready
 }
 
-// The delivery is of this round, got past the antenna, and has as many bytes as its slice should.
+// The delivery is of this round, got past the antenna, and has as many bytes as its slices should.
 spec fn Inbox.takes(self, delivery: Delivery) -> Bool {
   delivery.round == @round
     and Antenna.receives returned true
-    and (delivery.packet.cargo is not :slice(slice)
-      or 0 < delivery.bytes.size == min(@slice_size, @file_size - @slice_size * slice))
+    and (delivery.packet.cargo is not :slices(run)
+      or @slice_size * (run.count - 1)
+        < delivery.bytes.size
+        == min(@slice_size * run.count, @file_size - @slice_size * run.first))
 }
 
-fn Inbox.fits(self, slice: Size, bytes: [u8]) -> Bool {
-  slice < link.slice_count(@file_size, @slice_size)
-    and bytes.size == link.size_of_slice(@file_size, @slice_size, slice)
+fn Inbox.fits(self, run: Run, bytes: [u8]) -> Bool {
+  run.first + run.count <= link.slice_count(@file_size, @slice_size)
+    and bytes.size == link.size_of_run(@file_size, @slice_size, run)
 }
 
 pub fn Inbox.end_round(edit self) -> Report {

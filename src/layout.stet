@@ -47,7 +47,7 @@ pub spec fn of_delivery(delivery: Delivery) -> [u8] {
 }
 
 spec fn of_cargo(cargo: Cargo) -> [u8] {
-  if cargo is :slice(slice) { "S".bytes + field(slice) } else { "P".bytes }
+  if cargo is :slices(run) { "S".bytes + field(run.first) + [u8(run.count)] } else { "P".bytes }
 }
 
 pub spec fn of_progress(progress: Progress) -> [u8] {

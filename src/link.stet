@@ -57,17 +57,28 @@ pub spec fn is_slice_of(file: [u8], slice_size: SliceSize, slice: Size, bytes: [
   from < file.size and bytes == file[from..min(from + slice_size, file.size)]
 }
 
-// Only a file's last slice may be short.
-pub fn size_of_slice(file_size: Size, slice_size: SliceSize, slice: Size) -> Size {
-  require slice < slice_count(file_size, slice_size)
+// The consecutive slices that one packet carries.
+pub data Run { first: Size, count: SliceCount }
 
-  min(slice_size, file_size - slice * slice_size)
+pub spec fn Run.has(self, slice: Int) -> Bool { @first <= slice < @first + @count }
+
+// Each of the run's slices is in the file, and `bytes` are all of theirs.
+pub spec fn is_run_of(file: [u8], slice_size: SliceSize, run: Run, bytes: [u8]) -> Bool {
+  (from, to) = (slice_size * run.first, slice_size * (run.first + run.count))
+  to - slice_size < file.size and bytes == file[from..min(to, file.size)]
+}
+
+// Only a file's last slice may be short.
+pub fn size_of_run(file_size: Size, slice_size: SliceSize, run: Run) -> Size {
+  require run.first + run.count <= slice_count(file_size, slice_size)
+
+  min(run.count * slice_size, file_size - run.first * slice_size)
 }
 
 pub type Time = Size
 
 // A probe carries nothing, and is sent only to see whether it arrives.
-pub type Cargo = slice(Size) | probe
+pub type Cargo = slices(Run) | probe
 
 // A probe's datagram is about a twentieth the size of a block's.
 pub fn probe_time(airtime: Airtime) -> Size { airtime.ceil_div(20) }
@@ -75,6 +86,8 @@ pub fn probe_time(airtime: Airtime) -> Size { airtime.ceil_div(20) }
 // A packet is on the link from its `stamp` until just before its `end`.
 pub data Packet { stamp: Time, end: Time, cargo: Cargo }
 
-pub fn Packet.slice(self) -> Size? {
-  if @cargo is :slice(slice) { slice } else { none }
+pub fn Packet.run(self) -> Run? {
+  if @cargo is :slices(run) { run } else { none }
 }
+
+pub spec fn Packet.has(self, slice: Int) -> Bool { @cargo is :slices(run) and run.has(slice) }

@@ -10,7 +10,7 @@ import sha256
 import system
 import tasks
 import ./link { Channel, Packet }
-import ./patterns { whole_blocks }
+import ./patterns { slices_from, whole_blocks }
 import ./transfer { Progress, Report }
 import ./wire { Body, Delivery, Digest, FirstReport, Message, Offer, Request, Token }
 
@@ -77,7 +77,7 @@ fn start_download() -> Token {
 }
 
 fn delivery(round: Size, index: wire.Index, stamp: Size, block: Size) -> Body {
-  packet = Packet { stamp, end: stamp + 1000, cargo: :slice(block) }
+  packet = Packet { stamp, end: stamp + 1000, cargo: slices_from(block) }
   map = contents(map_size)
   :delivery(Delivery { round, index, packet, bytes: map[block * 1024..].first_items(1024) })
 }
@@ -582,7 +582,7 @@ test "the receiver takes no block, end of round, digest or refusal without its o
 
     expect bodies(send("server", token, :offer(small_offer))) == [:first_report(first)]
 
-    packet = Packet { stamp: 0, end: 1000, cargo: :slice(0) }
+    packet = Packet { stamp: 0, end: 1000, cargo: slices_from(0) }
     real = Delivery { round: 1, index: 0, packet, bytes: "real".bytes }
     end = Body.round_end(Progress { round: 1, clock: 1000, slices_sent: 1, packets_sent: 1 })
     guess: Token = each(no_token, (token.0, 8), (8, 7))
@@ -690,7 +690,7 @@ test "a block that's altered on the way counts as lost" {
     token: Token = (send_bytes("server", [])[0].token.0, 7)
     _ = send("server", token, :offer(small_offer))
 
-    packet = Packet { stamp: 0, end: 1000, cargo: :slice(0) }
+    packet = Packet { stamp: 0, end: 1000, cargo: slices_from(0) }
     body = Body.delivery(Delivery { round: 1, index: 0, packet, bytes: "real".bytes })
     _ = send_bytes("server", wire.encode(Message { token, body }).replace("real", "alre"))
     end = Body.round_end(Progress { round: 1, clock: 1000, slices_sent: 1, packets_sent: 1 })

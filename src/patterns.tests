@@ -1,7 +1,15 @@
 import ./fold { Sample }
-import ./link { Airtime, Channel }
+import ./link { Airtime, Cargo, Channel, Packet, Run, SliceCount }
 
 pub fn whole_blocks(airtime: Airtime = 1000) -> Channel { Channel { airtime, slice_size: 1024 } }
+
+pub fn slices_from(first: Size, count: SliceCount = 1) -> Cargo { :slices(Run { first, count }) }
+
+pub fn slices_of(packets: [Packet]) -> List<Size> {
+  packets
+    .filter_map(packet => packet.run())
+    .flat_map(run => List.filled_by(run.count, i => run.first + i))
+}
 
 // Each character is a packet of 1 ms, and an x is one that was lost.
 pub fn samples(pattern: Str) -> List<Sample> {

@@ -1,6 +1,6 @@
 // Gives each packet of a round its time on the link.
 import random
-import ./link { Airtime, Channel, Packet, Time, max_round_size }
+import ./link { Airtime, Channel, Packet, Run, Time, max_round_size }
 import ./rhythm { Rhythm }
 
 const max_probes_per_pause = 8
@@ -27,7 +27,7 @@ pub fn plan(slices: [Size], now: Time, channel: Channel, rhythm: Rhythm?) -> Lis
 fn back_to_back(slices: [Size], now: Time, channel: Channel) -> List<Packet> {
   claim result.size == min(slices.size, max_round_size)
   claim is_back_to_back(result, now, channel)
-  claim every i, packet in result { packet.cargo == :slice(slices[i]) }
+  claim every i, packet in result { packet.cargo == :slices(Run { first: slices[i], count: 1 }) }
 
   List.filled_by(
     min(slices.size, max_round_size),
@@ -85,7 +85,7 @@ pub spec fn end_of(packets: [Packet], from: Int) -> Int {
 
 pub spec fn is_back_to_back(packets: [Packet], from: Int, channel: Channel) -> Bool {
   every i, packet in packets {
-    packet.cargo is :slice(_)
+    packet.cargo is :slices(_)
       and packet.stamp == from + i * channel.duration(1)
       and packet.end == packet.stamp + channel.duration(1)
   }
@@ -121,7 +121,7 @@ pub spec fn has_room(rhythm: Rhythm, time: Int, channel: Channel) -> Bool {
 
 pub spec fn has_slice_at(packets: [Packet], time: Int) -> Bool {
   any packet in packets {
-    packet.cargo is :slice(_) and packet.stamp <= time < packet.end
+    packet.cargo is :slices(_) and packet.stamp <= time < packet.end
   }
 }
 
@@ -139,19 +139,20 @@ pub spec fn is_full(packets: [Packet], rhythm: Rhythm?) -> Bool {
   packets.size + (if rhythm is none { 1 } else { 9 }) > 64
 }
 
-pub spec fn slices_in(packets: [Packet]) -> [Size] {
-  claim result.size <= packets.size
-
-  packets.filter_map(packet => if packet.cargo is :slice(slice) { slice } else { none })
+pub spec fn slices_in(packets: [Packet]) -> [Int] {
+  packets.flat_map(packet => match packet.cargo {
+    :slices(run) => range_list(run.first, run.first + run.count)
+    :probe => []
+  })
 }
 
 pub spec fn carries(packets: [Packet], slice: Size) -> Bool {
-  any packet in packets { packet.cargo == :slice(slice) }
+  any packet in packets { packet.has(slice) }
 }
 
 pub spec fn carries_only(packets: [Packet], slices: [Size]) -> Bool {
-  every packet in packets {
-    if packet.cargo is :slice(slice) { slices.has(slice) }
+  every slice: Size {
+    if carries(packets, slice) { slices.has(slice) }
   }
 }
 
@@ -213,5 +214,9 @@ fn probes_at_blockage(
 }
 
 fn slice_at(stamp: Time, slice: Size, channel: Channel) -> Packet {
-  Packet { stamp, end: stamp + channel.slice_time(), cargo: :slice(slice) }
+  Packet {
+    stamp,
+    end: stamp + channel.slice_time(),
+    cargo: :slices(Run { first: slice, count: 1 }),
+  }
 }

@@ -1,4 +1,4 @@
-import ./patterns { whole_blocks }
+import ./patterns { slices_of, whole_blocks }
 
 test "slices wait for the gap, and the pause is probed" {
   rhythm = Rhythm { period: 6400, start: 2500, length: 3000 }
@@ -32,7 +32,7 @@ test "any round has its first slices in order, and one packet on the link at a t
   for slice in 0..=slice_count { slices.push(slice) }
 
   packets = between_blockages(slices, now, whole_blocks(airtime), rhythm)
-  sent = packets.filter_map(packet => packet.slice())
+  sent = slices_of(packets)
   expect not sent.is_empty() and sent == slices[..sent.size]
 
   var clock = Int(now), probes_in_pause = 0

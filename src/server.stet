@@ -18,7 +18,7 @@ data Datagram { sender: net.Peer, bytes: List<u8> }
 pub fn serve(socket: net.Socket, root: Path) {
   claim never uses Udp except [Udp.receive, Udp.reply]
   claim never uses Udp.reply except [handle_datagram]
-  claim never uses files except [source.find, source.Source.read_slices, source.Source.hash_piece]
+  claim never uses files except [source.find, source.Source.read_runs, source.Source.hash_piece]
   claim never uses state.State.start except [start_download]
 
   notary = Notary(Clock.monotonic())
@@ -237,7 +237,7 @@ spec fn carries_out(bodies: [Body], step: Step, root: Path) -> Bool {
   }
 }
 
-// Each packet of the plan is delivered under its own index, with its own slice of `file`.
+// Each packet of the plan is delivered under its own index, with its own slices of `file`.
 spec fn delivers(bodies: [Body], step: Step, file: [u8]) -> Bool {
   bodies.size == step.packets.size and every index, packet in step.packets {
     bodies[index] is :delivery(sent)
@@ -245,7 +245,7 @@ spec fn delivers(bodies: [Body], step: Step, file: [u8]) -> Bool {
       and sent.index == index
       and sent.packet == packet
       and match packet.cargo {
-        :slice(slice) => link.is_slice_of(file, step.slice_size, slice, sent.bytes)
+        :slices(run) => link.is_run_of(file, step.slice_size, run, sent.bytes)
         :probe => sent.bytes.is_empty()
       }
   }
@@ -256,15 +256,12 @@ fn deliveries(root: Path, step: Step) -> List<Body> {
     if succeeds and step.source.holds(root, file) { delivers(result, step, file) }
   }
 
-  contents = step.source.read_slices(
-    root,
-    step.slice_size,
-    step.packets.filter_map(packet => packet.slice()),
-  )
+  contents =
+    step.source.read_runs(root, step.slice_size, step.packets.filter_map(packet => packet.run()))
   var bodies = List<Body>()
   for index, packet in step.packets {
     bytes = match packet.cargo {
-      :slice(slice) => contents.get(slice) else panic("each of the round's slices was read")
+      :slices(run) => contents.get(run) else panic("each of the round's runs was read")
       :probe => []
     }
 

@@ -4,7 +4,7 @@ import io
 import sha256
 import system { FileTime }
 import unix { Metadata }
-import ./link { SliceSize }
+import ./link { Run, SliceSize }
 import ./pieces { Hash, piece_size }
 import ./wire { Refusal }
 
@@ -41,43 +41,39 @@ pub spec fn Source.holds(self, root: Path, file: [u8]) -> Bool {
   file.size == @edition.size and root.inside(@name) is some(path) and io.holds(path.display(), file)
 }
 
-spec fn has_slices_of(
+spec fn has_runs_of(
   file: [u8],
   slice_size: SliceSize,
-  slices: [Size],
-  contents: Map<Size, List<u8>>,
+  runs: [Run],
+  contents: Map<Run, List<u8>>,
 ) -> Bool {
-  every slice in slices {
-    contents.get(slice) is some(bytes) and link.is_slice_of(file, slice_size, slice, bytes)
+  every run in runs {
+    contents.get(run) is some(bytes) and link.is_run_of(file, slice_size, run, bytes)
   }
 }
 
 // The file is opened anew each time, so that a silent receiver holds nothing open.
-pub fn Source.read_slices(
-  self,
-  root: Path,
-  slice_size: SliceSize,
-  slices: [Size],
-) -> Map<Size, List<u8>> fails Refusal {
+pub fn Source.read_runs(self, root: Path, slice_size: SliceSize, runs: [Run]) -> Map<Run, List<u8>>
+    fails Refusal {
   claim never uses files except [io.open, io.File.read_exact, file_details.metadata_of]
   claim before io.open(path) { identical(root.inside(@name), some(path)) }
   claim every file: List<u8> {
-    if succeeds and @holds(root, file) { has_slices_of(file, slice_size, slices, result) }
+    if succeeds and @holds(root, file) { has_runs_of(file, slice_size, runs, result) }
   }
 
   path = root.inside(@name) else panic("the name was checked when the file was offered")
-  @read_unchanged(path, slice_size, slices) catch e { fail refusal_for(e) }
+  @read_unchanged(path, slice_size, runs) catch e { fail refusal_for(e) }
 }
 
 fn Source.read_unchanged(
   self,
   path: Path,
   slice_size: SliceSize,
-  slices: [Size],
-) -> Map<Size, List<u8>> {
+  runs: [Run],
+) -> Map<Run, List<u8>> {
   claim every held: List<u8> {
     if succeeds and held.size == @edition.size and io.holds(path.display(), held) {
-      has_slices_of(held, slice_size, slices, result)
+      has_runs_of(held, slice_size, runs, result)
     }
   }
 
@@ -89,11 +85,11 @@ fn Source.read_unchanged(
   }
 
   file = io.open(path)
-  var contents = Map<Size, List<u8>>()
-  for slice in slices {
+  var contents = Map<Run, List<u8>>()
+  for run in runs {
     bytes =
-      file.read_exact(slice * slice_size, link.size_of_slice(@edition.size, slice_size, slice))
-    contents[slice] = bytes else fail file.error(:changed)
+      file.read_exact(run.first * slice_size, link.size_of_run(@edition.size, slice_size, run))
+    contents[run] = bytes else fail file.error(:changed)
   }
 
   // This comes last, so that it also catches a change between two of the reads.

@@ -47,7 +47,7 @@ fn Progress.after(self, packets: [Packet], rhythm: Rhythm?) -> Progress {
   Progress {
     round: @round + 1,
     clock: packets[packets.size - 1].end,
-    slices_sent: @slices_sent + packets.size - probe_count,
+    slices_sent: @slices_sent + packets.sum(packet => packet.run()?.count else 0),
     packets_sent: @packets_sent + packets.size - probe_count,
     probes_sent: @probes_sent + probe_count,
     rhythm,
@@ -172,9 +172,7 @@ pub fn Transfer.hear(edit self, report: Report) -> Outcome {
 }
 
 spec fn confirms(report: Report, packets: [Packet], slice: Size) -> Bool {
-  any i in 0..packets.size {
-    packets[i].cargo == :slice(slice) and has_bit(report.arrived, i)
-  }
+  any i in 0..packets.size { packets[i].has(slice) and has_bit(report.arrived, i) }
 }
 
 fn arrived_slices(packets: [Packet], report: Report) -> List<Size> {
@@ -183,7 +181,9 @@ fn arrived_slices(packets: [Packet], report: Report) -> List<Size> {
 
   var slices = List<Size>()
   for i, packet in packets {
-    if report.has(i) and packet.cargo is :slice(slice) { slices.push(slice) }
+    if report.has(i) and packet.cargo is :slices(run) {
+      for slice in run.first..run.first + run.count { slices.push(slice) }
+    }
   }
 
   slices

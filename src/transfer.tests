@@ -1,7 +1,7 @@
 import random
 import ./antenna { Antenna, Rotor }
 import ./link { Airtime }
-import ./patterns { whole_blocks }
+import ./patterns { slices_from, slices_of, whole_blocks }
 
 fn started(block_count: Size) -> Transfer {
   var transfer = Transfer(block_count, whole_blocks())
@@ -15,7 +15,7 @@ test "a lost block is sent again, with a new stamp, until it's acknowledged" {
   expect transfer.hear(Report { round: 1, arrived: 0b101 }) == :next_round
   for round in 2..500 {
     stamp = (round + 1) * 1000
-    expect transfer.packets == [Packet { stamp, end: stamp + 1000, cargo: :slice(1) }]
+    expect transfer.packets == [Packet { stamp, end: stamp + 1000, cargo: slices_from(1) }]
     expect transfer.hear(Report { round, arrived: 0 }) == :next_round
   }
 
@@ -230,11 +230,11 @@ test "blocks that are lost in a predicted gap are sent again" {
   var flight = Flight { antenna: Antenna { rotor: cruising } }
   _ = flight.fly_until(1s)
   expect flight.transfer.progress.rhythm is not none
-  blocks = flight.transfer.packets.filter_map(packet => packet.slice())
+  blocks = slices_of(flight.transfer.packets)
 
   flight.antenna.noise = 1.0
   _ = flight.fly_until(2s)
-  expect flight.transfer.packets.filter_map(packet => packet.slice())[..blocks.size] == blocks
+  expect slices_of(flight.transfer.packets)[..blocks.size] == blocks
 }
 
 // Each report is repeated, which makes rhythms of all kinds.
@@ -246,7 +246,8 @@ test "whatever was reported before, a download finishes once the link is clear" 
   for round in 0..=600 {
     report = Report { round, arrived: reports.get(round / 5) else u64.max_value() }
     for i, packet in transfer.packets {
-      if report.has(i) and packet.cargo is :slice(block) { expect received.add(block) }
+      if not report.has(i) { continue }
+      for slice in slices_of([packet]) { expect received.add(slice) }
     }
 
     if transfer.hear(report) is :finished { break }
@@ -299,7 +300,7 @@ fn rounds_through(outages: [Outage], take antenna: Antenna = Antenna {}) -> List
       if next is some(outage) and outage.from < packet.end { continue }
       if not antenna.receives(packet) { continue }
       arrived |= u64(1) << i
-      if packet.slice() is some(block) { received.add(block) }
+      received.extend(slices_of([packet]))
     }
 
     if transfer.hear(Report { round: transfer.progress.round, arrived }) is :finished { break }

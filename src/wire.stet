@@ -2,7 +2,7 @@
 import crc
 import cursor { Cursor }
 import ./layout
-import ./link { Airtime, Cargo, Channel, Packet, SliceSize, max_round_size }
+import ./link { Airtime, Cargo, Channel, Packet, Run, SliceCount, SliceSize, max_round_size }
 import ./pieces { Hash }
 import ./rhythm { Rhythm }
 import ./transfer { Progress, Report }
@@ -39,9 +39,9 @@ pub data FirstReport { offer: Offer, request: Request }
 
 pub type Index = Int where 0 <= it < max_round_size
 
-// A packet, with its place in its round and its slice's bytes.
+// A packet, with its place in its round and its slices' bytes.
 pub data Delivery { round: Size, index: Index, packet: Packet, bytes: List<u8> }
-  where packet.cargo is :slice(_) or bytes.is_empty()
+  where packet.cargo is :slices(_) or bytes.is_empty()
 
 // What the server found when it read one piece of the file again.
 pub data Digest { piece: Size, hash: Hash }
@@ -256,9 +256,10 @@ fn put_delivery(edit out: List<u8>, delivery: Delivery) {
   put_number(edit out, delivery.packet.stamp)
   put_number(edit out, delivery.packet.end)
   match delivery.packet.cargo {
-    :slice(slice) => {
+    :slices(run) => {
       out.push('S')
-      put_number(edit out, slice)
+      put_number(edit out, run.first)
+      out.push(u8(run.count))
     }
     :probe => out.push('P')
   }
@@ -279,7 +280,10 @@ fn read_delivery(edit input: Cursor) -> Delivery {
   stamp = read_number(edit input)
   end = read_number(edit input)
   cargo: Cargo = match input.u8() {
-    'S' => :slice(read_number(edit input))
+    'S' => :slices(Run {
+      first: read_number(edit input),
+      count: SliceCount.of(input.u8()) else fail Malformed {},
+    })
     'P' => :probe
     else => fail Malformed {}
   }

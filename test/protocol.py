@@ -58,7 +58,7 @@ def receive_round(server, number):
         assert (kind, round_number, index) == (b"D", number, len(packets))
         block = None if cargo == b"P" else int.from_bytes(fields[26:34], "big")
         if block is not None:
-            assert fields[34:] == CONTENTS[block * 1024 : (block + 1) * 1024]
+            assert fields[35:] == CONTENTS[block * 1024 : (block + 1) * 1024]
         packets.append((stamp, end, block))
 
 
