@@ -1,6 +1,9 @@
 // The slices of a download that haven't been acknowledged. Nothing here knows what was sent or
 // predicted, so only an acknowledgment can take a slice off the backlog.
-import ./link { max_round_size }
+import ./link { max_round_size, max_run }
+
+// This is more slices than any round can carry.
+const front_size = max_round_size * max_run + 1
 
 // `front` has the lowest slices that are owed, in order, and every slice from `rest` on is owed
 // too. So a backlog is small, however large its file is.
@@ -8,15 +11,15 @@ pub type Backlog { pub readonly front: List<Size>, rest: Size, slice_count: Size
   claim @rest <= @slice_count
   claim every slice in @front { slice < @rest }
   claim is_rising(@front)
-  claim if @front.size < max_round_size { @rest == @slice_count }
+  claim if @front.size < front_size { @rest == @slice_count }
 
-spec fn is_rising(slices: [Size]) -> Bool {
+pub spec fn is_rising(slices: [Int]) -> Bool {
   every later in 0..slices.size {
     every earlier in 0..later { slices[earlier] < slices[later] }
   }
 }
 
-pub spec fn Backlog.owes(self, slice: Size) -> Bool {
+pub spec fn Backlog.owes(self, slice: Int) -> Bool {
   @front.has(slice) or @rest <= slice < @slice_count
 }
 
@@ -27,7 +30,7 @@ pub spec fn Backlog.owes_first(self, slice: Size) -> Bool {
 }
 
 // `slices` are the lowest that are owed, in order and each just once.
-pub spec fn Backlog.begins_with(self, slices: [Size]) -> Bool {
+pub spec fn Backlog.begins_with(self, slices: [Int]) -> Bool {
   is_rising(slices) and every slice in slices {
     @owes(slice) and every lower: Size {
       if lower < slice and @owes(lower) { slices.has(lower) }
@@ -35,16 +38,20 @@ pub spec fn Backlog.begins_with(self, slices: [Size]) -> Bool {
   }
 }
 
-pub spec fn Backlog.owes_only(self, slices: [Size]) -> Bool {
+pub spec fn Backlog.owes_only(self, slices: [Int]) -> Bool {
   every slice: Size {
     if @owes(slice) { slices.has(slice) }
   }
 }
 
-pub proof fn front_is_lowest(backlog: Backlog, slices: [Size]) {
+pub proof fn front_is_lowest(backlog: Backlog, slices: [Int]) {
   require slices.is_prefix_of(backlog.front)
   claim backlog.begins_with(slices)
-  claim if slices.size == backlog.front.size < max_round_size { backlog.owes_only(slices) }
+  require slices.size < front_size
+  claim if slices.size == backlog.front.size { backlog.owes_only(slices) }
+  claim every slice in slices {
+    if backlog.owes(slice + 1) { backlog.front.has(slice + 1) }
+  }
 }
 
 pub fn Backlog.new(slice_count: Size) -> Backlog {
@@ -80,7 +87,7 @@ fn topped_up(take front: List<Size>, rest: Size, slice_count: Size) -> Backlog {
   }
 
   var next = rest
-  while front.size < max_round_size and next < slice_count {
+  while front.size < front_size and next < slice_count {
     front.push(next)
     next += 1
   }

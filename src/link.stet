@@ -12,7 +12,8 @@ pub const block_size = 1024
 pub type SliceSize = Int where it is 128 | 256 | 512 | 1024
 
 // How many slices a packet carries.
-pub type SliceCount = Int where 1 <= it <= 8
+pub const max_run = 8
+pub type SliceCount = Int where 1 <= it <= max_run
 
 pub const min_slice_time = 32
 

@@ -1,20 +1,26 @@
 // Gives each packet of a round its time on the link.
 import random
-import ./link { Airtime, Channel, Packet, Run, Time, max_round_size }
+import ./backlog { is_rising }
+import ./link { Airtime, Channel, Packet, Run, SliceCount, Time, max_round_size }
 import ./rhythm { Rhythm }
 
 const max_probes_per_pause = 8
 
 // Plans one round, from `now`, with as many of `slices` as it has room for.
 pub fn plan(slices: [Size], now: Time, channel: Channel, rhythm: Rhythm?) -> List<Packet> {
+  proved require is_rising(slices)
   claim result.size <= max_round_size and carries_only(result, slices)
   claim if not slices.is_empty() { carries(result, slices[0]) }
   claim takes_all_that_fit(result, slices, rhythm)
-  claim take_turns(result, now, end_of(result, now))
+  claim take_turns(result, now, end_of(result, now)) and are_timed(result, channel)
   claim if rhythm is some(found) {
-    avoids(result, found, channel) and fills_gaps(result, now, found, channel)
+    avoids(result, found) and fills_gaps(result, now, found, channel) and every packet in result {
+      packet.cargo is not :slices(run)
+        or not slices.has(run.first + run.count)
+        or is_largest_that_fits(packet.stamp, run, found, channel)
+    }
   } else {
-    is_back_to_back(result, now, channel)
+    is_back_to_back(result, now)
   }
 
   match rhythm {
@@ -26,29 +32,36 @@ pub fn plan(slices: [Size], now: Time, channel: Channel, rhythm: Rhythm?) -> Lis
 // Ordinary sending: the slices go back to back, from `now`.
 fn back_to_back(slices: [Size], now: Time, channel: Channel) -> List<Packet> {
   claim result.size == min(slices.size, max_round_size)
-  claim is_back_to_back(result, now, channel)
+  claim is_back_to_back(result, now)
   claim every i, packet in result { packet.cargo == :slices(Run { first: slices[i], count: 1 }) }
 
   List.filled_by(
     min(slices.size, max_round_size),
-    i => slice_at(now + i * channel.slice_time(), slices[i], channel),
+    i => packet_at(now + i * channel.slice_time(), Run { first: slices[i], count: 1 }, channel),
   )
 }
 
-// Fits slices into the rhythm's gaps, in order, until the round is full. The link would be idle in
-// the pauses between them, so those are probed.
+// Fits slices into the rhythm's gaps, in order, until the round is full. Each packet takes all that
+// it has room for. The link would be idle in the pauses between them, so those are probed.
 fn between_blockages(slices: [Size], now: Time, channel: Channel, rhythm: Rhythm) -> List<Packet> {
   require channel.slice_time() <= rhythm.gap()
-  claim avoids(result, rhythm, channel) and fills_gaps(result, now, rhythm, channel)
+  proved require is_rising(slices)
+  claim avoids(result, rhythm) and fills_gaps(result, now, rhythm, channel)
+  claim every packet in result {
+    packet.cargo is not :slices(run)
+      or not slices.has(run.first + run.count)
+      or is_largest_that_fits(packet.stamp, run, rhythm, channel)
+  }
+
   claim result.size <= max_round_size and carries_only(result, slices)
   claim if not slices.is_empty() { carries(result, slices[0]) }
   claim takes_all_that_fit(result, slices, rhythm)
-  claim take_turns(result, now, end_of(result, now))
+  claim take_turns(result, now, end_of(result, now)) and are_timed(result, channel)
 
   margin = margin_for(rhythm, channel)
-  var packets = List<Packet>(), clock = now
-  for count, slice in slices {
-    invariant slices_in(packets) == slices[..count] and packets.size <= 9 * count
+  var packets = List<Packet>(), clock = now, taken = 0
+  while taken < slices.size {
+    invariant slices_in(packets) == slices[..taken]
     invariant clock == end_of(packets, now) and take_turns(packets, now, clock)
     invariant fills_gaps(packets, now, rhythm, channel)
 
@@ -61,12 +74,38 @@ fn between_blockages(slices: [Size], now: Time, channel: Channel, rhythm: Rhythm
     }
 
     if packets.size + probes.size >= max_round_size { break }
+    run = first_run(slices[taken..], room_at(stamp, rhythm, channel))
     packets.append(probes)
-    packets.push(slice_at(stamp, slice, channel))
-    clock = stamp + channel.slice_time()
+    packets.push(packet_at(stamp, run, channel))
+    clock = stamp + channel.time_for(run.count)
+    taken += run.count
   }
 
   packets
+}
+
+// The most slices that a packet can have, if it starts where there's room for one.
+fn room_at(stamp: Time, rhythm: Rhythm, channel: Channel) -> SliceCount {
+  require channel.slice_time() <= rhythm.gap()
+
+  margin = margin_for(rhythm, channel)
+  var count: SliceCount = 1
+  while count < channel.full_count()
+      and not rhythm.meets(stamp, stamp + channel.time_for(count + 1) + margin) {
+    count += 1
+  }
+
+  count
+}
+
+// The first of `slices` and those that follow on from it, up to `most` in all.
+fn first_run(slices: [Size], most: SliceCount) -> Run {
+  require not slices.is_empty()
+
+  var count: SliceCount = 1
+  while count < most and slices.get(count) == slices[0] + count { count += 1 }
+
+  Run { first: slices[0], count }
 }
 
 // The packets are on the link one at a time, in their order, and all between `from` and `to`.
@@ -83,40 +122,49 @@ pub spec fn end_of(packets: [Packet], from: Int) -> Int {
   if packets.is_empty() { from } else { packets[packets.size - 1].end }
 }
 
-pub spec fn is_back_to_back(packets: [Packet], from: Int, channel: Channel) -> Bool {
+pub spec fn is_back_to_back(packets: [Packet], from: Int) -> Bool {
   every i, packet in packets {
-    packet.cargo is :slices(_)
-      and packet.stamp == from + i * channel.duration(1)
-      and packet.end == packet.stamp + channel.duration(1)
+    packet.cargo is :slices(_) and packet.stamp == if i == 0 { from } else { packets[i - 1].end }
   }
 }
 
-// Each slice is given its whole time, and none of that is in a blockage.
-pub spec fn avoids(packets: [Packet], rhythm: Rhythm, channel: Channel) -> Bool {
+// No packet has more than 1,024 bytes, and each is given the time that its slices take.
+pub spec fn are_timed(packets: [Packet], channel: Channel) -> Bool {
   every packet in packets {
-    packet.cargo is :probe
-      or (packet.end == packet.stamp + channel.duration(1)
-        and rhythm.is_clear(packet.stamp, packet.end))
+    if packet.cargo is :slices(run) {
+      run.count * channel.slice_size <= 1024
+        and packet.end == packet.stamp + channel.duration(run.count)
+    }
   }
 }
 
-// A slice starts only where there's room for one. And wherever there's room, from `from` until the
-// round ends, a slice is on the link. So none waits for a probe, or for a later gap.
+pub spec fn avoids(packets: [Packet], rhythm: Rhythm) -> Bool {
+  every packet in packets {
+    packet.cargo is :probe or rhythm.is_clear(packet.stamp, packet.end)
+  }
+}
+
+// A packet starts only where there's room for it. And wherever there's room for one slice, from
+// `from` until the round ends, slices are on the link. So none waits for a probe, or a later gap.
 pub spec fn fills_gaps(packets: [Packet], from: Int, rhythm: Rhythm, channel: Channel) -> Bool {
   (every packet in packets {
-    packet.cargo is :probe or has_room(rhythm, packet.stamp, channel)
+    if packet.cargo is :slices(run) { has_room(rhythm, packet.stamp, run.count, channel) }
   })
     and every time in from..end_of(packets, from) {
-      if has_room(rhythm, time, channel) { has_slice_at(packets, time) }
+      if has_room(rhythm, time, 1, channel) { has_slice_at(packets, time) }
     }
 }
 
-// A slice from `time` would keep a 64th of the period away from the blockages on both sides, or as
-// far as the gap allows.
-pub spec fn has_room(rhythm: Rhythm, time: Int, channel: Channel) -> Bool {
+pub spec fn is_largest_that_fits(stamp: Int, run: Run, rhythm: Rhythm, channel: Channel) -> Bool {
+  run.count * channel.slice_size == 1024 or not has_room(rhythm, stamp, run.count + 1, channel)
+}
+
+// A packet of `count` slices from `time` would keep a 64th of the period away from the blockages on
+// both sides, or as far as leaves the gap room for one slice.
+pub spec fn has_room(rhythm: Rhythm, time: Int, count: Int, channel: Channel) -> Bool {
   spare = rhythm.period - rhythm.length - channel.duration(1)
   margin = min((rhythm.period + 63) / 64, spare / 2)
-  rhythm.is_clear(time - margin, time + channel.duration(1) + margin)
+  rhythm.is_clear(time - margin, time + channel.duration(count) + margin)
 }
 
 pub spec fn has_slice_at(packets: [Packet], time: Int) -> Bool {
@@ -125,16 +173,16 @@ pub spec fn has_slice_at(packets: [Packet], time: Int) -> Bool {
   }
 }
 
-// The round has the first of `slices`, in order, with at most eight probes for each. It leaves one
-// out only if it's full.
+// The round has the first of `slices`, in order, with at most eight probes for each packet of them.
+// It leaves one out only if it's full.
 pub spec fn takes_all_that_fit(packets: [Packet], slices: [Size], rhythm: Rhythm?) -> Bool {
   taken = slices_in(packets)
   taken.is_prefix_of(slices)
-    and packets.size <= 9 * taken.size
+    and packets.size <= 9 * packets.count(packet => packet.cargo is :slices(_))
     and (taken.size == slices.size or is_full(packets, rhythm))
 }
 
-// A round holds 64 packets. With a rhythm, a slice may need room for eight probes before it.
+// A round holds 64 packets. With a rhythm, a packet may need room for eight probes before it.
 pub spec fn is_full(packets: [Packet], rhythm: Rhythm?) -> Bool {
   packets.size + (if rhythm is none { 1 } else { 9 }) > 64
 }
@@ -156,7 +204,7 @@ pub spec fn carries_only(packets: [Packet], slices: [Size]) -> Bool {
   }
 }
 
-// How far slices keep from each end of a blockage, since the rotor's speed may have changed.
+// How far packets keep from each end of a blockage, since the rotor's speed may have changed.
 // Rounding up leaves room for a probe even in the shortest pause.
 fn margin_for(rhythm: Rhythm, channel: Channel) -> Size {
   require channel.slice_time() <= rhythm.gap()
@@ -213,10 +261,6 @@ fn probes_at_blockage(
   probes
 }
 
-fn slice_at(stamp: Time, slice: Size, channel: Channel) -> Packet {
-  Packet {
-    stamp,
-    end: stamp + channel.slice_time(),
-    cargo: :slices(Run { first: slice, count: 1 }),
-  }
+fn packet_at(stamp: Time, run: Run, channel: Channel) -> Packet {
+  Packet { stamp, end: stamp + channel.time_for(run.count), cargo: :slices(run) }
 }

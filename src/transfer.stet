@@ -63,7 +63,8 @@ pub type Transfer {
   pub readonly progress: Progress = Progress {},
 }
   // No packet but a probe is scheduled across a predicted blockage.
-  claim if @tracker.rhythm is some(rhythm) { schedule.avoids(@packets, rhythm, @channel) }
+  claim if @tracker.rhythm is some(rhythm) { schedule.avoids(@packets, rhythm) }
+  claim schedule.are_timed(@packets, @channel)
 
   // The rhythm that's reported is the one that was found.
   claim @progress.rhythm == @tracker.rhythm
@@ -113,7 +114,7 @@ pub fn Transfer.hear(edit self, report: Report) -> Outcome {
   claim if result is :next_round {
     sent = schedule.slices_in(@packets)
     @backlog.begins_with(sent)
-      and @packets.size <= 9 * sent.size
+      and @packets.size <= 9 * @packets.count(packet => packet.cargo is :slices(_))
       and (schedule.is_full(@packets, @progress.rhythm) or @backlog.owes_only(sent))
   }
 
@@ -145,14 +146,19 @@ pub fn Transfer.hear(edit self, report: Report) -> Outcome {
     well_enough.passes(rhythm, @tracker.history, @channel, old @progress.rhythm is not none)
   }
 
-  // With a rhythm, no gap is passed over.
+  // With a rhythm, no gap is passed over, and no packet stops short of a slice that would fit.
   claim if result is :next_round and @progress.rhythm is some(rhythm) {
     schedule.fills_gaps(@packets, old @progress.clock, rhythm, @channel)
+      and every packet in @packets {
+        if packet.cargo is :slices(run) and @backlog.owes(run.first + run.count) {
+          schedule.is_largest_that_fits(packet.stamp, run, rhythm, @channel)
+        }
+      }
   }
 
   // With no rhythm, sending is ordinary.
   claim if result is :next_round and @tracker.rhythm is none {
-    schedule.is_back_to_back(@packets, old @progress.clock, @channel)
+    schedule.is_back_to_back(@packets, old @progress.clock)
   }
 
   if report.round + 1 == @progress.round { return :repeated }
