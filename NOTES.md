@@ -27,8 +27,10 @@ None.
 - `fetch` refuses a slice time under 32 microseconds, and a gap under two slice times.
 - With a slice under 1,024, the last line and the server's log count slices and packets. Both counts
   include resends, and neither includes probes.
-- With no rhythm, the server may send smaller packets after losses, to get through narrow gaps and to
-  look for a faster rotor. That has to cost little on a link with no rotor.
+- With no rhythm, packets are as full as they can be until a round loses an eighth of them, or a rhythm
+  is dropped. That begins a trial of 24 rounds. The first four have one slice in each packet, and each
+  of the rest has whichever of the two sizes has got more slices through for its time in this trial.
+  And a round that's wholly lost is always followed by one-slice packets.
 - Only slices and probes are on the simulated link. Every other message takes no simulated time, and
   the simulated rotor doesn't block it. The real network may still lose it, and it's then repeated.
 - A silent receiver is sent nothing until it reports again.

@@ -9,8 +9,8 @@ import server/scenarios {
 import sha256
 import system
 import tasks
-import ./link { Channel, Packet }
-import ./patterns { slices_from, whole_blocks }
+import ./link { Channel, Packet, SliceSize }
+import ./patterns { slices_from, slices_of, whole_blocks }
 import ./transfer { Progress, Report }
 import ./wire { Body, Delivery, Digest, FirstReport, Message, Offer, Request, Token }
 
@@ -126,6 +126,25 @@ test "blocks come with their stamps, and a lost one comes again" {
     expect since.was_logged("4 blocks and 0 probes sent in 4ms, no rhythm")
     expect report(token, 2, 1) == [:refusal(:unknown_token)]
     expect first_report(offer) == [:refusal(:unknown_token)]
+  })
+}
+
+fn packets_in(round: [Body]) -> List<Packet> {
+  round.filter_map(body => if body is :delivery(sent) { sent.packet } else { none })
+}
+
+test "only a lost packet's slices come again" {
+  with_server(() => {
+    write_file("maps/ridge", contents(2048))
+    asked = Request { channel: Channel { airtime: 19_000, slice_size: 128 }, name: "ridge" }
+    [Message { token, body: :offer(offer) }] =
+      send("pilot", no_token, :request(asked)) else panic("the request was refused")
+    first = bodies(send("pilot", token, :first_report(FirstReport { offer, request: asked })))
+    expect packets_in(first).map(packet => packet.cargo) == [slices_from(0, 8), slices_from(8, 8)]
+
+    second = report(token, 1, 0b10)
+    expect slices_of(packets_in(second)) == [0, 1, 2, 3, 4, 5, 6, 7]
+    expect second.last() is some(:round_end(_)) and report(token, 1, 0b10) == second.last_items(1)
   })
 }
 
@@ -273,6 +292,31 @@ test "a fetched file is exactly the server's" {
   })
 }
 
+test "with a small slice, the last line and the log count slices and packets" {
+  (size, airtime, summary) = each(
+    (4_000_000, "19ms", "31250 slices in 3907 packets and 0 probes sent in 74.219463s, no rhythm"),
+    (300, "32ms", "3 slices in 1 packets and 0 probes sent in 13ms, no rhythm"),
+    (0, "19ms", "0 slices in 0 packets and 0 probes sent in 0s, no rhythm"),
+  )
+  with_server(() => {
+    write_file("maps/sized", contents(size))
+    since = checkpoint()
+    expect run_command("{fetch_from} sized --out copy --slice 128 --airtime {airtime}")
+      == CommandResult { stdout: "saved {size} bytes: {summary}\n" }
+    expect read_file_bytes("copy") == contents(size)
+    expect becomes_true(1s, () => since.was_logged(summary))
+  })
+}
+
+test "a file that fits one packet gets past a rotor that lets no full packet through" {
+  with_server(() => {
+    write_file("maps/note", contents(1000))
+    link = "--slice 128 --airtime 32ms --period 30ms --blockage 4ms"
+    expect run_command("{fetch_from} note --out copy {link}").exit_code == 0
+    expect read_file_bytes("copy") == contents(1000)
+  })
+}
+
 test "a file gets through a rotor and noise" {
   with_server(() => {
     write_file("maps/large", contents(100_000))
@@ -381,15 +425,17 @@ test "Ctrl-C ends a fetch at once" {
 }
 
 test "receivers that fetch at the same time each get their own file" {
-  sizes = [1500, 2500, 3500]
+  sizes = [(1500, 1024), (2500, 128), (3500, 512)]
   with_server(() => {
-    for size in sizes { write_file("maps/{size}", contents(size)) }
+    for (size, _) in sizes { write_file("maps/{size}", contents(size)) }
     simulate(only: [], () => {
-      receivers = sizes.map(size => start_command("{fetch_from} {size} --out copy{size}"))
+      receivers = sizes.map(
+        ((size, slice)) => start_command("{fetch_from} {size} --out copy{size} --slice {slice}")
+      )
       for receiver in receivers { expect receiver.wait_for_exit(1m) == 0 }
     })
 
-    for size in sizes { expect read_file_bytes("copy{size}") == contents(size) }
+    for (size, _) in sizes { expect read_file_bytes("copy{size}") == contents(size) }
   })
 }
 
@@ -397,9 +443,13 @@ type Mishap = delivered | lost | doubled | delayed | altered(at: u16, flips: u8)
 
 // Carries datagrams between a receiver and the server, and gives each the next of `mishaps`. A
 // delayed one follows the next datagram that goes its way. Returns the receiver's exit code.
-fn fetch_through_relay(mishaps: [Mishap], on_datagram: fn(Message)) -> Int {
+fn fetch_through_relay(
+  mishaps: [Mishap],
+  on_datagram: fn(Message),
+  slice: SliceSize = 1024,
+) -> Int {
   udp_listen_at("relay", 9000)
-  receiver = start_command("fetch --from 127.0.0.1:9000 ridge --out copy")
+  receiver = start_command("fetch --from 127.0.0.1:9000 ridge --out copy --slice {slice}")
   ends = ["relay", "pilot"]
   var count = 0, arrivals = Deque<(Int, List<u8>)>(), delayed: [List<List<u8>>; 2] = [[], []]
   loop {
@@ -433,9 +483,12 @@ fn fetch_through_relay(mishaps: [Mishap], on_datagram: fn(Message)) -> Int {
 }
 
 // With fewer than 30 mishaps, the receiver has no reason to give up.
-test "a download survives lost, doubled, reordered and altered datagrams" (mishaps: [Mishap; 24]) {
+test "a download survives lost, doubled, reordered and altered datagrams" (
+  mishaps: [Mishap; 24],
+  slice: SliceSize,
+) {
   with_server(() => {
-    expect fetch_through_relay(mishaps, _ => {}) == 0
+    expect fetch_through_relay(mishaps, _ => {}, slice) == 0
     expect read_file_bytes("copy") == contents(map_size)
   })
 }

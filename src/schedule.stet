@@ -6,9 +6,16 @@ import ./rhythm { Rhythm }
 
 const max_probes_per_pause = 8
 
-// Plans one round, from `now`, with as many of `slices` as it has room for.
-pub fn plan(slices: [Size], now: Time, channel: Channel, rhythm: Rhythm?) -> List<Packet> {
-  proved require is_rising(slices)
+// Plans one round, from `now`, with as many of `slices` as it has room for. With no rhythm, a
+// packet has up to `most` of them.
+pub fn plan(
+  slices: [Size],
+  now: Time,
+  channel: Channel,
+  rhythm: Rhythm?,
+  most: SliceCount,
+) -> List<Packet> {
+  proved require is_rising(slices) and most * channel.slice_size <= 1024
   claim result.size <= max_round_size and carries_only(result, slices)
   claim if not slices.is_empty() { carries(result, slices[0]) }
   claim takes_all_that_fit(result, slices, rhythm)
@@ -20,25 +27,34 @@ pub fn plan(slices: [Size], now: Time, channel: Channel, rhythm: Rhythm?) -> Lis
         or is_largest_that_fits(packet.stamp, run, found, channel)
     }
   } else {
-    is_back_to_back(result, now)
+    is_back_to_back(result, now) and are_cut_to(result, slices, most)
   }
 
   match rhythm {
     some(found) => between_blockages(slices, now, channel, found)
-    none => back_to_back(slices, now, channel)
+    none => back_to_back(slices, now, channel, most)
   }
 }
 
 // Ordinary sending: the slices go back to back, from `now`.
-fn back_to_back(slices: [Size], now: Time, channel: Channel) -> List<Packet> {
-  claim result.size == min(slices.size, max_round_size)
-  claim is_back_to_back(result, now)
-  claim every i, packet in result { packet.cargo == :slices(Run { first: slices[i], count: 1 }) }
+fn back_to_back(slices: [Size], now: Time, channel: Channel, most: SliceCount) -> List<Packet> {
+  proved require is_rising(slices) and most * channel.slice_size <= 1024
+  claim is_back_to_back(result, now) and are_cut_to(result, slices, most)
+  claim result.size <= max_round_size and takes_all_that_fit(result, slices, none)
+  claim take_turns(result, now, end_of(result, now)) and are_timed(result, channel)
 
-  List.filled_by(
-    min(slices.size, max_round_size),
-    i => packet_at(now + i * channel.slice_time(), Run { first: slices[i], count: 1 }, channel),
-  )
+  var packets = List<Packet>(), clock = now, taken = 0
+  while taken < slices.size and packets.size < max_round_size {
+    invariant slices_in(packets) == slices[..taken]
+    invariant clock == end_of(packets, now) and take_turns(packets, now, clock)
+
+    run = first_run(slices[taken..], most)
+    packets.push(packet_at(clock, run, channel))
+    clock += channel.time_for(run.count)
+    taken += run.count
+  }
+
+  packets
 }
 
 // Fits slices into the rhythm's gaps, in order, until the round is full. Each packet takes all that
@@ -125,6 +141,15 @@ pub spec fn end_of(packets: [Packet], from: Int) -> Int {
 pub spec fn is_back_to_back(packets: [Packet], from: Int) -> Bool {
   every i, packet in packets {
     packet.cargo is :slices(_) and packet.stamp == if i == 0 { from } else { packets[i - 1].end }
+  }
+}
+
+// Each packet has `most` slices, or stops short at one that isn't among `slices`.
+pub spec fn are_cut_to(packets: [Packet], slices: [Size], most: Int) -> Bool {
+  every packet in packets {
+    if packet.cargo is :slices(run) {
+      run.count == most or (run.count < most and not slices.has(run.first + run.count))
+    }
   }
 }
 

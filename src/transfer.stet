@@ -5,6 +5,7 @@ import ./fold { Sample }
 import ./link { Channel, Packet, SliceSize, Time }
 import ./rhythm { Rhythm }
 import ./schedule
+import ./sizer { Sizer }
 import ./tracker { Tracker }
 import ./well_enough
 
@@ -59,6 +60,7 @@ pub type Transfer {
   channel: Channel,
   backlog: Backlog,
   tracker: Tracker,
+  sizer: Sizer = Sizer(),
   pub readonly packets: List<Packet> = [],
   pub readonly progress: Progress = Progress {},
 }
@@ -80,9 +82,16 @@ pub type Transfer {
 pub fn Transfer.new(slice_count: Size, channel: Channel) -> Transfer {
   claim every slice: Size { result.backlog.owes(slice) == (slice < slice_count) }
   claim result.channel == channel and result.progress == Progress {}
-  claim result.packets.is_empty() and result.tracker.history.is_empty()
+  claim result.packets.is_empty() and result.tracker.history.is_empty() and result.is_untroubled()
 
   Transfer { channel, backlog: Backlog(slice_count), tracker: Tracker(channel) }
+}
+
+// This is how a download begins, and how it stays until something is lost.
+spec fn Transfer.is_untroubled(self) -> Bool {
+  @sizer.is_at_rest()
+    and @tracker.rhythm is none
+    and every sample in @tracker.history { not sample.is_lost }
 }
 
 pub type Outcome =
@@ -92,7 +101,7 @@ pub type Outcome =
   | stale
 
 pub fn Transfer.hear(edit self, report: Report) -> Outcome {
-  // A slice is owed until a report on the latest round says that it arrived.
+  // A slice is owed until a report on the latest round says that it arrived, and never after.
   claim every slice: Size {
     @backlog.owes(slice)
       == ((old @backlog).owes(slice)
@@ -161,20 +170,47 @@ pub fn Transfer.hear(edit self, report: Report) -> Outcome {
     schedule.is_back_to_back(@packets, old @progress.clock)
   }
 
+  // Until something is lost, every packet is as full as it can be.
+  claim if result is :next_round and (old self).is_untroubled() and has_all(report, old @packets) {
+    @is_untroubled() and every packet in @packets {
+      packet.cargo is :slices(run)
+        and (run.count * @channel.slice_size == 1024 or not @backlog.owes(run.first + run.count))
+    }
+  }
+
+  // With no rhythm, a round that's wholly lost is followed by the smallest packets.
+  claim if result is :next_round and @progress.rhythm is none and report.arrived == 0 {
+    (old @packets).is_empty()
+      or every packet in @packets { packet.cargo is :slices(run) and run.count == 1 }
+  }
+
   if report.round + 1 == @progress.round { return :repeated }
   if report.round != @progress.round { return :stale }
 
-  @backlog.acknowledge(arrived_slices(@packets, report))
+  arrived = arrived_slices(@packets, report)
+  @backlog.acknowledge(arrived)
   if @backlog.is_empty() {
     @packets = []
     return :finished
   }
 
-  @tracker.observe(samples_of(@packets, report))
-  @packets = schedule.plan(@backlog.front, @progress.clock, @channel, @tracker.rhythm)
+  samples = samples_of(@packets, report)
+  if @tracker.rhythm is none {
+    @sizer.observe(samples, arrived.size)
+  } else {
+    @sizer = Sizer.after_rhythm()
+  }
+
+  @tracker.observe(samples)
+  most = if @sizer.is_small { 1 } else { @channel.full_count() }
+  @packets = schedule.plan(@backlog.front, @progress.clock, @channel, @tracker.rhythm, most)
   proof backlog.front_is_lowest(@backlog, schedule.slices_in(@packets))
   @progress = @progress.after(@packets, @tracker.rhythm)
   :next_round
+}
+
+spec fn has_all(report: Report, packets: [Packet]) -> Bool {
+  every i in 0..packets.size { has_bit(report.arrived, i) }
 }
 
 spec fn confirms(report: Report, packets: [Packet], slice: Size) -> Bool {

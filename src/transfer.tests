@@ -3,8 +3,8 @@ import ./antenna { Antenna, Rotor }
 import ./link { Airtime }
 import ./patterns { slices_from, slices_of, whole_blocks }
 
-fn started(block_count: Size) -> Transfer {
-  var transfer = Transfer(block_count, whole_blocks())
+fn started(slice_count: Size, channel: Channel = whole_blocks()) -> Transfer {
+  var transfer = Transfer(slice_count, channel)
   expect transfer.hear(Report { round: 0, arrived: 0 }) == :next_round
   transfer
 }
@@ -256,12 +256,33 @@ test "whatever was reported before, a download finishes once the link is clear" 
   expect received.size == 600 and transfer.backlog.is_empty()
 }
 
-// No real link need behave like this. The period is in eighths of an airtime, so it may be far
+test "however packets are cut, a slice is sent until it's acknowledged, and never after" (
+  channel: Channel,
+  reports: [u64; 3],
+) {
+  var transfer = Transfer(2000, channel), owed = List.filled_by(2000, slice => slice), round = 0
+  while not owed.is_empty() {
+    sent = slices_of(transfer.packets)
+    expect round < 2015 and sent == owed.first_items(sent.size)
+
+    report = Report { round, arrived: reports.get(round / 5) else u64.max_value() }
+    var received = Set<Size>()
+    for i, packet in transfer.packets {
+      if report.has(i) { received.extend(slices_of([packet])) }
+    }
+
+    owed.retain(slice => not received.has(slice))
+    expect transfer.hear(report) == if owed.is_empty() { :finished } else { :next_round }
+    round += 1
+  }
+}
+
+// No real link need behave like this. The period is in eighths of a slice time, so it may be far
 // below the range that's searched, and the blockage is in 256ths of it.
 data OddLink { eighths: u8, blocked: u8, loses_blocks: Bool, loses_probes: Bool }
 
-fn OddLink.loses(self, packet: Packet, airtime: Airtime) -> Bool {
-  period = (1 + Int(@eighths)) * airtime / 8
+fn OddLink.loses(self, packet: Packet, slice_time: Size) -> Bool {
+  period = (1 + Int(@eighths)) * slice_time / 8
   packet.stamp % period * 256 < period * @blocked
     or if packet.cargo is :probe { @loses_probes } else { @loses_blocks }
 }
@@ -269,15 +290,15 @@ fn OddLink.loses(self, packet: Packet, airtime: Airtime) -> Bool {
 // The proofs are about calls that return. A report that made `hear` panic would do so each time
 // that it was repeated, and no block would be sent again.
 test "every report gets a next round, however odd the link" (
-  airtime: Airtime,
+  channel: Channel,
   links: [OddLink; 3],
 ) {
   set_time_limit(120s)
-  var transfer = Transfer(1 << 40, whole_blocks(airtime))
+  var transfer = Transfer(1 << 40, channel)
   for round in 0..18 {
     var arrived = u64(0)
     for i, packet in transfer.packets {
-      if not links[round / 6].loses(packet, airtime) { arrived |= u64(1) << i }
+      if not links[round / 6].loses(packet, channel.slice_time()) { arrived |= u64(1) << i }
     }
 
     expect transfer.hear(Report { round, arrived }) == :next_round
@@ -289,8 +310,16 @@ data Outage { from: Time, to: Time }
 
 // Downloads 4,000,000 bytes. Returns when each round began, and the period that it was planned
 // around, if it had one.
-fn rounds_through(outages: [Outage], take antenna: Antenna = Antenna {}) -> List<(Time, Size?)> {
-  var transfer = started(3907), rounds = List<(Time, Size?)>(), received = Set<Size>(), began = 0
+fn rounds_through(
+  outages: [Outage],
+  take antenna: Antenna = Antenna {},
+  channel: Channel = whole_blocks(),
+) -> List<(Time, Size?)> {
+  slice_count = link.slice_count(4_000_000, channel.slice_size)
+  var transfer = started(slice_count, channel)
+  var rounds = List<(Time, Size?)>()
+  var received = Set<Size>()
+  var began = 0
   loop {
     rounds.push((began, transfer.progress.rhythm?.period))
     began = transfer.progress.clock
@@ -306,7 +335,7 @@ fn rounds_through(outages: [Outage], take antenna: Antenna = Antenna {}) -> List
     if transfer.hear(Report { round: transfer.progress.round, arrived }) is :finished { break }
   }
 
-  expect received.size == 3907
+  expect received.size == slice_count
   rounds
 }
 
@@ -327,10 +356,10 @@ fn Spell.draw(self, edit rng: random.Rng) -> Size {
   (F64(@mean.micros()) * scale).to_int(0, 1 << 50) else panic("the share is above 0")
 }
 
-// Clear spells and outages take turns, for a minute.
-fn random_outages(seed: Int, clear: Spell, cut: Spell) -> List<Outage> {
+// Clear spells and outages take turns, until `until`.
+fn random_outages(seed: Int, clear: Spell, cut: Spell, until: Duration = 1m) -> List<Outage> {
   var rng = random.new(seed), outages = List<Outage>(), clock = 0
-  while clock < 60_000_000 {
+  while clock < until.micros() {
     from = clock + clear.draw(edit rng)
     clock = from + cut.draw(edit rng)
     outages.push(Outage { from, to: clock })
@@ -380,4 +409,18 @@ test "a rotor is found again within a second of an outage" {
       expect told is some(period) and (period - 41_300).abs() * 50 <= 41_300
     }
   }
+}
+
+fn small_slices(airtime: Airtime) -> Channel { Channel { airtime, slice_size: 128 } }
+
+test "with small slices too, at most one round in fifty has a rhythm over twenty such links" {
+  set_time_limit(120s)
+  spell = Spell { mean: 200ms }
+  var rounds = List<(Time, Size?)>()
+  for seed in 0..20 {
+    outages = random_outages(seed, spell, spell, until: 5m)
+    rounds += rounds_through(outages, channel: small_slices(19_000))
+  }
+
+  expect rounds.count(((_, period)) => period is not none) * 50 <= rounds.size
 }

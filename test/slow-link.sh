@@ -46,3 +46,40 @@ grep -q '^saved .*, no rhythm$' log
 fetch --airtime 19ms --noise 30
 test "$(wc -l < log)" -eq 1
 grep -q '^saved .* and 0 probes .*, no rhythm$' log
+
+# Takes the most seconds that the fetch may take, and its options.
+sliced() {
+  limit=$1
+  shift
+  fetch --slice 128 "$@"
+  sed -n '$s/.* sent in \([0-9.]*\)s, .*/\1/p' log |
+    awk -v limit="$limit" '$1 <= limit { ok = 1 } END { exit !ok }'
+}
+
+sliced 100 --airtime 19ms --period 59.1ms --blockage 7ms
+has_period '$' 59.1
+sliced 110 --airtime 19ms --period 59.1ms --blockage 7ms --sway 1
+
+sliced 195 --airtime 32ms --period 38.3ms --blockage 4.6ms
+has_period '$' 38.3
+
+sliced 215 --airtime 32ms --period 30ms --blockage 4ms
+has_period '$' 30
+sliced 165 --airtime 32ms --period 30ms --blockage 4ms --rotor-stops 60s
+grep -q '^saved .*, no rhythm$' log
+
+sliced 79 --airtime 19ms --noise 2
+grep -q '^saved .* and 0 probes .*, no rhythm$' log
+sliced 118 --airtime 19ms --noise 30
+grep -q '^saved .* and 0 probes .*, no rhythm$' log
+
+# Whole blocks are sent as they were before there were slices.
+for option in "" "--slice 1024"; do
+  fetch --airtime 19ms --period 59.1ms --blockage 7ms $option
+  sent="4024 blocks and 7530 probes sent in 116.17736s"
+  test "$(tail -n 1 log)" = "saved 4000000 bytes: $sent, blocked for 6.926ms in every 59.099ms"
+done
+
+# A fast link loses little by small slices.
+head -c 20000000 /dev/urandom > maps/map
+sliced 28.5 --period 41.3ms --blockage 9.5ms --sway 3 --noise 1
