@@ -37,24 +37,30 @@ None.
 - With a narrow gap, traffic matters more than time. With 90 ms blocked in every 100, a download sends
   a ninth of the blocks that ordinary sending would, but takes twice as long.
 - On a slow link, a swaying rotor may be followed poorly. With an airtime of 19 ms and a period of
-  59 ms, a sway of 1% loses a fifth of the blocks, and at 3% the rhythm comes and goes.
+  59 ms, a sway of 1% loses a fifth of the blocks, and at 3% the rhythm comes and goes. With
+  `--slice 128`, those lose a twenty-fifth and an eighth of the slices.
 - Finding a period takes six to twelve cycles, and at least 256 packets.
-- The server remembers what became of the last 8,192 airtimes' packets.
-- A rhythm is judged on its last eight cycles, or 256 airtimes if that's longer. It explains the
-  losses well enough if three quarters of the packets across its blockages were lost, its gaps did
-  better, it makes the history e^25 times likelier than random loss does, and it accounts for half
-  of what ordinary sending would lose. While a rhythm is in use, a quarter will do.
+- The server remembers what became of the last 8,192 slice times' packets.
+- A rhythm is judged on the longest of its last eight cycles, 256 slice times, and the last 256 packets
+  as far as 256 airtimes back. One that's in use may pass on the longer of the first two instead.
+- It explains the losses well enough if three quarters of the packets across its blockages were lost,
+  its gaps did better, it makes the history e^25 times likelier than random loss does, and it accounts
+  for half of what full packets sent back to back would lose. While it's in use, a quarter will do.
 - A run of losses is one event, so the rhythm must also make the history e^20 times likelier than
   random outages do, or e^10 while it's in use. For that, a packet is compared only with those that
   came after as many losses in a row: 0, 1, 2, 3, 4, or 5 and more. For a period of up to eight
   airtimes, those losses are counted in whole tens.
+- Large packets are lost more often than small ones, so a new rhythm has to reach that e^20 among the
+  probes and one-slice packets alone, or among the larger ones alone. For the first, losses are counted
+  in tens only up to a period of eight slice times.
 - If packets got through only every second or third gap of a period, or the like, the rotor's
   period is taken to be that multiple of it. A period isn't used if a half or a third of it
   explains the same losses better.
 - A rhythm whose gap is shorter than a slice time isn't used.
 - Packets keep a 64th of the period away from each end of a blockage, or less if that's the only way
   to fit one slice. A pause has up to eight probes, and each takes a twentieth of an airtime. One of
-  them is across the blockage, however brief that is.
+  them is across the blockage, however brief that is. But a pause that's too short for a probe has
+  none, which can happen with a period under 1.6 airtimes.
 - Each download starts with no rhythm. The server saves nothing, so a restart ends its downloads.
 - A download is refused from the moment that its file is replaced or its times move, even if its size
   and date are put back. Changing its permissions or its hard links counts too.

@@ -1,5 +1,6 @@
 // Judges how well a rhythm explains a history's losses.
 import ./fold { Sample }
+import ./link { Channel }
 import ./rhythm { Rhythm }
 import ./well_enough { is_across }
 
@@ -10,7 +11,7 @@ const min_evidence = 25.0
 // How far into a run of losses packets are told apart. Noise seldom makes a run as long as this.
 const max_depth = 5
 
-// A rotor of up to `fast_period` airtimes makes runs that are so alike that a packet's depth would
+// A rotor of up to `fast_period` packets makes runs that are so alike that a packet's depth would
 // give away its fate, and leave the rhythm nothing to explain. So there a step of depth is
 // `fast_step` losses, which is more than one of its blockages can take.
 const fast_period = 8
@@ -48,8 +49,8 @@ pub table Bar | min_percent: Int | min_run_evidence: F64 {
 }
 
 // The rule for "explains the losses well enough".
-pub fn is_good_enough(rhythm: Rhythm, samples: [Sample], bar: Bar, airtime: Size) -> Bool {
-  claim result == well_enough.explains(rhythm, samples, airtime, bar is :to_keep)
+pub fn is_good_enough(rhythm: Rhythm, samples: [Sample], bar: Bar, channel: Channel) -> Bool {
+  claim result == well_enough.explains(rhythm, samples, channel, bar is :to_keep)
 
   found = measure(rhythm, samples)
 
@@ -59,23 +60,41 @@ pub fn is_good_enough(rhythm: Rhythm, samples: [Sample], bar: Bar, airtime: Size
 
   // These go by what ordinary sending would lose in one period. Counting the history's own losses
   // would turn against a rhythm as soon as blocks were kept out of its blockages.
-  explained = rate_across * (rhythm.length + airtime)
-  unexplained = rate_between * (rhythm.gap() - airtime)
+  explained = rate_across * (rhythm.length + channel.airtime)
+  unexplained = rate_between * (rhythm.gap() - channel.airtime)
 
   4 * found.across.lost >= 3 * found.across.sent
     and rate_across > rate_between
     and found.evidence() >= min_evidence
     and 100 * explained >= bar.min_percent * (explained + unexplained)
-    and run_evidence(rhythm, samples, airtime) >= bar.min_run_evidence
+    and beats_outages(rhythm, samples, bar, channel)
+}
+
+// Brief outages take more large packets than small ones, and so does any rhythm with a narrow gap.
+// So a new rhythm has to show itself in one size alone. One that's in use can't, since it sends
+// nothing but probes across its blockages.
+fn beats_outages(rhythm: Rhythm, samples: [Sample], bar: Bar, channel: Channel) -> Bool {
+  claim result == well_enough.beats_outages(rhythm, samples, channel, bar is :to_keep)
+
+  needed = bar.min_run_evidence
+  if bar is :to_keep {
+    return run_evidence(rhythm, samples, channel.airtime) >= needed
+  }
+
+  slice_time = channel.slice_time()
+  small = samples.filter(sample => sample.end - sample.stamp <= slice_time)
+  large = samples.filter(sample => sample.end - sample.stamp > slice_time)
+  run_evidence(rhythm, small, slice_time) >= needed
+    or run_evidence(rhythm, large, channel.airtime) >= needed
 }
 
 // The evidence that's left when a run of losses is one event. Each packet is compared only with
 // those that are as deep into a run, so a rhythm gains by saying when runs begin and end, and not
 // by the losses in between.
-fn run_evidence(rhythm: Rhythm, samples: [Sample], airtime: Size) -> F64 {
-  claim identical(result, well_enough.run_evidence(rhythm, samples, airtime))
+fn run_evidence(rhythm: Rhythm, samples: [Sample], packet_time: Size) -> F64 {
+  claim identical(result, well_enough.run_evidence(rhythm, samples, packet_time))
 
-  step = if rhythm.period <= fast_period * airtime { fast_step } else { 1 }
+  step = if rhythm.period <= fast_period * packet_time { fast_step } else { 1 }
   var total = 0.0
   for depth in 0..max_depth + 1 {
     invariant identical(total, well_enough.evidence_below(rhythm, samples, step, depth))

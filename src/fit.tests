@@ -1,11 +1,11 @@
-import ./patterns { samples }
+import ./patterns { samples, whole_blocks }
 
 const two_in_ten = Rhythm { period: 10_000, start: 0, length: 2000 }
 
 fn fit_of(pattern: Str) -> Fit { measure(two_in_ten, samples(pattern)) }
 
 fn is_accepted(pattern: Str, bar: Bar = :to_adopt) -> Bool {
-  is_good_enough(two_in_ten, samples(pattern), bar, 1000)
+  is_good_enough(two_in_ten, samples(pattern), bar, whole_blocks())
 }
 
 test "packets are counted on the side that they fall" {
@@ -37,8 +37,8 @@ test "three outages can't start a rhythm, though they line up exactly" {
   rhythm = Rhythm { period: 20_000, start: 0, length: 10_000 }
   history = samples("xxxxxxxxxx..........".repeat(3))
   expect measure(rhythm, history).evidence() > min_evidence
-  expect not is_good_enough(rhythm, history, :to_adopt, 1000)
-  expect is_good_enough(rhythm, history, :to_keep, 1000)
+  expect not is_good_enough(rhythm, history, :to_adopt, whole_blocks())
+  expect is_good_enough(rhythm, history, :to_keep, whole_blocks())
 }
 
 test "three quarters of the packets across a blockage have to be lost" {
@@ -61,15 +61,31 @@ test "a rhythm is kept while it accounts for a quarter of the losses" {
   expect is_accepted("xx.x.x.xx.".repeat(100), :to_keep)
 
   brief = Rhythm { period: 10_000, start: 0, length: 1000 }
-  expect not is_good_enough(brief, samples("x.xxxxxxxx".repeat(500)), :to_keep, 1000)
+  expect not is_good_enough(brief, samples("x.xxxxxxxx".repeat(500)), :to_keep, whole_blocks())
 }
 
 test "a rhythm whose gaps lose more than its blockages is refused" {
   backward = Rhythm { period: 10_000, start: 0, length: 8000 }
-  expect not is_good_enough(backward, samples("xxx.xxxxxx".repeat(200)), :to_keep, 1000)
+  expect not is_good_enough(backward, samples("xxx.xxxxxx".repeat(200)), :to_keep, whole_blocks())
 }
 
 test "a clear link and a dead one have no rhythm" {
   pattern = each("", ".", "x").repeat(500)
   expect not is_accepted(pattern) and fit_of(pattern).quality() == 0.0
+}
+
+// Every full packet meets a blockage of this rhythm, and few small ones do.
+test "a link that loses just its large packets has no rhythm" {
+  channel = Channel { airtime: 32_000, slice_size: 128 }
+  rhythm = Rhythm { period: 30_000, start: 0, length: 100 }
+  var history = List<Sample>(), clock = 0
+  for i in 0..256 {
+    is_large = i % 2 == 0
+    end = clock + channel.time_for(if is_large { 8 } else { 1 })
+    history.push(Sample { stamp: clock, end, is_lost: is_large })
+    clock = end
+  }
+
+  expect not is_good_enough(rhythm, history, :to_adopt, channel)
+  expect is_good_enough(rhythm, history, :to_keep, channel)
 }

@@ -20,7 +20,7 @@ data Folded { bins: List<Bin>, wrapped: Int = 0 }
 data Run { first: Int = 0, width: Int = 0, weight: Int = 0 }
 
 // Returns the blockage of this period that meets the most lost packets and the fewest that arrived.
-// It's only a proposal, since some losses line up by chance. Each packet is shorter than `period`.
+// It's only a proposal, since some losses line up by chance.
 pub fn best_blockage(samples: [Sample], period: Size, bin_count: BinCount) -> Rhythm? {
   require period > 1
 
@@ -40,8 +40,12 @@ fn fold(samples: [Sample], origin: Time, period: Size, bin_count: BinCount) -> F
   arrival_weight = -2 - lost / max(samples.size - lost, 1)
 
   pace = whole_period.ceil_div(period)
+  longest = period - period / bin_count
   var folded = Folded { bins: List.filled(bin_count, Bin {}) }
   for sample in samples {
+    // A packet that touches every bin says nothing of where the blockage is.
+    if sample.end - sample.stamp > longest { continue }
+
     weight = if sample.is_lost { 1 } else { arrival_weight }
     first = bin_at((sample.stamp - origin) * pace, bin_count)
     last = bin_at((sample.end - 1 - origin) * pace, bin_count)

@@ -31,6 +31,17 @@ test "a blockage doesn't reach into the last microsecond of a packet that arrive
     == Rhythm { period: 3000, start: 2000, length: 1000 }
 }
 
+test "a packet that's as long as the period doesn't move the blockage" {
+  length = each(9950, 10_000, 25_000)
+  long = List.filled_by(9, i => {
+    stamp = 47_000 + i * 30_000
+    Sample { stamp, end: stamp + length, is_lost: true }
+  })
+
+  history = samples("..xxx.....".repeat(4))
+  expect best_blockage(history + long, 10_000, 100) == best_blockage(history, 10_000, 100)
+}
+
 type BriefPeriod = Int where 65 <= it <= 512
 
 test "with a bin for each microsecond, a blockage meets just the packets that were lost" (

@@ -13,7 +13,8 @@ import ./well_enough
 const shortest_period = 2
 const longest_period = 1024
 
-// Candidates are dense below this, so those are tried only on a link that's seldom clear so long.
+// Candidates are dense below this many airtimes, so those are tried only on a link that's seldom
+// clear so long.
 const short_period = 4
 
 // A period is judged on this many cycles, or on `min_window` slice times if that's longer.
@@ -32,6 +33,10 @@ const search_bins = 64
 const refine_reach = 16
 const refine_ratio = 12
 const refine_bins = 512
+
+// Large packets take longer than small ones to say as much, so the usual window stretches to hold
+// `min_window` of them. That lags behind a swaying rotor, so a rhythm in use may have a brief one.
+type Window = usual | brief
 
 pub type Tracker {
   pub readonly channel: Channel,
@@ -61,25 +66,29 @@ pub fn Tracker.observe(edit self, samples: [Sample]) {
   }
 
   @history.extend(samples)
-  @history.remove_range(0, @history.size - @window(longest_period * @channel.slice_time()).size)
+  longest = longest_period * @channel.slice_time()
+  @history.remove_range(0, @history.size - @window(longest, :brief).size)
 
-  var periods = List<Size>()
+  var guesses = List<(Size, Window)>()
   if @rhythm is some(rhythm) {
-    periods.push(min(rhythm.period, longest_period * @channel.slice_time()))
+    period = min(rhythm.period, longest)
+    guesses.push((period, :usual))
+    if @window_span(period, :brief) < @window_span(period) { guesses.push((period, :brief)) }
   }
 
   // The search goes on while there's a rhythm, which might account for only every second blade.
   @samples_since_search += samples.size
   if @samples_since_search >= search_interval {
     @samples_since_search = 0
-    if @search() is some(period) { periods.push(period) }
+    if @search() is some(period) { guesses.push((period, :usual)) }
   }
 
   bar = bar_after(@rhythm)
   @rhythm = none
-  for found in periods.filter_map(period => @refine(period)).sorted_by(found => -found.quality()) {
-    if @is_multiple(found) { continue }
-    if found.rhythm.gap() >= @channel.slice_time() and @is_explained_by(found.rhythm, bar) {
+  fits = guesses.filter_map(((period, window)) => (try @refine(period, window), window))
+  for (found, window) in fits.sorted_by(((found, _)) => -found.quality()) {
+    if @is_multiple(found, window) { continue }
+    if found.rhythm.gap() >= @channel.slice_time() and @is_explained_by(found.rhythm, window, bar) {
       @rhythm = found.rhythm
       return
     }
@@ -90,16 +99,22 @@ fn bar_after(held: Rhythm?) -> Bar {
   if held is none { :to_adopt } else { :to_keep }
 }
 
-fn Tracker.is_explained_by(self, rhythm: Rhythm, bar: Bar) -> Bool {
-  claim result == well_enough.passes(rhythm, @history, @channel, is_in_use: bar is :to_keep)
+fn Tracker.is_explained_by(self, rhythm: Rhythm, window: Window, bar: Bar) -> Bool {
+  claim result == well_enough.passes_on(
+    rhythm,
+    @history,
+    @channel,
+    window is :brief,
+    is_in_use: bar is :to_keep,
+  )
 
-  fit.is_good_enough(rhythm, @window(rhythm.period), bar, @channel.slice_time())
+  fit.is_good_enough(rhythm, @window(rhythm.period, window), bar, @channel)
 }
 
 // A multiple of the rotor's period has a longer window, so it can pass while the period itself is
 // having a bad spell. On the same samples, a half or a third of it fits better.
-fn Tracker.is_multiple(self, found: Fit) -> Bool {
-  samples = @window(found.rhythm.period)
+fn Tracker.is_multiple(self, found: Fit, window: Window) -> Bool {
+  samples = @window(found.rhythm.period, window)
   [2, 3].any(parts => {
     period = found.rhythm.period / parts
     period >= shortest_period * @channel.slice_time()
@@ -115,10 +130,12 @@ fn Tracker.search(self) -> Size? {
 
   span = @history[@history.size - 1].end - @history[0].stamp
   longest = min(longest_period * @channel.slice_time(), span / min_cycles)
-  short = short_period * @channel.slice_time()
+  short = short_period * @channel.airtime
   var fits = @coarse_fits(short, longest)
-  if mean_clear_time(@window(short)) < short {
-    fits.append(@coarse_fits(shortest_period * @channel.slice_time(), min(short - 1, longest)))
+  clear_time = mean_clear_time(@window(short))
+  if clear_time < short {
+    shortest = max(shortest_period * @channel.slice_time(), clear_time / 2)
+    fits.append(@coarse_fits(shortest, min(short - 1, longest)))
   }
 
   // Near a whole number of airtimes, a range of periods fits equally well. Those at its ends have
@@ -165,11 +182,11 @@ fn whole_period(rhythm: Rhythm, samples: [Sample]) -> Size {
 }
 
 // Returns the best fit near this period.
-fn Tracker.refine(self, period: Size) -> Fit? {
-  samples = @window(period)
+fn Tracker.refine(self, period: Size, window: Window) -> Fit? {
+  samples = @window(period, window)
   var fits = List<Fit>()
   for offset in -refine_reach..=refine_reach {
-    candidate = period + offset * @search_step(period) / refine_ratio
+    candidate = period + offset * @search_step(period, window) / refine_ratio
     if best_fit(samples, candidate, refine_bins) is some(found) { fits.push(found) }
   }
 
@@ -184,20 +201,28 @@ fn best_fit(samples: [Sample], period: Size, bin_count: BinCount) -> Fit? {
 }
 
 // Neighboring candidates slip a sixteenth of a cycle apart, over their window.
-fn Tracker.search_step(self, period: Size) -> Size {
-  (period * period).ceil_div(16 * @window_span(period))
+fn Tracker.search_step(self, period: Size, window: Window = :usual) -> Size {
+  (period * period).ceil_div(16 * @window_span(period, window))
 }
 
-fn Tracker.window_span(self, period: Size) -> Size {
-  max(window_cycles * period, min_window * @channel.slice_time())
+fn Tracker.window_span(self, period: Size, window: Window = :usual) -> Size {
+  claim result == well_enough.span(period, @history, @channel, window is :brief)
+
+  brief = max(window_cycles * period, min_window * @channel.slice_time())
+  recent = @history.last_items(min_window)
+  if window is :brief or recent.is_empty() { return brief }
+
+  taken = recent[recent.size - 1].end - recent[0].stamp
+  max(brief, min(taken, min_window * @channel.airtime))
 }
 
 // The latest samples, on which this period is judged.
-fn Tracker.window(self, period: Size) -> [Sample] {
-  claim result == well_enough.latest(@history, max(8 * period, 256 * @channel.duration(1)))
+fn Tracker.window(self, period: Size, window: Window = :usual) -> [Sample] {
+  claim result
+    == well_enough.latest(@history, well_enough.span(period, @history, @channel, window is :brief))
   claim result.size <= @history.size and result == @history[@history.size - result.size..]
 
   latest = @history.last() else return @history
-  from = latest.end - @window_span(period)
+  from = latest.end - @window_span(period, window)
   @history[@history.partition_point(sample => sample.stamp < from)..]
 }

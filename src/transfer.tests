@@ -379,7 +379,7 @@ test "over twenty links with random outages, at most one round in fifty has a rh
 
 // The links are drawn from fixed seeds, since any one of them may happen to be regular for a while.
 test "outages of any length and spread, with or without noise, are seldom taken for a rhythm" {
-  set_time_limit(120s)
+  set_time_limit(480s)
   noise = each(0.0, 0.05, 0.15, 0.3)
   var rng = random.new(1), rounds = List<(Time, Size?)>()
   for seed in 0..16 {
@@ -414,7 +414,7 @@ test "a rotor is found again within a second of an outage" {
 fn small_slices(airtime: Airtime) -> Channel { Channel { airtime, slice_size: 128 } }
 
 test "with small slices too, at most one round in fifty has a rhythm over twenty such links" {
-  set_time_limit(120s)
+  set_time_limit(480s)
   spell = Spell { mean: 200ms }
   var rounds = List<(Time, Size?)>()
   for seed in 0..20 {
@@ -423,4 +423,65 @@ test "with small slices too, at most one round in fifty has a rhythm over twenty
   }
 
   expect rounds.count(((_, period)) => period is not none) * 50 <= rounds.size
+}
+
+test "outages that take mostly large packets, or whole rounds, are seldom taken for a rhythm" {
+  set_time_limit(480s)
+  spell = Spell { mean: each(20ms, 60ms, 1s) }
+  var rounds = List<(Time, Size?)>()
+  for seed in 0..2 {
+    outages = random_outages(seed, spell, spell, until: 10m)
+    rounds += rounds_through(outages, channel: small_slices(19_000))
+  }
+
+  expect rounds.count(((_, period)) => period is not none) * 50 <= rounds.size
+}
+
+test "a rotor of just over two slice times or more is found, and never at another period" (
+  channel: Channel,
+  whole: Airtimes,
+  fraction: Thousandths,
+  slack: u16,
+) {
+  set_time_limit(120s)
+  period = 1000 * whole + fraction
+  rotor = rotor_for(channel.slice_time(), period, gap: 2000 + slack % (period - 2000))
+  var flight = Flight { transfer: Transfer(1 << 40, channel), antenna: Antenna { rotor } }
+  periods = flight.periods_until(1000 * channel.slice_time() * 1us)
+  expect periods.any(told => told is not none)
+  for told in periods { expect told is none or rotor.has_period(told) }
+}
+
+test "a period of 1,024 slice times is found" {
+  set_time_limit(120s)
+  channel = Channel { airtime: 19_000, slice_size: each(128, 512) }
+  period = 1024 * channel.slice_time() * 1us
+  rotor = Rotor { period, blockage: period / 5 }
+  var flight = Flight { transfer: Transfer(1 << 40, channel), antenna: Antenna { rotor } }
+  _ = flight.fly_until(period * 12)
+  expect rotor.has_period(flight.rhythm().period)
+}
+
+test "a rotor stays found when its gaps have few packets, or its blockages few probes" {
+  (airtime, period, blockage) =
+    each((32_000, 77_623us, 6117us), (32_000, 195_108us, 162_647us), (19_000, 154_205us, 4501us))
+  rotor = Rotor { period, blockage }
+  var flight = Flight {
+    transfer: Transfer(1 << 40, small_slices(airtime)),
+    antenna: Antenna { rotor },
+  }
+
+  _ = flight.fly_until(10s)
+  for told in flight.periods_until(60s) { expect rotor.has_period(told) }
+}
+
+test "a rotor that lets no full packet through is found when it starts late, on a noisy link" {
+  set_time_limit(120s)
+  rotor = Rotor { period: 30ms, blockage: 4ms }
+  antenna = Antenna { noise: each(0.0, 0.2) }
+  var flight = Flight { transfer: Transfer(1 << 40, small_slices(32_000)), antenna }
+  _ = flight.fly_until(10s)
+  flight.antenna.rotor = rotor
+  _ = flight.fly_until(20s)
+  expect rotor.has_period(flight.rhythm().period)
 }

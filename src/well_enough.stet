@@ -4,10 +4,35 @@ import ./fold { Sample }
 import ./link { Channel }
 import ./rhythm { Rhythm }
 
-// A rhythm is judged on its last eight cycles, or 256 airtimes if that's longer.
+// A rhythm has to pass on the usual window, or if it's in use, on the brief one.
 pub spec fn passes(rhythm: Rhythm, history: [Sample], channel: Channel, is_in_use: Bool) -> Bool {
-  airtime = channel.duration(1)
-  explains(rhythm, latest(history, max(8 * rhythm.period, 256 * airtime)), airtime, is_in_use)
+  passes_on(rhythm, history, channel, false, is_in_use)
+    or (is_in_use and passes_on(rhythm, history, channel, true, is_in_use))
+}
+
+pub spec fn passes_on(
+  rhythm: Rhythm,
+  history: [Sample],
+  channel: Channel,
+  is_brief: Bool,
+  is_in_use: Bool,
+) -> Bool {
+  explains(
+    rhythm,
+    latest(history, span(rhythm.period, history, channel, is_brief)),
+    channel,
+    is_in_use,
+  )
+}
+
+// The brief window is eight cycles, or 256 slice times if that's longer. The usual one also covers
+// the last 256 packets, as far as 256 airtimes back.
+pub spec fn span(period: Int, history: [Sample], channel: Channel, is_brief: Bool) -> Int {
+  brief = max(8 * period, 256 * channel.duration(1))
+  if is_brief or history.is_empty() { return brief }
+
+  taken = history[history.size - 1].end - history[max(history.size - 256, 0)].stamp
+  max(brief, min(taken, 256 * channel.airtime))
 }
 
 // The samples that lie in the history's last `span`.
@@ -18,7 +43,7 @@ pub spec fn latest(history: [Sample], span: Int) -> [Sample] {
 
 // A rhythm that's already in use has to account for only a quarter of the losses, and not half. It
 // needs only half of the evidence against random outages too.
-pub spec fn explains(rhythm: Rhythm, samples: [Sample], airtime: Int, is_in_use: Bool) -> Bool {
+pub spec fn explains(rhythm: Rhythm, samples: [Sample], channel: Channel, is_in_use: Bool) -> Bool {
   sent_across = samples.count(sample => is_across(rhythm, sample))
   lost_across = samples.count(sample => is_across(rhythm, sample) and sample.is_lost)
   sent_between = samples.count(sample => not is_across(rhythm, sample))
@@ -28,15 +53,16 @@ pub spec fn explains(rhythm: Rhythm, samples: [Sample], airtime: Int, is_in_use:
   rate_across = lost_across * sent_between
   rate_between = lost_between * sent_across
 
-  // In ordinary sending, a block meets a blockage if it starts during it, or an airtime before.
-  exposed = rhythm.length + airtime
+  // In ordinary sending, a full packet meets a blockage if it starts during it, or an airtime
+  // before.
+  exposed = rhythm.length + channel.airtime
   to_blockage = rate_across * exposed
   in_all = to_blockage + rate_between * (rhythm.period - exposed)
 
   4 * lost_across >= 3 * sent_across
     and rate_between < rate_across
     and evidence(rhythm, samples) >= 25.0
-    and run_evidence(rhythm, samples, airtime) >= (if is_in_use { 10.0 } else { 20.0 })
+    and beats_outages(rhythm, samples, channel, is_in_use)
     and if is_in_use { 4 * to_blockage >= in_all } else { 2 * to_blockage >= in_all }
 }
 
@@ -55,9 +81,26 @@ spec fn evidence(rhythm: Rhythm, samples: [Sample]) -> F64 {
     - surprise(lost_between, sent_between)
 }
 
-// The same, where the packets at each depth into a run of losses have rates of their own.
-pub spec fn run_evidence(rhythm: Rhythm, samples: [Sample], airtime: Int) -> F64 {
-  evidence_below(rhythm, samples, if rhythm.period > 8 * airtime { 1 } else { 10 }, 6)
+// A new rhythm has to beat outages among the packets of up to one slice, or among the larger ones.
+pub spec fn beats_outages(
+  rhythm: Rhythm,
+  samples: [Sample],
+  channel: Channel,
+  is_in_use: Bool,
+) -> Bool {
+  if is_in_use {
+    return run_evidence(rhythm, samples, channel.airtime) >= 10.0
+  }
+
+  one = channel.duration(1)
+  small = samples.filter(sample => sample.end - sample.stamp <= one)
+  large = samples.filter(sample => sample.end - sample.stamp > one)
+  run_evidence(rhythm, small, one) >= 20.0 or run_evidence(rhythm, large, channel.airtime) >= 20.0
+}
+
+// The evidence, where the packets at each depth into a run of losses have rates of their own.
+pub spec fn run_evidence(rhythm: Rhythm, samples: [Sample], packet_time: Int) -> F64 {
+  evidence_below(rhythm, samples, if rhythm.period > 8 * packet_time { 1 } else { 10 }, 6)
 }
 
 pub spec fn evidence_below(rhythm: Rhythm, samples: [Sample], step: Int, depth: Int) -> F64 {
