@@ -20,7 +20,7 @@ pub spec fn is_rising(slices: [Int]) -> Bool {
 }
 
 pub spec fn Backlog.owes(self, slice: Int) -> Bool {
-  @front.has(slice) or @rest <= slice < @slice_count
+  (any first in @front { first == slice }) or @rest <= slice < @slice_count
 }
 
 pub spec fn Backlog.owes_first(self, slice: Size) -> Bool {
@@ -50,7 +50,9 @@ pub proof fn front_is_lowest(backlog: Backlog, slices: [Int]) {
   require slices.size < front_size
   claim if slices.size == backlog.front.size { backlog.owes_only(slices) }
   claim every slice in slices {
-    if backlog.owes(slice + 1) { backlog.front.has(slice + 1) }
+    if backlog.owes(slice + 1) {
+      any next in backlog.front { next == slice + 1 }
+    }
   }
 }
 

@@ -5,6 +5,10 @@ import ./rhythm { Rhythm }
 // What became of the packet that was on the link from `stamp` until just before `end`.
 pub data Sample { stamp: Time, end: Time, is_lost: Bool }
 
+pub spec fn all_arrived(samples: [Sample]) -> Bool {
+  every sample in samples { not sample.is_lost }
+}
+
 // Phases are in fixed point, which saves a division for each sample.
 const whole_period = 1 << 44
 

@@ -75,6 +75,11 @@ pub fn Inbox.accept(edit self, take delivery: Delivery) -> List<u8> {
   if delivery.packet.run() is some(run) {
     if not @fits(run, delivery.bytes) { return [] }
     for i in 0..run.count {
+      invariant every slice: Size {
+        (slice < @next_slice or @early_slices.has(slice))
+          == ((old self).has(slice) or run.first <= slice < run.first + i)
+      }
+
       if run.first + i < @next_slice { continue }
       @early_slices[run.first + i] = delivery.bytes[i * @slice_size..].first_items(@slice_size)
     }

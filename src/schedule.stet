@@ -21,11 +21,9 @@ pub fn plan(
   claim takes_all_that_fit(result, slices, rhythm)
   claim take_turns(result, now, end_of(result, now)) and are_timed(result, channel)
   claim if rhythm is some(found) {
-    avoids(result, found) and fills_gaps(result, now, found, channel) and every packet in result {
-      packet.cargo is not :slices(run)
-        or not slices.has(run.first + run.count)
-        or is_largest_that_fits(packet.stamp, run, found, channel)
-    }
+    avoids(result, found)
+      and fills_gaps(result, now, found, channel)
+      and are_cut_to_fit(result, slices, found, channel)
   } else {
     is_back_to_back(result, now) and are_cut_to(result, slices, most)
   }
@@ -63,11 +61,7 @@ fn between_blockages(slices: [Size], now: Time, channel: Channel, rhythm: Rhythm
   require channel.slice_time() <= rhythm.gap()
   proved require is_rising(slices)
   claim avoids(result, rhythm) and fills_gaps(result, now, rhythm, channel)
-  claim every packet in result {
-    packet.cargo is not :slices(run)
-      or not slices.has(run.first + run.count)
-      or is_largest_that_fits(packet.stamp, run, rhythm, channel)
-  }
+  claim are_cut_to_fit(result, slices, rhythm, channel)
 
   claim result.size <= max_round_size and carries_only(result, slices)
   claim if not slices.is_empty() { carries(result, slices[0]) }
@@ -79,7 +73,9 @@ fn between_blockages(slices: [Size], now: Time, channel: Channel, rhythm: Rhythm
   while taken < slices.size {
     invariant slices_in(packets) == slices[..taken]
     invariant clock == end_of(packets, now) and take_turns(packets, now, clock)
-    invariant fills_gaps(packets, now, rhythm, channel)
+    invariant fills_gaps(packets, now, rhythm, channel) and avoids(packets, rhythm)
+    invariant are_timed(packets, channel) and are_cut_to_fit(packets, slices, rhythm, channel)
+    invariant packets.size <= 9 * packets.count(packet => packet.cargo is :slices(_))
 
     stamp = rhythm.next_clear(clock - margin, channel.slice_time() + 2 * margin) + margin
     var probes = probes_between(clock, stamp, channel.airtime)
@@ -103,11 +99,16 @@ fn between_blockages(slices: [Size], now: Time, channel: Channel, rhythm: Rhythm
 // The most slices that a packet can have, if it starts where there's room for one.
 fn room_at(stamp: Time, rhythm: Rhythm, channel: Channel) -> SliceCount {
   require channel.slice_time() <= rhythm.gap()
+  proved require has_room(rhythm, stamp, 1, channel)
+  claim result * channel.slice_size <= 1024 and has_room(rhythm, stamp, result, channel)
+  claim is_largest_that_fits(stamp, result, rhythm, channel)
 
   margin = margin_for(rhythm, channel)
   var count: SliceCount = 1
   while count < channel.full_count()
       and not rhythm.meets(stamp, stamp + channel.time_for(count + 1) + margin) {
+    invariant count <= channel.full_count() and has_room(rhythm, stamp, count, channel)
+
     count += 1
   }
 
@@ -117,6 +118,9 @@ fn room_at(stamp: Time, rhythm: Rhythm, channel: Channel) -> SliceCount {
 // The first of `slices` and those that follow on from it, up to `most` in all.
 fn first_run(slices: [Size], most: SliceCount) -> Run {
   require not slices.is_empty()
+  claim result.count <= min(most, slices.size) and result.first == slices[0]
+  claim slices[..result.count] == range_list(result.first, result.first + result.count)
+  claim result.count == most or not is_rising(slices) or not goes_on(result, slices)
 
   var count: SliceCount = 1
   while count < most and slices.get(count) == slices[0] + count { count += 1 }
@@ -148,7 +152,7 @@ pub spec fn is_back_to_back(packets: [Packet], from: Int) -> Bool {
 pub spec fn are_cut_to(packets: [Packet], slices: [Size], most: Int) -> Bool {
   every packet in packets {
     if packet.cargo is :slices(run) {
-      run.count == most or (run.count < most and not slices.has(run.first + run.count))
+      run.count == most or (run.count < most and not goes_on(run, slices))
     }
   }
 }
@@ -180,8 +184,26 @@ pub spec fn fills_gaps(packets: [Packet], from: Int, rhythm: Rhythm, channel: Ch
     }
 }
 
-pub spec fn is_largest_that_fits(stamp: Int, run: Run, rhythm: Rhythm, channel: Channel) -> Bool {
-  run.count * channel.slice_size == 1024 or not has_room(rhythm, stamp, run.count + 1, channel)
+// Each packet is as large as fits, or stops short at a slice that isn't among `slices`.
+pub spec fn are_cut_to_fit(
+  packets: [Packet],
+  slices: [Size],
+  rhythm: Rhythm,
+  channel: Channel,
+) -> Bool {
+  every packet in packets {
+    if packet.cargo is :slices(run) and goes_on(run, slices) {
+      is_largest_that_fits(packet.stamp, run.count, rhythm, channel)
+    }
+  }
+}
+
+pub spec fn goes_on(run: Run, slices: [Size]) -> Bool {
+  any slice in slices { slice == run.first + run.count }
+}
+
+pub spec fn is_largest_that_fits(stamp: Int, count: Int, rhythm: Rhythm, channel: Channel) -> Bool {
+  count * channel.slice_size == 1024 or not has_room(rhythm, stamp, count + 1, channel)
 }
 
 // A packet of `count` slices from `time` would keep a 64th of the period away from the blockages on
@@ -213,13 +235,41 @@ pub spec fn is_full(packets: [Packet], rhythm: Rhythm?) -> Bool {
 }
 
 pub spec fn slices_in(packets: [Packet]) -> [Int] {
-  packets.flat_map(packet => match packet.cargo {
-    :slices(run) => range_list(run.first, run.first + run.count)
-    :probe => []
-  })
+  claim result.size <= 8 * packets.size by { lists_what_is_carried(packets) }
+  claim every slice: Int { result.has(slice) == carries(packets, slice) } by {
+    lists_what_is_carried(packets)
+  }
+
+  packets.flat_map(packet => slices_on(packet))
 }
 
-pub spec fn carries(packets: [Packet], slice: Size) -> Bool {
+spec fn slices_on(packet: Packet) -> [Int] {
+  claim result.size <= 8
+  claim every slice: Int { result.has(slice) == packet.has(slice) }
+
+  run = packet.run() else return []
+  slices = range_list(run.first, run.first + run.count)
+  prove every slice in run.first..run.first + run.count { slices[slice - run.first] == slice }
+  slices
+}
+
+proof fn lists_what_is_carried(packets: [Packet]) {
+  spec listed = packets.flat_map(packet => slices_on(packet))
+  claim listed.size <= 8 * packets.size
+  claim every slice: Int { listed.has(slice) == carries(packets, slice) }
+
+  if packets.last() is some(last) {
+    before = packets[..packets.size - 1]
+    lists_what_is_carried(before)
+    prove packets == before + [last]
+    prove listed == before.flat_map(packet => slices_on(packet)) + slices_on(last)
+    prove every slice: Int {
+      carries(packets, slice) == (carries(before, slice) or last.has(slice))
+    }
+  }
+}
+
+pub spec fn carries(packets: [Packet], slice: Int) -> Bool {
   any packet in packets { packet.has(slice) }
 }
 

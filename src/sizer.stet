@@ -32,8 +32,8 @@ pub fn Sizer.after_rhythm() -> Sizer { Sizer { trial: Trial { rounds: 1 }, is_sm
 
 // Takes what became of a round that had no rhythm, and how many of its slices arrived.
 pub fn Sizer.observe(edit self, round: [Sample], arrived: Size) {
-  claim if (old self).is_at_rest() and not round.any(sample => sample.is_lost) { @is_at_rest() }
-  claim if not round.is_empty() and round.all(sample => sample.is_lost) { @is_small }
+  claim if (old self).is_at_rest() and fold.all_arrived(round) { @is_at_rest() }
+  claim if not round.is_empty() and (every sample in round { sample.is_lost }) { @is_small }
 
   if round.is_empty() { return }
   lost = round.count(sample => sample.is_lost)

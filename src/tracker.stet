@@ -65,6 +65,11 @@ pub fn Tracker.observe(edit self, samples: [Sample]) {
     well_enough.passes(rhythm, @history, @channel, is_in_use: old @rhythm is not none)
   }
 
+  // Until something is lost, there's no rhythm.
+  claim if old @rhythm is none and fold.all_arrived(old @history) and fold.all_arrived(samples) {
+    @rhythm is none and fold.all_arrived(@history)
+  }
+
   @history.extend(samples)
   longest = longest_period * @channel.slice_time()
   @history.remove_range(0, @history.size - @window(longest, :brief).size)
@@ -126,6 +131,8 @@ fn Tracker.is_multiple(self, found: Fit, window: Window) -> Bool {
 
 // Returns the period that fits best, of all that the history is long enough to show.
 fn Tracker.search(self) -> Size? {
+  claim if fold.all_arrived(@history) { result is none }
+
   if not @history.any(sample => sample.is_lost) { return none }
 
   span = @history[@history.size - 1].end - @history[0].stamp

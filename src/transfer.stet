@@ -89,9 +89,7 @@ pub fn Transfer.new(slice_count: Size, channel: Channel) -> Transfer {
 
 // This is how a download begins, and how it stays until something is lost.
 spec fn Transfer.is_untroubled(self) -> Bool {
-  @sizer.is_at_rest()
-    and @tracker.rhythm is none
-    and every sample in @tracker.history { not sample.is_lost }
+  @sizer.is_at_rest() and @tracker.rhythm is none and fold.all_arrived(@tracker.history)
 }
 
 pub type Outcome =
@@ -160,7 +158,7 @@ pub fn Transfer.hear(edit self, report: Report) -> Outcome {
     schedule.fills_gaps(@packets, old @progress.clock, rhythm, @channel)
       and every packet in @packets {
         if packet.cargo is :slices(run) and @backlog.owes(run.first + run.count) {
-          schedule.is_largest_that_fits(packet.stamp, run, rhythm, @channel)
+          schedule.is_largest_that_fits(packet.stamp, run.count, rhythm, @channel)
         }
       }
   }
@@ -179,7 +177,7 @@ pub fn Transfer.hear(edit self, report: Report) -> Outcome {
   }
 
   // With no rhythm, a round that's wholly lost is followed by the smallest packets.
-  claim if result is :next_round and @progress.rhythm is none and report.arrived == 0 {
+  claim if result is :next_round and @progress.rhythm is none and has_none(report, old @packets) {
     (old @packets).is_empty()
       or every packet in @packets { packet.cargo is :slices(run) and run.count == 1 }
   }
@@ -195,6 +193,11 @@ pub fn Transfer.hear(edit self, report: Report) -> Outcome {
   }
 
   samples = samples_of(@packets, report)
+  prove if has_all(report, @packets) { fold.all_arrived(samples) }
+  prove if has_none(report, @packets) {
+    every sample in samples { sample.is_lost }
+  }
+
   if @tracker.rhythm is none {
     @sizer.observe(samples, arrived.size)
   } else {
@@ -205,12 +208,24 @@ pub fn Transfer.hear(edit self, report: Report) -> Outcome {
   most = if @sizer.is_small { 1 } else { @channel.full_count() }
   @packets = schedule.plan(@backlog.front, @progress.clock, @channel, @tracker.rhythm, most)
   proof backlog.front_is_lowest(@backlog, schedule.slices_in(@packets))
+  prove every packet in @packets {
+    if packet.cargo is :slices(run) and @backlog.owes(run.first + run.count) {
+      schedule.goes_on(run, @backlog.front)
+    }
+  } by {
+    prove if packet.cargo is :slices(run) { schedule.carries(@packets, run.first + run.count - 1) }
+  }
+
   @progress = @progress.after(@packets, @tracker.rhythm)
   :next_round
 }
 
 spec fn has_all(report: Report, packets: [Packet]) -> Bool {
   every i in 0..packets.size { has_bit(report.arrived, i) }
+}
+
+spec fn has_none(report: Report, packets: [Packet]) -> Bool {
+  every i in 0..packets.size { not has_bit(report.arrived, i) }
 }
 
 spec fn confirms(report: Report, packets: [Packet], slice: Size) -> Bool {
