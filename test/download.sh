@@ -22,6 +22,12 @@ cmp large maps/large
 blocks_sent=$(sed -n 's/^saved .* bytes: \([0-9]*\) blocks.*/\1/p' large.log)
 test "$blocks_sent" -lt 49073
 
+echo "In slices of 128 bytes, under 0.5% of its 390,625 are resent."
+"$PROGRAM" fetch large $from --out large --period 41.3ms --blockage 9.5ms --sway 3 --slice 128 \
+  > large.log
+cmp large maps/large
+test "$(sed -n 's/^saved .* bytes: \([0-9]*\) slices.*/\1/p' large.log)" -lt 392578
+
 echo "With noise too, 19,532 blocks take no more than 20,100."
 head -c 20000000 maps/large > maps/ridge
 "$PROGRAM" fetch ridge $from --out ridge --period 41.3ms --blockage 9.5ms --sway 3 --noise 1 \

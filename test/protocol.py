@@ -11,8 +11,7 @@ import struct
 import subprocess
 import zlib
 
-BLOCK_COUNT = 1500
-CONTENTS = random.Random(0).randbytes(BLOCK_COUNT * 1024 - 7)
+CONTENTS = random.Random(0).randbytes(1500 * 1024 - 7)
 
 
 def meets(rhythm, stamp, end):
@@ -21,11 +20,21 @@ def meets(rhythm, stamp, end):
     return any(stamp < start + n * period + length and start + n * period < end for n in blades)
 
 
-def first_room(rhythm, clock, airtime):
-    """The first time from `clock` at which a block keeps NOTES.md's distance from the blockages."""
+def duration(airtime, size):
+    return -(-airtime * (1024 + 19 * size) // (20 * 1024))
+
+
+def margin_of(rhythm, slice_time):
+    """NOTES.md's distance from the blockages."""
+    period, _, length = rhythm
+    return min(-(-period // 64), (period - length - slice_time) // 2)
+
+
+def first_room(rhythm, clock, slice_time):
+    """The first time from `clock` at which one slice keeps its margins."""
     period, start, length = rhythm
-    margin = min(-(-period // 64), (period - length - airtime) // 2)
-    if not meets(rhythm, clock - margin, clock + airtime + margin):
+    margin = margin_of(rhythm, slice_time)
+    if not meets(rhythm, clock - margin, clock + slice_time + margin):
         return clock
     return clock + (start + length + margin - clock) % period
 
@@ -45,8 +54,8 @@ def receive(server):
     return datagram[2:18], datagram[18:19], datagram[19:-4]
 
 
-def receive_round(server, number):
-    """Returns the round's packets as (stamp, end, block or None), its totals, and any rhythm."""
+def receive_round(server, number, slice_size):
+    """Returns the round's packets as (stamp, end, slices), its totals, and any rhythm."""
     packets = []
     while True:
         _, kind, fields = receive(server)
@@ -56,10 +65,13 @@ def receive_round(server, number):
 
         round_number, index, stamp, end, cargo = struct.unpack(">QBQQc", fields[:26])
         assert (kind, round_number, index) == (b"D", number, len(packets))
-        block = None if cargo == b"P" else int.from_bytes(fields[26:34], "big")
-        if block is not None:
-            assert fields[35:] == CONTENTS[block * 1024 : (block + 1) * 1024]
-        packets.append((stamp, end, block))
+        slices = range(0)
+        if cargo != b"P":
+            first, count = struct.unpack(">QB", fields[26:35])
+            slices = range(first, first + count)
+            assert cargo == b"S" and 0 < count * slice_size <= 1024
+            assert fields[35:] == CONTENTS[first * slice_size : slices.stop * slice_size]
+        packets.append((stamp, end, slices))
 
 
 def check_pieces(server, token):
@@ -70,22 +82,23 @@ def check_pieces(server, token):
         assert receive(server) == (token, b"H", number + digest)
 
 
-def random_link(rng, airtime):
-    period = int(airtime * 2 ** rng.uniform(1, 7))
+def random_link(rng, slice_time):
+    period = int(slice_time * 2 ** rng.uniform(1, 7))
     blockage = (period, rng.randrange(period), rng.randrange(1, period))
     return blockage, rng.choice([0, 0, 0.05, 0.3, 1])
 
 
-def download(server, rng, airtime):
+def download(server, rng, airtime, slice_size):
     """Returns how many rounds were planned around a rhythm."""
     half = os.urandom(8)
-    request = struct.pack(">QQ", airtime, 1024) + b"map"
+    request = struct.pack(">QQ", airtime, slice_size) + b"map"
     send(server, half + bytes(8), b"Q", bytes(24) + request)
     token, kind, offer = receive(server)
     assert (token[:8], kind, struct.unpack(">3Q", offer)[0]) == (half, b"O", len(CONTENTS))
 
-    owed = set(range(BLOCK_COUNT))
-    number = arrived = clock = blocks_sent = probes_sent = rounds_with_rhythm = 0
+    slice_time, has_lost = duration(airtime, slice_size), False
+    owed = set(range(-(-len(CONTENTS) // slice_size)))
+    number = arrived = clock = slices_sent = packets_sent = probes_sent = rounds_with_rhythm = 0
     while True:
         if not owed:
             check_pieces(server, token)
@@ -96,32 +109,40 @@ def download(server, rng, airtime):
         if not owed:
             return rounds_with_rhythm
         if number % 15 == 0:
-            blockage, noise = random_link(rng, airtime)
+            blockage, noise = random_link(rng, slice_time)
 
         number += 1
-        packets, totals, rhythm = receive_round(server, number)
+        packets, totals, rhythm = receive_round(server, number, slice_size)
         rounds_with_rhythm += rhythm is not None
-        blocks = [block for _, _, block in packets if block is not None]
-        assert blocks and blocks == sorted(owed)[: len(blocks)]
-        assert len(blocks) == len(owed) or len(packets) >= (56 if rhythm else 64)
-        blocks_sent += len(blocks)
-        probes_sent += len(packets) - len(blocks)
-        assert totals == (number, packets[-1][1], blocks_sent, blocks_sent, probes_sent)
+        sent = [each for _, _, slices in packets for each in slices]
+        assert sent and sent == sorted(owed)[: len(sent)]
+        assert len(sent) == len(owed) or len(packets) >= (56 if rhythm else 64)
+        slices_sent += len(sent)
+        packets_sent += sum(1 for _, _, slices in packets if slices)
+        probes_sent += sum(1 for _, _, slices in packets if not slices)
+        assert totals == (number, packets[-1][1], slices_sent, packets_sent, probes_sent)
 
-        arrived, last_block_end = 0, clock
-        for index, (stamp, end, block) in enumerate(packets):
-            assert clock <= stamp < end
+        arrived, idle_since, must_be_full = 0, clock, not has_lost
+        for index, (stamp, end, slices) in enumerate(packets):
+            size = len(slices) * slice_size
+            assert clock <= stamp and end - stamp == duration(airtime, size)
+            could_grow = size < 1024 and slices.stop in owed
             if rhythm is None:
-                assert block is not None and stamp == clock
-            if block is not None:
-                assert end - stamp == airtime and not (rhythm and meets(rhythm, stamp, end))
-                assert not rhythm or stamp == first_room(rhythm, last_block_end, airtime)
-                last_block_end = end
+                assert slices and stamp == clock and not (must_be_full and could_grow)
+            elif slices:
+                margin = margin_of(rhythm, slice_time)
+                assert not meets(rhythm, stamp - margin, end + margin)
+                assert stamp == first_room(rhythm, idle_since, slice_time)
+                grown_end = stamp + duration(airtime, size + slice_size)
+                assert not could_grow or meets(rhythm, stamp, grown_end + margin)
+                idle_since = end
             clock = end
 
             if number > 45 or not (meets(blockage, stamp, end) or rng.random() < noise):
                 arrived |= 1 << index
-                owed.discard(block)
+                owed.difference_update(slices)
+            else:
+                has_lost = True
 
 
 def main():
@@ -138,7 +159,9 @@ def main():
             server.connect(("127.0.0.1", port))
             rng = random.Random(1)
             airtimes = [32, 33, 1000, 1_000_000] * 15
-            assert sum(download(server, rng, airtime) for airtime in airtimes) > 500
+            assert sum(download(server, rng, airtime, 1024) for airtime in airtimes) > 500
+            channels = [(184, 128), (32_000, 128), (1001, 256), (1_000_000, 512)] * 15
+            assert sum(download(server, rng, *channel) for channel in channels) > 500
         finally:
             process.terminate()
 
