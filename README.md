@@ -30,9 +30,38 @@ Anyone who can reach the port can download any file in the folder, and nothing i
 people's downloads can slow yours or fill the server, a flood can crowd your datagrams out of the
 network, and anyone on their path can forge them.
 
+## Which slice suits which link
+By default each packet is a block of 1,024 bytes, and takes one *airtime* (`--airtime`). With `--slice`,
+the file is divided more finely. A packet then has as many slices as fit, up to 1,024 bytes, so the ends
+of the gaps get used and faster rotors are found:
+
+    tmp/main fetch ridge.map --from 127.0.0.1:9400 --out tmp/ridge.map \
+      --slice 128 --airtime 32ms --period 38.3ms --blockage 4.6ms
+
+A 4 MB map takes 166 s on that link, which is too narrow for `fetch` to simulate with whole blocks. The
+last line and the server's log then count `S slices in P packets`.
+
+A *slice time* is how long a packet of one slice takes. It has to be at least 32 microseconds, and
+`--blockage` has to leave two of them clear.
+
+| `--slice` | Slice time | Periods found at 1 ms (the default) | At 19 ms (430 kbit/s) | At 32 ms (256 kbit/s) |
+|-|-|-|-|-|
+| 1024 | 1 airtime | 2 ms to 1 s | 38 ms to 19 s | 64 ms to 32 s |
+| 512 | 0.525 | 1.1 ms to 537 ms | 20 ms to 10 s | 34 ms to 17 s |
+| 256 | 0.288 | 0.6 ms to 294 ms | 11 ms to 5.5 s | 19 ms to 9.4 s |
+| 128 | 0.169 | 0.34 ms to 173 ms | 6.5 ms to 3.2 s | 11 ms to 5.5 s |
+
+Use 128 on a helicopter's link of 256 to 430 kbit/s, or wherever a gap holds only a few blocks. On a fast
+link, whose gaps hold dozens, keep 1024: a smaller slice gains little there, and shortens the longest
+period that's found. 256 or 512 is for a link that's too fast for 128, or a period that's too long for it.
+
+With no rhythm, packets are full until losses are heavy. The server then tries one-slice packets, which
+take 35% longer at 128, and keeps to them only while they do better ([NOTES.md](NOTES.md) has the rule).
+On a 4 MB map with no rotor, that costs about 1% at `--noise 30`, and 7% at 90. A short file pays more.
+
 ## If a file changes
 A download ends as soon as the file's size or times move. Some writes move neither, such as those
-through a memory mapping. So after the last block, the server reads the whole file again, and `fetch`
+through a memory mapping. So after the last slice, the server reads the whole file again, and `fetch`
 saves it only if each MiB has the SHA-256 of what arrived. That can't catch:
 
 - a writer that has stopped halfway for the whole download. You get the half-written file.
@@ -43,14 +72,13 @@ saves it only if each MiB has the SHA-256 of what arrived. That can't catch:
 Renaming a finished file into place avoids the first two.
 
 ## Which rotors are found
-Periods of more than 2 and up to 1,024 airtimes are found, where an airtime is how long one block
-takes (`--airtime`). That's about 2 ms to 1 s by default, and 38 ms to 19 s at 430 kbit/s.
+Periods of more than 2 and up to 1,024 slice times are found, as in the table above.
 
 Outside that range you get no warning, and what's reported may be wrong:
 
-- **Two airtimes or less.** `fetch` refuses to simulate such a rotor, though `--sway` can take one
+- **Two slice times or less.** `fetch` refuses to simulate such a rotor, though `--sway` can take one
   there. You may see a multiple of the period, an unrelated longer one, or "no rhythm".
-- **More than 1,024 airtimes.** You'll see "no rhythm", or if the blockage is long, a part of the
+- **More than 1,024 slice times.** You'll see "no rhythm", or if the blockage is long, a part of the
   period on and off.
 
 Inside it, these are harder:
@@ -58,8 +86,11 @@ Inside it, these are harder:
 - Until a long period has had six to twelve cycles, you may see a rough guess at it, or a part of it.
 - Above about 8 airtimes, a blockage under a hundredth of the period, or a gap under a tenth, may be
   found only on and off, or not at all.
-- The estimate looks back at least 256 airtimes, which is seconds on a slow link. So there it lags
-  behind a swaying rotor, and many blocks are lost.
+- With a small slice, so may a gap under a tenth from about 8 slice times, or a blockage under a
+  hundredth at any period. Under 1.6 airtimes, a brief blockage may also leave no room for a probe, and
+  the rhythm then lapses now and then.
+- The estimate looks back at least 256 slice times, which is a second or more on a slow link. So there
+  it lags behind a swaying rotor, and many packets are lost. A smaller slice lags less.
 
 Outages that happen to be regular for six cycles or so can't be told from a rotor, and are treated as
 one until they stop fitting. With outages at random times, that's under one round in fifty.
@@ -68,11 +99,12 @@ one until they stop fitting. With outages at random times, that's under one roun
 The server sends rounds of up to 64 time-stamped packets, and the receiver reports which arrived
 ([PROTOCOL.md](PROTOCOL.md)). After each report, in src/:
 
-- **backlog** drops the acknowledged blocks.
+- **backlog** drops the acknowledged slices.
 - **tracker** tries candidate periods on the recent history. For each, **fold** finds where the losses
   pile up, and **fit** judges how well that explains them ([NOTES.md](NOTES.md) has the rule).
-- **schedule** puts the next blocks in the gaps, and small probes in the pauses, which show whether
-  the blockage has moved or gone.
+- **sizer** chooses between full packets and small ones, while there's no rhythm.
+- **schedule** cuts the next slices into packets that fill the gaps. It puts small probes in the pauses,
+  which show whether the blockage has moved or gone.
 
 **transfer** ties those together, and **server** and **state** run one for each download. **notary**
 signs offers, so that the server needn't remember them. The receiver is **fetch**, **inbox** and
@@ -83,13 +115,18 @@ signs offers, so that the server needn't remember them. The receiver is **fetch*
 
 - No packet but a probe overlaps any blockage of the current rhythm, which is also the rhythm that the
   round reports.
-- A block is owed until a report on its round has the bit for its packet. A download finishes only
-  when nothing is owed.
-- Until then, each round has the lowest blocks that are owed, in order. It leaves some for later only
-  if it's full, which is 64 blocks, or with a rhythm at least 56 packets, probes included.
+- A slice is owed until a report on its round has the bit for its packet, and never after. A download
+  finishes only when nothing is owed.
+- Until then, each round has the lowest slices that are owed, in order and each once, and no others. It
+  leaves some for later only if it's full, which is 64 packets, or with a rhythm at least 56, probes
+  included.
+- A packet has at most 1,024 bytes, and is given the time that PROTOCOL.md says.
 - Packets go one at a time, none starts before the clock, and the clock stops at the end of the last.
-- With no rhythm, a round's blocks go back to back, with no probes. With one, a block is on the link
-  whenever one could start and keep its margin from the blockages, so no gap is skipped.
+- With no rhythm, a round's packets go back to back, with no probes. Until something is lost, they're as
+  full as they can be. After a round with no rhythm that was wholly lost, they have one slice each.
+- With a rhythm, slices are on the link whenever one could start and keep its margin from the blockages,
+  so no gap is skipped. A packet stops short of 1,024 bytes only if the next slice isn't owed, or
+  wouldn't keep that margin.
 - A rhythm is used only if it explains the reported losses well enough. The server checks that on
   every report, and the check is proved to be the rule in NOTES.md, which src/well_enough.stet states
   apart from the code. Its likelihood is a formula in floats, whose accuracy is only tested.
@@ -97,7 +134,7 @@ signs offers, so that the server needn't remember them. The receiver is **fetch*
 **From the plan to the network** (server, notary, state, source and wire):
 
 - Unless it refuses the report, the server sends exactly the round's packets, in order, and then its
-  end. Each block has the right bytes of the file, if the file has the offered size and doesn't change
+  end. Each packet has its slices' bytes of the file, if the file has the offered size and doesn't change
   while it's read. After reading, the server checks that its size, times and identity are as offered.
 - A check's digest is the SHA-256 of that piece of the file, as it's read while answering that check.
 - Messages are written as PROTOCOL.md lays them out (src/layout.stet). Each reads back as itself, and
@@ -113,11 +150,11 @@ signs offers, so that the server needn't remember them. The receiver is **fetch*
 **From the network to the disk** (fetch and inbox):
 
 - The receiver takes an offer only if its token begins with the random bytes drawn for this fetch.
-- If the offer has a file's size, and the blocks that come with its token are that file's, then a
+- If the offer has a file's size, and the slices that come with its token are that file's, then a
   fetch that succeeds saves exactly that file, however datagrams are lost, doubled or reordered.
 - Even if they aren't, a fetch succeeds only if, for every piece of what it saves, a digest with its
   token has that piece's SHA-256. It checks them only after its last round.
-- The inbox marks a block as arrived just when it keeps it.
+- The inbox marks a packet as arrived just when it keeps its slices.
 
 **Where the proofs stop.** They cover calls that return. A panic would drop that report and change
 nothing, so the download would stall if its repeats panicked too. They don't say that a rhythm is ever
@@ -132,6 +169,7 @@ These are only tested:
 
 - finding the true rhythm and not a multiple or a part of it, following it, dropping it promptly, and
   seeing none where packets are lost by chance, singly or in outages
+- when small packets are tried, and that they cost little
 - putting a probe across every blockage, the probes' size, and the totals that a round reports
 - that fair requests are served, that no link makes a report panic, and that the receiver sends its
   reports and repeats them
