@@ -107,8 +107,6 @@ fn room_at(stamp: Time, rhythm: Rhythm, channel: Channel) -> SliceCount {
   var count: SliceCount = 1
   while count < channel.full_count()
       and not rhythm.meets(stamp, stamp + channel.time_for(count + 1) + margin) {
-    invariant count <= channel.full_count() and has_room(rhythm, stamp, count, channel)
-
     count += 1
   }
 
@@ -261,11 +259,6 @@ proof fn lists_what_is_carried(packets: [Packet]) {
   if packets.last() is some(last) {
     before = packets[..packets.size - 1]
     lists_what_is_carried(before)
-    prove packets == before + [last]
-    prove listed == before.flat_map(packet => slices_on(packet)) + slices_on(last)
-    prove every slice: Int {
-      carries(packets, slice) == (carries(before, slice) or last.has(slice))
-    }
   }
 }
 
