@@ -51,13 +51,15 @@ A *slice time* is how long a packet of one slice takes. It has to be at least 32
 | 256 | 0.288 | 0.6 ms to 294 ms | 11 ms to 5.5 s | 19 ms to 9.4 s |
 | 128 | 0.169 | 0.34 ms to 173 ms | 6.5 ms to 3.2 s | 11 ms to 5.5 s |
 
-Use 128 on a helicopter's link of 256 to 430 kbit/s, or wherever a gap holds only a few blocks. On a fast
-link, whose gaps hold dozens, keep 1024: a smaller slice gains little there, and shortens the longest
-period that's found. 256 or 512 is for a link that's too fast for 128, or a period that's too long for it.
+Use 128 on a helicopter's link of 256 to 430 kbit/s, or wherever a gap holds only a few blocks. On a
+fast link, whose gaps hold dozens, keep 1024: a smaller slice gains little there, and shortens the
+longest period that's found. 256 or 512 is for a link that's too fast for 128, or a period that's too
+long for it.
 
-With no rhythm, packets are full until losses are heavy. The server then tries one-slice packets, which
-take 35% longer at 128, and keeps to them only while they do better ([NOTES.md](NOTES.md) has the rule).
-On a 4 MB map with no rotor, that costs about 1% at `--noise 30`, and 7% at 90. A short file pays more.
+With no rhythm, packets are full until losses are heavy. The server then tries one-slice packets,
+which take 35% longer at 128, and keeps to them only while they do better ([NOTES.md](NOTES.md) has
+the rule). On a 4 MB map with no rotor, that costs about 1% at `--noise 30`, and 7% at 90. A short
+file pays more.
 
 ## If a file changes
 A download ends as soon as the file's size or times move. Some writes move neither, such as those
@@ -134,8 +136,9 @@ signs offers, so that the server needn't remember them. The receiver is **fetch*
 **From the plan to the network** (server, notary, state, source and wire):
 
 - Unless it refuses the report, the server sends exactly the round's packets, in order, and then its
-  end. Each packet has its slices' bytes of the file, if the file has the offered size and doesn't change
-  while it's read. After reading, the server checks that its size, times and identity are as offered.
+  end. Each packet has its slices' bytes of the file, if the file has the offered size and doesn't
+  change while it's read. After reading, the server checks that its size, times and identity are as
+  offered.
 - A check's digest is the SHA-256 of that piece of the file, as it's read while answering that check.
 - Messages are written as PROTOCOL.md lays them out (src/layout.stet). Each reads back as itself, and
   no other bytes read as it, so a datagram with the wrong checksum is ignored.
