@@ -38,7 +38,7 @@ of the gaps get used and faster rotors are found:
     tmp/main fetch ridge.map --from 127.0.0.1:9400 --out tmp/ridge.map \
       --slice 128 --airtime 32ms --period 38.3ms --blockage 4.6ms
 
-A 4 MB map takes 166 s on that link, which is too narrow for `fetch` to simulate with whole blocks. The
+A 4 MB map takes 162 s on that link, which is too narrow for `fetch` to simulate with whole blocks. The
 last line and the server's log then count `S slices in P packets`.
 
 A *slice time* is how long a packet of one slice takes. It has to be at least 32 microseconds, and
@@ -90,7 +90,7 @@ Inside it, these are harder:
   found only on and off, or not at all.
 - With a small slice, so may a gap under a tenth from about 8 slice times, or a blockage under a
   hundredth at any period. Under 1.6 airtimes, a brief blockage may also leave no room for a probe, and
-  the rhythm then lapses now and then.
+  the rhythm then lapses now and then, most of all within 1% of the shortest period.
 - The estimate looks back at least 256 slice times, which is a second or more on a slow link. So there
   it lags behind a swaying rotor, and many packets are lost. A smaller slice lags less.
 

@@ -70,22 +70,28 @@ pub fn is_good_enough(rhythm: Rhythm, samples: [Sample], bar: Bar, channel: Chan
     and beats_outages(rhythm, samples, bar, channel)
 }
 
-// Brief outages take more large packets than small ones, and so does any rhythm with a narrow gap.
-// So a new rhythm has to show itself in one size alone. One that's in use can't, since it sends
-// nothing but probes across its blockages.
+// A large packet is likelier than a small one to be lost, and to be across any blockage that's
+// proposed. So its loss is evidence only beside other large ones, and only for a period that they
+// can show.
 fn beats_outages(rhythm: Rhythm, samples: [Sample], bar: Bar, channel: Channel) -> Bool {
   claim result == well_enough.beats_outages(rhythm, samples, channel, bar is :to_keep)
 
-  needed = bar.min_run_evidence
-  if bar is :to_keep {
-    return run_evidence(rhythm, samples, channel.airtime) >= needed
+  (slice_time, airtime) = (channel.slice_time(), channel.airtime)
+  large = samples.filter(sample => sample.end - sample.stamp > slice_time)
+  if rhythm.period > 2 * airtime {
+    if run_evidence(rhythm, large, airtime) >= bar.min_run_evidence { return true }
+  } else if 3 * measure(rhythm, large).across.sent > samples.size {
+    // A wrong period could go on blaming each round's losses on a sliver inside its packets.
+    return false
   }
 
-  slice_time = channel.slice_time()
-  small = samples.filter(sample => sample.end - sample.stamp <= slice_time)
-  large = samples.filter(sample => sample.end - sample.stamp > slice_time)
-  run_evidence(rhythm, small, slice_time) >= needed
-    or run_evidence(rhythm, large, channel.airtime) >= needed
+  // A rhythm in use has little but large packets in its gaps, so those count with the small ones.
+  is_in_use = bar is :to_keep
+  others = samples.filter(
+    sample => sample.end - sample.stamp <= slice_time
+      or (is_in_use and not rhythm.meets(sample.stamp, sample.end))
+  )
+  run_evidence(rhythm, others, if is_in_use { airtime } else { slice_time }) >= bar.min_run_evidence
 }
 
 // The evidence that's left when a run of losses is one event. Each packet is compared only with

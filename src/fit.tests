@@ -86,6 +86,6 @@ test "a link that loses just its large packets has no rhythm" {
     clock = end
   }
 
-  expect not is_good_enough(rhythm, history, :to_adopt, channel)
-  expect is_good_enough(rhythm, history, :to_keep, channel)
+  expect measure(rhythm, history).evidence() > min_evidence
+  expect not is_good_enough(rhythm, history, each(Bar.all), channel)
 }

@@ -8,7 +8,7 @@ import ./fold { Sample }
 // that is slow enough for them to show it.
 const heavy_loss = 8
 
-// The look is long enough for the tracker to search once.
+// The look is long enough for one of the tracker's searches to see nothing else.
 const look_rounds = 4
 const trial_rounds = 24
 
@@ -29,6 +29,8 @@ pub fn Sizer.new() -> Sizer { Sizer {} }
 
 // A rhythm that has just been dropped may still be there, so that begins a trial too.
 pub fn Sizer.after_rhythm() -> Sizer { Sizer { trial: Trial { rounds: 1 }, is_small: true } }
+
+pub fn Sizer.is_about_to_look(self) -> Bool { @trial?.rounds == 1 }
 
 // Takes what became of a round that had no rhythm, and how many of its slices arrived.
 pub fn Sizer.observe(edit self, round: [Sample], arrived: Size) {

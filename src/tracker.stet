@@ -100,6 +100,9 @@ pub fn Tracker.observe(edit self, samples: [Sample]) {
   }
 }
 
+// Puts off the next search until it has a whole window of new samples.
+pub fn Tracker.restart_search(edit self) { @samples_since_search = 0 }
+
 fn bar_after(held: Rhythm?) -> Bar {
   if held is none { :to_adopt } else { :to_keep }
 }

@@ -205,6 +205,12 @@ pub fn Transfer.hear(edit self, report: Report) -> Outcome {
   }
 
   @tracker.observe(samples)
+
+  // A part of a look can't tell a period of just over two slice times from one a little longer.
+  if @tracker.rhythm is none and @sizer.is_about_to_look() and @channel.full_count() > 1 {
+    @tracker.restart_search()
+  }
+
   most = if @sizer.is_small { 1 } else { @channel.full_count() }
   @packets = schedule.plan(@backlog.front, @progress.clock, @channel, @tracker.rhythm, most)
   proof backlog.front_is_lowest(@backlog, schedule.slices_in(@packets))

@@ -452,6 +452,25 @@ test "a rotor of just over two slice times or more is found, and never at anothe
   for told in periods { expect told is none or rotor.has_period(told) }
 }
 
+// One-slice packets fall almost in step with these rotors, so a range of periods fits at first.
+test "a sliver of a blockage at the shortest period doesn't lead the estimate away" {
+  (airtime, period, blockage) = each(
+    (922_459, 311_486us, 156us),
+    (945_184, 319_160us, 8us),
+    (723_955, 244_980us, 399us),
+    (30_114, 10_170us, 5us),
+  )
+  rotor = Rotor { period, blockage }
+  var flight = Flight {
+    transfer: Transfer(1 << 40, small_slices(airtime)),
+    antenna: Antenna { rotor },
+  }
+
+  periods = flight.periods_until(period * 1200)
+  expect periods.count(told => told is not none) * 2 > periods.size
+  for told in periods { expect told is none or rotor.has_period(told) }
+}
+
 test "a period of 1,024 slice times is found" {
   set_time_limit(120s)
   channel = Channel { airtime: 19_000, slice_size: each(128, 512) }

@@ -81,21 +81,28 @@ spec fn evidence(rhythm: Rhythm, samples: [Sample]) -> F64 {
     - surprise(lost_between, sent_between)
 }
 
-// A new rhythm has to beat outages among the packets of up to one slice, or among the larger ones.
+// A rhythm has to beat outages among the packets of up to one slice, which while it's in use are
+// joined by all those in its gaps. Over two airtimes, it may do so among the larger ones instead.
+// At two or less, larger ones across its blockages may be only a third of all packets.
 pub spec fn beats_outages(
   rhythm: Rhythm,
   samples: [Sample],
   channel: Channel,
   is_in_use: Bool,
 ) -> Bool {
-  if is_in_use {
-    return run_evidence(rhythm, samples, channel.airtime) >= 10.0
+  (one, full) = (channel.duration(1), channel.airtime)
+  needed = if is_in_use { 10.0 } else { 20.0 }
+  small = samples.filter(
+    sample => sample.end - sample.stamp <= one or (is_in_use and not is_across(rhythm, sample))
+  )
+  large = samples.filter(sample => sample.end - sample.stamp > one)
+  if rhythm.period <= 2 * full
+      and 3 * large.count(sample => is_across(rhythm, sample)) > samples.size {
+    return false
   }
 
-  one = channel.duration(1)
-  small = samples.filter(sample => sample.end - sample.stamp <= one)
-  large = samples.filter(sample => sample.end - sample.stamp > one)
-  run_evidence(rhythm, small, one) >= 20.0 or run_evidence(rhythm, large, channel.airtime) >= 20.0
+  run_evidence(rhythm, small, if is_in_use { full } else { one }) >= needed
+    or (rhythm.period > 2 * full and run_evidence(rhythm, large, full) >= needed)
 }
 
 // The evidence, where the packets at each depth into a run of losses have rates of their own.
