@@ -51,10 +51,10 @@ None.
   came after as many losses in a row: 0, 1, 2, 3, 4, or 5 and more. For a period of up to eight
   airtimes, those losses are counted in whole tens.
 - Large packets are lost more often than small ones, so that evidence has to come from the probes and
-  one-slice packets, along with any larger ones in the gaps once the rhythm is in use. Before that, losses
-  are counted in tens only up to a period of eight slice times. For a period over two airtimes, it may
-  come from the larger packets alone instead. A shorter period isn't used if larger packets across its
-  blockages are over a third of all packets.
+  one-slice packets, along with any larger ones in the gaps once the rhythm is in use. Before that,
+  losses are counted in tens only up to a period of eight slice times. For a period over two airtimes,
+  it may come from the larger packets alone instead. A shorter period isn't used if larger packets
+  across its blockages are over a third of all packets.
 - If packets got through only every second or third gap of a period, or the like, the rotor's
   period is taken to be that multiple of it. A period isn't used if a half or a third of it
   explains the same losses better.
