@@ -13,12 +13,15 @@ None.
 4. A steady rotor is found, is followed as its speed slowly changes, and is reported to me. Within
    README.md's range of periods, the one that I'm told once it's learned is the rotor's own, and not
    a multiple or a part of it.
-5. The file that I save is exactly the server's file, or else nothing is saved.
+5. The file that I save is exactly the server's file, or else nothing is saved. With `--out -`, nothing
+   is written until the whole file has arrived and passed its check.
 6. A stranger can't read outside the served folder. Nothing that a stranger asks of the server takes
    away my offer or my download, or aims a download at me. But when there's no room, a new download may
    take the place of one that has been silent for a minute. Other people's downloads may slow mine, or
    fill the server so that a new one is refused, and a flood may crowd my datagrams out of the network.
 7. With a rhythm, the link is never idle where one more slice that's owed would fit with its margins.
+8. With `--out -`, standard output gets the map's bytes and no others, and is never a terminal. The
+   `saved` line and exit code 0 come only once it has taken them all.
 
 ## Other rules that a user would notice
 - A file is divided into slices of `--slice` bytes, and a slice of 1,024 is a block. A packet carries
@@ -77,7 +80,12 @@ None.
   download, unless its first report comes again after that has ended and 16,384 others have started.
 - The server's memory doesn't grow with requests, and its answer to one is never the larger.
 - The server logs each finished download with its last rhythm, unless the final report is lost.
-- A fetch that's ended by anything but SIGINT or SIGTERM, such as a hangup or a closed pipe, leaves a
-  hidden partial file beside `--out`, until the next fetch to that path.
+- A fetch to a named file that's ended by anything but SIGINT or SIGTERM, such as a hangup or a closed
+  pipe, leaves a hidden partial file beside `--out`, until the next fetch to that path.
+- With `--out -`, the last report is sent before the first byte is written, so a slow reader holds no
+  place on the server. The server logs that download even if the writing then fails.
+- If the reader of a pipe goes while the file is still arriving, the fetch stops there. Any other fault
+  of standard output shows when the file is written. Both exit 1. An empty file needs no reader.
+- Once the writing has begun, SIGINT or SIGTERM gives it two seconds to finish.
 - The receiver repeats itself after a second with no word of its download, whatever else arrives, and
   gives up after 30 tries.
