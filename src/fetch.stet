@@ -40,7 +40,7 @@ spec fn has_heard_only(token: Token, file: [u8], slice_size: SliceSize) -> Bool 
 pub fn download(socket: net.Socket, request: Request, take antenna: Antenna, out: Path) {
   claim never uses files except [io.save_with]
   claim before io.save_with(path, _, _) { identical(path, out) }
-  claim before receive_file(_, token, first, _, _) {
+  claim before receive_file(_, token, first, _, _, _) {
     last ask_for_offer returned offered
       and offered == (token, first.offer)
       and first.request == request
@@ -52,21 +52,47 @@ pub fn download(socket: net.Socket, request: Request, take antenna: Antenna, out
   first = FirstReport { offer, request }
   var report = Report { round: 0, arrived: 0 }, progress = Progress {}
   io.save_with(out, save => {
-    (report, progress) = receive_file(socket, token, first, antenna, save)
+    (report, progress) =
+      receive_file(socket, token, first, antenna, save, line => Console.line(line))
   })
 
-  // The file is safe by now, even if this is lost.
-  _ = Udp.write(socket, wire.encode(Message { token, body: :report(report) }))
-  Console.line("saved {offer.file_size} bytes: {progress.summary(request.channel.slice_size)}")
+  send_last_report(socket, token, report)
+  Console.line(saved_line(first, progress))
 }
 
-// Passes the file to `save`. Returns the last report, which isn't yet sent, and how things stood.
+// Writes the file to standard output. Nothing can be taken back from there, so the file is held in
+// memory until it has all arrived and passed its check.
+pub fn download_to_stdout(socket: net.Socket, request: Request, take antenna: Antenna) {
+  (token, offer) = ask_for_offer(socket, request)
+  first = FirstReport { offer, request }
+  var held = List<u8>()
+  (report, progress) =
+    receive_file(socket, token, first, antenna, bytes => held.extend(bytes), line => Log.line(line))
+
+  // The server is let go first, since the reader may take any time.
+  send_last_report(socket, token, report)
+  io.write_stdout(held) catch io.Error { reason: :canceled, .. } { fail FetchError.interrupted }
+  Log.line(saved_line(first, progress))
+}
+
+// The file is safe by now, even if this is lost.
+fn send_last_report(socket: net.Socket, token: Token, report: Report) {
+  _ = Udp.write(socket, wire.encode(Message { token, body: :report(report) }))
+}
+
+fn saved_line(first: FirstReport, progress: Progress) -> LogLine {
+  "saved {first.offer.file_size} bytes: {progress.summary(first.request.channel.slice_size)}"
+}
+
+// Passes the file to `save`, and news of the rhythm to `announce`. Returns the last report, which
+// isn't yet sent, and how things stood.
 fn receive_file(
   socket: net.Socket,
   token: Token,
   first: FirstReport,
   take antenna: Antenna,
   save: fn([u8]) fails io.Error,
+  announce: fn(LogLine),
 ) -> (Report, Progress) {
   claim every file: List<u8> {
     if succeeds
@@ -106,7 +132,7 @@ fn receive_file(
     if is_news(announced, progress.rhythm) {
       announced = progress.rhythm
       seconds = (progress.clock * 1us).float_seconds()
-      Console.line("at {seconds.to_fixed(1)}s: {progress.finding()}")
+      announce("at {seconds.to_fixed(1)}s: {progress.finding()}")
     }
   }
 

@@ -34,7 +34,7 @@ type Percent = F64 where 0.0 <= it < 100.0, "must be at least 0, and below 100"
 
 data FetchOptions {
   from: settings.Peer,       // the server's address
-  out: cli.File,             // where to save the file
+  out: cli.FileOrDash,       // where to save the file, or - for standard output
   airtime: BlockTime = 1ms,  // how long one block takes on the simulated link
   slice: SliceBytes = 1024,  // the smallest packet to send, in bytes: 128, 256, 512 or 1024
   period: Duration?,         // simulate a rotor, with this time from one blade to the next
@@ -109,7 +109,10 @@ fn run_fetch(name: Str, options: FetchOptions) -> u8 {
 
   // A signal cancels the download instead of ending the process, so that no partial file is left.
   tasks.cancel_when(
-    () => fetch.download(socket, request, options.antenna(), options.out.path()),
+    () => match options.out.path() {
+      some(path) => fetch.download(socket, request, options.antenna(), path)
+      none => fetch.download_to_stdout(socket, request, options.antenna())
+    },
     () => { _ = Signal.wait_for_term() },
   ) catch e {
     return io.report(1, "rotor: {e}")

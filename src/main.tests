@@ -4,7 +4,8 @@ import io
 import random
 import server/scenarios {
   becomes_true, checkpoint, main_host, read_file_bytes, start_command, udp_listen_at, kill,
-  CommandResult, remove_file, run_command, send_sigterm, udp_connect_to, write_bytes, write_file,
+  CommandResult, HostProcess, remove_file, run_command, send_sigterm, udp_connect_to, write_bytes,
+  write_file,
 }
 import sha256
 import system
@@ -450,6 +451,18 @@ fn fetch_through_relay(
 ) -> Int {
   udp_listen_at("relay", 9000)
   receiver = start_command("fetch --from 127.0.0.1:9000 ridge --out copy --slice {slice}")
+  relay_for(receiver, mishaps, on_datagram)
+}
+
+// The same with `--out -`. Returns the receiver, which has ended.
+fn pipe_through_relay(mishaps: [Mishap], on_datagram: fn(Message)) -> HostProcess {
+  udp_listen_at("relay", 9000)
+  receiver = start_command("fetch --from 127.0.0.1:9000 ridge --out -")
+  _ = relay_for(receiver, mishaps, on_datagram)
+  receiver
+}
+
+fn relay_for(receiver: HostProcess, mishaps: [Mishap], on_datagram: fn(Message)) -> Int {
   ends = ["relay", "pilot"]
   var count = 0, arrivals = Deque<(Int, List<u8>)>(), delayed: [List<List<u8>>; 2] = [[], []]
   loop {
@@ -749,5 +762,82 @@ test "a block that's altered on the way counts as lost" {
     end = Body.round_end(Progress { round: 1, clock: 1000, slices_sent: 1, packets_sent: 1 })
     expect bodies(send("server", token, end)) == [:report(Report { round: 1, arrived: 0 })]
     expect read_file_bytes("copy") is none
+  })
+}
+
+test "with --out -, standard output gets the file, and standard error gets the lines" {
+  (size, summary) = each(
+    (0, "0 blocks and 0 probes sent in 0s"),
+    (300, "1 blocks and 0 probes sent in 1ms"),
+    (4_000_000, "3907 blocks and 0 probes sent in 3.907s"),
+  )
+  with_server(() => {
+    write_file("maps/sized", contents(size))
+    (since, names) = (checkpoint(), io.list_names("."))
+    receiver = start_command("{fetch_from} sized --out -")
+    expect receiver.wait_for_exit(1m) == 0
+    expect receiver.stdout_bytes() == contents(size)
+    expect receiver.stderr() == "saved {size} bytes: {summary}, no rhythm\n"
+    expect io.list_names(".") == names
+    expect becomes_true(1s, () => since.was_logged("sent sized to"))
+  })
+}
+
+test "with --out -, the lines are those of a fetch to a file" {
+  options = each(
+    "--period 40ms --blockage 10ms --rotor-stops 500ms",
+    "--slice 128 --airtime 19ms --period 59.1ms --blockage 7ms --sway 1 --noise 2 --seed 5",
+  )
+  with_server(() => {
+    write_file("maps/large", contents(700_000))
+    lines = run_command("{fetch_from} large --out copy {options}").stdout
+    receiver = start_command("{fetch_from} large --out - {options}")
+    expect receiver.wait_for_exit(1m) == 0
+    expect receiver.stdout_bytes() == contents(700_000)
+    expect receiver.stderr() == lines and lines.starts_with("at ")
+  })
+}
+
+test "--out ./- saves a file named -, and --out is still required" {
+  with_server(() => {
+    write_file("maps/note", contents(300))
+    expect run_command("{fetch_from} note --out ./-")
+      == CommandResult { stdout: "saved 300 bytes: 1 blocks and 0 probes sent in 1ms, no rhythm\n" }
+    expect read_file_bytes("-") == contents(300)
+
+    result = run_command("{fetch_from} note")
+    expect result.exit_code == 2 and result.stderr.contains("--out") and result.stdout == ""
+  })
+}
+
+test "with --out -, a failed fetch says why, and writes nothing" {
+  with_server(() => {
+    expect run_command("{fetch_from} valley --out -")
+      == CommandResult { exit_code: 1, stderr: "rotor: there's no such file\n" }
+    kill()
+    expect run_command("{fetch_from} ridge --out -")
+      == CommandResult { exit_code: 1, stderr: "rotor: the server doesn't answer\n" }
+  })
+}
+
+test "standard output gets the file despite any mishaps" (mishaps: [Mishap; 24]) {
+  with_server(() => {
+    receiver = pipe_through_relay(mishaps, _ => {})
+    expect receiver.exit_code() == 0 and receiver.stdout_bytes() == contents(map_size)
+  })
+}
+
+test "standard output gets nothing of a file that changes, even if only the check can tell" {
+  is_unseen = each(false, true)
+  with_server(() => {
+    second_block_lost: [Mishap] = [:delivered, :delivered, :delivered, :delivered, :lost]
+    receiver = pipe_through_relay(second_block_lost, message => {
+      if message.body is :round_end(Progress { round: 1, .. }) {
+        if is_unseen { flip_unseen(7) } else { write_file("maps/ridge", "a new survey") }
+      }
+    })
+
+    expect receiver.exit_code() == 1 and receiver.stdout_bytes().is_empty()
+    expect receiver.stderr() == "rotor: the file changed during the download\n"
   })
 }
