@@ -6,6 +6,7 @@ import serving
 import settings
 import sockets { Datagrams }
 import tasks
+import unix { Terminal }
 import ./antenna { Antenna, Rotor }
 import ./fetch
 import ./link { Airtime, Channel, SliceSize }
@@ -102,6 +103,10 @@ fn run_serve(options: ServeOptions) -> u8 {
 }
 
 fn run_fetch(name: Str, options: FetchOptions) -> u8 {
+  if options.out.path() is none and Terminal.is_terminal(:output) {
+    return io.report(2, "rotor: --out - would garble the terminal, so pipe or redirect the output")
+  }
+
   :ok(socket) = Udp.connect(options.from.host, options.from.port)
     else return io.report(1, "rotor: the server can't be reached")
   channel = Channel { airtime: options.airtime.micros(), slice_size: options.slice }

@@ -841,3 +841,23 @@ test "standard output gets nothing of a file that changes, even if only the chec
     expect receiver.stderr() == "rotor: the file changed during the download\n"
   })
 }
+
+test "--out - is refused on a terminal, before anything is asked of the server" {
+  with_server(() => {
+    udp_listen_at("server", 9000)
+    receiver = start_command("fetch --from 127.0.0.1:9000 ridge --out -", has_terminal: true)
+    expect receiver.wait_for_exit(1s) == 2
+    expect receiver.terminal_output().trim()
+      == "rotor: --out - would garble the terminal, so pipe or redirect the output"
+    expect send_bytes("server", []).is_empty()
+  })
+}
+
+test "from a terminal, a fetch can go to a named file or down a pipe" {
+  with_server(() => {
+    expect run_command("{fetch_from} ridge --out copy", has_terminal: true).exit_code == 0
+    receiver =
+      start_command("{fetch_from} ridge --out -", has_piped_output: true, has_terminal: true)
+    expect receiver.wait_for_exit(1s) == 0 and receiver.stdout_bytes() == contents(map_size)
+  })
+}
