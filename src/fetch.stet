@@ -6,6 +6,7 @@ import ./antenna { Antenna }
 import ./inbox { Inbox, is_from }
 import ./link { SliceSize }
 import ./pieces { Hash, Hasher }
+import ./reader
 import ./rhythm { Rhythm }
 import ./transfer { Progress, Report }
 import ./wire { Body, Digest, FirstReport, Message, Offer, Refusal, Request, Token }
@@ -66,12 +67,16 @@ pub fn download_to_stdout(socket: net.Socket, request: Request, take antenna: An
   (token, offer) = ask_for_offer(socket, request)
   first = FirstReport { offer, request }
   var held = List<u8>()
-  (report, progress) =
+  (report, progress) = reader.while_it_stays(is_needed: offer.file_size > 0, () => {
     receive_file(socket, token, first, antenna, bytes => held.extend(bytes), line => Log.line(line))
+  })
 
   // The server is let go first, since the reader may take any time.
   send_last_report(socket, token, report)
-  io.write_stdout(held) catch io.Error { reason: :canceled, .. } { fail FetchError.interrupted }
+  if not held.is_empty() {
+    io.write_stdout(held) catch io.Error { reason: :canceled, .. } { fail FetchError.interrupted }
+  }
+
   Log.line(saved_line(first, progress))
 }
 

@@ -861,3 +861,16 @@ test "from a terminal, a fetch can go to a named file or down a pipe" {
     expect receiver.wait_for_exit(1s) == 0 and receiver.stdout_bytes() == contents(map_size)
   })
 }
+
+test "a fetch whose reader has gone fails with no saved line, unless the file is empty" {
+  (name, exit_code, line) = each(
+    ("ridge", 1, "rotor: \"standard output\": it's closed\n"),
+    ("old/empty", 0, "saved 0 bytes: 0 blocks and 0 probes sent in 0s, no rhythm\n"),
+  )
+  with_server(() => {
+    udp_listen_at("relay", 9000)
+    receiver = start_command("fetch --from 127.0.0.1:9000 {name} --out -")
+    expect relay_for(receiver, [], _ => receiver.close_output()) == exit_code
+    expect receiver.stderr() == line
+  })
+}
