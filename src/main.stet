@@ -16,7 +16,7 @@ import ./wire { Request }
 // Times downloads to pass between a helicopter's rotor blades.
 type Command =
   | serve(ServeOptions)              // serve the files in a folder
-  | fetch(name: Name, FetchOptions)  // download a file
+  | fetch(name: Name, FetchOptions)  // download a file, to standard output with --out -
 
 Command is cli.Cli
 
@@ -35,7 +35,7 @@ type Percent = F64 where 0.0 <= it < 100.0, "must be at least 0, and below 100"
 
 data FetchOptions {
   from: settings.Peer,       // the server's address
-  out: cli.FileOrDash,       // where to save the file, or - for standard output
+  out: cli.FileOrDash,       // where to save the file
   airtime: BlockTime = 1ms,  // how long one block takes on the simulated link
   slice: SliceBytes = 1024,  // the smallest packet to send, in bytes: 128, 256, 512 or 1024
   period: Duration?,         // simulate a rotor, with this time from one blade to the next
@@ -55,7 +55,7 @@ data FetchOptions {
     leaves_room(period, blockage, link.time_for_bytes(airtime.micros(), slice) * 1us),
     "--blockage must be above 0, and leave two one-slice packets' time of the period clear"
 
-FetchOptions is cli.Cli { slice as "--slice BYTES" }
+FetchOptions is cli.Cli { out as "--out PATH", slice as "--slice BYTES" }
 
 // In a narrower gap, packets that are sent back to back might all meet a blade, forever.
 fn leaves_room(period: Duration?, blockage: Duration?, packet_time: Duration) -> Bool {

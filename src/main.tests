@@ -874,3 +874,9 @@ test "a fetch whose reader has gone fails with no saved line, unless the file is
     expect receiver.stderr() == line
   })
 }
+
+test "the help shows --out -" {
+  with_server(() => {
+    expect run_command("fetch --help").stdout.contains("to standard output with --out -")
+  })
+}
