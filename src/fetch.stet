@@ -64,11 +64,28 @@ pub fn download(socket: net.Socket, request: Request, take antenna: Antenna, out
 // Writes the file to standard output. Nothing can be taken back from there, so the file is held in
 // memory until it has all arrived and passed its check.
 pub fn download_to_stdout(socket: net.Socket, request: Request, take antenna: Antenna) {
+  claim never uses files
+  claim never uses Stdout except [io.write_stdout]
+  claim before receive_file(_, token, first, _, _, _) {
+    last ask_for_offer returned offered
+      and offered == (token, first.offer)
+      and first.request == request
+  }
+
+  // Nothing is written until the file has passed its check, and then just what was held, once.
+  claim receive_file.calls.size <= 1 and io.write_stdout.calls.size <= 1
+  claim before io.write_stdout(bytes) {
+    receive_file returned _ and any receive_in_memory returned received { bytes == received.0 }
+  }
+
+  // It's called saved only once it has all been written.
+  claim before saved_line(_, _) { has_printed_file() }
+  claim if succeeds { has_printed_file() }
+
   (token, offer) = ask_for_offer(socket, request)
   first = FirstReport { offer, request }
-  var held = List<u8>()
-  (report, progress) = reader.while_it_stays(is_needed: offer.file_size > 0, () => {
-    receive_file(socket, token, first, antenna, bytes => held.extend(bytes), line => Log.line(line))
+  (held, report, progress) = reader.while_it_stays(is_needed: offer.file_size > 0, () => {
+    receive_in_memory(socket, token, first, antenna)
   })
 
   // The server is let go first, since the reader may take any time.
@@ -78,6 +95,24 @@ pub fn download_to_stdout(socket: net.Socket, request: Request, take antenna: An
   }
 
   Log.line(saved_line(first, progress))
+}
+
+spec fn has_printed_file() -> Bool {
+  receive_file returned _ and any receive_in_memory returned received { io.printed() == received.0 }
+}
+
+fn receive_in_memory(
+  socket: net.Socket,
+  token: Token,
+  first: FirstReport,
+  take antenna: Antenna,
+) -> (List<u8>, Report, Progress) {
+  claim if succeeds { receive_file returned _ }
+
+  var held = List<u8>()
+  (report, progress) =
+    receive_file(socket, token, first, antenna, bytes => held.extend(bytes), line => Log.line(line))
+  (held, report, progress)
 }
 
 // The file is safe by now, even if this is lost.

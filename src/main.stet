@@ -103,6 +103,15 @@ fn run_serve(options: ServeOptions) -> u8 {
 }
 
 fn run_fetch(name: Str, options: FetchOptions) -> u8 {
+  // The map never goes to a terminal.
+  claim before fetch.download_to_stdout(_, _, _) { Terminal.is_terminal(:output) returned false }
+
+  // With `--out -`, nothing else is printed, and exit code 0 means that the map was.
+  claim never uses Stdout except [fetch.download, fetch.download_to_stdout]
+  claim if options.out.path() is none {
+    fetch.download never called and (result != 0 or fetch.download_to_stdout returned _)
+  }
+
   if options.out.path() is none and Terminal.is_terminal(:output) {
     return io.report(2, "rotor: --out - would garble the terminal, so pipe or redirect the output")
   }
