@@ -1,6 +1,6 @@
 #!/bin/sh
 # Fetches 1,000,000,000 bytes. From start to end, and so during its check too, small fetches follow
-# one another, and each has to finish within two seconds.
+# one another, and each has to finish within two seconds. Then it's fetched again, down a pipe.
 set -e
 
 mkdir maps
@@ -22,3 +22,5 @@ done
 
 wait $receiver
 cmp large maps/large
+
+"$PROGRAM" fetch large --from "127.0.0.1:$PORT" --out - | cmp - maps/large
