@@ -30,6 +30,19 @@ Anyone who can reach the port can download any file in the folder, and nothing i
 people's downloads can slow yours or fill the server, a flood can crowd your datagrams out of the
 network, and anyone on their path can forge them.
 
+## Down a pipe
+With `--out -`, the map goes to standard output, and the lines above go to standard error:
+
+    tmp/main fetch ridge.map.gz --from 127.0.0.1:9400 --out - | gunzip > tmp/ridge.map
+
+Nothing is written until the whole map has arrived and passed [its check](#if-a-file-changes), so a
+failed download gives the reader no bytes. Until then the map is held in memory, so **a 1 GB map needs
+1 GB of memory**. For one that won't fit, fetch to a named file.
+
+The `saved` line and exit code 0 come once every byte has been written. If the reader goes or a disk
+fills before that, `fetch` exits 1. If standard output is a terminal, it exits 2 and fetches nothing.
+`--out ./-` saves a file named `-`.
+
 ## Which slice suits which link
 By default each packet is a block of 1,024 bytes, and takes one *airtime* (`--airtime`). With `--slice`,
 the file is divided more finely. A packet then has as many slices as fit, up to 1,024 bytes, so the ends
@@ -110,7 +123,8 @@ The server sends rounds of up to 64 time-stamped packets, and the receiver repor
 
 **transfer** ties those together, and **server** and **state** run one for each download. **notary**
 signs offers, so that the server needn't remember them. The receiver is **fetch**, **inbox** and
-**antenna**, and **pieces** hashes the file for its last check.
+**antenna**, and **pieces** hashes the file for its last check. **reader** notices when the other end
+of a pipe has gone.
 
 ## What's proved
 **The plan** (`Transfer.hear`), whatever a receiver reports:
@@ -158,11 +172,15 @@ signs offers, so that the server needn't remember them. The receiver is **fetch*
 - Even if they aren't, a fetch succeeds only if, for every piece of what it saves, a digest with its
   token has that piece's SHA-256. It checks them only after its last round.
 - The inbox marks a packet as arrived just when it keeps its slices.
+- With `--out -`, nothing goes to standard output until that check has passed. It then gets the bytes
+  that were held in memory, once, and no others. The `saved` line and exit code 0 come only after it has
+  taken them all. No such fetch starts if it's a terminal.
 
 **Where the proofs stop.** They cover calls that return. A panic would drop that report and change
 nothing, so the download would stall if its repeats panicked too. They don't say that a rhythm is ever
 found, that a fair request is accepted, or that a fetch ends. Each end is proved by itself. The
-receiver's proof ends where it hands the bytes to Stet's `io.save_with`.
+receiver's proof ends where it hands the bytes to Stet's `io.save_with`. With `--out -`, adding
+them to the list that's held in memory is only tested.
 
 ## What's only checked or tested
 Keeping requests inside the folder is checked at run time, by `Path.inside` and the limits in
@@ -179,6 +197,7 @@ These are only tested:
 - that a datagram altered on the way fails its checksum, and that junk doesn't hold up the receiver
 - that both ends together notice a changed file, and that checking a large one holds nobody up
 - leaving the old file as it was when a fetch fails, is killed or loses power
+- that `--out -` prints the same lines, waits for a slow reader, and stops when its reader has gone
 - that a signature fails from another address, for an altered offer or after two minutes
 - that no answer to a request is larger than the request
 - each host's quota
