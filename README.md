@@ -136,7 +136,7 @@ of a pipe has gone.
 - Until then, each round has the lowest slices that are owed, in order and each once, and no others. It
   leaves some for later only if it's full, which is 64 packets, or with a rhythm at least 56, probes
   included.
-- A packet has at most 1,024 bytes, and is given the time that PROTOCOL.md says.
+- A packet of slices has at most 1,024 bytes, and is given the time that PROTOCOL.md says.
 - Packets go one at a time, none starts before the clock, and the clock stops at the end of the last.
 - With no rhythm, a round's packets go back to back, with no probes. Until something is lost, they're as
   full as they can be. After a round with no rhythm that was wholly lost, they have one slice each.
@@ -151,36 +151,44 @@ of a pipe has gone.
 
 - Unless it refuses the report, the server sends exactly the round's packets, in order, and then its
   end. Each packet has its slices' bytes of the file, if the file has the offered size and doesn't
-  change while it's read. After reading, the server checks that its size, times and identity are as
-  offered.
+  change while it's read.
+- After reading, the server checks that the file is still as it was offered. That this compares its
+  size, times and identity is only tested.
 - A check's digest is the SHA-256 of that piece of the file, as it's read while answering that check.
-- Messages are written as PROTOCOL.md lays them out (src/layout.stet). Each reads back as itself, and
-  no other bytes read as it, so a datagram with the wrong checksum is ignored.
-- Replies go only to a datagram's sender, and anything but a report or a check gets at most one. A
-  request changes nothing that the server remembers. No report or check changes another download,
-  except to forget one that has been silent for a minute.
+- Messages are written as PROTOCOL.md lays them out (src/layout.stet). Each is read back as it was
+  written, and any other datagram is ignored, such as one with the wrong checksum.
+- Replies go only to a datagram's sender, and anything but a report or a check gets at most one.
+- A request changes nothing that the server remembers.
+- No report or check changes another download, except to forget one that counts as silent for a minute.
+  That a download which keeps reporting never counts as silent is only tested.
 - An offer's signature passes for at least a minute. A first report whose signature passes starts its
   download, unless it has started before, the file can't be found as it was offered, or there's no
-  room. No download starts unless its signature passes, and its reports and checks are refused from
-  any address but the one that started it.
+  room.
+- No download starts unless its signature passes, and its reports and checks are refused from any
+  address but the one that started it.
 
-**From the network to the disk** (fetch and inbox):
+**From the network to the finished map** (fetch and inbox):
 
 - The receiver takes an offer only if its token begins with the random bytes drawn for this fetch.
-- If the offer has a file's size, and the slices that come with its token are that file's, then a
-  fetch that succeeds saves exactly that file, however datagrams are lost, doubled or reordered.
-- Even if they aren't, a fetch succeeds only if, for every piece of what it saves, a digest with its
-  token has that piece's SHA-256. It checks them only after its last round.
-- The inbox marks a packet as arrived just when it keeps its slices.
-- With `--out -`, nothing goes to standard output until that check has passed. It then gets the bytes
-  that were held in memory, once, and no others. The `saved` line and exit code 0 come only after it has
-  taken them all. No such fetch starts if it's a terminal.
+- If the offer has the file's size, and the slices that come with its token are the file's, then the
+  map that the receiver puts together is exactly that file, however datagrams are lost, doubled or
+  reordered.
+- A map passes its check only if each MiB has the SHA-256 that came for it with the download's token.
+  The check comes after the last round.
+- The receiver marks a packet as arrived if it keeps its slices, and not if it drops them.
+- With `--out -`, nothing goes to standard output until the map has passed its check. What's held in
+  memory is then written once, and nothing else is. The `saved` line and exit code 0 come only after
+  all of it has been written.
+- With `--out -`, nothing is fetched if standard output is a terminal.
 
-**Where the proofs stop.** They cover calls that return. A panic would drop that report and change
-nothing, so the download would stall if its repeats panicked too. They don't say that a rhythm is ever
-found, that a fair request is accepted, or that a fetch ends. Each end is proved by itself. The
-receiver's proof ends where it hands the bytes to Stet's `io.save_with`. With `--out -`, adding
-them to the list that's held in memory is only tested.
+**Storing the map is only tested.** No proof says that the bytes which passed the check are the ones
+that reach the named file, or that are held in memory for `--out -`. Nor does one say that a fetch to
+a named file reports an error if the download or the saving fails.
+
+**Where the proofs stop.** They cover calls that return. A panic in the server would drop one report
+and change nothing, so the download would stall if its repeats panicked too. They don't say that a
+rhythm is ever found, that a fair request is accepted, or that a fetch ends. Each end is proved by
+itself.
 
 ## What's only checked or tested
 Keeping requests inside the folder is checked at run time, by `Path.inside` and the limits in
@@ -200,6 +208,6 @@ These are only tested:
 - that `--out -` prints the same lines, waits for a slow reader, and stops when its reader has gone
 - that a signature fails from another address, for an altered offer or after two minutes
 - that no answer to a request is larger than the request
-- each host's quota
+- when the server has room, and each host's quota
 
 test/protocol.py is a second receiver, written from PROTOCOL.md, which checks the built server's rounds.
