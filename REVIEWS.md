@@ -69,3 +69,43 @@ are only tested:
 - `edition_of` leaves out the time of the last status change.
 - `State.hear` doesn't note when it heard, so a busy download counts as silent.
 - `has_room_for` allows a host just one download.
+
+## 2027-01-08, of 467e39e
+A second review, of what the first left out. I found no new bug. The code hasn't changed, so the two
+bugs and the questions above still stand. I didn't check again what's called proved.
+
+### For the owner to decide
+I saw each of these, and the worst is first. The docs allow the first four, but don't show their cost.
+- **Should one stranger's checks be able to stall everyone?** Another host started one download of a
+  20 MB file, and then sent checks (`C`, 31 bytes each) at a steady rate. My fetch of 4 MB takes 0.05 s
+  alone. At 1,000 checks a second, which is just 31 kB/s, it took 171 s. At 20,000 it failed with `the
+  server doesn't answer`, as it did in one of two runs at 10,000. At 500 it took 0.12 s, and 10,000
+  requests or reports a second didn't slow it at all. Rule 6 allows slowing and floods, but the network
+  had room, and NOTES.md says that the check doesn't stall others.
+- **Should a fetch give up when no block ever arrives?** Through a proxy that drops datagrams over
+  1,000 bytes, a fetch of 1 MB printed nothing and was still going after 45 s. By then 760 MB had been
+  sent. That follows "resent until acknowledged", but would be costly on a paid link. With
+  `--slice 128`, the same fetch finished in 0.3 s.
+- **Should my own abandoned fetches lock me out?** I ran `fetch big --out - | sleep 0.03` 64 times, where
+  `big` has 20 MB. Nothing was running after that, yet my next fetch failed with `the server has too many
+  downloads`. By NOTES.md, each keeps its place for a minute.
+- **Should a rotor with unequal blades be followed?** With a blade every 41.3 ms, blocking for 9.5 ms and
+  4.75 ms in turn, the server reported 5 ms in every 41.3 ms, and 7% of blocks were lost. With 9.5 ms and
+  2.85 ms, it reported a period of 82.5 ms. At `--airtime 19ms --slice 128`, with 7 ms and 2.1 ms in every
+  59.1 ms, 18% of slices were lost. `fetch` can't simulate this, so I used a receiver of my own.
+- **Does rule 5 cover another program's writes to the hidden partial file?** I emptied that file during a
+  fetch of 20 MB. `fetch` said `saved` and exited 0, and the old map was replaced by a damaged one of the
+  right size. It takes deliberate meddling, so I don't count it as a bug. Removing the file was caught.
+
+### What else I tried
+- About 4,900 rotors with noise, sway or both, at every slice size and at airtimes up to 1 s. None was
+  reported at a multiple or a part of its period. The lapses that I looked into are ones that the docs name.
+- About 1,750 links that `fetch` can't simulate: a period that halves, doubles, steps or drifts, a
+  blockage that grows, shrinks, jitters or jumps, a late start, a dead spell, and random outages.
+- SIGINT or SIGTERM at 360 random moments. Each left the old file or the whole new one, to match its
+  exit status, and no partial file.
+- `--out` with a private mode, another owner, a 255-byte name or a limit on its size, or with its folder
+  moved or removed during the fetch. Also a closed or full standard output with a named file.
+- A served file that becomes a pipe, a socket, a folder or a link out of the folder, before a round or a
+  check. Also names with control characters or private-use escapes. Nothing outside the folder was read.
+- A real round trip of 3.4 s, and a real link of 256 kbit/s. The server logged no panic.
