@@ -1,0 +1,93 @@
+#!/usr/bin/env python3
+"""Fetches a map while strangers send checks, each of which asks the server to hash 1 MiB."""
+import itertools
+import os
+import socket
+import struct
+import subprocess
+import time
+import zlib
+
+PROGRAM, PORT = os.environ["PROGRAM"], int(os.environ["PORT"])
+FILES = {"m": os.urandom(4_000_000), "big": os.urandom(20_000_000)}
+SAVED = b"saved 4000000 bytes: 3907 blocks and 0 probes sent in 3.907s, no rhythm\n"
+
+
+class Download:
+    """Starts a download of `big` from this host, and gets as far as round 1."""
+
+    def __init__(self, host):
+        self.end = socket.socket(type=socket.SOCK_DGRAM)
+        self.end.bind((host, 0))
+        self.end.connect(("127.0.0.1", PORT))
+        self.end.settimeout(30)
+        self.token = os.urandom(8) + bytes(8)
+        request = struct.pack(">QQ", 1000, 1024) + b"big"
+        self.send(b"Q", bytes(24) + request)
+        self.token, offer = self.receive(b"O")
+        self.send(b"F", offer + request)
+        self.receive(b"D")
+
+    def send(self, kind, fields):
+        contents = b"RB" + self.token + kind + fields
+        self.end.send(contents + struct.pack("<I", zlib.crc32(contents)))
+
+    def receive(self, kind):
+        datagram = self.end.recv(1232)
+        assert datagram[18:19] == kind
+        return datagram[2:18], datagram[19:-4]
+
+    def check(self, piece):
+        self.send(b"C", struct.pack(">Q", piece))
+
+
+def send_until(is_over, checks, rate):
+    began, sent = time.monotonic(), 0
+    while not is_over(elapsed := time.monotonic() - began):
+        for download, piece in itertools.islice(checks, int(elapsed * rate) - sent):
+            download.check(piece)
+            sent += 1
+        time.sleep(0.001)
+
+
+def fetch_beside(checks, rate):
+    """`checks` yields a download and a piece for each. They begin two seconds before the fetch."""
+    send_until(lambda elapsed: elapsed > 2, checks, rate)
+    command = [PROGRAM, "fetch", "m", "--from", f"127.0.0.1:{PORT}", "--out", "copy"]
+    with subprocess.Popen(command, stdout=subprocess.PIPE) as fetch:
+        send_until(lambda elapsed: elapsed > 10 or fetch.poll() is not None, checks, rate)
+        fetch.kill()
+        assert fetch.wait() == 0, "the fetch failed, or took over ten seconds"
+        assert fetch.stdout.read() == SAVED
+
+    with open("copy", "rb") as file:
+        assert file.read() == FILES["m"]
+
+
+def pieces_in_turn(download_count):
+    downloads = [Download("127.0.0.2") for _ in range(download_count)]
+    checks = [(download, piece) for piece in range(20) for download in downloads]
+    fetch_beside(itertools.cycle(checks), 5000)
+
+
+def on_new_server(case, *arguments):
+    print(case.__name__, *arguments, flush=True)
+    command = [PROGRAM, "serve", "--listen", f"127.0.0.1:{PORT}", "--root", "."]
+    with subprocess.Popen(command, stdout=subprocess.PIPE) as server:
+        try:
+            server.stdout.readline()
+            case(*arguments)
+        finally:
+            server.kill()
+
+
+def main():
+    for name, contents in FILES.items():
+        with open(name, "wb") as file:
+            file.write(contents)
+
+    for download_count in [1, 64]:
+        on_new_server(pieces_in_turn, download_count)
+
+
+main()
