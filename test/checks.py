@@ -1,7 +1,9 @@
 #!/usr/bin/env python3
 """Fetches a map while strangers send checks, each of which asks the server to hash 1 MiB."""
+import hashlib
 import itertools
 import os
+import random
 import socket
 import struct
 import subprocess
@@ -70,6 +72,27 @@ def pieces_in_turn(download_count):
     fetch_beside(itertools.cycle(checks), 5000)
 
 
+def any_spread(seed, hosts):
+    """Each host has some downloads, favors some of them, and checks any pieces, or just a few."""
+    rng = random.Random(seed)
+    downloads = [Download(host) for host in hosts for _ in range(rng.choice([2, 9, 62, 62]))]
+    weights = [rng.expovariate(1) for _ in downloads]
+    pieces = rng.sample(range(19), rng.choice([1, 3, 19]))
+    checks = ((*rng.choices(downloads, weights), rng.choice(pieces)) for _ in itertools.count())
+    fetch_beside(checks, rng.choice([3000, 5000, 10_000]))
+
+    # No check of an honest receiver's is ignored, so this one needn't repeat any.
+    pilot = Download("127.0.0.1")
+    for piece in range(20):
+        for download, other in itertools.islice(checks, 50):
+            download.check(other)
+        pilot.check(piece)
+        digest = hashlib.sha256(FILES["big"][piece << 20 : (piece + 1) << 20]).digest()
+        while (datagram := pilot.end.recv(1232))[18:19] != b"H":
+            pass
+        assert datagram[19:-4] == struct.pack(">Q", piece) + digest
+
+
 def on_new_server(case, *arguments):
     print(case.__name__, *arguments, flush=True)
     command = [PROGRAM, "serve", "--listen", f"127.0.0.1:{PORT}", "--root", "."]
@@ -88,6 +111,10 @@ def main():
 
     for download_count in [1, 64]:
         on_new_server(pieces_in_turn, download_count)
+
+    # The fetch itself comes from 127.0.0.1, as it might from behind the same NAT.
+    for seed, (first, last) in enumerate([(2, 2), (2, 2), (2, 2), (2, 4), (2, 9), (1, 1)]):
+        on_new_server(any_spread, seed, [f"127.0.0.{n}" for n in range(first, last + 1)])
 
 
 main()
