@@ -73,6 +73,9 @@ None.
   the whole file, begun after its last slice was sent. Otherwise it says that the file changed, even if
   the file is gone, unless it's still as offered and merely can't be read. That reading takes no
   simulated time, and goes 1 MiB at a time, so it neither stalls others nor makes me give up.
+- The server answers one check at a time, and hosts take turns, so a check waits for at most one of
+  each other host's. It ignores a check if two of that download's are already in line, or 128 of that
+  host's. One that's ignored still shows that its download isn't silent.
 - An empty file is checked too, so it needs a place on the server like any other download.
 - The server holds 512 downloads, of which one host (or IPv6 /64) may have 64. When a new one finds
   no room, those that have been silent for a minute are forgotten.

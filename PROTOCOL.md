@@ -35,7 +35,8 @@ malformed is ignored, and so is a datagram with the wrong checksum.
    bytes from offset 1,048,576 × n, or the rest of the file. The last piece is always shorter than
    that, and may be empty. The server reads the piece afresh, and answers with its digest. It ignores
    a check of any later piece. If a digest isn't that of the bytes that the receiver got, the file has
-   changed, and the receiver saves nothing and sends no more. Checks take no simulated time.
+   changed, and the receiver saves nothing and sends no more. Checks take no simulated time. The
+   receiver waits for each digest before its next check, and the server may ignore checks that don't.
 6. Otherwise it saves the file, and sends the report that acknowledges the last slice. That gets no
    answer, and the server forgets the download.
 

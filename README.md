@@ -122,9 +122,9 @@ The server sends rounds of up to 64 time-stamped packets, and the receiver repor
   which show whether the blockage has moved or gone.
 
 **transfer** ties those together, and **server** and **state** run one for each download. **notary**
-signs offers, so that the server needn't remember them. The receiver is **fetch**, **inbox** and
-**antenna**, and **pieces** hashes the file for its last check. **reader** notices when the other end
-of a pipe has gone.
+signs offers, so that the server needn't remember them, and **turns** shares its time among the hosts
+that send checks. The receiver is **fetch**, **inbox** and **antenna**, and **pieces** hashes the file
+for its last check. **reader** notices when the other end of a pipe has gone.
 
 ## What's proved
 **The plan** (`Transfer.hear`), whatever a receiver reports:
@@ -204,6 +204,7 @@ These are only tested:
   reports and repeats them
 - that a datagram altered on the way fails its checksum, and that junk doesn't hold up the receiver
 - that both ends together notice a changed file, and that checking a large one holds nobody up
+- that a stranger's checks stall nobody, and that an honest receiver's aren't ignored
 - leaving the old file as it was when a fetch fails, is killed or loses power
 - that `--out -` prints the same lines, waits for a slow reader, and stops when its reader has gone
 - that a signature fails from another address, for an altered offer or after two minutes

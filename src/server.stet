@@ -10,6 +10,7 @@ import ./pieces
 import ./source
 import ./state { Shared, Step, Terms }
 import ./transfer { Report }
+import ./turns
 import ./wire { Body, Delivery, Digest, FirstReport, Message, Refusal, Request, Token }
 
 data Datagram { sender: net.Peer, bytes: List<u8> }
@@ -24,6 +25,7 @@ pub fn serve(socket: net.Socket, root: Path) {
   notary = Notary(Clock.monotonic())
   with Shared = state.new() {
     tasks.workers<Datagram>(
+      max_tasks: 2 * turns.max_in_line,  // Each check that's in line holds a task.
       limits: tasks.request_limits,
       () => next_datagram(socket),
       datagram => handle_datagram(socket, root, notary, datagram),
@@ -281,11 +283,14 @@ fn answer_check(root: Path, sender: Endpoint, token: Token, piece: Size) -> List
   }
 
   claim if succeeds and not result.is_empty() {
-    any source.Source.hash_piece returned hash { result == [:digest(Digest { piece, hash })] }
+    any source.Source.hash_piece returned found {
+      found is some(hash) and result == [:digest(Digest { piece, hash })]
+    }
   }
 
   now = Clock.monotonic()
   file = shared_state.change(Shared, (state, _) => state.hear_check(sender, token, now))
   if piece >= pieces.count(file.edition.size) { return [] }
-  [:digest(Digest { piece, hash: file.hash_piece(root, piece) })]
+  hash = turns.run(sender, token, () => file.hash_piece(root, piece)) else return []
+  [:digest(Digest { piece, hash })]
 }

@@ -1,4 +1,5 @@
 // The files that the server offers.
+import cores
 import file_details
 import io
 import sha256
@@ -98,7 +99,8 @@ fn Source.read_unchanged(
 }
 
 // A write through a memory mapping may move none of a file's times. Reading it again shows that.
-pub fn Source.hash_piece(self, root: Path, piece: Size) -> Hash fails Refusal {
+// Returns none if it's canceled.
+pub fn Source.hash_piece(self, root: Path, piece: Size) -> Hash? fails Refusal {
   require piece < pieces.count(@edition.size)
   claim never uses files except [io.open, io.File.read_exact, file_details.metadata_of, find]
   claim before io.open(path) { identical(root.inside(@name), some(path)) }
@@ -111,7 +113,9 @@ pub fn Source.hash_piece(self, root: Path, piece: Size) -> Hash fails Refusal {
   }
 
   claim every file: List<u8> {
-    if succeeds and @holds(root, file) { pieces.is_hash_of(file, piece, result) }
+    if succeeds and @holds(root, file) and result is some(hash) {
+      pieces.is_hash_of(file, piece, hash)
+    }
   }
 
   path = root.inside(@name) else panic("the name was checked when the file was offered")
@@ -121,7 +125,8 @@ pub fn Source.hash_piece(self, root: Path, piece: Size) -> Hash fails Refusal {
     fail if found == self { refusal_for(e) } else { Refusal.changed }
   }
 
-  sha256.sha256(bytes)
+  // This core goes on answering datagrams meanwhile.
+  cores.compute(() => sha256.sha256(bytes))
 }
 
 fn Source.read_piece(self, path: Path, piece: Size) -> List<u8> {

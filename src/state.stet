@@ -8,8 +8,8 @@ import ./transfer { Outcome, Progress, Report, Transfer }
 import ./wire { Refusal, Token }
 
 const max_used_tokens = 16_384
-const max_downloads = 512
-const max_downloads_per_host = 64
+pub const max_downloads = 512
+pub const max_downloads_per_host = 64
 
 // A download that has been silent for this long may lose its place to a new one.
 const max_silence = 1m
@@ -178,7 +178,7 @@ fn State.has_room_for(self, receiver: Endpoint) -> Bool {
 }
 
 // On IPv6, one host usually has a whole /64.
-fn host_of(endpoint: Endpoint) -> addr.Addr {
+pub fn host_of(endpoint: Endpoint) -> addr.Addr {
   address = endpoint.address.unmapped()
   if address is :v6(network, _) { :v6(network, 0) } else { address }
 }
