@@ -5,6 +5,7 @@ import random
 import sim
 import tasks
 import server/scenarios { HostProcess, read_file_bytes, start_command, write_file }
+import ./link { SliceSize }
 import ./main
 import ./wire { Body }
 
@@ -87,5 +88,66 @@ test "small slices get past a path that drops blocks" {
     receiver =
       fetch_over("--out copy --slice 128", (_, size) => if size > 1000 { none } else { 0s })
     expect receiver.exit_code() == 0 and read_file_bytes("copy") == contents(1_000_000)
+  })
+}
+
+// The path drops the packets of slices in `length` rounds, from round `from`.
+data Cut { from: Size, length: Size }
+
+fn Cut.drops(self, body: Body) -> Bool {
+  body is :delivery(sent)
+    and sent.packet.cargo is :slices(_)
+    and @from <= sent.round < @from + @length
+}
+
+// Returns the receiver, and the last round that was sent.
+fn fetch_across(cuts: [Cut], options: Str) -> (HostProcess, Size) {
+  var last_round = 0
+  receiver = fetch_over("--out copy {options}", (body, _) => {
+    if body is :round_end(progress) { last_round = progress.round }
+    if cuts.any(cut => cut.drops(body)) { none } else { 0s }
+  })
+
+  (receiver, last_round)
+}
+
+type CutLength = Int where 97 <= it <= 101
+
+// The rotor takes the round before the cuts, and the one between them.
+test "a fetch gives up just when 100 rounds in a row have brought no slices" (
+  lengths: [CutLength; 2],
+  slice: SliceSize,
+) {
+  set_time_limit(120s)
+  cuts = [Cut { from: 2, length: lengths[0] }, Cut { from: 3 + lengths[0], length: lengths[1] }]
+  serving(1024, () => {
+    (receiver, last_round) = fetch_across(cuts, "--slice {slice} --period 100s --blockage 200ms")
+    if cuts.first_where(cut => cut.length >= 100) is some(cut) {
+      expect receiver.exit_code() == 1 and last_round == cut.from + 99
+      expect receiver.stderr().contains("the file's packets aren't getting through")
+      expect receiver.stderr().contains("--slice") == (slice != 128)
+      expect read_file_bytes("copy") is none
+    } else {
+      expect receiver.exit_code() == 0 and read_file_bytes("copy") == contents(1024)
+    }
+  })
+}
+
+test "probes that get through don't keep a fetch going" {
+  set_time_limit(120s)
+  serving(1_000_000, () => {
+    (receiver, last_round) =
+      fetch_across([Cut { from: 8, length: 1000 }], "--period 40ms --blockage 10ms")
+    expect receiver.stdout().contains("blocked for")
+    expect receiver.exit_code() == 1 and last_round == 107
+  })
+}
+
+test "over 100 rounds in a row that are lost to noise don't make a fetch give up" {
+  set_time_limit(120s)
+  serving(1, () => {
+    (receiver, last_round) = fetch_across([], "--noise 99.9 --seed 2")
+    expect last_round > 150
+    expect receiver.exit_code() == 0 and read_file_bytes("copy") == contents(1)
   })
 }

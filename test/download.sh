@@ -57,6 +57,12 @@ for period in 257 512 778 1024; do
     awk -v n="$period" '$1 >= n * 0.099 && $1 <= n * 0.101 { ok = 1 } END { exit !ok }'
 done
 
+echo "Hundreds of rounds in a row that are lost to the rotor don't make a fetch give up."
+head -c 4000000 maps/large > maps/m
+"$PROGRAM" fetch m $from --out m --period 100s --blockage 50s > m.log
+cmp m maps/m
+test "$(cat m.log)" = "saved 4000000 bytes: 53907 blocks and 0 probes sent in 53.907s, no rhythm"
+
 echo "A link can't lead out of the folder."
 if "$PROGRAM" fetch link $from --out saved/link; then exit 1; fi
 
