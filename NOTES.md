@@ -1,7 +1,9 @@
 # Notes
 
 ## Open questions about the spec
-None.
+- Has a packet reached the receiver if it comes too late for its round's report? I took it that it
+  hasn't, since it can't be acknowledged. So on a path that always holds slices back that long, a fetch
+  gives up after 100 rounds, and doesn't have them sent forever.
 
 ## Rules that must always hold
 1. No packet but a marked probe is scheduled across a predicted blockage.
@@ -92,3 +94,6 @@ None.
 - Once the writing has begun, SIGINT or SIGTERM gives it two seconds to finish.
 - The receiver repeats itself after a second with no word of its download, whatever else arrives, and
   gives up after 30 tries.
+- It also gives up after 100 rounds in a row in which no packet of slices reaches it over the real
+  network. One that the simulated rotor or noise takes has reached it, and a probe doesn't count. It
+  exits 1 and saves nothing, and unless the slice is 128, it suggests a smaller one.

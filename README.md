@@ -26,6 +26,9 @@ traffic and not time, since the gaps are no wider for being known. With a narrow
 `fetch --help` has the other options, such as `--rotor-stops 10s`. That, or a `--sway` above 0, is
 refused without `--period`.
 
+If 100 rounds in a row bring none of the file over the real network, `fetch` exits 1 and saves nothing.
+Some paths drop large datagrams, and a smaller `--slice` may get past those.
+
 Anyone who can reach the port can download any file in the folder, and nothing is encrypted. Other
 people's downloads can slow yours or fill the server, a flood can crowd your datagrams out of the
 network, and anyone on their path can forge them.
@@ -202,6 +205,7 @@ These are only tested:
 - putting a probe across every blockage, the probes' size, and the totals that a round reports
 - that fair requests are served, that no link makes a report panic, and that the receiver sends its
   reports and repeats them
+- that a fetch gives up when no slices get through, and never because of simulated losses
 - that a datagram altered on the way fails its checksum, and that junk doesn't hold up the receiver
 - that both ends together notice a changed file, and that checking a large one holds nobody up
 - that a stranger's checks stall nobody, and that an honest receiver's aren't ignored

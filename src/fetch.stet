@@ -9,19 +9,24 @@ import ./pieces { Hash, Hasher }
 import ./reader
 import ./rhythm { Rhythm }
 import ./transfer { Progress, Report }
-import ./wire { Body, Digest, FirstReport, Message, Offer, Refusal, Request, Token }
+import ./wire { Body, Delivery, Digest, FirstReport, Message, Offer, Refusal, Request, Token }
 
 // These are real times. The first is well above a round trip by satellite.
 const repeat_interval = 1s
 const max_tries = 30
 
-pub type FetchError = refused(Refusal) | no_answer | interrupted
+// How many rounds in a row may bring no slices over the real network.
+const max_barren_rounds = 100
+
+pub type FetchError = refused(Refusal) | no_answer | no_slices(SliceSize) | interrupted
 
 pub FetchError is Shown {
   fn text(self) -> LogLine {
     match self {
       :refused(refusal) => "{refusal.message}"
       :no_answer => "the server doesn't answer"
+      :no_slices(128) => "the file's packets aren't getting through"
+      :no_slices(_) => "the file's packets aren't getting through, so try a smaller --slice"
       :interrupted => "the download was interrupted"
     }
   }
@@ -153,7 +158,7 @@ fn receive_file(
   slice_size = first.request.channel.slice_size
   var inbox = Inbox(first.offer.file_size, slice_size, antenna), hasher = Hasher()
   var report = Report { round: 0, arrived: 0 }, progress = Progress {}
-  var announced: Rhythm? = none
+  var announced: Rhythm? = none, barren_rounds = 0
   while not inbox.is_complete() {
     invariant every file: List<u8> {
       if file.size == first.offer.file_size and has_heard_only(token, file, slice_size) {
@@ -163,9 +168,13 @@ fn receive_file(
 
     invariant hasher.input == saved_bytes()
 
-    var bytes = List<u8>()
     question: Body = if report.round == 0 { :first_report(first) } else { :report(report) }
-    progress = receive_round(socket, token, question, edit inbox, edit bytes)
+    round = receive_round(socket, token, question, inbox.round)
+    barren_rounds = if round.has_slices() { 0 } else { barren_rounds + 1 }
+    if barren_rounds == max_barren_rounds { fail FetchError.no_slices(slice_size) }
+
+    progress = round.progress
+    bytes = accept_all(edit inbox, take round.deliveries)
     report = inbox.end_round()
     _ = add_to_file(bytes, save)
     hasher.add(bytes)
@@ -243,32 +252,53 @@ fn ask_for_offer(socket: net.Socket, request: Request) -> (Token, Offer) {
   })
 }
 
-// Sends the report on one round, and receives the next. The file's next bytes are added to `bytes`.
-fn receive_round(
-  socket: net.Socket,
-  token: Token,
-  report: Body,
-  edit inbox: Inbox,
-  edit bytes: List<u8>,
-) -> Progress {
+// What came of one round over the real network, before the simulated antenna has its say.
+data Round { deliveries: List<Delivery>, progress: Progress }
+
+fn Round.has_slices(self) -> Bool {
+  @deliveries.any(delivery => delivery.packet.cargo is :slices(_))
+}
+
+// Sends the report on one round, and receives the next, which has this number.
+fn receive_round(socket: net.Socket, token: Token, report: Body, number: Size) -> Round {
   claim every file: List<u8>, slice_size: SliceSize {
-    if (old inbox).is_for(file, slice_size) and has_heard_only(token, file, slice_size) {
-      inbox.is_for(file, slice_size)
-        and (old inbox).position() <= inbox.position()
-        and bytes == old bytes + file[(old inbox).position()..inbox.position()]
+    if succeeds and has_heard_only(token, file, slice_size) {
+      every delivery in result.deliveries { is_from(file, slice_size, delivery) }
     }
   }
 
-  exchange(socket, Message { token, body: report }, reply => {
+  var deliveries = List<Delivery>()
+  progress = exchange(socket, Message { token, body: report }, reply => {
     if reply.token != token { return none }
     match reply.body {
-      :round_end(progress) if progress.round == inbox.round => return progress
-      :delivery(delivery) => bytes.append(inbox.accept(delivery))
+      :round_end(end) if end.round == number => return end
+      :delivery(delivery) if delivery.round == number => {
+        if not deliveries.any(held => held.index == delivery.index) { deliveries.push(delivery) }
+      }
       else => {}
     }
 
     none
   })
+
+  Round { deliveries, progress }
+}
+
+// Returns the file's next bytes.
+fn accept_all(edit inbox: Inbox, take deliveries: List<Delivery>) -> List<u8> {
+  claim every file: List<u8>, slice_size: SliceSize {
+    if (old inbox).is_for(file, slice_size)
+        and (every delivery in old deliveries { is_from(file, slice_size, delivery) }) {
+      inbox.is_for(file, slice_size)
+        and (old inbox).position() <= inbox.position()
+        and result == file[(old inbox).position()..inbox.position()]
+    }
+  }
+
+  var bytes = List<u8>()
+  for delivery in take deliveries { bytes.append(inbox.accept(delivery)) }
+
+  bytes
 }
 
 // Sends `message`, and passes what comes back to `handle` until that returns a result. The message
