@@ -151,3 +151,30 @@ test "over 100 rounds in a row that are lost to noise don't make a fetch give up
     expect receiver.exit_code() == 0 and read_file_bytes("copy") == contents(1)
   })
 }
+
+// Returns what a fetch of the map prints, which has to save it.
+fn printed_over(options: Str, size: Size, delay_of: fn(Body, Size) -> Duration?) -> Text {
+  receiver = fetch_over("--out copy {options}", delay_of)
+  expect receiver.exit_code() == 0 and read_file_bytes("copy") == contents(size)
+  receiver.stdout()
+}
+
+test "a packet that's overtaken by its end of round isn't sent again" {
+  set_time_limit(240s)
+  (is_random, rotor) = (each(true, false), each("", "--period 41.3ms --blockage 9.5ms"))
+  serving(4_000_000, () => {
+    var rng = random.new(1), rounds = 0
+    printed = printed_over(rotor, 4_000_000, (body, size) => {
+      if body is :round_end(_) { rounds += 1 }
+      expect rounds < 200
+      if is_random { rng.below(5001) * 1us } else if size > 500 { 2ms } else { 0s }
+    })
+
+    expect printed
+      == if rotor.is_empty() {
+        "saved 4000000 bytes: 3907 blocks and 0 probes sent in 3.907s, no rhythm\n"
+      } else {
+        printed_over(rotor, 4_000_000, (_, _) => 0s)
+      }
+  })
+}
