@@ -24,15 +24,20 @@ fn serving(size: Size, scenario: fn()) {
 }
 
 // Fetches the map, and returns the receiver once it has ended, or after a minute. `delay_of` gets
-// each of the server's datagrams and its size, and returns none to drop it.
-fn fetch_over(options: Str, delay_of: fn(Body, Size) -> Duration?) -> HostProcess {
+// each of the server's datagrams and its size, and returns none to drop it. Any other comes
+// `copies` times.
+fn fetch_over(
+  options: Str,
+  delay_of: fn(Body, Size) -> Duration?,
+  copies: Size = 1,
+) -> HostProcess {
   near = net.listen_udp("127.0.0.1", 9000)
   :ok(far) = Udp.connect("127.0.0.1", 8090) else panic("the server can't be reached")
   receiver = start_command("fetch map --from 127.0.0.1:9000 {options}")
   (request, peer) = next_datagram(near) else panic("the receiver sent nothing")
   _ = Udp.write(far, request)
   _ = tasks.race(
-    () => carry(far, near, peer, delay_of),
+    () => carry(far, near, peer, copies, delay_of),
     () => {
       while next_datagram(near) is some((datagram, _)) { _ = Udp.write(far, datagram) }
     },
@@ -47,11 +52,18 @@ fn next_datagram(socket: net.Socket) -> (List<u8>, net.Peer)? {
   if Udp.receive(socket, edit bytes, 2000) is :ok(_, peer) { (bytes, peer) } else { none }
 }
 
-fn carry(far: net.Socket, near: net.Socket, to: net.Peer, delay_of: fn(Body, Size) -> Duration?) {
+fn carry(
+  far: net.Socket,
+  near: net.Socket,
+  to: net.Peer,
+  copies: Size,
+  delay_of: fn(Body, Size) -> Duration?,
+) {
   var held = List<(MonotonicTime, List<u8>)>()
   while not tasks.is_canceled() {
     while held.first() is some((due, _)) and due <= Clock.monotonic() {
-      _ = Udp.reply(near, to, held.remove(0).1)
+      (_, datagram) = held.remove(0)
+      for _ in 0..copies { _ = Udp.reply(near, to, datagram) }
     }
 
     patience = if held.first() is some((due, _)) { due - Clock.monotonic() } else { forever }
@@ -153,8 +165,13 @@ test "over 100 rounds in a row that are lost to noise don't make a fetch give up
 }
 
 // Returns what a fetch of the map prints, which has to save it.
-fn printed_over(options: Str, size: Size, delay_of: fn(Body, Size) -> Duration?) -> Text {
-  receiver = fetch_over("--out copy {options}", delay_of)
+fn printed_over(
+  options: Str,
+  size: Size,
+  delay_of: fn(Body, Size) -> Duration?,
+  copies: Size = 1,
+) -> Text {
+  receiver = fetch_over("--out copy {options}", delay_of, copies)
   expect receiver.exit_code() == 0 and read_file_bytes("copy") == contents(size)
   receiver.stdout()
 }
@@ -176,5 +193,52 @@ test "a packet that's overtaken by its end of round isn't sent again" {
       } else {
         printed_over(rotor, 4_000_000, (_, _) => 0s)
       }
+  })
+}
+
+table SimulatedLink | options: Str {
+  clear             | ""
+  rotor             | "--period 9.7ms --blockage 2ms"
+  noisy             | "--period 9.7ms --blockage 2ms --noise 10"
+  sliced            | "--period 9.7ms --blockage 2ms --noise 10 --slice 128"
+}
+
+// A datagram is up to 24 ms late.
+type Lag = Int where 1 <= it <= 24_000
+
+test "however datagrams are reordered or doubled, a fetch prints what it does when they aren't" (
+  simulated: SimulatedLink,
+  most: Lag,
+  seed: Int,
+  is_doubled: Bool,
+) {
+  set_time_limit(120s)
+  serving(300_000, () => {
+    var rng = random.new(seed)
+    printed = printed_over(
+      simulated.options,
+      300_000,
+      (_, _) => rng.below(most + 1) * 1us,
+      copies: if is_doubled { 2 } else { 1 },
+    )
+    expect printed == printed_over(simulated.options, 300_000, (_, _) => 0s)
+  })
+}
+
+// Each round's first packet is late, and the time is taken from one round's end to the next one's.
+test "a fetch waits until a round's packets have all come, and for 25 ms at most" {
+  set_time_limit(120s)
+  simulated = each(SimulatedLink.all)
+  (lag, wait) = each((0s, 0s), (7ms, 7ms), (24_900us, 24_900us), (1h, 25ms))
+  serving(300_000, () => {
+    var ends = List<MonotonicTime>()
+    _ = printed_over(simulated.options, 300_000, (body, _) => {
+      if body is :round_end(_) { ends.push(Clock.monotonic()) }
+      if body is :delivery(sent) and sent.index == 0 and sent.round <= 4 { lag } else { 0s }
+    })
+
+    for round in 1..ends.size {
+      expect ends[round] - ends[round - 1] == if round <= 4 { wait } else { 0s }
+    }
   })
 }
