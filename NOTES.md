@@ -1,7 +1,7 @@
 # Notes
 
 ## Open questions about the spec
-- Has a packet reached the receiver if it comes too late for its round's report? I took it that it
+- Has a packet reached the receiver if it comes over 25 ms after its end of round? I took it that it
   hasn't, since it can't be acknowledged. So on a path that always holds slices back that long, a fetch
   gives up after 100 rounds, and doesn't have them sent forever.
 
@@ -94,6 +94,9 @@
 - Once the writing has begun, SIGINT or SIGTERM gives it two seconds to finish.
 - The receiver repeats itself after a second with no word of its download, whatever else arrives, and
   gives up after 30 tries.
-- It also gives up after 100 rounds in a row in which no packet of slices reaches it over the real
+- A packet counts as arrived if it comes within 25 real milliseconds after its end of round. The
+  receiver reports as soon as the round's packets have all come over the real network. Neither their
+  order nor a second copy changes which of them the simulated noise takes.
+- The receiver also gives up after 100 rounds in a row in which no packet of slices reaches it over the real
   network. One that the simulated rotor or noise takes has reached it, and a probe doesn't count. It
   exits 1 and saves nothing, and unless the slice is 128, it suggests a smaller one.

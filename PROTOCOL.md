@@ -30,8 +30,10 @@ malformed is ignored, and so is a datagram with the wrong checksum.
    packet is on the simulated link from its stamp until just before its end. With a slice size of s,
    slice n is the s bytes from offset s × n, or the rest of the file. A packet's slices are
    consecutive, have at most 1,024 bytes in all, and arrive or are lost together.
-4. The receiver reports on each round when it ends, until it has every slice. It gives up, and sends no
-   more, after 100 rounds in a row that have brought it no packet of slices.
+4. The receiver reports on each round when it ends, until it has every slice. The totals in an end of
+   round show how many packets it had, and if some haven't come, the receiver first waits for them for
+   up to 25 real milliseconds. It gives up, and sends no more, after 100 rounds in a row that have
+   brought it no packet of slices.
 5. It holds back that last report, and sends a check for each piece in turn. Piece n is the 1,048,576
    bytes from offset 1,048,576 × n, or the rest of the file. The last piece is always shorter than
    that, and may be empty. The server reads the piece afresh, and answers with its digest. It ignores

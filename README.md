@@ -206,6 +206,7 @@ These are only tested:
 - that fair requests are served, that no link makes a report panic, and that the receiver sends its
   reports and repeats them
 - that a fetch gives up when no slices get through, and never because of simulated losses
+- that a packet which comes up to 25 ms after its end of round isn't sent again
 - that a datagram altered on the way fails its checksum, and that junk doesn't hold up the receiver
 - that both ends together notice a changed file, and that checking a large one holds nobody up
 - that a stranger's checks stall nobody, and that an honest receiver's aren't ignored

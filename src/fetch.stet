@@ -15,6 +15,9 @@ import ./wire { Body, Delivery, Digest, FirstReport, Message, Offer, Refusal, Re
 const repeat_interval = 1s
 const max_tries = 30
 
+// How long a packet may come after its end of round, and still count.
+const max_lateness = 25ms
+
 // How many rounds in a row may bring no slices over the real network.
 const max_barren_rounds = 100
 
@@ -169,7 +172,7 @@ fn receive_file(
     invariant hasher.input == saved_bytes()
 
     question: Body = if report.round == 0 { :first_report(first) } else { :report(report) }
-    round = receive_round(socket, token, question, inbox.round)
+    round = receive_round(socket, token, question, inbox.round, progress)
     barren_rounds = if round.has_slices() { 0 } else { barren_rounds + 1 }
     if barren_rounds == max_barren_rounds { fail FetchError.no_slices(slice_size) }
 
@@ -252,43 +255,101 @@ fn ask_for_offer(socket: net.Socket, request: Request) -> (Token, Offer) {
   })
 }
 
-// What came of one round over the real network, before the simulated antenna has its say.
+// What came of one round over the real network. The deliveries are in the order that they were
+// sent, so the real network doesn't decide which of them the simulated noise takes.
 data Round { deliveries: List<Delivery>, progress: Progress }
 
 fn Round.has_slices(self) -> Bool {
   @deliveries.any(delivery => delivery.packet.cargo is :slices(_))
 }
 
-// Sends the report on one round, and receives the next, which has this number.
-fn receive_round(socket: net.Socket, token: Token, report: Body, number: Size) -> Round {
+// Sends the report on one round, and receives the next, which has this number. `before` is how
+// things stood after the earlier one.
+fn receive_round(
+  socket: net.Socket,
+  token: Token,
+  report: Body,
+  number: Size,
+  before: Progress,
+) -> Round {
   claim every file: List<u8>, slice_size: SliceSize {
     if succeeds and has_heard_only(token, file, slice_size) {
-      every delivery in result.deliveries { is_from(file, slice_size, delivery) }
+      are_from(file, slice_size, result.deliveries)
     }
   }
 
   var deliveries = List<Delivery>()
-  progress = exchange(socket, Message { token, body: report }, reply => {
-    if reply.token != token { return none }
-    match reply.body {
-      :round_end(end) if end.round == number => return end
-      :delivery(delivery) if delivery.round == number => {
-        if not deliveries.any(held => held.index == delivery.index) { deliveries.push(delivery) }
-      }
-      else => {}
-    }
+  progress = receive_until_end(socket, token, report, number, edit deliveries)
 
-    none
-  })
-
+  // The end of the round may have overtaken some of its packets.
+  count = progress.packets_sent + progress.probes_sent - before.packets_sent - before.probes_sent
+  tasks.limit_waits(max_lateness, () => receive_late(socket, token, number, count, edit deliveries))
+  deliveries.sort_by(delivery => delivery.index)
   Round { deliveries, progress }
+}
+
+fn receive_until_end(
+  socket: net.Socket,
+  token: Token,
+  report: Body,
+  round: Size,
+  edit deliveries: List<Delivery>,
+) -> Progress {
+  claim every file: List<u8>, slice_size: SliceSize {
+    if are_from(file, slice_size, old deliveries) and has_heard_only(token, file, slice_size) {
+      are_from(file, slice_size, deliveries)
+    }
+  }
+
+  exchange(socket, Message { token, body: report }, reply => {
+    add_if_new(edit deliveries, token, round, reply)
+    :round_end(progress) = reply.body else return none
+    if reply.token == token and progress.round == round { progress } else { none }
+  })
+}
+
+// Receives until the round has `count` deliveries, or the caller's deadline has passed.
+fn receive_late(
+  socket: net.Socket,
+  token: Token,
+  round: Size,
+  count: Int,
+  edit deliveries: List<Delivery>,
+) {
+  claim every file: List<u8>, slice_size: SliceSize {
+    if are_from(file, slice_size, old deliveries) and has_heard_only(token, file, slice_size) {
+      are_from(file, slice_size, deliveries)
+    }
+  }
+
+  while deliveries.size < count and next_reply(socket, token) is some(reply) {
+    add_if_new(edit deliveries, token, round, reply)
+  }
+
+  // On a busy machine, some may have come in time and not been read. Junk mustn't keep this going.
+  for _ in 0..link.max_round_size {
+    if deliveries.size >= count { return }
+
+    var bytes = List<u8>()
+    :ok(_, _) = Udp.receive_now(socket, edit bytes, wire.max_datagram_size) else return
+    if wire.decode(bytes) is some(reply) { add_if_new(edit deliveries, token, round, reply) }
+  }
+}
+
+spec fn are_from(file: [u8], slice_size: SliceSize, deliveries: [Delivery]) -> Bool {
+  every delivery in deliveries { is_from(file, slice_size, delivery) }
+}
+
+fn add_if_new(edit deliveries: List<Delivery>, token: Token, round: Size, reply: Message) {
+  :delivery(delivery) = reply.body else return
+  is_new = not deliveries.any(held => held.index == delivery.index)
+  if reply.token == token and delivery.round == round and is_new { deliveries.push(delivery) }
 }
 
 // Returns the file's next bytes.
 fn accept_all(edit inbox: Inbox, take deliveries: List<Delivery>) -> List<u8> {
   claim every file: List<u8>, slice_size: SliceSize {
-    if (old inbox).is_for(file, slice_size)
-        and (every delivery in old deliveries { is_from(file, slice_size, delivery) }) {
+    if (old inbox).is_for(file, slice_size) and are_from(file, slice_size, old deliveries) {
       inbox.is_for(file, slice_size)
         and (old inbox).position() <= inbox.position()
         and result == file[(old inbox).position()..inbox.position()]

@@ -31,9 +31,14 @@ fn fetch_over(
   delay_of: fn(Body, Size) -> Duration?,
   copies: Size = 1,
 ) -> HostProcess {
+  receiver = start_command("fetch map --from 127.0.0.1:9000 {options}")
+  relay_for(receiver, delay_of, copies)
+  receiver
+}
+
+fn relay_for(receiver: HostProcess, delay_of: fn(Body, Size) -> Duration?, copies: Size = 1) {
   near = net.listen_udp("127.0.0.1", 9000)
   :ok(far) = Udp.connect("127.0.0.1", 8090) else panic("the server can't be reached")
-  receiver = start_command("fetch map --from 127.0.0.1:9000 {options}")
   (request, peer) = next_datagram(near) else panic("the receiver sent nothing")
   _ = Udp.write(far, request)
   _ = tasks.race(
@@ -43,8 +48,6 @@ fn fetch_over(
     },
     () => receiver.wait_for_exit(1m),
   )
-
-  receiver
 }
 
 fn next_datagram(socket: net.Socket) -> (List<u8>, net.Peer)? {
@@ -225,20 +228,38 @@ test "however datagrams are reordered or doubled, a fetch prints what it does wh
   })
 }
 
-// Each round's first packet is late, and the time is taken from one round's end to the next one's.
+// The path takes 1 ms, and the first packets of four rounds take longer. With no delay at all, a
+// scene's clock would now and then move by itself.
 test "a fetch waits until a round's packets have all come, and for 25 ms at most" {
   set_time_limit(120s)
   simulated = each(SimulatedLink.all)
-  (lag, wait) = each((0s, 0s), (7ms, 7ms), (24_900us, 24_900us), (1h, 25ms))
+  (lag, wait) = each((0s, 0s), (7ms, 7ms), (24ms, 24ms), (1h, 25ms))
   serving(300_000, () => {
     var ends = List<MonotonicTime>()
     _ = printed_over(simulated.options, 300_000, (body, _) => {
       if body is :round_end(_) { ends.push(Clock.monotonic()) }
-      if body is :delivery(sent) and sent.index == 0 and sent.round <= 4 { lag } else { 0s }
+      1ms + if body is :delivery(sent) and sent.index == 0 and sent.round <= 4 { lag } else { 0s }
     })
 
     for round in 1..ends.size {
-      expect ends[round] - ends[round - 1] == if round <= 4 { wait } else { 0s }
+      expect ends[round] - ends[round - 1] == 1ms + if round <= 4 { wait } else { 0s }
     }
+  })
+}
+
+test "packets that come in time count, even if the receiver is too busy to read them then" {
+  serving(3000, () => {
+    receiver = start_command("fetch map --from 127.0.0.1:9000 --out copy")
+    tasks.all(
+      () => relay_for(receiver, (body, _) => if body is :delivery(_) { 20ms } else { 0s }),
+      () => {
+        _ = tasks.sleep(10ms)
+        receiver.signal(:stop)
+        _ = tasks.sleep(100ms)
+        receiver.signal(:cont)
+      },
+    )
+
+    expect receiver.stdout() == "saved 3000 bytes: 3 blocks and 0 probes sent in 3ms, no rhythm\n"
   })
 }
