@@ -69,3 +69,45 @@ test "a download loses its place only after a whole minute of silence" {
   state.start((0, 64), terms_for(pilot), began + 1m)
   expect state.report(64, pilot, 0) == :next_round
 }
+
+test "a stranger at their quota gives up their own oldest place, and not my paused download's" {
+  keeps_reporting = each(false, true)
+  var state = State {}
+  (pilot, stranger) = (at("10.0.0.1:1"), at("10.0.0.2:1"))
+  state.begin(0, pilot)
+  for number in 1..=64 {
+    _ = tasks.sleep(1ms)
+    state.begin(number, stranger)
+  }
+
+  _ = tasks.sleep(62s)
+  if keeps_reporting {
+    for number in 1..=64 { expect state.report(number, stranger, 0) == :repeated }
+
+    expect state.begin(65, stranger) fails :busy
+  } else {
+    state.begin(65, stranger)
+    expect state.report(1, stranger, 1) fails :unknown_token
+  }
+
+  expect state.report(0, pilot, 1) == :finished
+  for number in 2..=64 { expect state.report(number, stranger, 1) == :finished }
+}
+
+test "on a full server, only the download that has been silent longest gives way" {
+  var state = State {}
+  for number in 0..512 {
+    state.begin(number, at("10.0.0.{number / 64}:1"))
+    _ = tasks.sleep(1ms)
+  }
+
+  expect state.report(0, at("10.0.0.0:1"), 0) == :repeated
+  _ = tasks.sleep(62s)
+  state.begin(512, at("10.0.0.8:1"))
+  expect state.report(1, at("10.0.0.0:1"), 1) fails :unknown_token
+  for number in 0..=512 {
+    if number != 1 {
+      expect state.report(number, at("10.0.0.{number / 64}:1"), 1) == :finished
+    }
+  }
+}
