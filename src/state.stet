@@ -44,6 +44,19 @@ pub fn State.has_started(self, token: Token) -> Bool {
 pub fn State.start(edit self, token: Token, take terms: Terms, now: MonotonicTime) fails Refusal {
   claim @spares_others(old self, token, now)
 
+  // It ends at most one other, and only because it needs that one's place.
+  claim every ended: Token {
+    if (old @downloads).get(ended) is some(download) and @downloads.get(ended) != download {
+      succeeds
+        and (old self).has_to_give_way(download, (old terms).receiver, now)
+        and every other: Token {
+          if other != ended and other != token {
+            @downloads.get(other) == (old @downloads).get(other)
+          }
+        }
+    }
+  }
+
   // The download begins by owing the whole file.
   claim if (old self).has_started(token) {
     succeeds and identical(self, old self)
@@ -75,6 +88,32 @@ pub fn State.start(edit self, token: Token, take terms: Terms, now: MonotonicTim
   @downloads.put(token, Download { terms, transfer, last_heard: now })
   if @used_tokens.size() >= max_used_tokens { _ = @used_tokens.pop_front() }
   @used_tokens.push_back(token)
+}
+
+// The receiver has no place otherwise. Of the downloads whose place it could use, this one has been
+// silent longest, and for a minute.
+spec fn State.has_to_give_way(
+  self,
+  download: Download,
+  receiver: Endpoint,
+  now: MonotonicTime,
+) -> Bool {
+  (@has_its_share(receiver) or @downloads.size() >= 512)
+    and @could_use(receiver, download)
+    and now - download.last_heard >= 1m
+    and every token: Token {
+      if @downloads.get(token) is some(other) and @could_use(receiver, other) {
+        download.last_heard <= other.last_heard
+      }
+    }
+}
+
+spec fn State.could_use(self, receiver: Endpoint, download: Download) -> Bool {
+  not @has_its_share(receiver) or host_of(download.terms.receiver) == host_of(receiver)
+}
+
+spec fn State.has_its_share(self, receiver: Endpoint) -> Bool {
+  @downloads.count((_, download) => host_of(download.terms.receiver) == host_of(receiver)) >= 64
 }
 
 // All that the server needs in order to answer a report.
