@@ -19,8 +19,9 @@
    is written until the whole file has arrived and passed its check.
 6. A stranger can't read outside the served folder. Nothing that a stranger asks of the server takes
    away my offer or my download, or aims a download at me. But when there's no room, a new download may
-   take the place of one that has been silent for a minute. Other people's downloads may slow mine, or
-   fill the server so that a new one is refused, and a flood may crowd my datagrams out of the network.
+   take the place of one that has been silent for a minute, and only if it needs that place. Other
+   people's downloads may slow mine, or fill the server so that a new one is refused, and a flood may
+   crowd my datagrams out of the network. But one host's checks don't stall me, however they're spread.
 7. With a rhythm, the link is never idle where one more slice that's owed would fit with its margins.
 8. With `--out -`, standard output gets the map's bytes and no others, and is never a terminal. The
    `saved` line and exit code 0 come only once it has taken them all.
@@ -80,7 +81,8 @@
   host's. One that's ignored still shows that its download isn't silent.
 - An empty file is checked too, so it needs a place on the server like any other download.
 - The server holds 512 downloads, of which one host (or IPv6 /64) may have 64. When a new one finds
-  no room, those that have been silent for a minute are forgotten.
+  no room, it ends at most one that has been silent for a minute: of those whose place it could use,
+  the one that has been silent longest. A host that has its 64 can use only its own places.
 - An offer lasts two minutes, however many others are made, or until a restart. It starts just one
   download, unless its first report comes again after that has ended and 16,384 others have started.
 - The server's memory doesn't grow with requests, and its answer to one is never the larger.

@@ -162,11 +162,12 @@ for its last check. **reader** notices when the other end of a pipe has gone.
   written, and any other datagram is ignored, such as one with the wrong checksum.
 - Replies go only to a datagram's sender, and anything but a report or a check gets at most one.
 - A request changes nothing that the server remembers.
-- No report or check changes another download, except to forget one that counts as silent for a minute.
+- No report or check changes another download, except that a new one which has no place may end one that
+  counts as silent for a minute. Of those whose place it could use, that's the one silent longest.
   That a download which keeps reporting never counts as silent is only tested.
 - An offer's signature passes for at least a minute. A first report whose signature passes starts its
   download, unless it has started before, the file can't be found as it was offered, or there's no
-  room.
+  room and no such place to take.
 - No download starts unless its signature passes, and its reports and checks are refused from any
   address but the one that started it.
 
@@ -214,6 +215,6 @@ These are only tested:
 - that `--out -` prints the same lines, waits for a slow reader, and stops when its reader has gone
 - that a signature fails from another address, for an altered offer or after two minutes
 - that no answer to a request is larger than the request
-- when the server has room, and each host's quota
+- counting a host's downloads, and that it never gets more than its quota
 
 test/protocol.py is a second receiver, written from PROTOCOL.md, which checks the built server's rounds.

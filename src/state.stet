@@ -71,16 +71,20 @@ pub fn State.start(edit self, token: Token, take terms: Terms, now: MonotonicTim
         ))
   }
 
-  // It's refused only if the server was full, or the receiver's host had its share.
-  claim if fails { not (old self).has_room_for((old terms).receiver) }
+  // It's refused only if the server was full, or the receiver's host had its share, and no download
+  // whose place it could use had been silent for a minute.
+  claim if fails {
+    (old self).has_no_place_for((old terms).receiver) and every other in (old @downloads).keys() {
+      if (old @downloads).get(other) is some(download)
+          and (old self).could_use((old terms).receiver, download) {
+        now - download.last_heard < 1m
+      }
+    }
+  }
 
   if @has_started(token) { return }
   if not @has_room_for(terms.receiver) {
-    for held in @downloads.keys() {
-      if now - @downloads.at(held).last_heard >= max_silence { @downloads.remove(held) }
-    }
-
-    if not @has_room_for(terms.receiver) { fail :busy }
+    @downloads.remove(@place_for(terms.receiver, now) else fail :busy)
   }
 
   slice_count = link.slice_count(terms.source.edition.size, terms.channel.slice_size)
@@ -98,22 +102,22 @@ spec fn State.has_to_give_way(
   receiver: Endpoint,
   now: MonotonicTime,
 ) -> Bool {
-  (@has_its_share(receiver) or @downloads.size() >= 512)
+  @has_no_place_for(receiver)
     and @could_use(receiver, download)
     and now - download.last_heard >= 1m
-    and every token: Token {
+    and every token in @downloads.keys() {
       if @downloads.get(token) is some(other) and @could_use(receiver, other) {
         download.last_heard <= other.last_heard
       }
     }
 }
 
-spec fn State.could_use(self, receiver: Endpoint, download: Download) -> Bool {
-  not @has_its_share(receiver) or host_of(download.terms.receiver) == host_of(receiver)
+spec fn State.has_no_place_for(self, receiver: Endpoint) -> Bool {
+  @held_by(receiver) >= 64 or @downloads.size() >= 512
 }
 
-spec fn State.has_its_share(self, receiver: Endpoint) -> Bool {
-  @downloads.count((_, download) => host_of(download.terms.receiver) == host_of(receiver)) >= 64
+spec fn State.could_use(self, receiver: Endpoint, download: Download) -> Bool {
+  @held_by(receiver) < 64 or host_of(download.terms.receiver) == host_of(receiver)
 }
 
 // All that the server needs in order to answer a report.
@@ -212,8 +216,43 @@ pub fn State.hear_check(edit self, sender: Endpoint, token: Token, now: Monotoni
 }
 
 fn State.has_room_for(self, receiver: Endpoint) -> Bool {
-  held = @downloads.count((_, download) => host_of(download.terms.receiver) == host_of(receiver))
-  held < max_downloads_per_host and @downloads.size() < max_downloads
+  @held_by(receiver) < max_downloads_per_host and @downloads.size() < max_downloads
+}
+
+// How many downloads the receiver's host has.
+fn State.held_by(self, receiver: Endpoint) -> Int {
+  @downloads.count((_, download) => host_of(download.terms.receiver) == host_of(receiver))
+}
+
+// The download that gives way when there's no room. A host at its quota can use only its own
+// places.
+fn State.place_for(self, receiver: Endpoint, now: MonotonicTime) -> Token? {
+  is_at_quota = @held_by(receiver) >= max_downloads_per_host
+  tokens = @downloads.keys()
+  var oldest: Token? = none, longest = 0s
+  for i, token in tokens {
+    invariant if oldest is some(found) {
+      @downloads.get(found) is some(held)
+        and @could_use(receiver, held)
+        and longest == now - held.last_heard
+    } else {
+      longest == 0s
+    }
+
+    invariant every earlier in tokens[..i] {
+      if @downloads.get(earlier) is some(held) and @could_use(receiver, held) {
+        now - held.last_heard <= longest
+      }
+    }
+
+    download = @downloads.at(token)
+    if is_at_quota and host_of(download.terms.receiver) != host_of(receiver) { continue }
+    if now - download.last_heard > longest {
+      (oldest, longest) = (token, now - download.last_heard)
+    }
+  }
+
+  if longest >= max_silence { oldest } else { none }
 }
 
 // On IPv6, one host usually has a whole /64.
