@@ -400,6 +400,14 @@ test "a slow rotor is found within twelve cycles, in noise too" {
   expect flight.periods_until(period * 12).any(told => rotor.has_period(told))
 }
 
+test "a slow rotor that blocks 5 ms in every 350 ms is reported as that" {
+  rotor = Rotor { period: 350ms, blockage: 5ms }
+  var flight = flight_through(rotor, 1000)
+  _ = flight.fly_until(rotor.period * 12)
+  expect rotor.has_period(flight.transfer.progress.rhythm?.period)
+  expect (flight.rhythm().length - 5000).abs() <= 1000
+}
+
 test "a rotor is found again within a second of an outage" {
   outage = Outage { from: 2_000_000, to: 2_500_000 }
   rounds = rounds_through([outage], Antenna { rotor: cruising })

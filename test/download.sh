@@ -57,8 +57,26 @@ for period in 257 512 778 1024; do
     awk -v n="$period" '$1 >= n * 0.099 && $1 <= n * 0.101 { ok = 1 } END { exit !ok }'
 done
 
-echo "Hundreds of rounds in a row that are lost to the rotor don't make a fetch give up."
+echo "So are slow rotors whose blockage is brief. Periods are in microseconds."
+finds() {
+  name=$1 period=$2
+  shift 2
+  "$PROGRAM" fetch "$name" $from --out brief --period "${period}us" "$@" > brief.log
+  cmp brief "maps/$name"
+  sed -n 's/^saved .* in every //p' brief.log | awk -v n="$period" '
+    { us = $1 * ($1 ~ /ms$/ ? 1e3 : 1e6); ok = us >= n * 0.99 && us <= n * 1.01 }
+    END { exit !ok }'
+}
+
 head -c 4000000 maps/large > maps/m
+finds ridge 350000 --blockage 5ms
+finds ridge 500000 --blockage 7ms
+finds ridge 850000 --blockage 14ms
+finds ridge 1000000 --blockage 17ms
+finds ridge 667422 --blockage 8881us
+finds m 2600000 --blockage 31.2ms --airtime 19ms --slice 128
+
+echo "Hundreds of rounds in a row that are lost to the rotor don't make a fetch give up."
 "$PROGRAM" fetch m $from --out m --period 100s --blockage 50s > m.log
 cmp m maps/m
 test "$(cat m.log)" = "saved 4000000 bytes: 53907 blocks and 0 probes sent in 53.907s, no rhythm"
