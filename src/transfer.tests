@@ -408,6 +408,36 @@ test "a slow rotor that blocks 5 ms in every 350 ms is reported as that" {
   expect (flight.rhythm().length - 5000).abs() <= 1000
 }
 
+// In slice times. Longer periods take too long here, and test/brief.py draws those.
+type MiddlePeriod = Int where 32 <= it <= 200
+
+// In ten-thousandths of the period.
+type BriefShare = Int where 100 <= it <= 300
+
+test "a steady rotor that blocks a hundredth of its period or a little more is found" (
+  channel: Channel,
+  whole: MiddlePeriod,
+  fraction: Thousandths,
+  share: BriefShare,
+) {
+  set_time_limit(120s)
+  period = (1000 * whole + fraction) * channel.slice_time() / 1000
+  rotor = Rotor { period: period * 1us, blockage: (period * share).ceil_div(10_000) * 1us }
+  var flight = Flight { transfer: Transfer(1 << 40, channel), antenna: Antenna { rotor } }
+  periods = flight.periods_until(max(12 * period, 600 * channel.airtime) * 1us)
+  expect periods.any(told => told is not none)
+  for told in periods { expect told is none or rotor.has_period(told) }
+}
+
+test "such a rotor isn't dropped when the closest fit has a probe too many across its blockage" {
+  set_time_limit(120s)
+  (airtime, period, blockage) = each((1000, 50_148us, 609us), (30_659, 2_037_698us, 22_889us))
+  rotor = Rotor { period, blockage }
+  var flight = flight_through(rotor, airtime)
+  _ = flight.fly_until(period * 12)
+  for told in flight.periods_until(period * 64) { expect rotor.has_period(told) }
+}
+
 test "a rotor is found again within a second of an outage" {
   outage = Outage { from: 2_000_000, to: 2_500_000 }
   rounds = rounds_through([outage], Antenna { rotor: cruising })
