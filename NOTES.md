@@ -64,6 +64,8 @@
 - If packets got through only every second or third gap of a period, or the like, the rotor's
   period is taken to be that multiple of it. A period isn't used if a half or a third of it
   explains the same losses better.
+- A rhythm whose blockage is at most a sixteenth of its period stays as it is for another round, if it
+  still explains the losses well enough and no fresh estimate does.
 - A rhythm whose gap is shorter than a slice time isn't used.
 - Packets keep a 64th of the period away from each end of a blockage, or less if that's the only way
   to fit one slice. A pause has up to eight probes, and each takes a twentieth of an airtime. One of

@@ -119,7 +119,8 @@ The server sends rounds of up to 64 time-stamped packets, and the receiver repor
 
 - **backlog** drops the acknowledged slices.
 - **tracker** tries candidate periods on the recent history. For each, **fold** finds where the losses
-  pile up, and **fit** judges how well that explains them ([NOTES.md](NOTES.md) has the rule).
+  pile up, and **fit** judges how well that explains them ([NOTES.md](NOTES.md) has the rule). If
+  none passes, **spacing** proposes a period from how runs of losses are spaced.
 - **sizer** chooses between full packets and small ones, while there's no rhythm.
 - **schedule** cuts the next slices into packets that fill the gaps. It puts small probes in the pauses,
   which show whether the blockage has moved or gone.

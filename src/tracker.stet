@@ -6,6 +6,7 @@ import ./fit { Bar, Fit }
 import ./fold { BinCount, Sample }
 import ./link { Channel }
 import ./rhythm { Rhythm }
+import ./spacing
 import ./well_enough
 
 // The periods that are looked for, in slice times. The smallest packets sample the link once in
@@ -33,6 +34,9 @@ const search_bins = 64
 const refine_reach = 16
 const refine_ratio = 12
 const refine_bins = 512
+
+// A blockage is slim if it's at most one part in this many of its period.
+const slim_parts = 16
 
 // Large packets take longer than small ones to say as much, so the usual window stretches to hold
 // `min_window` of them. That lags behind a swaying rotor, so a rhythm in use may have a brief one.
@@ -83,21 +87,59 @@ pub fn Tracker.observe(edit self, samples: [Sample]) {
 
   // The search goes on while there's a rhythm, which might account for only every second blade.
   @samples_since_search += samples.size
-  if @samples_since_search >= search_interval {
+  is_search_due = @samples_since_search >= search_interval
+  if is_search_due {
     @samples_since_search = 0
     if @search() is some(period) { guesses.push((period, :usual)) }
   }
 
   bar = bar_after(@rhythm)
-  @rhythm = none
   fits = guesses.filter_map(((period, window)) => (try @refine(period, window), window))
+  @rhythm = @best_passing(fits, bar) else @best_passing(@slim_fits(is_search_due), bar)
+}
+
+fn Tracker.best_passing(self, fits: [(Fit, Window)], bar: Bar) -> Rhythm? {
+  claim if result is some(rhythm) {
+    rhythm.gap() >= @channel.duration(1) and any (_, window) in fits {
+      well_enough.passes_on(
+        rhythm,
+        @history,
+        @channel,
+        window is :brief,
+        is_in_use: bar is :to_keep,
+      )
+    }
+  }
+
   for (found, window) in fits.sorted_by(((found, _)) => -found.quality()) {
     if @is_multiple(found, window) { continue }
     if found.rhythm.gap() >= @channel.slice_time() and @is_explained_by(found.rhythm, window, bar) {
-      @rhythm = found.rhythm
-      return
+      return found.rhythm
     }
   }
+
+  none
+}
+
+// A slim blockage shows only at almost exactly its period, and takes few packets. So a search can
+// step over it, and refining it can turn on a probe or two and give a rhythm that doesn't pass.
+fn Tracker.slim_fits(self, is_search_due: Bool) -> List<(Fit, Window)> {
+  claim every (_, window) in result { window is :usual }
+  claim if @rhythm is none and fold.all_arrived(@history) { result.is_empty() }
+
+  var fits = List<Fit>()
+  if @rhythm is some(held) {
+    fits.push(fit.measure(held, @window(held.period)))
+  } else if is_search_due
+      and spacing.period_of(@history, min_cycles, @channel.airtime) is some(period)
+      and slim_parts * @channel.slice_time() <= period <= @longest_shown() + @channel.airtime
+      and @refine(period, :usual) is some(found) {
+    fits.push(found)
+  }
+
+  fits
+    .filter(found => slim_parts * found.rhythm.length <= found.rhythm.period)
+    .map(found => (found, Window.usual))
 }
 
 // Puts off the next search until it has a whole window of new samples.
@@ -138,8 +180,7 @@ fn Tracker.search(self) -> Size? {
 
   if not @history.any(sample => sample.is_lost) { return none }
 
-  span = @history[@history.size - 1].end - @history[0].stamp
-  longest = min(longest_period * @channel.slice_time(), span / min_cycles)
+  longest = @longest_shown()
   short = short_period * @channel.airtime
   var fits = @coarse_fits(short, longest)
   clear_time = mean_clear_time(@window(short))
@@ -153,6 +194,12 @@ fn Tracker.search(self) -> Size? {
   best = (try fits.max_by(found => (found.quality(), found.rhythm.length))).rhythm
   whole = whole_period(best, @window(best.period))
   if 0 < whole <= longest { whole } else { none }
+}
+
+// The longest period that the history has enough cycles of.
+fn Tracker.longest_shown(self) -> Int {
+  span = @history[@history.size - 1].end - @history[0].stamp
+  min(longest_period * @channel.slice_time(), span / min_cycles)
 }
 
 fn Tracker.coarse_fits(self, shortest: Size, longest: Int) -> List<Fit> {
