@@ -13,7 +13,7 @@
    ordinary way: back to back, with no pauses and no probes. That goes for a slow link too, and for
    any mix of packet sizes. Until something is lost, every packet is as full as it can be.
 4. A steady rotor is found, is followed as its speed slowly changes, and is reported to me. Within
-   README.md's range of periods, the one that I'm told once it's learned is the rotor's own, and not
+   README.md's limits, the period that I'm told once it's learned is the rotor's own, and not
    a multiple or a part of it.
 5. The file that I save is exactly the server's file, or else nothing is saved. With `--out -`, nothing
    is written until the whole file has arrived and passed its check.
@@ -78,9 +78,9 @@
   the whole file, begun after its last slice was sent. Otherwise it says that the file changed, even if
   the file is gone, unless it's still as offered and merely can't be read. That reading takes no
   simulated time, and goes 1 MiB at a time, so it neither stalls others nor makes me give up.
-- The server answers one check at a time, and hosts take turns, so a check waits for at most one of
-  each other host's. It ignores a check if two of that download's are already in line, or 128 of that
-  host's. One that's ignored still shows that its download isn't silent.
+- The server answers one check at a time, and hosts take turns, with one check each. It ignores a check
+  if two of that download's are already in line, or 128 of that host's. One that's ignored still shows
+  that its download isn't silent.
 - An empty file is checked too, so it needs a place on the server like any other download.
 - The server holds 512 downloads, of which one host (or IPv6 /64) may have 64. When a new one finds
   no room, it ends at most one that has been silent for a minute: of those whose place it could use,

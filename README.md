@@ -89,6 +89,10 @@ saves it only if each MiB has the SHA-256 of what arrived. That can't catch:
 
 Renaming a finished file into place avoids the first two.
 
+The check is of the bytes as they arrived. Until it's done, they're kept in a hidden partial file beside
+`--out`, and another program's writes to that file aren't caught. You'd get a damaged map, and exit
+code 0.
+
 ## Which rotors are found
 Periods of more than 2 and up to 1,024 slice times are found, as in the table above.
 
@@ -103,15 +107,26 @@ Inside it, these are harder:
 
 - Until a long period has had six to twelve cycles, you may see a rough guess at it, or a part of it.
 - Above about 8 airtimes, a blockage under a hundredth of the period, or a gap under a tenth, may be
-  found only on and off, or not at all.
-- With a small slice, so may a gap under a tenth from about 8 slice times, or a blockage under a
-  hundredth at any period. Under 1.6 airtimes, a brief blockage may also leave no room for a probe, and
-  the rhythm then lapses now and then, most of all within 1% of the shortest period.
+  found only on and off, or not at all. A blockage under a thousandth of the period may come and go at
+  under 8 airtimes too.
+- With a small slice, a gap under a tenth is as hard from about 8 slice times, and so is a blockage of
+  up to about a hundredth at any period. Under 1.6 airtimes, a brief blockage may also leave no room for
+  a probe, and the rhythm then lapses now and then, most of all within 1% of the shortest period.
+- Times are whole microseconds, and so is an estimate of the period. That spoils the answer for a period
+  under about 1 ms that isn't a whole number of them, and more so the shorter it is. The rhythm may come
+  and go, never be found, or be a multiple: at an airtime of 100 us, a steady 216.7 us was reported as
+  433 us. `fetch` simulates only whole microseconds, though `--sway` takes a rotor between them.
+- Unequal blades are only partly followed, since a rhythm has just one blockage in each period. You may
+  see only the shorter blockage, or only the longer at a multiple of the period. Packets are then lost
+  to the rest, and sent again.
 - The estimate looks back at least 256 slice times, which is a second or more on a slow link. So there
   it lags behind a swaying rotor, and many packets are lost. A smaller slice lags less.
 
 Outages that happen to be regular for six cycles or so can't be told from a rotor, and are treated as
 one until they stop fitting. With outages at random times, that's under one round in fifty.
+
+A round goes out on the real network in one burst, of up to 65 datagrams. A real queue that's shorter
+than that loses the end of every round, which slows the download, and may be reported as a rotor.
 
 ## How it works
 The server sends rounds of up to 64 time-stamped packets, and the receiver reports which arrived
