@@ -22,7 +22,8 @@ none of it. The receiver prints what the server found:
     saved 20000000 bytes: 19795 blocks and 5262 probes sent in 27.37332s, blocked for 10.088ms in every 41.994ms
 
 The file has 19,532 blocks, so about 1% were lost, where ordinary sending loses a quarter. That saves
-traffic and not time, since the gaps are no wider for being known. With a narrow gap it costs time.
+traffic and not time, since the gaps are no wider for being known. With a narrow gap it costs time:
+with 90 ms blocked in every 100, a download sends a ninth of the blocks, but takes twice as long.
 `fetch --help` has the other options, such as `--rotor-stops 10s`. That, or a `--sway` above 0, is
 refused without `--period`.
 
@@ -78,7 +79,8 @@ the rule). On a 4 MB map with no rotor, that costs about 1% at `--noise 30`, and
 file pays more.
 
 ## If a file changes
-A download ends as soon as the file's size or times move. Some writes move neither, such as those
+A file isn't refused for being open, but a download ends as soon as the file's size or times
+move. Some writes move neither, such as those
 through a memory mapping. So after the last slice, the server reads the whole file again, and `fetch`
 saves it only if each MiB has the SHA-256 of what arrived. That can't catch:
 
@@ -105,7 +107,8 @@ Outside that range you get no warning, and what's reported may be wrong:
 
 Inside it, these are harder:
 
-- Until a long period has had six to twelve cycles, you may see a rough guess at it, or a part of it.
+- Finding a period takes six to twelve cycles, and at least 256 packets. Until then, you may see a rough
+  guess at a long period, or a part of it.
 - Above about 8 airtimes, a blockage under a hundredth of the period, or a gap under a tenth, may be
   found only on and off, or not at all. A blockage under a thousandth of the period may come and go at
   under 8 airtimes too.
@@ -120,7 +123,9 @@ Inside it, these are harder:
   see only the shorter blockage, or only the longer at a multiple of the period. Packets are then lost
   to the rest, and sent again.
 - The estimate looks back at least 256 slice times, which is a second or more on a slow link. So there
-  it lags behind a swaying rotor, and many packets are lost. A smaller slice lags less.
+  it lags behind a swaying rotor, and many packets are lost. With an airtime of 19 ms and a period of
+  59 ms, a sway of 1% loses a fifth of the blocks, and at 3% the rhythm comes and goes. A smaller slice
+  lags less: with `--slice 128`, those lose a twenty-fifth and an eighth of the slices.
 
 Outages that happen to be regular for six cycles or so can't be told from a rotor, and are treated as
 one until they stop fitting. With outages at random times, that's under one round in fifty.
