@@ -1,81 +1,22 @@
 // These tests run the real main on a simulated network and disk.
-import file_details
 import io
-import random
-import server/scenarios {
-  becomes_true, checkpoint, main_host, read_file_bytes, start_command, udp_listen_at, kill,
-  CommandResult, HostProcess, remove_file, run_command, send_sigterm, udp_connect_to, write_bytes,
-  write_file,
-}
 import sha256
-import system
 import tasks
+import server/scenarios {
+  CommandResult, becomes_true, checkpoint, kill, main_host, read_file_bytes, remove_file,
+  run_command, send_sigterm, start_command, udp_listen_at, write_file,
+}
 import ./link { Channel, Packet, SliceSize }
 import ./patterns { slices_from, slices_of, whole_blocks }
+import ./relay { Mishap, fetch_through_relay, pipe_through_relay, relay_for, second_block_lost }
+import ./scene {
+  backdate_map, bodies, contents, fetch_from, first_report, flip_unseen, map_size, no_token, report,
+  request, send, send_bytes, small_offer, start_download, with_server,
+}
 import ./transfer { Progress, Report }
-import ./wire { Body, Delivery, Digest, FirstReport, Message, Offer, Request, Token }
+import ./wire { Body, Delivery, Digest, FirstReport, Message, Request, Token }
 
 with scenarios
-
-const map_size = 2500
-const no_token: Token = (0, 0)
-const small_offer = Offer { file_size: 4, made_at: 5, edition: 6 }
-
-fn contents(size: Size) -> List<u8> {
-  var rng = random.new(size)
-  rng.bytes(size)
-}
-
-fn with_server(scenario: fn()) {
-  map = contents(map_size)
-  scenarios.run(
-    main,
-    settings: ["serve", "--listen", "127.0.0.1:8090", "--root", "maps"],
-    files: [("maps/ridge", map[..]), ("maps/old/empty", ""), ("secret", "x")],
-    () => {
-      for client in ["pilot", "stranger"] { udp_connect_to(client, 8090) }
-      scenario()
-    },
-  )
-}
-
-// Sends a datagram, and returns every message that comes back.
-fn send_bytes(client: Str, datagram: [u8]) -> List<Message> {
-  var replies = List<Message>(), bytes = write_bytes(client, datagram, 100ms).bytes()
-  while not bytes.is_empty() {
-    replies.push(wire.decode(bytes) else panic("the server sent a malformed datagram"))
-    bytes = write_bytes(client, [], 100ms).bytes()
-  }
-
-  replies
-}
-
-fn send(client: Str, token: Token, body: Body) -> List<Message> {
-  send_bytes(client, wire.encode(Message { token, body }))
-}
-
-fn request(name: Str) -> List<Message> {
-  send("pilot", no_token, :request(Request { channel: whole_blocks(), name }))
-}
-
-fn bodies(messages: [Message]) -> List<Body> { messages.map(message => message.body) }
-
-fn report(token: Token, round: Size, arrived: u64, client: Str = "pilot") -> List<Body> {
-  bodies(send(client, token, :report(Report { round, arrived })))
-}
-
-fn first_report(offered: Message, client: Str = "pilot") -> List<Body> {
-  :offer(offer) = offered.body else panic("the request was refused")
-  first = FirstReport { offer, request: Request { channel: whole_blocks(), name: "ridge" } }
-  bodies(send(client, offered.token, :first_report(first)))
-}
-
-// Gets as far as round 1.
-fn start_download() -> Token {
-  offer = request("ridge")[0]
-  _ = first_report(offer)
-  offer.token
-}
 
 fn delivery(round: Size, index: wire.Index, stamp: Size, block: Size) -> Body {
   packet = Packet { stamp, end: stamp + 1000, cargo: slices_from(block) }
@@ -200,12 +141,6 @@ test "a file that changes during a download is refused" {
   })
 }
 
-// Gives the map the time of last change that every edition has, as `cp -p` or tar would.
-fn backdate_map() {
-  time = system.FileTime { seconds: 1_767_225_600, subsecond_nanos: 0 }
-  file_details.set_times("maps/ridge", time, time)
-}
-
 test "a file that's overwritten during a download is refused, though its size and time are kept" {
   with_server(() => {
     backdate_map()
@@ -278,8 +213,6 @@ test "a shutdown doesn't wait for a receiver" {
     expect since.exit_codes() == [0] and checkpoint().at - since.at < 1000
   })
 }
-
-const fetch_from = "fetch --from 127.0.0.1:8090"
 
 test "a fetched file is exactly the server's" {
   size = each(0, 1, 1024, 1025, 65_536, 70_000, 1_048_576, 1_048_577)
@@ -440,61 +373,6 @@ test "receivers that fetch at the same time each get their own file" {
   })
 }
 
-type Mishap = delivered | lost | doubled | delayed | altered(at: u16, flips: u8)
-
-// Carries datagrams between a receiver and the server, and gives each the next of `mishaps`. A
-// delayed one follows the next datagram that goes its way. Returns the receiver's exit code.
-fn fetch_through_relay(
-  mishaps: [Mishap],
-  on_datagram: fn(Message),
-  slice: SliceSize = 1024,
-) -> Int {
-  udp_listen_at("relay", 9000)
-  receiver = start_command("fetch --from 127.0.0.1:9000 ridge --out copy --slice {slice}")
-  relay_for(receiver, mishaps, on_datagram)
-}
-
-// The same with `--out -`. Returns the receiver, which has ended.
-fn pipe_through_relay(mishaps: [Mishap], on_datagram: fn(Message)) -> HostProcess {
-  udp_listen_at("relay", 9000)
-  receiver = start_command("fetch --from 127.0.0.1:9000 ridge --out -")
-  _ = relay_for(receiver, mishaps, on_datagram)
-  receiver
-}
-
-fn relay_for(receiver: HostProcess, mishaps: [Mishap], on_datagram: fn(Message)) -> Int {
-  ends = ["relay", "pilot"]
-  var count = 0, arrivals = Deque<(Int, List<u8>)>(), delayed: [List<List<u8>>; 2] = [[], []]
-  loop {
-    if receiver.exit_code() is some(code) { return code }
-    for end, name in ends {
-      arrivals.push_back((end, write_bytes(name, [], 10ms).bytes()))
-    }
-
-    while arrivals.pop_front() is some((from, datagram)) {
-      on_datagram(wire.decode(datagram) else continue)
-      mishap = mishaps.get(count) else :delivered
-      count += 1
-      to = 1 - from
-      var outgoing = List<List<u8>>()
-      match mishap {
-        :lost => {}
-        :delayed => delayed[to].push(datagram)
-        :doubled => outgoing = [datagram, datagram]
-        :altered(at, flips) => {
-          outgoing = [datagram]
-          outgoing[0][Int(at) % datagram.size] ^= flips
-        }
-        :delivered => outgoing = [datagram] + replace(edit delayed[to], [])
-      }
-
-      for bytes in outgoing {
-        arrivals.push_back((to, write_bytes(ends[to], bytes, 1ms).bytes()))
-      }
-    }
-  }
-}
-
 // With fewer than 30 mishaps, the receiver has no reason to give up.
 test "a download survives lost, doubled, reordered and altered datagrams" (
   mishaps: [Mishap; 24],
@@ -527,7 +405,6 @@ test "an empty file that's written after its offer isn't saved" {
 
 test "a download that fails partway saves nothing" {
   with_server(() => {
-    second_block_lost: [Mishap] = [:delivered, :delivered, :delivered, :delivered, :lost]
     exit_code = fetch_through_relay(second_block_lost, message => {
       if message.body is :round_end(_) { write_file("maps/ridge", "a new survey") }
     })
@@ -558,7 +435,6 @@ test "however and whenever a file is updated, one whole edition is saved, or not
   with_server(() => {
     backdate_map()
     var count = 0
-    second_block_lost: [Mishap] = [:delivered, :delivered, :delivered, :delivered, :lost]
     exit_code = fetch_through_relay(second_block_lost, _ => {
       if count == moment {
         update_map(update, next_edition)
@@ -578,14 +454,6 @@ test "however and whenever a file is updated, one whole edition is saved, or not
   })
 }
 
-// Changes a byte of the map and none of its times, as a write through a memory mapping can.
-fn flip_unseen(at: Size) {
-  main_host().edit_disk(disk => {
-    edit map = disk.files.get("maps/ridge") else panic("the map is there")
-    map[at] = ~map[at]
-  })
-}
-
 type Turn = Int where 0 <= it <= 15
 
 test "whichever bytes change unseen, and whenever, only the file as it was after the last block is saved" (
@@ -595,7 +463,6 @@ test "whichever bytes change unseen, and whenever, only the file as it was after
   with_server(() => {
     write_file("copy", "old")
     var count = 0, map = contents(map_size), after_last_block = List<List<u8>>()
-    second_block_lost: [Mishap] = [:delivered, :delivered, :delivered, :delivered, :lost]
     exit_code = fetch_through_relay(second_block_lost, message => {
       if message.body is :delivery(_) { after_last_block = [map] }
       if count == moment {
@@ -830,7 +697,6 @@ test "standard output gets the file despite any mishaps" (mishaps: [Mishap; 24])
 test "standard output gets nothing of a file that changes, even if only the check can tell" {
   is_unseen = each(false, true)
   with_server(() => {
-    second_block_lost: [Mishap] = [:delivered, :delivered, :delivered, :delivered, :lost]
     receiver = pipe_through_relay(second_block_lost, message => {
       if message.body is :round_end(Progress { round: 1, .. }) {
         if is_unseen { flip_unseen(7) } else { write_file("maps/ridge", "a new survey") }

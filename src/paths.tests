@@ -6,21 +6,18 @@ import sim
 import tasks
 import server/scenarios { HostProcess, read_file_bytes, start_command, write_file }
 import ./link { SliceSize }
-import ./main
+import ./scene { contents, with_server }
 import ./wire { Body }
 
 with scenarios
 
-fn contents(size: Size) -> List<u8> {
-  var rng = random.new(size)
-  rng.bytes(size)
-}
-
-fn serving(size: Size, scenario: fn()) {
+// These tests time the receiver exactly, so no task is resumed late.
+fn with_map_of(size: Size, scenario: fn()) {
   sim.set_max_delay(0ms)
-  map = contents(size)
-  settings = ["serve", "--listen", "127.0.0.1:8090", "--root", "maps"]
-  scenarios.run(main.main, settings: settings, files: [("maps/map", map[..])], scenario)
+  with_server(() => {
+    write_file("maps/ridge", contents(size))
+    scenario()
+  })
 }
 
 // Fetches the map, and returns the receiver once it has ended, or after a minute. `delay_of` gets
@@ -31,12 +28,12 @@ fn fetch_over(
   delay_of: fn(Body, Size) -> Duration?,
   copies: Size = 1,
 ) -> HostProcess {
-  receiver = start_command("fetch map --from 127.0.0.1:9000 {options}")
-  relay_for(receiver, delay_of, copies)
+  receiver = start_command("fetch ridge --from 127.0.0.1:9000 {options}")
+  run_path_for(receiver, delay_of, copies)
   receiver
 }
 
-fn relay_for(receiver: HostProcess, delay_of: fn(Body, Size) -> Duration?, copies: Size = 1) {
+fn run_path_for(receiver: HostProcess, delay_of: fn(Body, Size) -> Duration?, copies: Size = 1) {
   near = net.listen_udp("127.0.0.1", 9000)
   :ok(far) = Udp.connect("127.0.0.1", 8090) else panic("the server can't be reached")
   (request, peer) = next_datagram(near) else panic("the receiver sent nothing")
@@ -80,7 +77,7 @@ fn carry(
 test "on a path that drops blocks, a fetch gives up, saves nothing and suggests a smaller slice" {
   set_time_limit(120s)
   out = each("copy", "-")
-  serving(1_000_000, () => {
+  with_map_of(1_000_000, () => {
     write_file("copy", "old")
     var sent = 0
     began = Clock.monotonic()
@@ -99,7 +96,7 @@ test "on a path that drops blocks, a fetch gives up, saves nothing and suggests 
 
 test "small slices get past a path that drops blocks" {
   set_time_limit(120s)
-  serving(1_000_000, () => {
+  with_map_of(1_000_000, () => {
     receiver =
       fetch_over("--out copy --slice 128", (_, size) => if size > 1000 { none } else { 0s })
     expect receiver.exit_code() == 0 and read_file_bytes("copy") == contents(1_000_000)
@@ -135,7 +132,7 @@ test "a fetch gives up just when 100 rounds in a row have brought no slices" (
 ) {
   set_time_limit(120s)
   cuts = [Cut { from: 2, length: lengths[0] }, Cut { from: 3 + lengths[0], length: lengths[1] }]
-  serving(1024, () => {
+  with_map_of(1024, () => {
     (receiver, last_round) = fetch_across(cuts, "--slice {slice} --period 100s --blockage 200ms")
     if cuts.first_where(cut => cut.length >= 100) is some(cut) {
       expect receiver.exit_code() == 1 and last_round == cut.from + 99
@@ -150,7 +147,7 @@ test "a fetch gives up just when 100 rounds in a row have brought no slices" (
 
 test "probes that get through don't keep a fetch going" {
   set_time_limit(120s)
-  serving(1_000_000, () => {
+  with_map_of(1_000_000, () => {
     (receiver, last_round) =
       fetch_across([Cut { from: 8, length: 1000 }], "--period 40ms --blockage 10ms")
     expect receiver.stdout().contains("blocked for")
@@ -160,7 +157,7 @@ test "probes that get through don't keep a fetch going" {
 
 test "over 100 rounds in a row that are lost to noise don't make a fetch give up" {
   set_time_limit(120s)
-  serving(1, () => {
+  with_map_of(1, () => {
     (receiver, last_round) = fetch_across([], "--noise 99.9 --seed 2")
     expect last_round > 150
     expect receiver.exit_code() == 0 and read_file_bytes("copy") == contents(1)
@@ -182,7 +179,7 @@ fn printed_over(
 test "a packet that's overtaken by its end of round isn't sent again" {
   set_time_limit(240s)
   (is_random, rotor) = (each(true, false), each("", "--period 41.3ms --blockage 9.5ms"))
-  serving(4_000_000, () => {
+  with_map_of(4_000_000, () => {
     var rng = random.new(1), rounds = 0
     printed = printed_over(rotor, 4_000_000, (body, size) => {
       if body is :round_end(_) { rounds += 1 }
@@ -216,7 +213,7 @@ test "however datagrams are reordered or doubled, a fetch prints what it does wh
   is_doubled: Bool,
 ) {
   set_time_limit(120s)
-  serving(300_000, () => {
+  with_map_of(300_000, () => {
     var rng = random.new(seed)
     printed = printed_over(
       simulated.options,
@@ -234,7 +231,7 @@ test "a fetch waits until a round's packets have all come, and for 25 ms at most
   set_time_limit(120s)
   simulated = each(SimulatedLink.all)
   (lag, wait) = each((0s, 0s), (7ms, 7ms), (24ms, 24ms), (1h, 25ms))
-  serving(300_000, () => {
+  with_map_of(300_000, () => {
     var ends = List<MonotonicTime>()
     _ = printed_over(simulated.options, 300_000, (body, _) => {
       if body is :round_end(_) { ends.push(Clock.monotonic()) }
@@ -248,10 +245,10 @@ test "a fetch waits until a round's packets have all come, and for 25 ms at most
 }
 
 test "packets that come in time count, even if the receiver is too busy to read them then" {
-  serving(3000, () => {
-    receiver = start_command("fetch map --from 127.0.0.1:9000 --out copy")
+  with_map_of(3000, () => {
+    receiver = start_command("fetch ridge --from 127.0.0.1:9000 --out copy")
     tasks.all(
-      () => relay_for(receiver, (body, _) => if body is :delivery(_) { 20ms } else { 0s }),
+      () => run_path_for(receiver, (body, _) => if body is :delivery(_) { 20ms } else { 0s }),
       () => {
         _ = tasks.sleep(10ms)
         receiver.signal(:stop)
