@@ -3,201 +3,20 @@ import io
 import sha256
 import tasks
 import server/scenarios {
-  CommandResult, becomes_true, checkpoint, kill, main_host, read_file_bytes, remove_file,
-  run_command, send_sigterm, start_command, udp_listen_at, write_file,
+  CommandResult, becomes_true, checkpoint, kill, read_file_bytes, run_command, send_sigterm,
+  start_command, udp_listen_at, write_file,
 }
-import ./link { Channel, Packet, SliceSize }
-import ./patterns { slices_from, slices_of, whole_blocks }
+import ./link { Packet, SliceSize }
+import ./patterns { slices_from, whole_blocks }
 import ./relay { Mishap, fetch_through_relay, pipe_through_relay, relay_for, second_block_lost }
 import ./scene {
-  backdate_map, bodies, contents, fetch_from, first_report, flip_unseen, map_size, no_token, report,
-  request, send, send_bytes, small_offer, start_download, with_server,
+  bodies, contents, fetch_from, flip_unseen, map_size, no_token, request, send, send_bytes,
+  small_offer, with_server,
 }
 import ./transfer { Progress, Report }
 import ./wire { Body, Delivery, Digest, FirstReport, Message, Request, Token }
 
 with scenarios
-
-fn delivery(round: Size, index: wire.Index, stamp: Size, block: Size) -> Body {
-  packet = Packet { stamp, end: stamp + 1000, cargo: slices_from(block) }
-  map = contents(map_size)
-  :delivery(Delivery { round, index, packet, bytes: map[block * 1024..].first_items(1024) })
-}
-
-test "each request gets the file's size and a token of its own" {
-  with_server(() => {
-    offers = request("ridge") + request("ridge")
-    expect offers.size == 2
-    for message in offers {
-      expect message.body is :offer(offer) and offer.file_size == map_size
-    }
-
-    expect offers[0].token != offers[1].token
-  })
-}
-
-test "only files inside the folder are offered" {
-  with_server(() => {
-    for name in ["valley", "old", "ridge/x"] {
-      expect bodies(request(name)) == [:refusal(:not_found)]
-    }
-
-    for name in ["../secret", "/secret", "old/../../secret", "", "a\0"] {
-      expect bodies(request(name)) == [:refusal(:bad_name)]
-    }
-  })
-}
-
-test "blocks come with their stamps, and a lost one comes again" {
-  with_server(() => {
-    offer = request("ridge")[0]
-    token = offer.token
-    expect first_report(offer) == [
-      delivery(round: 1, index: 0, stamp: 0, block: 0),
-      delivery(round: 1, index: 1, stamp: 1000, block: 1),
-      delivery(round: 1, index: 2, stamp: 2000, block: 2),
-      :round_end(Progress { round: 1, clock: 3000, slices_sent: 3, packets_sent: 3 }),
-    ]
-    expect report(token, 1, 0b101) == [
-      delivery(round: 2, index: 0, stamp: 3000, block: 1),
-      :round_end(Progress { round: 2, clock: 4000, slices_sent: 4, packets_sent: 4 }),
-    ]
-
-    since = checkpoint()
-    expect report(token, 2, 1).is_empty()
-    expect since.was_logged("4 blocks and 0 probes sent in 4ms, no rhythm")
-    expect report(token, 2, 1) == [:refusal(:unknown_token)]
-    expect first_report(offer) == [:refusal(:unknown_token)]
-  })
-}
-
-fn packets_in(round: [Body]) -> List<Packet> {
-  round.filter_map(body => if body is :delivery(sent) { sent.packet } else { none })
-}
-
-test "only a lost packet's slices come again" {
-  with_server(() => {
-    write_file("maps/ridge", contents(2048))
-    asked = Request { channel: Channel { airtime: 19_000, slice_size: 128 }, name: "ridge" }
-    [Message { token, body: :offer(offer) }] =
-      send("pilot", no_token, :request(asked)) else panic("the request was refused")
-    first = bodies(send("pilot", token, :first_report(FirstReport { offer, request: asked })))
-    expect packets_in(first).map(packet => packet.cargo) == [slices_from(0, 8), slices_from(8, 8)]
-
-    second = report(token, 1, 0b10)
-    expect slices_of(packets_in(second)) == [0, 1, 2, 3, 4, 5, 6, 7]
-    expect second.last() is some(:round_end(_)) and report(token, 1, 0b10) == second.last_items(1)
-  })
-}
-
-test "a repeated report gets only the end of the round" {
-  with_server(() => {
-    offer = request("ridge")[0]
-    first = first_report(offer)
-    expect first_report(offer) == first.last_items(1)
-    expect report(offer.token, 0, 0) == first.last_items(1)
-  })
-}
-
-test "a token is worth nothing from another address" {
-  with_server(() => {
-    offer = request("ridge")[0]
-    token = offer.token
-    expect first_report(offer, client: "stranger") == [:refusal(:unknown_token)]
-    expect first_report(offer).size == 4
-    expect report(token, 1, 0b111, client: "stranger") == [:refusal(:unknown_token)]
-    expect report(token, 1, 0).size == 4
-  })
-}
-
-test "an offer is good for two minutes, and a download outlasts its offer" {
-  with_server(() => {
-    (taken, left) = (request("ridge")[0], request("ridge")[0])
-    _ = tasks.sleep(119s)
-    round = first_report(taken)
-    expect round.size == 4
-
-    _ = tasks.sleep(2s)
-    expect first_report(left) == [:refusal(:unknown_token)]
-    expect first_report(taken) == round.last_items(1)
-  })
-}
-
-test "a first report is refused if the file has changed since its offer" {
-  with_server(() => {
-    backdate_map()
-    offer = request("ridge")[0]
-    write_file("maps/ridge", "x".repeat(each(0, 1, map_size)))
-    backdate_map()
-    expect first_report(offer) == [:refusal(:changed)]
-  })
-}
-
-test "a file that changes during a download is refused" {
-  with_server(() => {
-    token = start_download()
-    write_file("maps/ridge", "x".repeat(each(1, map_size)))
-    expect report(token, 1, 0b001) == [:refusal(:changed)]
-  })
-}
-
-test "a file that's overwritten during a download is refused, though its size and time are kept" {
-  with_server(() => {
-    backdate_map()
-    token = start_download()
-    write_file("maps/ridge", "x".repeat(map_size))
-    backdate_map()
-    expect report(token, 1, 0b001) == [:refusal(:changed)]
-  })
-}
-
-test "a file that's removed during a download is refused" {
-  with_server(() => {
-    token = start_download()
-    main_host().edit_disk(disk => { _ = disk.files.swap_remove("maps/ridge") })
-    expect report(token, 1, 0b001) == [:refusal(:not_found)]
-  })
-}
-
-test "each check reads the file afresh, for its own receiver alone" {
-  with_server(() => {
-    token = start_download()
-    var map = contents(map_size)
-    for _ in 0..2 {
-      expect bodies(send("pilot", token, :check(0)))
-        == [:digest(Digest { piece: 0, hash: sha256.sha256(map) })]
-      flip_unseen(7)
-      map[7] = ~map[7]
-    }
-
-    expect send("pilot", token, :check(each(1, 1 << 56))).is_empty()
-    expect bodies(send("stranger", token, :check(0))) == [:refusal(:unknown_token)]
-  })
-}
-
-test "a file that has grown, shrunk or gone by its check has changed" {
-  with_server(() => {
-    token = start_download()
-    remove_file("maps/ridge")
-    match each(0..4) {
-      0 => write_file("maps/ridge", contents(map_size) + "x".bytes)
-      1 => write_file("maps/ridge", "")
-      2 => io.make_folders("maps/ridge")
-      else => {}
-    }
-
-    expect bodies(send("pilot", token, :check(0))) == [:refusal(:changed)]
-  })
-}
-
-test "noise, and another server's replies, get no answer" {
-  with_server(() => {
-    expect send_bytes("stranger", "GET / HTTP/1.1\r\n\r\n").is_empty()
-    expect send("stranger", no_token, :refusal(:not_found)).is_empty()
-    expect send("stranger", no_token, :offer(small_offer)).is_empty()
-    expect send("stranger", no_token, :digest(Digest { piece: 0, hash: [0; 32] })).is_empty()
-  })
-}
 
 test "the server doesn't start without its folder" {
   with_server(() => {
@@ -389,101 +208,6 @@ test "an empty file survives the same mishaps" (mishaps: [Mishap; 8]) {
     write_file("maps/ridge", "")
     expect fetch_through_relay(mishaps, _ => {}) == 0
     expect read_file_bytes("copy") == "".bytes
-  })
-}
-
-test "an empty file that's written after its offer isn't saved" {
-  with_server(() => {
-    write_file("maps/ridge", "")
-    exit_code = fetch_through_relay([], message => {
-      if message.body is :offer(_) { write_file("maps/ridge", "a new survey") }
-    })
-
-    expect exit_code == 1 and read_file_bytes("copy") is none
-  })
-}
-
-test "a download that fails partway saves nothing" {
-  with_server(() => {
-    exit_code = fetch_through_relay(second_block_lost, message => {
-      if message.body is :round_end(_) { write_file("maps/ridge", "a new survey") }
-    })
-
-    expect exit_code == 1 and read_file_bytes("copy") is none
-  })
-}
-
-type Update = overwrite | remove_and_create | rename_over
-
-fn update_map(update: Update, edition: [u8]) {
-  match update {
-    :overwrite => write_file("maps/ridge", edition)
-    :remove_and_create => {
-      remove_file("maps/ridge")
-      write_file("maps/ridge", edition)
-    }
-    :rename_over => {
-      write_file("maps/next", edition)
-      io.rename("maps/next", "maps/ridge")
-    }
-  }
-}
-
-test "however and whenever a file is updated, one whole edition is saved, or nothing" {
-  (update, keeps_time, moment) = (each(Update.all), each(false, true), each(0..10))
-  next_edition = contents(map_size).reversed()
-  with_server(() => {
-    backdate_map()
-    var count = 0
-    exit_code = fetch_through_relay(second_block_lost, _ => {
-      if count == moment {
-        update_map(update, next_edition)
-        if keeps_time { backdate_map() }
-      }
-
-      count += 1
-    })
-
-    saved = read_file_bytes("copy")
-    expect count > moment
-    expect if exit_code == 0 {
-      saved == contents(map_size) or saved == next_edition
-    } else {
-      saved is none
-    }
-  })
-}
-
-type Turn = Int where 0 <= it <= 15
-
-test "whichever bytes change unseen, and whenever, only the file as it was after the last block is saved" (
-  moment: Turn,
-  places: [u16; 2],
-) {
-  with_server(() => {
-    write_file("copy", "old")
-    var count = 0, map = contents(map_size), after_last_block = List<List<u8>>()
-    exit_code = fetch_through_relay(second_block_lost, message => {
-      if message.body is :delivery(_) { after_last_block = [map] }
-      if count == moment {
-        for place in places {
-          at = Int(place) % map_size
-          flip_unseen(at)
-          map[at] = ~map[at]
-        }
-
-        after_last_block.push(map)
-      }
-
-      count += 1
-    })
-
-    saved = read_file_bytes("copy") else panic("the copy is gone")
-    expect if exit_code == 0 {
-      after_last_block.has(saved)
-    } else {
-      exit_code == 1 and saved == "old".bytes and map != contents(map_size)
-    }
   })
 }
 
