@@ -3,6 +3,8 @@ import ./link { Airtime, Cargo, Channel, Packet, Run, SliceCount }
 
 pub fn whole_blocks(airtime: Airtime = 1000) -> Channel { Channel { airtime, slice_size: 1024 } }
 
+pub fn small_slices(airtime: Airtime) -> Channel { Channel { airtime, slice_size: 128 } }
+
 pub fn slices_from(first: Size, count: SliceCount = 1) -> Cargo { :slices(Run { first, count }) }
 
 pub fn slices_of(packets: [Packet]) -> List<Size> {

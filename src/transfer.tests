@@ -1,13 +1,8 @@
 import random
 import ./antenna { Antenna, Rotor }
+import ./flights { cruising, flight_through, report_on, slices_reported, started }
 import ./link { Airtime }
-import ./patterns { slices_from, slices_of, whole_blocks }
-
-fn started(slice_count: Size, channel: Channel = whole_blocks()) -> Transfer {
-  var transfer = Transfer(slice_count, channel)
-  expect transfer.hear(Report { round: 0, arrived: 0 }) == :next_round
-  transfer
-}
+import ./patterns { slices_from, slices_of, small_slices, whole_blocks }
 
 test "a lost block is sent again, with a new stamp, until it's acknowledged" {
   var transfer = started(3)
@@ -41,57 +36,14 @@ test "an empty file is finished at once" {
   expect transfer.hear(Report { round: 0, arrived: 0 }) == :finished
 }
 
-// A transfer that never runs out of blocks, with the antenna that it's sent through.
-type Flight { transfer: Transfer = Transfer(1 << 40, whole_blocks()), antenna: Antenna }
-
-data Counts { sent: Size = 0, lost: Size = 0 }
-
-// Returns how many blocks were sent and lost on the way.
-fn Flight.fly_until(edit self, time: Duration) -> Counts {
-  var counts = Counts {}
-  while @transfer.progress.clock < time.micros() {
-    var arrived = u64(0)
-    for i, packet in @transfer.packets {
-      has_arrived = @antenna.receives(packet)
-      if has_arrived { arrived |= u64(1) << i }
-      if packet.cargo is :probe { continue }
-      counts.sent += 1
-      if not has_arrived { counts.lost += 1 }
-    }
-
-    expect @transfer.hear(Report { round: @transfer.progress.round, arrived }) == :next_round
-  }
-
-  counts
-}
-
-fn Flight.rhythm(self) -> Rhythm { @transfer.progress.rhythm else panic("no rhythm was found") }
-
-fn flight_through(rotor: Rotor, airtime: Airtime) -> Flight {
-  Flight { transfer: Transfer(1 << 40, whole_blocks(airtime)), antenna: Antenna { rotor } }
-}
-
-// Returns the period that each round on the way was planned around, if it had one.
-fn Flight.periods_until(edit self, time: Duration) -> List<Size?> {
-  var periods = List<Size?>()
-  while @transfer.progress.clock < time.micros() {
-    _ = @fly_until((@transfer.progress.clock + 1) * 1us)
-    periods.push(@transfer.progress.rhythm?.period)
-  }
-
-  periods
-}
-
 // Within 1%.
 fn Rotor.has_period(self, told: Size?) -> Bool {
   told is some(period) and (period - @period.micros()).abs() * 100 <= @period.micros()
 }
 
-const cruising = Rotor { period: 41_300us, blockage: 9500us }
-
 test "a steady rotor is found, and then its gaps are filled and hardly a block is lost" {
   (period, blockage) = each((9870us, 2ms), (40ms, 10ms), (41_300us, 500us), (97ms, 30ms))
-  var flight = Flight { antenna: Antenna { rotor: Rotor { period, blockage } } }
+  var flight = flight_through(Rotor { period, blockage })
   _ = flight.fly_until(1s)
   counts = flight.fly_until(3s)
   expect counts.lost * 500 <= counts.sent
@@ -108,7 +60,7 @@ test "a steady rotor is found, and then its gaps are filled and hardly a block i
 test "a rotor with a brief blockage isn't dropped once blocks keep clear of it" {
   (period, blockage) = each((80_610us, 1310us), (88_425us, 63us))
   rotor = Rotor { period, blockage }
-  var flight = flight_through(rotor, 19_000)
+  var flight = flight_through(rotor, whole_blocks(19_000))
   _ = flight.fly_until(5s)
   for told in flight.periods_until(30s) { expect rotor.has_period(told) }
 }
@@ -116,7 +68,7 @@ test "a rotor with a brief blockage isn't dropped once blocks keep clear of it" 
 test "a rotor with a narrow gap isn't reported at a part of its period" {
   (period, blockage) = each((18_941us, 16_941us), (7999us, 5999us), (4992us, 2992us))
   rotor = Rotor { period, blockage }
-  var flight = flight_through(rotor, 1000)
+  var flight = flight_through(rotor)
   for told in flight.periods_until(600ms) { expect told is none or rotor.has_period(told) }
 
   expect rotor.has_period(flight.rhythm().period)
@@ -126,7 +78,7 @@ test "a narrow gap that's missed for a while doesn't lead to a multiple of the p
   (airtime, period, blockage) =
     each((56_612, 2_166_497us, 2_053_273us), (19_000, 703_197us, 665_197us))
   rotor = Rotor { period, blockage }
-  var flight = flight_through(rotor, airtime)
+  var flight = flight_through(rotor, whole_blocks(airtime))
   for told in flight.periods_until(period * 300) { expect told is none or rotor.has_period(told) }
 }
 
@@ -148,7 +100,7 @@ test "a steady rotor is never reported at any period but its own" (
 ) {
   period = 1000 * whole + fraction
   rotor = rotor_for(airtime, period, gap: 2000 + slack % (period - 2000))
-  var flight = flight_through(rotor, airtime)
+  var flight = flight_through(rotor, whole_blocks(airtime))
   periods = flight.periods_until(600 * airtime * 1us)
   expect periods.any(told => told is not none)
   for told in periods { expect told is none or rotor.has_period(told) }
@@ -156,7 +108,7 @@ test "a steady rotor is never reported at any period but its own" (
 
 test "a period just off a whole number of airtimes takes hardly a block once it's found" {
   (airtime, period, blockage) = each((252, 757us, 128us), (16_000, 48_149us, 1754us))
-  var flight = flight_through(Rotor { period, blockage }, airtime)
+  var flight = flight_through(Rotor { period, blockage }, whole_blocks(airtime))
   _ = flight.fly_until(period * 130)
   counts = flight.fly_until(period * 400)
   expect counts.lost * 50 <= counts.sent
@@ -172,7 +124,7 @@ test "the fastest rotors that the receiver accepts stay found, and take hardly a
 ) {
   period = 1000 * whole + fraction
   rotor = rotor_for(airtime, period, gap: 2000 + slack % (period - 2000))
-  var flight = flight_through(rotor, airtime)
+  var flight = flight_through(rotor, whole_blocks(airtime))
   _ = flight.fly_until(900 * airtime * 1us)
   for told in flight.periods_until(1000 * airtime * 1us) { expect rotor.has_period(told) }
 
@@ -182,7 +134,7 @@ test "the fastest rotors that the receiver accepts stay found, and take hardly a
 
 test "a rotor is followed as it speeds up and slows down" {
   set_time_limit(120s)
-  var flight = Flight { antenna: Antenna { rotor: Rotor { ..cruising, sway: 0.05 } } }
+  var flight = flight_through(Rotor { ..cruising, sway: 0.05 })
   _ = flight.fly_until(1s)
   for (time, period) in [(7500ms, 39_333), (15s, 41_300), (22_500ms, 43_474)] {
     counts = flight.fly_until(time)
@@ -192,14 +144,14 @@ test "a rotor is followed as it speeds up and slows down" {
 }
 
 test "a rotor is found through noise" {
-  var flight = Flight { antenna: Antenna { rotor: cruising, noise: 0.15 } }
+  var flight = flight_through(cruising, noise: 0.15)
   _ = flight.fly_until(2s)
   expect (flight.rhythm().period - 41_300).abs() <= 200
 }
 
 test "a rotor that causes about half of the losses isn't dropped once it's found" {
   rotor = Rotor { ..cruising, blockage: 3ms }
-  var flight = Flight { antenna: Antenna { rotor, noise: 0.1 } }
+  var flight = flight_through(rotor, noise: 0.1)
   for tenths in 20..80 {
     _ = flight.fly_until(100ms * tenths)
     expect flight.transfer.progress.rhythm is not none
@@ -207,10 +159,7 @@ test "a rotor that causes about half of the losses isn't dropped once it's found
 }
 
 test "ordinary sending comes back when the rotor stops, and ends when another starts" {
-  var flight = Flight {
-    antenna: Antenna { rotor: Rotor { ..cruising, stops_at: 1s }, noise: each(0.0, 0.1) },
-  }
-
+  var flight = flight_through(Rotor { ..cruising, stops_at: 1s }, noise: each(0.0, 0.1))
   _ = flight.fly_until(1s)
   expect flight.transfer.progress.rhythm is not none
 
@@ -227,7 +176,7 @@ test "ordinary sending comes back when the rotor stops, and ends when another st
 }
 
 test "blocks that are lost in a predicted gap are sent again" {
-  var flight = Flight { antenna: Antenna { rotor: cruising } }
+  var flight = flight_through(cruising)
   _ = flight.fly_until(1s)
   expect flight.transfer.progress.rhythm is not none
   blocks = slices_of(flight.transfer.packets)
@@ -245,10 +194,7 @@ test "whatever was reported before, a download finishes once the link is clear" 
   var transfer = Transfer(600, whole_blocks(airtime)), received = Set<Size>()
   for round in 0..=600 {
     report = Report { round, arrived: reports.get(round / 5) else u64.max_value() }
-    for i, packet in transfer.packets {
-      if not report.has(i) { continue }
-      for slice in slices_of([packet]) { expect received.add(slice) }
-    }
+    for slice in slices_reported(transfer.packets, report) { expect received.add(slice) }
 
     if transfer.hear(report) is :finished { break }
   }
@@ -266,11 +212,7 @@ test "however packets are cut, a slice is sent until it's acknowledged, and neve
     expect round < 2015 and sent == owed.first_items(sent.size)
 
     report = Report { round, arrived: reports.get(round / 5) else u64.max_value() }
-    var received = Set<Size>()
-    for i, packet in transfer.packets {
-      if report.has(i) { received.extend(slices_of([packet])) }
-    }
-
+    received = Set.of(slices_reported(transfer.packets, report))
     owed.retain(slice => not received.has(slice))
     expect transfer.hear(report) == if owed.is_empty() { :finished } else { :next_round }
     round += 1
@@ -296,17 +238,18 @@ test "every report gets a next round, however odd the link" (
   set_time_limit(120s)
   var transfer = Transfer(1 << 40, channel)
   for round in 0..18 {
-    var arrived = u64(0)
-    for i, packet in transfer.packets {
-      if not links[round / 6].loses(packet, channel.slice_time()) { arrived |= u64(1) << i }
-    }
-
-    expect transfer.hear(Report { round, arrived }) == :next_round
+    report = report_on(transfer, packet => not links[round / 6].loses(packet, channel.slice_time()))
+    expect report.round == round and transfer.hear(report) == :next_round
   }
 }
 
 // The link is cut from `from` until just before `to`.
 data Outage { from: Time, to: Time }
+
+fn is_cut(packet: Packet, outages: [Outage]) -> Bool {
+  next = outages.get(outages.partition_point(outage => outage.to <= packet.stamp))
+  next is some(outage) and outage.from < packet.end
+}
 
 // Downloads 4,000,000 bytes. Returns when each round began, and the period that it was planned
 // around, if it had one.
@@ -323,16 +266,9 @@ fn rounds_through(
   loop {
     rounds.push((began, transfer.progress.rhythm?.period))
     began = transfer.progress.clock
-    var arrived = u64(0)
-    for i, packet in transfer.packets {
-      next = outages.get(outages.partition_point(outage => outage.to <= packet.stamp))
-      if next is some(outage) and outage.from < packet.end { continue }
-      if not antenna.receives(packet) { continue }
-      arrived |= u64(1) << i
-      received.extend(slices_of([packet]))
-    }
-
-    if transfer.hear(Report { round: transfer.progress.round, arrived }) is :finished { break }
+    report = report_on(transfer, packet => not is_cut(packet, outages) and antenna.receives(packet))
+    received.extend(slices_reported(transfer.packets, report))
+    if transfer.hear(report) is :finished { break }
   }
 
   expect received.size == slice_count
@@ -396,13 +332,13 @@ test "a slow rotor is found within twelve cycles, in noise too" {
   set_time_limit(120s)
   (period, percent) = (each(47_700us, 130_300us, 391ms), each(15, 50, 85))
   rotor = Rotor { period, blockage: period * percent / 100 }
-  var flight = Flight { antenna: Antenna { rotor, noise: each(0.0, 0.05) } }
+  var flight = flight_through(rotor, noise: each(0.0, 0.05))
   expect flight.periods_until(period * 12).any(told => rotor.has_period(told))
 }
 
 test "a slow rotor that blocks 5 ms in every 350 ms is reported as that" {
   rotor = Rotor { period: 350ms, blockage: 5ms }
-  var flight = flight_through(rotor, 1000)
+  var flight = flight_through(rotor)
   _ = flight.fly_until(rotor.period * 12)
   expect rotor.has_period(flight.transfer.progress.rhythm?.period)
   expect (flight.rhythm().length - 5000).abs() <= 1000
@@ -423,7 +359,7 @@ test "a steady rotor that blocks a hundredth of its period or a little more is f
   set_time_limit(120s)
   period = (1000 * whole + fraction) * channel.slice_time() / 1000
   rotor = Rotor { period: period * 1us, blockage: (period * share).ceil_div(10_000) * 1us }
-  var flight = Flight { transfer: Transfer(1 << 40, channel), antenna: Antenna { rotor } }
+  var flight = flight_through(rotor, channel)
   periods = flight.periods_until(max(12 * period, 600 * channel.airtime) * 1us)
   expect periods.any(told => told is not none)
   for told in periods { expect told is none or rotor.has_period(told) }
@@ -433,7 +369,7 @@ test "such a rotor isn't dropped when the closest fit has a probe too many acros
   set_time_limit(120s)
   (airtime, period, blockage) = each((1000, 50_148us, 609us), (30_659, 2_037_698us, 22_889us))
   rotor = Rotor { period, blockage }
-  var flight = flight_through(rotor, airtime)
+  var flight = flight_through(rotor, whole_blocks(airtime))
   _ = flight.fly_until(period * 12)
   for told in flight.periods_until(period * 64) { expect rotor.has_period(told) }
 }
@@ -448,8 +384,6 @@ test "a rotor is found again within a second of an outage" {
     }
   }
 }
-
-fn small_slices(airtime: Airtime) -> Channel { Channel { airtime, slice_size: 128 } }
 
 test "with small slices too, at most one round in fifty has a rhythm over twenty such links" {
   set_time_limit(480s)
@@ -484,7 +418,7 @@ test "a rotor of just over two slice times or more is found, and never at anothe
   set_time_limit(120s)
   period = 1000 * whole + fraction
   rotor = rotor_for(channel.slice_time(), period, gap: 2000 + slack % (period - 2000))
-  var flight = Flight { transfer: Transfer(1 << 40, channel), antenna: Antenna { rotor } }
+  var flight = flight_through(rotor, channel)
   periods = flight.periods_until(1000 * channel.slice_time() * 1us)
   expect periods.any(told => told is not none)
   for told in periods { expect told is none or rotor.has_period(told) }
@@ -499,11 +433,7 @@ test "a sliver of a blockage at the shortest period doesn't lead the estimate aw
     (30_114, 10_170us, 5us),
   )
   rotor = Rotor { period, blockage }
-  var flight = Flight {
-    transfer: Transfer(1 << 40, small_slices(airtime)),
-    antenna: Antenna { rotor },
-  }
-
+  var flight = flight_through(rotor, small_slices(airtime))
   periods = flight.periods_until(period * 1200)
   expect periods.count(told => told is not none) * 2 > periods.size
   for told in periods { expect told is none or rotor.has_period(told) }
@@ -514,7 +444,7 @@ test "a period of 1,024 slice times is found" {
   channel = Channel { airtime: 19_000, slice_size: each(128, 512) }
   period = 1024 * channel.slice_time() * 1us
   rotor = Rotor { period, blockage: period / 5 }
-  var flight = Flight { transfer: Transfer(1 << 40, channel), antenna: Antenna { rotor } }
+  var flight = flight_through(rotor, channel)
   _ = flight.fly_until(period * 12)
   expect rotor.has_period(flight.rhythm().period)
 }
@@ -523,11 +453,7 @@ test "a rotor stays found when its gaps have few packets, or its blockages few p
   (airtime, period, blockage) =
     each((32_000, 77_623us, 6117us), (32_000, 195_108us, 162_647us), (19_000, 154_205us, 4501us))
   rotor = Rotor { period, blockage }
-  var flight = Flight {
-    transfer: Transfer(1 << 40, small_slices(airtime)),
-    antenna: Antenna { rotor },
-  }
-
+  var flight = flight_through(rotor, small_slices(airtime))
   _ = flight.fly_until(10s)
   for told in flight.periods_until(60s) { expect rotor.has_period(told) }
 }
@@ -535,8 +461,7 @@ test "a rotor stays found when its gaps have few packets, or its blockages few p
 test "a rotor that lets no full packet through is found when it starts late, on a noisy link" {
   set_time_limit(120s)
   rotor = Rotor { period: 30ms, blockage: 4ms }
-  antenna = Antenna { noise: each(0.0, 0.2) }
-  var flight = Flight { transfer: Transfer(1 << 40, small_slices(32_000)), antenna }
+  var flight = flight_through(none, small_slices(32_000), noise: each(0.0, 0.2))
   _ = flight.fly_until(10s)
   flight.antenna.rotor = rotor
   _ = flight.fly_until(20s)
