@@ -77,7 +77,7 @@ test "receivers that fetch at the same time each get their own file" {
   })
 }
 
-// An estimate is only as fine as the bins of its fold. transfer.tests says how close it has to be.
+// An estimate is only as fine as the bins of its fold. rotors.tests says how close it has to be.
 test "the receiver is told when the rhythm is found, and when it's gone" {
   with_server(() => {
     write_file("maps/large", contents(700_000))

@@ -74,6 +74,52 @@ fn carry(
   }
 }
 
+// Returns what a fetch of the map prints, which has to save it.
+fn printed_over(
+  options: Str,
+  size: Size,
+  delay_of: fn(Body, Size) -> Duration?,
+  copies: Size = 1,
+) -> Text {
+  receiver = fetch_over("--out copy {options}", delay_of, copies)
+  expect receiver.exit_code() == 0 and read_file_bytes("copy") == contents(size)
+  receiver.stdout()
+}
+
+// The path drops the packets of slices in `length` rounds, from round `from`.
+data Cut { from: Size, length: Size }
+
+fn Cut.drops(self, body: Body) -> Bool {
+  body is :delivery(sent)
+    and sent.packet.cargo is :slices(_)
+    and @from <= sent.round < @from + @length
+}
+
+// Returns the receiver, and the last round that was sent.
+fn fetch_across(cuts: [Cut], options: Str) -> (HostProcess, Size) {
+  var last_round = 0
+  receiver = fetch_over("--out copy {options}", (body, _) => {
+    if body is :round_end(progress) { last_round = progress.round }
+    if cuts.any(cut => cut.drops(body)) { none } else { 0s }
+  })
+
+  (receiver, last_round)
+}
+
+type CutLength = Int where 97 <= it <= 101
+
+table SimulatedLink | options: Str {
+  clear             | ""
+  rotor             | "--period 9.7ms --blockage 2ms"
+  noisy             | "--period 9.7ms --blockage 2ms --noise 10"
+  sliced            | "--period 9.7ms --blockage 2ms --noise 10 --slice 128"
+}
+
+// A datagram is up to 24 ms late.
+type Lag = Int where 1 <= it <= 24_000
+
+// Giving up.
+
 test "on a path that drops blocks, a fetch gives up, saves nothing and suggests a smaller slice" {
   set_time_limit(120s)
   out = each("copy", "-")
@@ -102,28 +148,6 @@ test "small slices get past a path that drops blocks" {
     expect receiver.exit_code() == 0 and read_file_bytes("copy") == contents(1_000_000)
   })
 }
-
-// The path drops the packets of slices in `length` rounds, from round `from`.
-data Cut { from: Size, length: Size }
-
-fn Cut.drops(self, body: Body) -> Bool {
-  body is :delivery(sent)
-    and sent.packet.cargo is :slices(_)
-    and @from <= sent.round < @from + @length
-}
-
-// Returns the receiver, and the last round that was sent.
-fn fetch_across(cuts: [Cut], options: Str) -> (HostProcess, Size) {
-  var last_round = 0
-  receiver = fetch_over("--out copy {options}", (body, _) => {
-    if body is :round_end(progress) { last_round = progress.round }
-    if cuts.any(cut => cut.drops(body)) { none } else { 0s }
-  })
-
-  (receiver, last_round)
-}
-
-type CutLength = Int where 97 <= it <= 101
 
 // The rotor takes the round before the cuts, and the one between them.
 test "a fetch gives up just when 100 rounds in a row have brought no slices" (
@@ -164,17 +188,7 @@ test "over 100 rounds in a row that are lost to noise don't make a fetch give up
   })
 }
 
-// Returns what a fetch of the map prints, which has to save it.
-fn printed_over(
-  options: Str,
-  size: Size,
-  delay_of: fn(Body, Size) -> Duration?,
-  copies: Size = 1,
-) -> Text {
-  receiver = fetch_over("--out copy {options}", delay_of, copies)
-  expect receiver.exit_code() == 0 and read_file_bytes("copy") == contents(size)
-  receiver.stdout()
-}
+// Late packets.
 
 test "a packet that's overtaken by its end of round isn't sent again" {
   set_time_limit(240s)
@@ -195,16 +209,6 @@ test "a packet that's overtaken by its end of round isn't sent again" {
       }
   })
 }
-
-table SimulatedLink | options: Str {
-  clear             | ""
-  rotor             | "--period 9.7ms --blockage 2ms"
-  noisy             | "--period 9.7ms --blockage 2ms --noise 10"
-  sliced            | "--period 9.7ms --blockage 2ms --noise 10 --slice 128"
-}
-
-// A datagram is up to 24 ms late.
-type Lag = Int where 1 <= it <= 24_000
 
 test "however datagrams are reordered or doubled, a fetch prints what it does when they aren't" (
   simulated: SimulatedLink,
