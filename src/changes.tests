@@ -1,11 +1,12 @@
 // A file that changes after its offer, during its rounds or before its check.
+import file_details
 import io
 import sha256
 import server/scenarios { main_host, read_file_bytes, remove_file, write_file }
-import ./relay { fetch_through_relay, second_block_lost }
+import ./relay { fetch_disturbed_by, fetch_through_relay, second_block_lost }
 import ./scene {
-  backdate_map, bodies, contents, first_report, flip_unseen, map_size, report, request, send,
-  start_download, with_server,
+  backdate_map, bodies, contents, expect_failure, first_report, flip_unseen, map_size, report,
+  request, send, start_download, with_server,
 }
 import ./wire { Digest }
 
@@ -83,6 +84,20 @@ test "a download that fails partway saves nothing" {
     })
 
     expect exit_code == 1 and read_file_bytes("copy") is none
+  })
+}
+
+test "new permissions, or a new hard link, count as a change" {
+  is_linked = each(false, true)
+  with_server(() => {
+    write_file("maps/ridge", contents(4_000_000))
+    expect_failure("the file changed during the download", () => fetch_disturbed_by(() => {
+      if is_linked {
+        file_details.make_hard_link("maps/ridge", "maps/twin")
+      } else {
+        file_details.chmod("maps/ridge", 0o444)
+      }
+    }))
   })
 }
 

@@ -1,9 +1,11 @@
 // What a fetch to a named file saves and prints.
+import file_details
 import server/scenarios {
   CommandResult, becomes_true, checkpoint, kill, read_file_bytes, run_command, start_command,
   write_file,
 }
-import ./scene { contents, fetch_from, map_size, with_server }
+import ./relay { fetch_disturbed_by }
+import ./scene { contents, expect_failure, fetch_from, map_size, start_download, with_server }
 
 with scenarios
 
@@ -32,6 +34,28 @@ test "with a small slice, the last line and the log count slices and packets" {
       == CommandResult { stdout: "saved {size} bytes: {summary}\n" }
     expect read_file_bytes("copy") == contents(size)
     expect becomes_true(1s, () => since.was_logged(summary))
+  })
+}
+
+test "a short file takes the same two packets in slices of 256 or 512" {
+  (slice, count) = each((256, 6), (512, 3))
+  with_server(() => {
+    write_file("maps/note", contents(1300))
+    summary = "{count} slices in 2 packets and 0 probes sent in 1.525ms, no rhythm"
+    expect run_command("{fetch_from} note --out copy --slice {slice}")
+      == CommandResult { stdout: "saved 1300 bytes: {summary}\n" }
+    expect read_file_bytes("copy") == contents(1300)
+  })
+}
+
+test "a symbolic link to a file in the folder is followed" {
+  with_server(() => {
+    write_file("maps/note", contents(1300))
+    file_details.make_symlink("note", "maps/latest")
+    summary = "2 blocks and 0 probes sent in 2ms, no rhythm"
+    expect run_command("{fetch_from} latest --out copy")
+      == CommandResult { stdout: "saved 1300 bytes: {summary}\n" }
+    expect read_file_bytes("copy") == contents(1300)
   })
 }
 
@@ -107,6 +131,36 @@ test "a failed fetch says why, and leaves the old file" {
     expect run_command("{fetch_from} ridge --out copy")
       == CommandResult { exit_code: 1, stderr: "rotor: the server doesn't answer\n" }
     expect read_file_bytes("copy") == "old".bytes
+  })
+}
+
+test "a fetch fails if its host already has 64 downloads" {
+  with_server(() => {
+    write_file("maps/large", contents(4_000_000))
+    for _ in 0..64 { _ = start_download() }
+
+    expect_failure("the server has too many downloads", () => {
+      start_command("{fetch_from} large --out copy")
+    })
+  })
+}
+
+test "a restart of the server ends a fetch, and a new one succeeds" {
+  with_server(() => {
+    write_file("maps/ridge", contents(4_000_000))
+
+    // Stopping the scene's own server would stop the receiver too, so this test starts another.
+    kill()
+    serve = "serve --listen 127.0.0.1:8090 --root maps"
+    server = start_command(serve)
+    expect_failure("the server doesn't know this download", () => fetch_disturbed_by(() => {
+      server.signal(:term)
+      expect server.wait_for_exit(1s) == 0
+      _ = start_command(serve)
+    }))
+
+    expect run_command("{fetch_from} ridge --out copy").exit_code == 0
+    expect read_file_bytes("copy") == contents(4_000_000)
   })
 }
 

@@ -1,5 +1,6 @@
 // The command line: starting and stopping the server, and which options `fetch` takes.
-import server/scenarios { checkpoint, read_file_bytes, run_command, send_sigterm }
+import io
+import server/scenarios { checkpoint, read_file_bytes, run_command, send_sigterm, write_file }
 import ./scene { contents, fetch_from, map_size, request, with_server }
 
 with scenarios
@@ -10,12 +11,38 @@ test "the server doesn't start without its folder" {
   })
 }
 
+test "a second server can't take the first one's address" {
+  with_server(() => {
+    write_file("maps/note", contents(1300))
+    second = run_command("serve --listen 127.0.0.1:8090 --root maps")
+    expect second.exit_code == 1 and second.stdout == ""
+    expect second.stderr.contains("the address is already in use")
+
+    expect run_command("{fetch_from} note --out copy").exit_code == 0
+    expect read_file_bytes("copy") == contents(1300)
+  })
+}
+
 test "a shutdown doesn't wait for a receiver" {
   with_server(() => {
     _ = request("ridge")
     since = checkpoint()
     send_sigterm()
     expect since.exit_codes() == [0] and checkpoint().at - since.at < 1000
+  })
+}
+
+test "a name of 1,169 bytes is fetched, and a longer one is refused" {
+  name = List.filled(5, "n".repeat(233)).join("/")
+  with_server(() => {
+    write_file("maps/{name}", contents(1300))
+    expect run_command("{fetch_from} {name} --out copy").exit_code == 0
+    expect read_file_bytes("copy") == contents(1300)
+
+    names = io.list_names(".")
+    result = run_command("{fetch_from} {name}n --out copy")
+    expect result.exit_code == 2 and result.stderr.contains("is too long for a datagram")
+    expect read_file_bytes("copy") == contents(1300) and io.list_names(".") == names
   })
 }
 

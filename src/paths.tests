@@ -6,7 +6,7 @@ import sim
 import tasks
 import server/scenarios { HostProcess, read_file_bytes, start_command, write_file }
 import ./link { SliceSize }
-import ./scene { contents, with_server }
+import ./scene { contents, expect_failure, with_server }
 import ./wire { Body }
 
 with scenarios
@@ -137,6 +137,22 @@ test "on a path that drops blocks, a fetch gives up, saves nothing and suggests 
     expect receiver.stderr()
       == "rotor: the file's packets aren't getting through, so try a smaller --slice\n"
     expect receiver.stdout_bytes().is_empty() and read_file_bytes("copy") == "old".bytes
+  })
+}
+
+test "on a path that holds every block back for 40 ms, a fetch gives up too" {
+  set_time_limit(120s)
+  with_map_of(4_000_000, () => {
+    var sent = 0
+    began = Clock.monotonic()
+    expect_failure("the file's packets aren't getting through, so try a smaller --slice", () => {
+      fetch_over("--out copy", (_, size) => {
+        sent += size
+        if size > 500 { 40ms } else { 0s }
+      })
+    })
+
+    expect sent < 8_000_000 and Clock.monotonic() - began < 10s
   })
 }
 

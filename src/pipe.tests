@@ -4,7 +4,7 @@ import server/scenarios {
   CommandResult, becomes_true, checkpoint, kill, read_file_bytes, run_command, start_command,
   udp_listen_at, write_file,
 }
-import ./relay { Mishap, pipe_through_relay, relay_for, second_block_lost }
+import ./relay { Mishap, pipe_through_relay, relay_for, second_block_lost, start_behind_relay }
 import ./scene { contents, fetch_from, flip_unseen, map_size, send_bytes, with_server }
 import ./transfer { Progress }
 
@@ -112,8 +112,7 @@ test "a fetch whose reader has gone fails with no saved line, unless the file is
     ("old/empty", 0, "saved 0 bytes: 0 blocks and 0 probes sent in 0s, no rhythm\n"),
   )
   with_server(() => {
-    udp_listen_at("relay", 9000)
-    receiver = start_command("fetch --from 127.0.0.1:9000 {name} --out -")
+    receiver = start_behind_relay("{name} --out -")
     expect relay_for(receiver, [], _ => receiver.close_output()) == exit_code
     expect receiver.stderr() == line
   })

@@ -17,17 +17,30 @@ pub fn fetch_through_relay(
   on_datagram: fn(Message),
   slice: SliceSize = 1024,
 ) -> Int {
-  udp_listen_at("relay", 9000)
-  receiver = start_command("fetch --from 127.0.0.1:9000 ridge --out copy --slice {slice}")
-  relay_for(receiver, mishaps, on_datagram)
+  relay_for(start_behind_relay("ridge --out copy --slice {slice}"), mishaps, on_datagram)
 }
 
 // The same with `--out -`. Returns the receiver, which has ended.
 pub fn pipe_through_relay(mishaps: [Mishap], on_datagram: fn(Message)) -> HostProcess {
-  udp_listen_at("relay", 9000)
-  receiver = start_command("fetch --from 127.0.0.1:9000 ridge --out -")
+  receiver = start_behind_relay("ridge --out -")
   _ = relay_for(receiver, mishaps, on_datagram)
   receiver
+}
+
+// Fetches the map, and calls `disturb` just after round 1 is sent. Returns the receiver, which has
+// ended.
+pub fn fetch_disturbed_by(disturb: fn()) -> HostProcess {
+  receiver = start_behind_relay("ridge --out copy")
+  _ = relay_for(receiver, [], message => {
+    if message.body is :round_end(progress) and progress.round == 1 { disturb() }
+  })
+
+  receiver
+}
+
+pub fn start_behind_relay(arguments: Str) -> HostProcess {
+  udp_listen_at("relay", 9000)
+  start_command("fetch --from 127.0.0.1:9000 {arguments}")
 }
 
 pub fn relay_for(receiver: HostProcess, mishaps: [Mishap], on_datagram: fn(Message)) -> Int {

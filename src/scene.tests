@@ -1,8 +1,11 @@
 // Helpers for the tests that run the real main on a simulated network and disk.
 import file_details
+import io
 import random
 import system
-import server/scenarios { main_host, udp_connect_to, write_bytes }
+import server/scenarios {
+  HostProcess, main_host, read_file_bytes, udp_connect_to, write_bytes, write_file,
+}
 import ./main
 import ./patterns { whole_blocks }
 import ./transfer { Report }
@@ -31,6 +34,16 @@ pub fn with_server(scenario: fn()) {
       scenario()
     },
   )
+}
+
+// `fetch` starts a fetch to "copy". That has to fail for this reason, and to leave the old file as
+// it was, with no partial one beside it.
+pub fn expect_failure(reason: Str, fetch: fn() -> HostProcess) {
+  write_file("copy", "old")
+  names = io.list_names(".")
+  receiver = fetch()
+  expect receiver.wait_for_exit(1m) == 1 and receiver.stderr() == "rotor: {reason}\n"
+  expect read_file_bytes("copy") == "old".bytes and io.list_names(".") == names
 }
 
 // Gives the map the time of last change that every edition has, as `cp -p` or tar would.
