@@ -42,10 +42,10 @@ test "a packet that's as long as the period doesn't move the blockage" {
   expect best_blockage(history + long, 10_000, 100) == best_blockage(history, 10_000, 100)
 }
 
-type BriefPeriod = Int where 65 <= it <= 512
+type ShortPeriod = Int where 65 <= it <= 512
 
 test "with a bin for each microsecond, a blockage meets just the packets that were lost" (
-  period: BriefPeriod,
+  period: ShortPeriod,
   start: u16,
   length: u16,
 ) {

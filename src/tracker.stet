@@ -35,12 +35,13 @@ const refine_reach = 16
 const refine_ratio = 12
 const refine_bins = 512
 
-// A blockage is slim if it's at most one part in this many of its period.
-const slim_parts = 16
+// A blockage is brief if it's at most one part in this many of its period.
+const brief_parts = 16
 
 // Large packets take longer than small ones to say as much, so the usual window stretches to hold
-// `min_window` of them. That lags behind a swaying rotor, so a rhythm in use may have a brief one.
-type Window = usual | brief
+// `min_window` of them. That lags behind a swaying rotor, so a rhythm in use may have a tight one,
+// which doesn't stretch.
+type Window = usual | tight
 
 pub type Tracker {
   pub readonly channel: Channel,
@@ -76,13 +77,13 @@ pub fn Tracker.observe(edit self, samples: [Sample]) {
 
   @history.extend(samples)
   longest = longest_period * @channel.slice_time()
-  @history.remove_range(0, @history.size - @window(longest, :brief).size)
+  @history.remove_range(0, @history.size - @window(longest, :tight).size)
 
   var guesses = List<(Size, Window)>()
   if @rhythm is some(rhythm) {
     period = min(rhythm.period, longest)
     guesses.push((period, :usual))
-    if @window_span(period, :brief) < @window_span(period) { guesses.push((period, :brief)) }
+    if @window_span(period, :tight) < @window_span(period) { guesses.push((period, :tight)) }
   }
 
   // The search goes on while there's a rhythm, which might account for only every second blade.
@@ -95,7 +96,7 @@ pub fn Tracker.observe(edit self, samples: [Sample]) {
 
   bar = bar_after(@rhythm)
   fits = guesses.filter_map(((period, window)) => (try @refine(period, window), window))
-  @rhythm = @best_passing(fits, bar) else @best_passing(@slim_fits(is_search_due), bar)
+  @rhythm = @best_passing(fits, bar) else @best_passing(@brief_fits(is_search_due), bar)
 }
 
 fn Tracker.best_passing(self, fits: [(Fit, Window)], bar: Bar) -> Rhythm? {
@@ -105,7 +106,7 @@ fn Tracker.best_passing(self, fits: [(Fit, Window)], bar: Bar) -> Rhythm? {
         rhythm,
         @history,
         @channel,
-        window is :brief,
+        window is :tight,
         is_in_use: bar is :to_keep,
       )
     }
@@ -121,9 +122,9 @@ fn Tracker.best_passing(self, fits: [(Fit, Window)], bar: Bar) -> Rhythm? {
   none
 }
 
-// A slim blockage shows only at almost exactly its period, and takes few packets. So a search can
+// A brief blockage shows only at almost exactly its period, and takes few packets. So a search can
 // step over it, and refining it can turn on a probe or two and give a rhythm that doesn't pass.
-fn Tracker.slim_fits(self, is_search_due: Bool) -> List<(Fit, Window)> {
+fn Tracker.brief_fits(self, is_search_due: Bool) -> List<(Fit, Window)> {
   claim every (_, window) in result { window is :usual }
   claim if @rhythm is none and fold.all_arrived(@history) { result.is_empty() }
 
@@ -132,13 +133,13 @@ fn Tracker.slim_fits(self, is_search_due: Bool) -> List<(Fit, Window)> {
     fits.push(fit.measure(held, @window(held.period)))
   } else if is_search_due
       and spacing.period_of(@history, min_cycles, @channel.airtime) is some(period)
-      and slim_parts * @channel.slice_time() <= period <= @longest_shown() + @channel.airtime
+      and brief_parts * @channel.slice_time() <= period <= @longest_shown() + @channel.airtime
       and @refine(period, :usual) is some(found) {
     fits.push(found)
   }
 
   fits
-    .filter(found => slim_parts * found.rhythm.length <= found.rhythm.period)
+    .filter(found => brief_parts * found.rhythm.length <= found.rhythm.period)
     .map(found => (found, Window.usual))
 }
 
@@ -154,7 +155,7 @@ fn Tracker.is_explained_by(self, rhythm: Rhythm, window: Window, bar: Bar) -> Bo
     rhythm,
     @history,
     @channel,
-    window is :brief,
+    window is :tight,
     is_in_use: bar is :to_keep,
   )
 
@@ -170,7 +171,7 @@ fn Tracker.is_multiple(self, found: Fit, window: Window) -> Bool {
     period >= shortest_period * @channel.slice_time()
       and best_fit(samples, period, refine_bins) is some(part)
       and part.quality() > found.quality()
-      and whole_period(part.rhythm, samples) == period
+      and period_of_open_gaps(part.rhythm, samples) == period
   })
 }
 
@@ -192,7 +193,7 @@ fn Tracker.search(self) -> Size? {
   // Near a whole number of airtimes, a range of periods fits equally well. Those at its ends have
   // only a sliver of the blockage, and would put blocks in the rest.
   best = (try fits.max_by(found => (found.quality(), found.rhythm.length))).rhythm
-  whole = whole_period(best, @window(best.period))
+  whole = period_of_open_gaps(best, @window(best.period))
   if 0 < whole <= longest { whole } else { none }
 }
 
@@ -228,7 +229,7 @@ fn mean_clear_time(samples: [Sample]) -> Size {
 
 // A part of a rotor's period fits as well as the whole, if no packet happened to fall in its extra
 // gaps. So this is the period of just the gaps that packets got through, or 0 without two of those.
-fn whole_period(rhythm: Rhythm, samples: [Sample]) -> Size {
+fn period_of_open_gaps(rhythm: Rhythm, samples: [Sample]) -> Size {
   open_gaps = samples
     .filter(sample => not sample.is_lost and not rhythm.meets(sample.stamp, sample.end))
     .map(sample => (sample.stamp - rhythm.start).floor_div(rhythm.period))
@@ -263,20 +264,20 @@ fn Tracker.search_step(self, period: Size, window: Window = :usual) -> Size {
 }
 
 fn Tracker.window_span(self, period: Size, window: Window = :usual) -> Size {
-  claim result == well_enough.span(period, @history, @channel, window is :brief)
+  claim result == well_enough.span(period, @history, @channel, window is :tight)
 
-  brief = max(window_cycles * period, min_window * @channel.slice_time())
+  tight = max(window_cycles * period, min_window * @channel.slice_time())
   recent = @history.last_items(min_window)
-  if window is :brief or recent.is_empty() { return brief }
+  if window is :tight or recent.is_empty() { return tight }
 
   taken = recent[recent.size - 1].end - recent[0].stamp
-  max(brief, min(taken, min_window * @channel.airtime))
+  max(tight, min(taken, min_window * @channel.airtime))
 }
 
 // The latest samples, on which this period is judged.
 fn Tracker.window(self, period: Size, window: Window = :usual) -> [Sample] {
   claim result
-    == well_enough.latest(@history, well_enough.span(period, @history, @channel, window is :brief))
+    == well_enough.latest(@history, well_enough.span(period, @history, @channel, window is :tight))
   claim result.size <= @history.size and result == @history[@history.size - result.size..]
 
   latest = @history.last() else return @history

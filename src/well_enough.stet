@@ -4,7 +4,7 @@ import ./fold { Sample }
 import ./link { Channel }
 import ./rhythm { Rhythm }
 
-// A rhythm has to pass on the usual window, or if it's in use, on the brief one.
+// A rhythm has to pass on the usual window, or if it's in use, on the tight one.
 pub spec fn passes(rhythm: Rhythm, history: [Sample], channel: Channel, is_in_use: Bool) -> Bool {
   passes_on(rhythm, history, channel, false, is_in_use)
     or (is_in_use and passes_on(rhythm, history, channel, true, is_in_use))
@@ -14,25 +14,25 @@ pub spec fn passes_on(
   rhythm: Rhythm,
   history: [Sample],
   channel: Channel,
-  is_brief: Bool,
+  is_tight: Bool,
   is_in_use: Bool,
 ) -> Bool {
   explains(
     rhythm,
-    latest(history, span(rhythm.period, history, channel, is_brief)),
+    latest(history, span(rhythm.period, history, channel, is_tight)),
     channel,
     is_in_use,
   )
 }
 
-// The brief window is eight cycles, or 256 slice times if that's longer. The usual one also covers
+// The tight window is eight cycles, or 256 slice times if that's longer. The usual one also covers
 // the last 256 packets, as far as 256 airtimes back.
-pub spec fn span(period: Int, history: [Sample], channel: Channel, is_brief: Bool) -> Int {
-  brief = max(8 * period, 256 * channel.duration(1))
-  if is_brief or history.is_empty() { return brief }
+pub spec fn span(period: Int, history: [Sample], channel: Channel, is_tight: Bool) -> Int {
+  tight = max(8 * period, 256 * channel.duration(1))
+  if is_tight or history.is_empty() { return tight }
 
   taken = history[history.size - 1].end - history[max(history.size - 256, 0)].stamp
-  max(brief, min(taken, 256 * channel.airtime))
+  max(tight, min(taken, 256 * channel.airtime))
 }
 
 // The samples that lie in the history's last `span`.
