@@ -1,15 +1,16 @@
 // Chooses between full packets and one-slice ones, while there's no rhythm to fit them to.
 //
 // Full packets waste the least on headers, but they can't pass a narrow gap or show a fast rotor.
-// So heavy losses begin a trial, which looks with small packets and then keeps to the faster size.
+// So heavy losses begin a trial, which starts with small packets and then keeps to the faster size.
 import ./fold { Sample }
 
 // A trial begins when one packet in this many is lost. A rotor that takes fewer full packets than
 // that is slow enough for them to show it.
 const heavy_loss = 8
 
-// The look is long enough for one of the tracker's searches to see nothing else.
-const look_rounds = 4
+// A trial starts with this many rounds of small packets, which is enough for one of the tracker's
+// searches to see nothing else.
+const small_rounds = 4
 const trial_rounds = 24
 
 // How many slices got through, in how long.
@@ -30,7 +31,7 @@ pub fn Sizer.new() -> Sizer { Sizer {} }
 // A rhythm that has just been dropped may still be there, so that begins a trial too.
 pub fn Sizer.after_rhythm() -> Sizer { Sizer { trial: Trial { rounds: 1 }, is_small: true } }
 
-pub fn Sizer.is_about_to_look(self) -> Bool { @trial?.rounds == 1 }
+pub fn Sizer.is_starting_trial(self) -> Bool { @trial?.rounds == 1 }
 
 // Takes what became of a round that had no rhythm, and how many of its slices arrived.
 pub fn Sizer.observe(edit self, round: [Sample], arrived: Size) {
@@ -55,4 +56,4 @@ pub fn Sizer.observe(edit self, round: [Sample], arrived: Size) {
   @is_small = lost == round.size or (@trial is not none and trial.prefers_small())
 }
 
-fn Trial.prefers_small(self) -> Bool { @rounds <= look_rounds or @small.beats(@full) }
+fn Trial.prefers_small(self) -> Bool { @rounds <= small_rounds or @small.beats(@full) }

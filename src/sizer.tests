@@ -20,7 +20,7 @@ fn sizes(take sizer: Sizer, full_lost: Size, small_lost: Size) -> Text {
 
 test "light losses leave packets full" { expect sizes(Sizer(), each(0, 7), 0) == "F".repeat(30) }
 
-test "losses that don't depend on size cost only a look now and then" {
+test "losses that don't depend on size cost only four small rounds now and then" {
   lost = each(8, 32, 63)
   expect sizes(Sizer(), lost, lost) == ("Fssss" + "F".repeat(20) + "Fssss")
 }

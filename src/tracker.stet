@@ -1,7 +1,8 @@
 // Finds the rhythm in a link's losses, follows it as it drifts, and drops it when it stops fitting.
 //
 // Each candidate period is folded over only its own last few cycles. So the estimate keeps up with
-// the rotor, and the candidates needn't be very close together.
+// the rotor, and the candidates needn't be very close together. `estimate` says where they come
+// from.
 import ./fit { Bar, Fit }
 import ./fold { BinCount, Sample }
 import ./link { Channel }
@@ -43,6 +44,9 @@ const brief_parts = 16
 // which doesn't stretch.
 type Window = usual | tight
 
+// A proposed rhythm, and the window that it's to be judged on.
+data Candidate { fit: Fit, window: Window }
+
 pub type Tracker {
   pub readonly channel: Channel,
   pub readonly history: List<Sample> = [],
@@ -62,7 +66,8 @@ pub spec fn is_in_order(samples: [Sample]) -> Bool {
 pub fn Tracker.new(channel: Channel) -> Tracker { Tracker { channel } }
 
 // Adds samples, which follow the earlier ones in time, and estimates the rhythm again.
-pub fn Tracker.observe(edit self, samples: [Sample]) {
+// `will_try_small` says that if there's then no rhythm, a trial of one-slice packets begins.
+pub fn Tracker.observe(edit self, samples: [Sample], will_try_small: Bool = false) {
   proved require is_in_order(@history + samples)
   claim @channel == old @channel
   claim @history == well_enough.latest(old @history + samples, 8192 * @channel.duration(1))
@@ -76,96 +81,120 @@ pub fn Tracker.observe(edit self, samples: [Sample]) {
   }
 
   @history.extend(samples)
-  longest = longest_period * @channel.slice_time()
-  @history.remove_range(0, @history.size - @window(longest, :tight).size)
+  @history.remove_range(0, @history.size - @window(@longest_sought(), :tight).size)
+
+  @samples_since_search += samples.size
+  is_search_due = @samples_since_search >= search_interval
+  @rhythm = @estimate(is_search_due)
+
+  // It takes a whole window of one-slice packets to tell a period of just over two slice times from
+  // one a little longer. So when they begin, the next search waits until there are that many.
+  if is_search_due or (will_try_small and @rhythm is none) { @samples_since_search = 0 }
+}
+
+// Returns the best fresh candidate that passes. Only if none does is the fallback tried.
+fn Tracker.estimate(self, is_search_due: Bool) -> Rhythm? {
+  claim if result is some(rhythm) {
+    rhythm.gap() >= @channel.duration(1)
+      and well_enough.passes(rhythm, @history, @channel, is_in_use: @rhythm is not none)
+  }
+
+  claim if @rhythm is none and fold.all_arrived(@history) { result is none }
+
+  @best_passing(@fresh_candidates(is_search_due)) else @best_passing([try @fallback(is_search_due)])
+}
+
+// The period in use, refined on each of its windows, and then the search's period, refined.
+fn Tracker.fresh_candidates(self, is_search_due: Bool) -> List<Candidate> {
+  claim every found in result { found.window is :usual or @rhythm is not none }
+  claim if @rhythm is none and fold.all_arrived(@history) { result.is_empty() }
 
   var guesses = List<(Size, Window)>()
-  if @rhythm is some(rhythm) {
-    period = min(rhythm.period, longest)
+  if @rhythm is some(held) {
+    period = min(held.period, @longest_sought())
     guesses.push((period, :usual))
     if @window_span(period, :tight) < @window_span(period) { guesses.push((period, :tight)) }
   }
 
   // The search goes on while there's a rhythm, which might account for only every second blade.
-  @samples_since_search += samples.size
-  is_search_due = @samples_since_search >= search_interval
-  if is_search_due {
-    @samples_since_search = 0
-    if @search() is some(period) { guesses.push((period, :usual)) }
-  }
+  if is_search_due and @search() is some(period) { guesses.push((period, :usual)) }
 
-  bar = bar_after(@rhythm)
-  fits = guesses.filter_map(((period, window)) => (try @refine(period, window), window))
-  @rhythm = @best_passing(fits, bar) else @best_passing(@brief_fits(is_search_due), bar)
+  guesses.filter_map(((period, window)) => @refine(period, window))
 }
 
-fn Tracker.best_passing(self, fits: [(Fit, Window)], bar: Bar) -> Rhythm? {
+// A second chance for a brief blockage, which shows only at almost exactly its period, and takes
+// few packets.
+fn Tracker.fallback(self, is_search_due: Bool) -> Candidate? {
+  claim if result is some(found) { found.window is :usual }
+  claim if @rhythm is none and fold.all_arrived(@history) { result is none }
+
+  candidate = match @rhythm {
+    some(held) => @as_it_stands(held)             // Refining it can go wrong over a probe or two.
+    none if is_search_due => try @from_spacing()  // The search can step over it.
+    none => return none
+  }
+
+  if has_brief_blockage(candidate.fit.rhythm) { candidate } else { none }
+}
+
+fn has_brief_blockage(rhythm: Rhythm) -> Bool { brief_parts * rhythm.length <= rhythm.period }
+
+fn Tracker.as_it_stands(self, held: Rhythm) -> Candidate {
+  Candidate { fit: fit.measure(held, @window(held.period)), window: :usual }
+}
+
+// The period at which runs of losses have begun, refined.
+fn Tracker.from_spacing(self) -> Candidate? {
+  period = try spacing.period_of(@history, min_cycles, @channel.airtime)
+  is_in_range = brief_parts * @channel.slice_time() <= period <= @longest_shown() + @channel.airtime
+  if is_in_range { @refine(period, :usual) } else { none }
+}
+
+// Of the candidates that explain the losses well enough, returns the one that fits best. The
+// earliest wins a tie.
+fn Tracker.best_passing(self, candidates: [Candidate]) -> Rhythm? {
   claim if result is some(rhythm) {
-    rhythm.gap() >= @channel.duration(1) and any (_, window) in fits {
+    rhythm.gap() >= @channel.duration(1) and any candidate in candidates {
       well_enough.passes_on(
         rhythm,
         @history,
         @channel,
-        window is :tight,
-        is_in_use: bar is :to_keep,
+        candidate.window is :tight,
+        is_in_use: @rhythm is not none,
       )
     }
   }
 
-  for (found, window) in fits.sorted_by(((found, _)) => -found.quality()) {
-    if @is_multiple(found, window) { continue }
-    if found.rhythm.gap() >= @channel.slice_time() and @is_explained_by(found.rhythm, window, bar) {
-      return found.rhythm
+  for candidate in candidates.sorted_by(candidate => -candidate.fit.quality()) {
+    if @is_multiple(candidate) { continue }
+
+    rhythm = candidate.fit.rhythm
+    if rhythm.gap() >= @channel.slice_time() and @is_explained_by(rhythm, candidate.window) {
+      return rhythm
     }
   }
 
   none
 }
 
-// A brief blockage shows only at almost exactly its period, and takes few packets. So a search can
-// step over it, and refining it can turn on a probe or two and give a rhythm that doesn't pass.
-fn Tracker.brief_fits(self, is_search_due: Bool) -> List<(Fit, Window)> {
-  claim every (_, window) in result { window is :usual }
-  claim if @rhythm is none and fold.all_arrived(@history) { result.is_empty() }
-
-  var fits = List<Fit>()
-  if @rhythm is some(held) {
-    fits.push(fit.measure(held, @window(held.period)))
-  } else if is_search_due
-      and spacing.period_of(@history, min_cycles, @channel.airtime) is some(period)
-      and brief_parts * @channel.slice_time() <= period <= @longest_shown() + @channel.airtime
-      and @refine(period, :usual) is some(found) {
-    fits.push(found)
-  }
-
-  fits
-    .filter(found => brief_parts * found.rhythm.length <= found.rhythm.period)
-    .map(found => (found, Window.usual))
-}
-
-// Puts off the next search until it has a whole window of new samples.
-pub fn Tracker.restart_search(edit self) { @samples_since_search = 0 }
-
-fn bar_after(held: Rhythm?) -> Bar {
-  if held is none { :to_adopt } else { :to_keep }
-}
-
-fn Tracker.is_explained_by(self, rhythm: Rhythm, window: Window, bar: Bar) -> Bool {
+fn Tracker.is_explained_by(self, rhythm: Rhythm, window: Window) -> Bool {
   claim result == well_enough.passes_on(
     rhythm,
     @history,
     @channel,
     window is :tight,
-    is_in_use: bar is :to_keep,
+    is_in_use: @rhythm is not none,
   )
 
+  bar: Bar = if @rhythm is none { :to_adopt } else { :to_keep }
   fit.is_good_enough(rhythm, @window(rhythm.period, window), bar, @channel)
 }
 
 // A multiple of the rotor's period has a longer window, so it can pass while the period itself is
 // having a bad spell. On the same samples, a half or a third of it fits better.
-fn Tracker.is_multiple(self, found: Fit, window: Window) -> Bool {
-  samples = @window(found.rhythm.period, window)
+fn Tracker.is_multiple(self, candidate: Candidate) -> Bool {
+  found = candidate.fit
+  samples = @window(found.rhythm.period, candidate.window)
   [2, 3].any(parts => {
     period = found.rhythm.period / parts
     period >= shortest_period * @channel.slice_time()
@@ -200,8 +229,10 @@ fn Tracker.search(self) -> Size? {
 // The longest period that the history has enough cycles of.
 fn Tracker.longest_shown(self) -> Int {
   span = @history[@history.size - 1].end - @history[0].stamp
-  min(longest_period * @channel.slice_time(), span / min_cycles)
+  min(@longest_sought(), span / min_cycles)
 }
+
+fn Tracker.longest_sought(self) -> Size { longest_period * @channel.slice_time() }
 
 fn Tracker.coarse_fits(self, shortest: Size, longest: Int) -> List<Fit> {
   var fits = List<Fit>(), period = shortest
@@ -240,18 +271,20 @@ fn period_of_open_gaps(rhythm: Rhythm, samples: [Sample]) -> Size {
 }
 
 // Returns the best fit near this period.
-fn Tracker.refine(self, period: Size, window: Window) -> Fit? {
+fn Tracker.refine(self, period: Size, window: Window) -> Candidate? {
+  claim if result is some(found) { found.window == window }
+
   samples = @window(period, window)
   var fits = List<Fit>()
   for offset in -refine_reach..=refine_reach {
-    candidate = period + offset * @search_step(period, window) / refine_ratio
-    if best_fit(samples, candidate, refine_bins) is some(found) { fits.push(found) }
+    nearby = period + offset * @search_step(period, window) / refine_ratio
+    if best_fit(samples, nearby, refine_bins) is some(found) { fits.push(found) }
   }
 
   // A whole range of periods often fits equally well, and its middle is the safest guess.
   best = (try fits.max_by(found => found.quality())).quality()
   tied = fits.filter(found => found.quality() == best)
-  tied[tied.size / 2]
+  Candidate { fit: tied[tied.size / 2], window }
 }
 
 fn best_fit(samples: [Sample], period: Size, bin_count: BinCount) -> Fit? {

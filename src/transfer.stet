@@ -204,12 +204,9 @@ pub fn Transfer.hear(edit self, report: Report) -> Outcome {
     @sizer = Sizer.after_rhythm()
   }
 
-  @tracker.observe(samples)
-
-  // A part of a look can't tell a period of just over two slice times from one a little longer.
-  if @tracker.rhythm is none and @sizer.is_about_to_look() and @channel.full_count() > 1 {
-    @tracker.restart_search()
-  }
+  // With whole blocks, a trial changes no packet's size.
+  will_try_small = @sizer.is_starting_trial() and @channel.full_count() > 1
+  @tracker.observe(samples, will_try_small)
 
   most = if @sizer.is_small { 1 } else { @channel.full_count() }
   @packets = schedule.plan(@backlog.front, @progress.clock, @channel, @tracker.rhythm, most)
