@@ -1,0 +1,211 @@
+// The receiver's loop. It gathers a round's packets and reports on them, until it has the file.
+import io
+import net
+import tasks
+import ./antenna { Antenna }
+import ./inbox { Inbox, is_from }
+import ./last_check { check_file }
+import ./link { SliceSize }
+import ./pieces { Hasher }
+import ./rhythm { Rhythm }
+import ./talk { FetchError, exchange }
+import ./transfer { Progress, Report }
+import ./wire { Body, Delivery, FirstReport, Message, Token }
+
+// How long a packet may come after its end of round, and still count.
+const max_lateness = 25ms
+
+// How many rounds in a row may bring no slices over the real network.
+const max_barren_rounds = 100
+
+// Each slice that has come under this token is that slice of `file`.
+spec fn has_heard_only(token: Token, file: [u8], slice_size: SliceSize) -> Bool {
+  every wire.decode returned heard {
+    if heard is some(reply) and reply.token == token and reply.body is :delivery(delivery) {
+      is_from(file, slice_size, delivery)
+    }
+  }
+}
+
+// Passes the file to `save`, and news of the rhythm to `announce`. Returns the last report, which
+// isn't yet sent, and how things stood.
+pub fn receive_file(
+  socket: net.Socket,
+  token: Token,
+  first: FirstReport,
+  take antenna: Antenna,
+  save: fn([u8]) fails io.Error,
+  announce: fn(LogLine),
+) -> (Report, Progress) {
+  claim every file: List<u8> {
+    if succeeds
+        and file.size == first.offer.file_size
+        and has_heard_only(token, file, first.request.channel.slice_size) {
+      saved_bytes() == file
+    }
+  }
+
+  // Whatever was saved is checked, once no more slices are to come.
+  claim if succeeds { check_file returned _ }
+  claim before check_file(_, named, _, hashes) {
+    named == token and pieces.are_hashes_of(saved_bytes(), hashes)
+  }
+
+  claim after check_file returned _ { receive_round never called and add_to_file never called }
+
+  slice_size = first.request.channel.slice_size
+  var inbox = Inbox(first.offer.file_size, slice_size, antenna), hasher = Hasher()
+  var report = Report { round: 0, arrived: 0 }, progress = Progress {}
+  var announced: Rhythm? = none, barren_rounds = 0
+  while not inbox.is_complete() {
+    invariant every file: List<u8> {
+      if file.size == first.offer.file_size and has_heard_only(token, file, slice_size) {
+        inbox.is_for(file, slice_size) and saved_bytes() == file[..inbox.position()]
+      }
+    }
+
+    invariant hasher.input == saved_bytes()
+
+    question: Body = if report.round == 0 { :first_report(first) } else { :report(report) }
+    round = receive_round(socket, token, question, inbox.round, progress)
+    barren_rounds = if round.has_slices() { 0 } else { barren_rounds + 1 }
+    if barren_rounds == max_barren_rounds { fail FetchError.no_slices(slice_size) }
+
+    progress = round.progress
+    bytes = accept_all(edit inbox, take round.deliveries)
+    report = inbox.end_round()
+    _ = add_to_file(bytes, save)
+    hasher.add(bytes)
+    if is_news(announced, progress.rhythm) {
+      announced = progress.rhythm
+      seconds = (progress.clock * 1us).float_seconds()
+      announce("at {seconds.to_fixed(1)}s: {progress.finding()}")
+    }
+  }
+
+  check_file(socket, token, first, hasher.hashes())
+  (report, progress)
+}
+
+// A claim can't name the calls of `save`, so they all go through here.
+fn add_to_file(bytes: [u8], save: fn([u8]) fails io.Error) -> ProofOnly<List<u8>> {
+  save(bytes)
+  proof_only(bytes)
+}
+
+spec fn saved_bytes() -> [u8] { add_to_file.calls.flat_map(call => call.result else []) }
+
+// The estimate moves a little in every round, so a new period is only news if it differs by 2%.
+fn is_news(announced: Rhythm?, latest: Rhythm?) -> Bool {
+  match (announced, latest) {
+    (some(before), some(now)) => (now.period - before.period).abs() * 50 >= before.period
+    (none, none) => false
+    else => true
+  }
+}
+
+// What came of one round over the real network. The deliveries are in the order that they were
+// sent, so the real network doesn't decide which of them the simulated noise takes.
+data Round { deliveries: List<Delivery>, progress: Progress }
+
+fn Round.has_slices(self) -> Bool {
+  @deliveries.any(delivery => delivery.packet.cargo is :slices(_))
+}
+
+// Sends the report on one round, and receives the next, which has this number. `before` is how
+// things stood after the earlier one.
+fn receive_round(
+  socket: net.Socket,
+  token: Token,
+  report: Body,
+  number: Size,
+  before: Progress,
+) -> Round {
+  claim every file: List<u8>, slice_size: SliceSize {
+    if succeeds and has_heard_only(token, file, slice_size) {
+      are_from(file, slice_size, result.deliveries)
+    }
+  }
+
+  var deliveries = List<Delivery>()
+  progress = receive_until_end(socket, token, report, number, edit deliveries)
+
+  // The end of the round may have overtaken some of its packets.
+  count = progress.packets_sent + progress.probes_sent - before.packets_sent - before.probes_sent
+  tasks.limit_waits(max_lateness, () => receive_late(socket, token, number, count, edit deliveries))
+  deliveries.sort_by(delivery => delivery.index)
+  Round { deliveries, progress }
+}
+
+fn receive_until_end(
+  socket: net.Socket,
+  token: Token,
+  report: Body,
+  round: Size,
+  edit deliveries: List<Delivery>,
+) -> Progress {
+  claim every file: List<u8>, slice_size: SliceSize {
+    if are_from(file, slice_size, old deliveries) and has_heard_only(token, file, slice_size) {
+      are_from(file, slice_size, deliveries)
+    }
+  }
+
+  exchange(socket, Message { token, body: report }, reply => {
+    add_if_new(edit deliveries, token, round, reply)
+    :round_end(progress) = reply.body else return none
+    if reply.token == token and progress.round == round { progress } else { none }
+  })
+}
+
+// Receives until the round has `count` deliveries, or the caller's deadline has passed.
+fn receive_late(
+  socket: net.Socket,
+  token: Token,
+  round: Size,
+  count: Int,
+  edit deliveries: List<Delivery>,
+) {
+  claim every file: List<u8>, slice_size: SliceSize {
+    if are_from(file, slice_size, old deliveries) and has_heard_only(token, file, slice_size) {
+      are_from(file, slice_size, deliveries)
+    }
+  }
+
+  while deliveries.size < count and talk.next_reply(socket, token) is some(reply) {
+    add_if_new(edit deliveries, token, round, reply)
+  }
+
+  // On a busy machine, some may have come in time and not been read. Junk mustn't keep this going.
+  for _ in 0..link.max_round_size {
+    if deliveries.size >= count { return }
+
+    bytes = talk.waiting_datagram(socket) else return
+    if wire.decode(bytes) is some(reply) { add_if_new(edit deliveries, token, round, reply) }
+  }
+}
+
+spec fn are_from(file: [u8], slice_size: SliceSize, deliveries: [Delivery]) -> Bool {
+  every delivery in deliveries { is_from(file, slice_size, delivery) }
+}
+
+fn add_if_new(edit deliveries: List<Delivery>, token: Token, round: Size, reply: Message) {
+  :delivery(delivery) = reply.body else return
+  is_new = not deliveries.any(held => held.index == delivery.index)
+  if reply.token == token and delivery.round == round and is_new { deliveries.push(delivery) }
+}
+
+// Returns the file's next bytes.
+fn accept_all(edit inbox: Inbox, take deliveries: List<Delivery>) -> List<u8> {
+  claim every file: List<u8>, slice_size: SliceSize {
+    if (old inbox).is_for(file, slice_size) and are_from(file, slice_size, old deliveries) {
+      inbox.is_for(file, slice_size)
+        and (old inbox).position() <= inbox.position()
+        and result == file[(old inbox).position()..inbox.position()]
+    }
+  }
+
+  var bytes = List<u8>()
+  for delivery in take deliveries { bytes.append(inbox.accept(delivery)) }
+
+  bytes
+}
