@@ -104,13 +104,14 @@ fn run_serve(options: ServeOptions) -> u8 {
 
 fn run_fetch(name: Str, options: FetchOptions) -> u8 {
   // The map never goes to a terminal.
-  claim before fetch.download_to_stdout(_, _, _) { Terminal.is_terminal(:output) returned false }
+  claim before fetch.download(_, _, _, out) {
+    identical(out, options.out.path())
+      and (out is not none or Terminal.is_terminal(:output) returned false)
+  }
 
   // With `--out -`, nothing else is printed, and exit code 0 means that the map was.
-  claim never uses Stdout except [fetch.download, fetch.download_to_stdout]
-  claim if options.out.path() is none {
-    fetch.download never called and (result != 0 or fetch.download_to_stdout returned _)
-  }
+  claim never uses Stdout except [fetch.download]
+  claim if result == 0 { fetch.download returned _ }
 
   if options.out.path() is none and Terminal.is_terminal(:output) {
     return io.report(2, "rotor: --out - would garble the terminal, so pipe or redirect the output")
@@ -123,10 +124,7 @@ fn run_fetch(name: Str, options: FetchOptions) -> u8 {
 
   // A signal cancels the download instead of ending the process, so that no partial file is left.
   tasks.cancel_when(
-    () => match options.out.path() {
-      some(path) => fetch.download(socket, request, options.antenna(), path)
-      none => fetch.download_to_stdout(socket, request, options.antenna())
-    },
+    () => fetch.download(socket, request, options.antenna(), options.out.path()),
     () => { _ = Signal.wait_for_term() },
   ) catch e {
     return io.report(1, "rotor: {e}")
