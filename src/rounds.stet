@@ -6,8 +6,8 @@ import ./antenna { Antenna }
 import ./inbox { Inbox, is_from }
 import ./last_check { check_file }
 import ./link { SliceSize }
+import ./news { News }
 import ./pieces { Hasher }
-import ./rhythm { Rhythm }
 import ./talk { FetchError, exchange }
 import ./transfer { Progress, Report }
 import ./wire { Body, Delivery, FirstReport, Message, Token }
@@ -56,7 +56,7 @@ pub fn receive_file(
   slice_size = first.request.channel.slice_size
   var inbox = Inbox(first.offer.file_size, slice_size, antenna), hasher = Hasher()
   var report = Report { round: 0, arrived: 0 }, progress = Progress {}
-  var announced: Rhythm? = none, barren_rounds = 0
+  var news = News(), patience = Patience { slice_size }
   while not inbox.is_complete() {
     invariant every file: List<u8> {
       if file.size == first.offer.file_size and has_heard_only(token, file, slice_size) {
@@ -68,19 +68,14 @@ pub fn receive_file(
 
     question: Body = if report.round == 0 { :first_report(first) } else { :report(report) }
     round = receive_round(socket, token, question, inbox.round, progress)
-    barren_rounds = if round.has_slices() { 0 } else { barren_rounds + 1 }
-    if barren_rounds == max_barren_rounds { fail FetchError.no_slices(slice_size) }
+    patience.note(round)
 
     progress = round.progress
     bytes = accept_all(edit inbox, take round.deliveries)
     report = inbox.end_round()
     _ = add_to_file(bytes, save)
     hasher.add(bytes)
-    if is_news(announced, progress.rhythm) {
-      announced = progress.rhythm
-      seconds = (progress.clock * 1us).float_seconds()
-      announce("at {seconds.to_fixed(1)}s: {progress.finding()}")
-    }
+    if news.line_for(progress) is some(line) { announce(line) }
   }
 
   check_file(socket, token, first, hasher.hashes())
@@ -95,13 +90,12 @@ fn add_to_file(bytes: [u8], save: fn([u8]) fails io.Error) -> ProofOnly<List<u8>
 
 spec fn saved_bytes() -> [u8] { add_to_file.calls.flat_map(call => call.result else []) }
 
-// The estimate moves a little in every round, so a new period is only news if it differs by 2%.
-fn is_news(announced: Rhythm?, latest: Rhythm?) -> Bool {
-  match (announced, latest) {
-    (some(before), some(now)) => (now.period - before.period).abs() * 50 >= before.period
-    (none, none) => false
-    else => true
-  }
+// Decides when to give up on a path that brings no slices.
+data Patience { slice_size: SliceSize, barren_rounds: Size = 0 }
+
+fn Patience.note(edit self, round: Round) {
+  @barren_rounds = if round.has_slices() { 0 } else { @barren_rounds + 1 }
+  if @barren_rounds == max_barren_rounds { fail FetchError.no_slices(@slice_size) }
 }
 
 // What came of one round over the real network. The deliveries are in the order that they were
