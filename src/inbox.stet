@@ -46,9 +46,10 @@ pub fn Inbox.is_complete(self) -> Bool {
   @next_slice == link.slice_count(@file_size, @slice_size)
 }
 
-// Returns the bytes that now follow on from those that it returned before. A packet that's late, or
-// whose slices can't be part of the file, counts as lost.
+// Returns the bytes that now follow on from those that it returned before. A packet that the
+// antenna misses, or whose slices can't be part of the file, counts as lost.
 pub fn Inbox.accept(edit self, take delivery: Delivery) -> List<u8> {
+  proved require delivery.round == @round
   claim @round == old @round
     and @file_size == old @file_size
     and @slice_size == old @slice_size
@@ -60,7 +61,7 @@ pub fn Inbox.accept(edit self, take delivery: Delivery) -> List<u8> {
   }
 
   // A packet's bit is set just when its slices are kept, and no slice is ever dropped.
-  claim if (old delivery).round == @round { Antenna.receives called }
+  claim Antenna.receives called
   claim every index in 0..64 {
     has_bit(@arrived, index)
       == (has_bit(old @arrived, index) or (@takes(old delivery) and index == (old delivery).index))
@@ -71,7 +72,7 @@ pub fn Inbox.accept(edit self, take delivery: Delivery) -> List<u8> {
       == ((old self).has(slice) or (@takes(old delivery) and (old delivery).packet.has(slice)))
   }
 
-  if delivery.round != @round or not @antenna.receives(delivery.packet) { return [] }
+  if not @antenna.receives(delivery.packet) { return [] }
   if delivery.packet.run() is some(run) {
     if not @fits(run, delivery.bytes) { return [] }
     for i in 0..run.count {
@@ -102,10 +103,9 @@ pub fn Inbox.accept(edit self, take delivery: Delivery) -> List<u8> {
   ready
 }
 
-// The delivery is of this round, got past the antenna, and has as many bytes as its slices should.
+// The delivery got past the antenna, and has as many bytes as its slices should.
 spec fn Inbox.takes(self, delivery: Delivery) -> Bool {
-  delivery.round == @round
-    and Antenna.receives returned true
+  Antenna.receives returned true
     and (delivery.packet.cargo is not :slices(run)
       or @slice_size * (run.count - 1)
         < delivery.bytes.size

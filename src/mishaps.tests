@@ -29,7 +29,8 @@ test "an empty file survives the same mishaps" (mishaps: [Mishap; 8]) {
 }
 
 // UDP's checksum is a sum of pairs of bytes, so it's the same if two pairs change places.
-test "a block that's altered on the way counts as lost" {
+test "a block that's altered on the way, or is of another round, isn't acknowledged" {
+  (round, bytes) = each((1, "alre"), (0, "real"), (2, "real"))
   with_server(() => {
     udp_listen_at("server", 9000)
     _receiver = start_command("fetch --from 127.0.0.1:9000 ridge --out copy")
@@ -37,8 +38,8 @@ test "a block that's altered on the way counts as lost" {
     _ = send("server", token, :offer(small_offer))
 
     packet = Packet { stamp: 0, end: 1000, cargo: slices_from(0) }
-    body = Body.delivery(Delivery { round: 1, index: 0, packet, bytes: "real".bytes })
-    _ = send_bytes("server", wire.encode(Message { token, body }).replace("real", "alre"))
+    body = Body.delivery(Delivery { round, index: 0, packet, bytes: "real".bytes })
+    _ = send_bytes("server", wire.encode(Message { token, body }).replace("real", bytes))
     end = Body.round_end(Progress { round: 1, clock: 1000, slices_sent: 1, packets_sent: 1 })
     expect bodies(send("server", token, end)) == [:report(Report { round: 1, arrived: 0 })]
     expect read_file_bytes("copy") is none

@@ -60,18 +60,18 @@ pub fn receive_file(
   while not inbox.is_complete() {
     invariant every file: List<u8> {
       if file.size == first.offer.file_size and has_heard_only(token, file, slice_size) {
-        inbox.is_for(file, slice_size) and saved_bytes() == file[..inbox.position()]
+        inbox.is_for(file, slice_size) and hasher.input == file[..inbox.position()]
       }
     }
 
     invariant hasher.input == saved_bytes()
 
     question: Body = if report.round == 0 { :first_report(first) } else { :report(report) }
-    round = receive_round(socket, token, question, inbox.round, progress)
+    (round, latest) = receive_round(socket, token, question, inbox.round, progress)
     patience.note(round)
 
-    progress = round.progress
-    bytes = accept_all(edit inbox, take round.deliveries)
+    progress = latest
+    bytes = accept_all(edit inbox, round)
     report = inbox.end_round()
     _ = add_to_file(bytes, save)
     hasher.add(bytes)
@@ -98,100 +98,91 @@ fn Patience.note(edit self, round: Round) {
   if @barren_rounds == max_barren_rounds { fail FetchError.no_slices(@slice_size) }
 }
 
-// What came of one round over the real network. The deliveries are in the order that they were
-// sent, so the real network doesn't decide which of them the simulated noise takes.
-data Round { deliveries: List<Delivery>, progress: Progress }
+// What has come of one round over the real network.
+type Round { token: Token, number: Size, deliveries: List<Delivery> = [] }
+  claim every delivery in @deliveries { delivery.round == @number }
+
+// A packet that comes after its own round was reported has counted as lost, so it's dropped here.
+fn Round.add_if_new(edit self, reply: Message) {
+  :delivery(delivery) = reply.body else return
+  is_new = not @deliveries.any(held => held.index == delivery.index)
+  if reply.token == @token and delivery.round == @number and is_new { @deliveries.push(delivery) }
+}
 
 fn Round.has_slices(self) -> Bool {
   @deliveries.any(delivery => delivery.packet.cargo is :slices(_))
 }
 
-// Sends the report on one round, and receives the next, which has this number. `before` is how
-// things stood after the earlier one.
+spec fn Round.is_from(self, file: [u8], slice_size: SliceSize) -> Bool {
+  every delivery in @deliveries { is_from(file, slice_size, delivery) }
+}
+
+// Sends `question`, which reports on one round, and receives the next, which has this number.
+// `before` is how things stood after the earlier one.
 fn receive_round(
   socket: net.Socket,
   token: Token,
-  report: Body,
+  question: Body,
   number: Size,
   before: Progress,
-) -> Round {
+) -> (Round, Progress) {
+  claim if succeeds { result.0.number == number }
   claim every file: List<u8>, slice_size: SliceSize {
-    if succeeds and has_heard_only(token, file, slice_size) {
-      are_from(file, slice_size, result.deliveries)
-    }
+    if succeeds and has_heard_only(token, file, slice_size) { result.0.is_from(file, slice_size) }
   }
 
-  var deliveries = List<Delivery>()
-  progress = receive_until_end(socket, token, report, number, edit deliveries)
+  var round = Round { token, number }
+  progress = round.receive_until_end(socket, question)
 
   // The end of the round may have overtaken some of its packets.
   count = progress.packets_sent + progress.probes_sent - before.packets_sent - before.probes_sent
-  tasks.limit_waits(max_lateness, () => receive_late(socket, token, number, count, edit deliveries))
-  deliveries.sort_by(delivery => delivery.index)
-  Round { deliveries, progress }
+  tasks.limit_waits(max_lateness, () => round.receive_late(socket, count))
+
+  // The order in which they came mustn't decide which of them the simulated noise takes.
+  round.deliveries.sort_by(delivery => delivery.index)
+  (round, progress)
 }
 
-fn receive_until_end(
-  socket: net.Socket,
-  token: Token,
-  report: Body,
-  round: Size,
-  edit deliveries: List<Delivery>,
-) -> Progress {
+fn Round.receive_until_end(edit self, socket: net.Socket, question: Body) -> Progress {
   claim every file: List<u8>, slice_size: SliceSize {
-    if are_from(file, slice_size, old deliveries) and has_heard_only(token, file, slice_size) {
-      are_from(file, slice_size, deliveries)
+    if (old self).is_from(file, slice_size) and has_heard_only(@token, file, slice_size) {
+      @is_from(file, slice_size)
     }
   }
 
-  exchange(socket, Message { token, body: report }, reply => {
-    add_if_new(edit deliveries, token, round, reply)
+  exchange(socket, Message { token: @token, body: question }, reply => {
+    @add_if_new(reply)
     :round_end(progress) = reply.body else return none
-    if reply.token == token and progress.round == round { progress } else { none }
+    if reply.token == @token and progress.round == @number { progress } else { none }
   })
 }
 
 // Receives until the round has `count` deliveries, or the caller's deadline has passed.
-fn receive_late(
-  socket: net.Socket,
-  token: Token,
-  round: Size,
-  count: Int,
-  edit deliveries: List<Delivery>,
-) {
+fn Round.receive_late(edit self, socket: net.Socket, count: Int) {
   claim every file: List<u8>, slice_size: SliceSize {
-    if are_from(file, slice_size, old deliveries) and has_heard_only(token, file, slice_size) {
-      are_from(file, slice_size, deliveries)
+    if (old self).is_from(file, slice_size) and has_heard_only(@token, file, slice_size) {
+      @is_from(file, slice_size)
     }
   }
 
-  while deliveries.size < count and talk.next_reply(socket, token) is some(reply) {
-    add_if_new(edit deliveries, token, round, reply)
+  while @deliveries.size < count and talk.next_reply(socket, @token) is some(reply) {
+    @add_if_new(reply)
   }
 
   // On a busy machine, some may have come in time and not been read. Junk mustn't keep this going.
   for _ in 0..link.max_round_size {
-    if deliveries.size >= count { return }
+    if @deliveries.size >= count { return }
 
     bytes = talk.waiting_datagram(socket) else return
-    if wire.decode(bytes) is some(reply) { add_if_new(edit deliveries, token, round, reply) }
+    if wire.decode(bytes) is some(reply) { @add_if_new(reply) }
   }
 }
 
-spec fn are_from(file: [u8], slice_size: SliceSize, deliveries: [Delivery]) -> Bool {
-  every delivery in deliveries { is_from(file, slice_size, delivery) }
-}
-
-fn add_if_new(edit deliveries: List<Delivery>, token: Token, round: Size, reply: Message) {
-  :delivery(delivery) = reply.body else return
-  is_new = not deliveries.any(held => held.index == delivery.index)
-  if reply.token == token and delivery.round == round and is_new { deliveries.push(delivery) }
-}
-
 // Returns the file's next bytes.
-fn accept_all(edit inbox: Inbox, take deliveries: List<Delivery>) -> List<u8> {
+fn accept_all(edit inbox: Inbox, take round: Round) -> List<u8> {
+  proved require round.number == inbox.round
   claim every file: List<u8>, slice_size: SliceSize {
-    if (old inbox).is_for(file, slice_size) and are_from(file, slice_size, old deliveries) {
+    if (old inbox).is_for(file, slice_size) and (old round).is_from(file, slice_size) {
       inbox.is_for(file, slice_size)
         and (old inbox).position() <= inbox.position()
         and result == file[(old inbox).position()..inbox.position()]
@@ -199,7 +190,7 @@ fn accept_all(edit inbox: Inbox, take deliveries: List<Delivery>) -> List<u8> {
   }
 
   var bytes = List<u8>()
-  for delivery in take deliveries { bytes.append(inbox.accept(delivery)) }
+  for delivery in take round.deliveries { bytes.append(inbox.accept(delivery)) }
 
   bytes
 }
