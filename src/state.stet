@@ -1,5 +1,7 @@
 // What the server remembers between datagrams. A change runs on a draft, so if it fails or panics,
 // the state stays as it was and the other receivers carry on.
+part places
+
 import addr { Endpoint }
 import shared_state { KeyQueue, SharedState, Table, Visitor }
 import ./link { Channel, Packet, SliceSize }
@@ -8,11 +10,6 @@ import ./transfer { Outcome, Progress, Report, Transfer }
 import ./wire { Refusal, Token }
 
 const max_used_tokens = 16_384
-pub const max_downloads = 512
-pub const max_downloads_per_host = 64
-
-// A download that has been silent for this long may lose its place to a new one.
-const max_silence = 1m
 
 pub shared port Shared = SharedState<State>
 
@@ -42,8 +39,6 @@ pub fn State.has_started(self, token: Token) -> Bool {
 
 // Does nothing if this token's download has already started.
 pub fn State.start(edit self, token: Token, take terms: Terms, now: MonotonicTime) fails Refusal {
-  claim @spares_others(old self, token, now)
-
   // It ends at most one other, and only because it needs that one's place.
   claim every ended: Token {
     if (old @downloads).get(ended) is some(download) and @downloads.get(ended) != download {
@@ -83,8 +78,11 @@ pub fn State.start(edit self, token: Token, take terms: Terms, now: MonotonicTim
   }
 
   if @has_started(token) { return }
-  if not @has_room_for(terms.receiver) {
-    @downloads.remove(@place_for(terms.receiver, now) else fail :busy)
+
+  match @place_for(terms.receiver, now) {
+    :free => {}
+    :taken_from(silent) => { @downloads.remove(silent) }
+    :refused => fail :busy
   }
 
   slice_count = link.slice_count(terms.source.edition.size, terms.channel.slice_size)
@@ -92,32 +90,6 @@ pub fn State.start(edit self, token: Token, take terms: Terms, now: MonotonicTim
   @downloads.put(token, Download { terms, transfer, last_heard: now })
   if @used_tokens.size() >= max_used_tokens { _ = @used_tokens.pop_front() }
   @used_tokens.push_back(token)
-}
-
-// The receiver has no place otherwise. Of the downloads whose place it could use, this one has been
-// silent longest, and for a minute.
-spec fn State.has_to_give_way(
-  self,
-  download: Download,
-  receiver: Endpoint,
-  now: MonotonicTime,
-) -> Bool {
-  @has_no_place_for(receiver)
-    and @could_use(receiver, download)
-    and now - download.last_heard >= 1m
-    and every token in @downloads.keys() {
-      if @downloads.get(token) is some(other) and @could_use(receiver, other) {
-        download.last_heard <= other.last_heard
-      }
-    }
-}
-
-spec fn State.has_no_place_for(self, receiver: Endpoint) -> Bool {
-  @held_by(receiver) >= 64 or @downloads.size() >= 512
-}
-
-spec fn State.could_use(self, receiver: Endpoint, download: Download) -> Bool {
-  @held_by(receiver) < 64 or host_of(download.terms.receiver) == host_of(receiver)
 }
 
 // All that the server needs in order to answer a report.
@@ -129,19 +101,6 @@ pub data Step {
   progress: Progress,
 }
 
-// Every download but `token`'s is as it was, unless it has been silent for a minute.
-spec fn State.spares_others(self, before: State, token: Token, now: MonotonicTime) -> Bool {
-  every other: Token {
-    if other != token
-        and before.downloads.get(other) is some(download)
-        and now - download.last_heard < 1m {
-      @downloads.get(other) == download
-    }
-  }
-}
-
-// A token counts only from the address that it was sent to. Otherwise its holder could forge a
-// report from someone else, and have the packets sent there.
 pub fn State.hear(
   edit self,
   sender: Endpoint,
@@ -158,7 +117,7 @@ pub fn State.hear(
     fails :unknown_token
   }
 
-  claim @spares_others(old self, token, now)
+  claim @spares_others(old self, token)
 
   // The report goes to the token's own transfer.
   claim Transfer.hear.calls.size <= 1
@@ -178,10 +137,7 @@ pub fn State.hear(
     }
   }
 
-  edit download = @downloads.get_to_edit(token) else fail :unknown_token
-  if download.terms.receiver != sender { fail :unknown_token }
-
-  download.last_heard = now
+  edit download = @heard_from(sender, token, now) else fail :unknown_token
   outcome = download.transfer.hear(report)
   step = Step {
     outcome,
@@ -206,57 +162,33 @@ pub fn State.hear_check(edit self, sender: Endpoint, token: Token, now: Monotoni
     fails :unknown_token
   }
 
-  claim @spares_others(old self, token, now)
+  claim @spares_others(old self, token)
 
-  edit download = @downloads.get_to_edit(token) else fail :unknown_token
-  if download.terms.receiver != sender { fail :unknown_token }
-
-  download.last_heard = now
+  edit download = @heard_from(sender, token, now) else fail :unknown_token
   download.terms.source
 }
 
-fn State.has_room_for(self, receiver: Endpoint) -> Bool {
-  @held_by(receiver) < max_downloads_per_host and @downloads.size() < max_downloads
+// Returns the token's download, and notes that it isn't silent. A token counts only from the
+// address that it was sent to. Otherwise its holder could forge a report or a check from someone
+// else, and have the answers sent there.
+fn State.heard_from(
+  edit self,
+  sender: Endpoint,
+  token: Token,
+  now: MonotonicTime,
+) -> edit Download? {
+  edit download = @downloads.get_to_edit(token) else return none
+  if download.terms.receiver != sender { return none }
+
+  download.last_heard = now
+  download
 }
 
-// How many downloads the receiver's host has.
-fn State.held_by(self, receiver: Endpoint) -> Int {
-  @downloads.count((_, download) => host_of(download.terms.receiver) == host_of(receiver))
-}
-
-// The download that gives way when there's no room. A host at its quota can use only its own
-// places.
-fn State.place_for(self, receiver: Endpoint, now: MonotonicTime) -> Token? {
-  is_at_quota = @held_by(receiver) >= max_downloads_per_host
-  tokens = @downloads.keys()
-  var oldest: Token? = none, longest = 0s
-  for i, token in tokens {
-    invariant if oldest is some(found) {
-      @downloads.get(found) is some(held)
-        and @could_use(receiver, held)
-        and longest == now - held.last_heard
-    } else {
-      longest == 0s
-    }
-
-    invariant every earlier in tokens[..i] {
-      if @downloads.get(earlier) is some(held) and @could_use(receiver, held) {
-        now - held.last_heard <= longest
-      }
-    }
-
-    download = @downloads.at(token)
-    if is_at_quota and host_of(download.terms.receiver) != host_of(receiver) { continue }
-    if now - download.last_heard > longest {
-      (oldest, longest) = (token, now - download.last_heard)
+// Every download but `token`'s is as it was.
+spec fn State.spares_others(self, before: State, token: Token) -> Bool {
+  every other: Token {
+    if other != token and before.downloads.get(other) is some(download) {
+      @downloads.get(other) == download
     }
   }
-
-  if longest >= max_silence { oldest } else { none }
-}
-
-// On IPv6, one host usually has a whole /64.
-pub fn host_of(endpoint: Endpoint) -> addr.Addr {
-  address = endpoint.address.unmapped()
-  if address is :v6(network, _) { :v6(network, 0) } else { address }
 }
