@@ -81,8 +81,7 @@ pub type Time = Size
 // A probe carries nothing, and is sent only to see whether it arrives.
 pub type Cargo = slices(Run) | probe
 
-// A probe's datagram is about a twentieth the size of a block's.
-pub fn probe_time(airtime: Airtime) -> Size { airtime.ceil_div(20) }
+pub fn probe_time(airtime: Airtime) -> Size { time_for_bytes(airtime, 0) }
 
 // A packet is on the link from its `stamp` until just before its `end`.
 pub data Packet { stamp: Time, end: Time, cargo: Cargo }

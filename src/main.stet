@@ -50,6 +50,8 @@ data FetchOptions {
     (period is none) == (blockage is none), "--period and --blockage go together",
     link.time_for_bytes(airtime.micros(), slice) >= link.min_slice_time,
     "--slice is too small for this --airtime, since one slice must take at least 32us",
+    // This one is only for its wording. The next refuses the same rotors, but a user of whole
+    // blocks knows a packet's time as an airtime.
     slice != link.block_size or leaves_room(period, blockage, airtime),
     "--blockage must be above 0, and leave two airtimes of the period clear",
     leaves_room(period, blockage, link.time_for_bytes(airtime.micros(), slice) * 1us),

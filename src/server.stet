@@ -13,6 +13,10 @@ import ./transfer { Report }
 import ./turns
 import ./wire { Body, Delivery, Digest, FirstReport, Message, Refusal, Request, Token }
 
+// Each check that's in line holds a task, and no datagram is read while every task is held. So
+// there are as many again, for the requests and reports that come while the lines are full.
+const max_tasks = 2 * turns.max_in_line
+
 data Datagram { sender: net.Peer, bytes: List<u8> }
 
 // Serves until it's canceled, or the socket fails.
@@ -25,7 +29,7 @@ pub fn serve(socket: net.Socket, root: Path) {
   notary = Notary(Clock.monotonic())
   with Shared = state.new() {
     tasks.workers<Datagram>(
-      max_tasks: 2 * turns.max_in_line,  // Each check that's in line holds a task.
+      max_tasks: max_tasks,
       limits: tasks.request_limits,
       () => next_datagram(socket),
       datagram => handle_datagram(socket, root, notary, datagram),

@@ -3,6 +3,7 @@
 import ./backlog { Backlog }
 import ./fold { Sample }
 import ./link { Channel, Packet, SliceSize, Time }
+import ./plan_rules
 import ./rhythm { Rhythm }
 import ./schedule
 import ./sizer { Sizer }
@@ -65,19 +66,19 @@ pub type Transfer {
   pub readonly progress: Progress = Progress {},
 }
   // No packet but a probe is scheduled across a predicted blockage.
-  claim if @tracker.rhythm is some(rhythm) { schedule.avoids(@packets, rhythm) }
-  claim schedule.are_timed(@packets, @channel)
+  claim if @tracker.rhythm is some(rhythm) { plan_rules.avoids(@packets, rhythm) }
+  claim plan_rules.are_timed(@packets, @channel)
 
   // The rhythm that's reported is the one that was found.
   claim @progress.rhythm == @tracker.rhythm
   claim @tracker.channel == @channel
 
   // The history is of earlier rounds.
-  claim schedule.take_turns(@packets, @tracker.history.last()?.stamp else 0, @progress.clock)
+  claim plan_rules.take_turns(@packets, @tracker.history.last()?.stamp else 0, @progress.clock)
 
   // A report can acknowledge any slice of the round.
   claim @packets.size <= link.max_round_size
-  claim schedule.carries_only(@packets, @backlog.front)
+  claim plan_rules.carries_only(@packets, @backlog.front)
 
 pub fn Transfer.new(slice_count: Size, channel: Channel) -> Transfer {
   claim every slice: Size { result.backlog.owes(slice) == (slice < slice_count) }
@@ -114,22 +115,22 @@ pub fn Transfer.hear(edit self, report: Report) -> Outcome {
   }
 
   claim if result is :next_round {
-    @backlog.owes_first(@backlog.front[0]) and schedule.carries(@packets, @backlog.front[0])
+    @backlog.owes_first(@backlog.front[0]) and plan_rules.carries(@packets, @backlog.front[0])
   }
 
   // It goes on with the next that are owed, in order, until it's full or has them all.
   claim if result is :next_round {
-    sent = schedule.slices_in(@packets)
+    sent = plan_rules.slices_in(@packets)
     @backlog.begins_with(sent)
       and @packets.size <= 9 * @packets.count(packet => packet.cargo is :slices(_))
-      and (schedule.is_full(@packets, @progress.rhythm) or @backlog.owes_only(sent))
+      and (plan_rules.is_full(@packets, @progress.rhythm) or @backlog.owes_only(sent))
   }
 
   // A round's packets go one at a time, from where the clock stood, and the clock stops at the end
   // of the last. Nothing else moves it, so no two packets of a download overlap.
   claim if result is :next_round {
-    schedule.take_turns(@packets, old @progress.clock, @progress.clock)
-      and @progress.clock == schedule.end_of(@packets, old @progress.clock)
+    plan_rules.take_turns(@packets, old @progress.clock, @progress.clock)
+      and @progress.clock == plan_rules.end_of(@packets, old @progress.clock)
       and @progress.round == old @progress.round + 1
   } else {
     @progress == old @progress
@@ -155,17 +156,17 @@ pub fn Transfer.hear(edit self, report: Report) -> Outcome {
 
   // With a rhythm, no gap is passed over, and no packet stops short of a slice that would fit.
   claim if result is :next_round and @progress.rhythm is some(rhythm) {
-    schedule.fills_gaps(@packets, old @progress.clock, rhythm, @channel)
+    plan_rules.fills_gaps(@packets, old @progress.clock, rhythm, @channel)
       and every packet in @packets {
         if packet.cargo is :slices(run) and @backlog.owes(run.first + run.count) {
-          schedule.is_largest_that_fits(packet.stamp, run.count, rhythm, @channel)
+          plan_rules.is_largest_that_fits(packet.stamp, run.count, rhythm, @channel)
         }
       }
   }
 
   // With no rhythm, sending is ordinary.
   claim if result is :next_round and @tracker.rhythm is none {
-    schedule.is_back_to_back(@packets, old @progress.clock)
+    plan_rules.is_back_to_back(@packets, old @progress.clock)
   }
 
   // Until something is lost, every packet is as full as it can be.
@@ -210,13 +211,15 @@ pub fn Transfer.hear(edit self, report: Report) -> Outcome {
 
   most = if @sizer.is_small { 1 } else { @channel.full_count() }
   @packets = schedule.plan(@backlog.front, @progress.clock, @channel, @tracker.rhythm, most)
-  proof backlog.front_is_lowest(@backlog, schedule.slices_in(@packets))
+  proof backlog.front_is_lowest(@backlog, plan_rules.slices_in(@packets))
   prove every packet in @packets {
     if packet.cargo is :slices(run) and @backlog.owes(run.first + run.count) {
-      schedule.goes_on(run, @backlog.front)
+      plan_rules.goes_on(run, @backlog.front)
     }
   } by {
-    prove if packet.cargo is :slices(run) { schedule.carries(@packets, run.first + run.count - 1) }
+    prove if packet.cargo is :slices(run) {
+      plan_rules.carries(@packets, run.first + run.count - 1)
+    }
   }
 
   @progress = @progress.after(@packets, @tracker.rhythm)
