@@ -2,12 +2,13 @@
 """Draws steady rotors from README.md's range whose blockage is brief. Each has to be found within
 twelve cycles, and with whole blocks to stay found."""
 import math
-import os
 import random
 import re
 import subprocess
+from pathlib import Path
 
-PROGRAM, ADDRESS = os.environ["PROGRAM"], f"127.0.0.1:{os.environ['PORT']}"
+from harness import fetch_command, serving
+
 MICROSECONDS = {"ms": 1000, "s": 1_000_000}
 
 
@@ -17,12 +18,11 @@ def misses(rng):
     slice_time = math.ceil(airtime * (1024 + 19 * slice_size) / 20_480)
     period = rng.randrange(200 * slice_time, 1024 * slice_time)
     blockage = math.ceil(period * 0.01 * 3 ** (rng.random() ** 2))
-    with open("map", "wb") as file:
-        file.write(rng.randbytes(max(12 * period // airtime, 1000) * 1024))
+    Path("map").write_bytes(rng.randbytes(max(12 * period // airtime, 1000) * 1024))
 
     options = f"--airtime {airtime}us --slice {slice_size} --period {period}us"
     options += f" --blockage {blockage}us --noise {rng.choice([0, 0, 0.3])}"
-    command = [PROGRAM, "fetch", "map", "--from", ADDRESS, "--out", "copy", *options.split()]
+    command = fetch_command("map", *options.split())
     printed = subprocess.run(command, check=True, stdout=subprocess.PIPE, text=True).stdout
     told = [float(n) * MICROSECONDS[unit] for n, unit in re.findall(r"every (.*?)(m?s)", printed)]
     is_found = told and all(abs(each - period) <= period / 100 for each in told)
@@ -31,14 +31,9 @@ def misses(rng):
 
 
 def main():
-    command = [PROGRAM, "serve", "--listen", ADDRESS, "--root", "."]
-    with subprocess.Popen(command, stdout=subprocess.PIPE, stderr=subprocess.DEVNULL) as server:
-        try:
-            server.stdout.readline()
-            rng = random.Random(1)
-            wrong = [miss for _ in range(60) if (miss := misses(rng))]
-        finally:
-            server.terminate()
+    rng = random.Random(1)
+    with serving(log=subprocess.DEVNULL):
+        wrong = [miss for _ in range(60) if (miss := misses(rng))]
 
     assert not wrong, f"{len(wrong)} rotors were missed, such as {wrong[0]}"
 

@@ -4,13 +4,13 @@ import hashlib
 import itertools
 import os
 import random
-import socket
 import struct
 import subprocess
 import time
-import zlib
+from pathlib import Path
 
-PROGRAM, PORT = os.environ["PROGRAM"], int(os.environ["PORT"])
+from harness import client, fetch_command, fields_of, kind_of, seal, serving, token_of
+
 FILES = {"m": os.urandom(4_000_000), "big": os.urandom(20_000_000)}
 SAVED = b"saved 4000000 bytes: 3907 blocks and 0 probes sent in 3.907s, no rhythm\n"
 
@@ -19,10 +19,7 @@ class Download:
     """Starts a download of `big` from this host, and gets as far as round 1."""
 
     def __init__(self, host):
-        self.end = socket.socket(type=socket.SOCK_DGRAM)
-        self.end.bind((host, 0))
-        self.end.connect(("127.0.0.1", PORT))
-        self.end.settimeout(30)
+        self.end = client(host)
         self.token = os.urandom(8) + bytes(8)
         request = struct.pack(">QQ", 1000, 1024) + b"big"
         self.send(b"Q", bytes(24) + request)
@@ -31,13 +28,12 @@ class Download:
         self.receive(b"D")
 
     def send(self, kind, fields):
-        contents = b"RB" + self.token + kind + fields
-        self.end.send(contents + struct.pack("<I", zlib.crc32(contents)))
+        self.end.send(seal(self.token, kind, fields))
 
     def receive(self, kind):
         datagram = self.end.recv(1232)
-        assert datagram[18:19] == kind
-        return datagram[2:18], datagram[19:-4]
+        assert kind_of(datagram) == kind
+        return token_of(datagram), fields_of(datagram)
 
     def check(self, piece):
         self.send(b"C", struct.pack(">Q", piece))
@@ -55,15 +51,13 @@ def send_until(is_over, checks, rate):
 def fetch_beside(checks, rate):
     """`checks` yields a download and a piece for each. They begin two seconds before the fetch."""
     send_until(lambda elapsed: elapsed > 2, checks, rate)
-    command = [PROGRAM, "fetch", "m", "--from", f"127.0.0.1:{PORT}", "--out", "copy"]
-    with subprocess.Popen(command, stdout=subprocess.PIPE) as fetch:
+    with subprocess.Popen(fetch_command("m"), stdout=subprocess.PIPE) as fetch:
         send_until(lambda elapsed: elapsed > 10 or fetch.poll() is not None, checks, rate)
         fetch.kill()
         assert fetch.wait() == 0, "the fetch failed, or took over ten seconds"
         assert fetch.stdout.read() == SAVED
 
-    with open("copy", "rb") as file:
-        assert file.read() == FILES["m"]
+    assert Path("copy").read_bytes() == FILES["m"]
 
 
 def pieces_in_turn(download_count):
@@ -88,26 +82,20 @@ def any_spread(seed, hosts):
             download.check(other)
         pilot.check(piece)
         digest = hashlib.sha256(FILES["big"][piece << 20 : (piece + 1) << 20]).digest()
-        while (datagram := pilot.end.recv(1232))[18:19] != b"H":
+        while kind_of(datagram := pilot.end.recv(1232)) != b"H":
             pass
-        assert datagram[19:-4] == struct.pack(">Q", piece) + digest
+        assert fields_of(datagram) == struct.pack(">Q", piece) + digest
 
 
 def on_new_server(case, *arguments):
     print(case.__name__, *arguments, flush=True)
-    command = [PROGRAM, "serve", "--listen", f"127.0.0.1:{PORT}", "--root", "."]
-    with subprocess.Popen(command, stdout=subprocess.PIPE) as server:
-        try:
-            server.stdout.readline()
-            case(*arguments)
-        finally:
-            server.kill()
+    with serving():
+        case(*arguments)
 
 
 def main():
     for name, contents in FILES.items():
-        with open(name, "wb") as file:
-            file.write(contents)
+        Path(name).write_bytes(contents)
 
     for download_count in [1, 64]:
         on_new_server(pieces_in_turn, download_count)

@@ -1,18 +1,13 @@
 #!/usr/bin/env python3
 """Floods a receiver with junk, so that its deadlines pass while it's busy, as they never do in a
 scene. It has to go on repeating its request, and still stop when it's told to."""
-import os
-import socket
 import subprocess
 import time
 
-port = int(os.environ["PORT"])
-server = socket.socket(type=socket.SOCK_DGRAM)
-server.bind(("127.0.0.1", port))
-server.settimeout(30)
+from harness import PORT, bound, fetch_command
 
-command = [os.environ["PROGRAM"], "fetch", "map", "--from", f"127.0.0.1:{port}", "--out", "map"]
-with subprocess.Popen(command, stderr=subprocess.PIPE) as process:
+server = bound(port=PORT)
+with subprocess.Popen(fetch_command("map"), stderr=subprocess.PIPE) as process:
     try:
         request, receiver = server.recvfrom(1200)
         server.setblocking(False)

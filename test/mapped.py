@@ -2,41 +2,30 @@
 """Fetches a file that another program has mapped. Once a page has been written through a mapping,
 more writes to it move none of the file's times."""
 import mmap
-import os
-import select
-import socket
 import subprocess
+from pathlib import Path
+
+from harness import Relay, fetch_command, kind_of, serving
 
 SIZE = 20_000_000
-PROGRAM, PORT = os.environ["PROGRAM"], int(os.environ["PORT"])
 
 
 def fetch(name, on_first_block=lambda: None):
     """Fetches through a relay. Returns the exit code, standard error and what's then at --out."""
-    with open("copy", "wb") as file:
-        file.write(b"older")
+    has_seen_block = False
 
-    relay, pilot = socket.socket(type=socket.SOCK_DGRAM), socket.socket(type=socket.SOCK_DGRAM)
-    relay.bind(("127.0.0.1", 0))
-    pilot.connect(("127.0.0.1", PORT))
-    via = f"127.0.0.1:{relay.getsockname()[1]}"
-    command = [PROGRAM, "fetch", name, "--from", via, "--out", "copy"]
+    def watch(datagram):
+        nonlocal has_seen_block
+        if kind_of(datagram) == b"D" and not has_seen_block:
+            has_seen_block = True
+            on_first_block()
+
+    Path("copy").write_bytes(b"older")
+    relay = Relay()
+    command = fetch_command(name, via=relay.address)
     with subprocess.Popen(command, stderr=subprocess.PIPE) as receiver:
-        has_seen_block = False
-        while receiver.poll() is None:
-            for end in select.select([relay, pilot], [], [], 0.1)[0]:
-                datagram, sender = end.recvfrom(2000)
-                if end is relay:
-                    address = sender
-                    pilot.send(datagram)
-                    continue
-                if datagram[18:19] == b"D" and not has_seen_block:
-                    has_seen_block = True
-                    on_first_block()
-                relay.sendto(datagram, address)
-
-        with open("copy", "rb") as file:
-            return receiver.returncode, receiver.stderr.read(), file.read()
+        relay.run_for(receiver, watch)
+        return receiver.returncode, receiver.stderr.read(), Path("copy").read_bytes()
 
 
 def check_fetches():
@@ -57,14 +46,5 @@ def check_fetches():
         assert fetch("map", lambda: write_ends("b")) == (1, changed, b"older")
 
 
-def main():
-    command = [PROGRAM, "serve", "--listen", f"127.0.0.1:{PORT}", "--root", "."]
-    with subprocess.Popen(command, stdout=subprocess.PIPE) as server:
-        try:
-            server.stdout.readline()
-            check_fetches()
-        finally:
-            server.terminate()
-
-
-main()
+with serving():
+    check_fetches()

@@ -6,9 +6,11 @@ import select
 import socket
 import subprocess
 import time
+from pathlib import Path
 from subprocess import PIPE
 
-PROGRAM, PORT = os.environ["PROGRAM"], int(os.environ["PORT"])
+from harness import fetch_command, serving
+
 MAP = os.urandom(4_000_000)
 SAVED = b"saved 4000000 bytes: 3907 blocks and 0 probes sent in 3.907s, no rhythm\n"
 SAVED_EMPTY = b"saved 0 bytes: 0 blocks and 0 probes sent in 0s, no rhythm\n"
@@ -18,7 +20,7 @@ ENDLESS = "m --noise 99.999"
 
 
 def start(arguments, stdout=PIPE):
-    command = [PROGRAM, "fetch", "--from", f"127.0.0.1:{PORT}", "--out", "-", *arguments.split()]
+    command = fetch_command(*arguments.split(), out="-")
     return subprocess.Popen(command, cwd="cockpit", stdout=stdout, stderr=PIPE)
 
 
@@ -32,24 +34,19 @@ def finish(receiver, timeout=60):
     return receiver.returncode, output, errors
 
 
-def read(path):
-    with open(path, "rb") as file:
-        return file.read()
-
-
 def check_terminal():
     screen, terminal = pty.openpty()
     code, _, errors = finish(start("m", terminal))
     assert code == 2 and b"--out" in errors
     assert select.select([screen], [], [], 0.1)[0] == []
-    assert read("server.log") == b""
+    assert Path("server.log").read_bytes() == b""
 
 
 def check_slow_reader():
     receiver = start("m")
     select.select([receiver.stdout], [], [], 60)
     time.sleep(3)
-    assert b"sent m to" in read("server.log"), "the server has been let go"
+    assert b"sent m to" in Path("server.log").read_bytes(), "the server has been let go"
     assert select.select([receiver.stderr], [], [], 0)[0] == [], "nothing is called saved yet"
     assert finish(receiver) == (0, MAP, SAVED)
 
@@ -71,7 +68,7 @@ def check_file():
     for mode, expected in [("wb", MAP), ("ab", MAP + MAP)]:
         with open("copy", mode) as file:
             assert finish(start("m", file)) == (0, None, SAVED)
-        assert read("copy") == expected
+        assert Path("copy").read_bytes() == expected
 
 
 def check_one_way_socket():
@@ -120,25 +117,18 @@ def check_signals():
 def main():
     os.mkdir("cockpit")
     os.mkdir("maps")
-    for name, contents in [("m", MAP), ("empty", b"")]:
-        with open(f"maps/{name}", "wb") as file:
-            file.write(contents)
-
-    command = [PROGRAM, "serve", "--listen", f"127.0.0.1:{PORT}", "--root", "maps"]
-    with subprocess.Popen(command, stdout=PIPE, stderr=open("server.log", "wb")) as server:
-        try:
-            server.stdout.readline()
-            # The first two read the server's log, so they need it to be empty.
-            check_terminal()
-            check_slow_reader()
-            check_pipe()
-            check_file()
-            check_one_way_socket()
-            check_full_disk()
-            check_reader_that_goes()
-            check_signals()
-        finally:
-            server.terminate()
+    Path("maps/m").write_bytes(MAP)
+    Path("maps/empty").write_bytes(b"")
+    with open("server.log", "wb") as log, serving("maps", log):
+        # The first two read the server's log, so they need it to be empty.
+        check_terminal()
+        check_slow_reader()
+        check_pipe()
+        check_file()
+        check_one_way_socket()
+        check_full_disk()
+        check_reader_that_goes()
+        check_signals()
 
 
 main()

@@ -2,14 +2,16 @@
 """A second receiver, written from PROTOCOL.md, which checks the rules on the built server's datagrams.
 
 Its links are odd on purpose: each one changes its rhythm and its noise twice, without warning.
+It makes and reads its own datagrams, and takes only the server and a socket from harness.py.
 """
 import hashlib
 import os
 import random
-import socket
 import struct
-import subprocess
 import zlib
+from pathlib import Path
+
+from harness import client, serving
 
 CONTENTS = random.Random(0).randbytes(1500 * 1024 - 7)
 
@@ -146,24 +148,13 @@ def download(server, rng, airtime, slice_size):
 
 
 def main():
-    with open("map", "wb") as file:
-        file.write(CONTENTS)
-
-    port = int(os.environ["PORT"])
-    command = [os.environ["PROGRAM"], "serve", "--listen", f"127.0.0.1:{port}", "--root", "."]
-    with subprocess.Popen(command, stdout=subprocess.PIPE) as process:
-        try:
-            process.stdout.readline()
-            server = socket.socket(type=socket.SOCK_DGRAM)
-            server.settimeout(30)
-            server.connect(("127.0.0.1", port))
-            rng = random.Random(1)
-            airtimes = [32, 33, 1000, 1_000_000] * 15
-            assert sum(download(server, rng, airtime, 1024) for airtime in airtimes) > 500
-            channels = [(184, 128), (32_000, 128), (1001, 256), (1_000_000, 512)] * 15
-            assert sum(download(server, rng, *channel) for channel in channels) > 500
-        finally:
-            process.terminate()
+    Path("map").write_bytes(CONTENTS)
+    with serving():
+        server, rng = client(), random.Random(1)
+        airtimes = [32, 33, 1000, 1_000_000] * 15
+        assert sum(download(server, rng, airtime, 1024) for airtime in airtimes) > 500
+        channels = [(184, 128), (32_000, 128), (1001, 256), (1_000_000, 512)] * 15
+        assert sum(download(server, rng, *channel) for channel in channels) > 500
 
 
 main()
