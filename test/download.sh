@@ -1,6 +1,7 @@
 #!/bin/sh
 # Runs the built server and receiver against each other, on real sockets and a real disk.
 set -e
+. "$(dirname "$0")/harness.sh"
 
 mkdir maps saved
 head -c 50000000 /dev/urandom > maps/large
@@ -9,31 +10,20 @@ head -c 1000000 /dev/urandom > maps/small
 echo private > secret
 ln -s ../secret maps/link
 
-# A receiver repeats its request, so there's no need to wait for the server.
-timeout 300 "$PROGRAM" serve --listen "127.0.0.1:$PORT" --root maps 2> server.log &
-server=$!
-trap 'kill $server' EXIT
-
-from="--from 127.0.0.1:$PORT"
+start_server 300
 
 echo "A large map passes a swaying rotor, with under 0.5% of its 48,829 blocks resent."
-"$PROGRAM" fetch large $from --out large --period 41.3ms --blockage 9.5ms --sway 3 > large.log
-cmp large maps/large
-blocks_sent=$(sed -n 's/^saved .* bytes: \([0-9]*\) blocks.*/\1/p' large.log)
-test "$blocks_sent" -lt 49073
+fetch large --period 41.3ms --blockage 9.5ms --sway 3
+test "$(count_sent blocks)" -lt 49073
 
 echo "In slices of 128 bytes, under 0.5% of its 390,625 are resent."
-"$PROGRAM" fetch large $from --out large --period 41.3ms --blockage 9.5ms --sway 3 --slice 128 \
-  > large.log
-cmp large maps/large
-test "$(sed -n 's/^saved .* bytes: \([0-9]*\) slices.*/\1/p' large.log)" -lt 392578
+fetch large --period 41.3ms --blockage 9.5ms --sway 3 --slice 128
+test "$(count_sent slices)" -lt 392578
 
 echo "With noise too, 19,532 blocks take no more than 20,100."
 head -c 20000000 maps/large > maps/ridge
-"$PROGRAM" fetch ridge $from --out ridge --period 41.3ms --blockage 9.5ms --sway 3 --noise 1 \
-  > ridge.log
-cmp ridge maps/ridge
-test "$(sed -n 's/^saved .* bytes: \([0-9]*\) blocks.*/\1/p' ridge.log)" -le 20100
+fetch ridge --period 41.3ms --blockage 9.5ms --sway 3 --noise 1
+test "$(count_sent blocks)" -le 20100
 
 echo "Forty helicopters download at once, and each is told its own rhythm."
 receivers=
@@ -49,37 +39,23 @@ for period in $(seq 21 60); do
 done
 
 echo "Slow rotors, up to the longest period, are still reported within 1% after ten cycles or more."
-for period in 257 512 778 1024; do
-  "$PROGRAM" fetch medium $from --out medium --airtime 100us --period "${period}00us" \
-    --blockage "${period}0us" > medium.log
-  cmp medium maps/medium
-  sed -n 's/^saved .* in every \([0-9.]*\)ms$/\1/p' medium.log |
-    awk -v n="$period" '$1 >= n * 0.099 && $1 <= n * 0.101 { ok = 1 } END { exit !ok }'
-done
+fetch_and_find medium 25.7 --blockage 2.57ms --airtime 100us
+fetch_and_find medium 51.2 --blockage 5.12ms --airtime 100us
+fetch_and_find medium 77.8 --blockage 7.78ms --airtime 100us
+fetch_and_find medium 102.4 --blockage 10.24ms --airtime 100us
 
-echo "So are slow rotors whose blockage is brief. Periods are in microseconds."
-finds() {
-  name=$1 period=$2
-  shift 2
-  "$PROGRAM" fetch "$name" $from --out brief --period "${period}us" "$@" > brief.log
-  cmp brief "maps/$name"
-  sed -n 's/^saved .* in every //p' brief.log | awk -v n="$period" '
-    { us = $1 * ($1 ~ /ms$/ ? 1e3 : 1e6); ok = us >= n * 0.99 && us <= n * 1.01 }
-    END { exit !ok }'
-}
-
+echo "So are slow rotors whose blockage is brief."
 head -c 4000000 maps/large > maps/m
-finds ridge 350000 --blockage 5ms
-finds ridge 500000 --blockage 7ms
-finds ridge 850000 --blockage 14ms
-finds ridge 1000000 --blockage 17ms
-finds ridge 667422 --blockage 8881us
-finds m 2600000 --blockage 31.2ms --airtime 19ms --slice 128
+fetch_and_find ridge 350 --blockage 5ms
+fetch_and_find ridge 500 --blockage 7ms
+fetch_and_find ridge 850 --blockage 14ms
+fetch_and_find ridge 1000 --blockage 17ms
+fetch_and_find ridge 667.422 --blockage 8881us
+fetch_and_find m 2600 --blockage 31.2ms --airtime 19ms --slice 128
 
 echo "Hundreds of rounds in a row that are lost to the rotor don't make a fetch give up."
-"$PROGRAM" fetch m $from --out m --period 100s --blockage 50s > m.log
-cmp m maps/m
-test "$(cat m.log)" = "saved 4000000 bytes: 53907 blocks and 0 probes sent in 53.907s, no rhythm"
+fetch m --period 100s --blockage 50s
+test "$(cat log)" = "saved 4000000 bytes: 53907 blocks and 0 probes sent in 53.907s, no rhythm"
 
 echo "A link can't lead out of the folder."
 if "$PROGRAM" fetch link $from --out saved/link; then exit 1; fi
