@@ -1,19 +1,32 @@
 # Packets Between Rotor Blades
 
-A helicopter's rotor blocks its satellite antenna in a steady rhythm. This UDP server works out that
-rhythm from which packets a receiver got, and fits a download into the gaps. The same program is the
-receiver, with a simulated rotor over its antenna. The clock is simulated too, so a long flight takes
-seconds.
+A helicopter's rotor blocks its satellite antenna in a steady rhythm, and wipes out part of every
+download. This program is a UDP file server that works out that rhythm from which packets arrived, and
+fits the download into the gaps. It's also the receiver, with a simulated rotor over its antenna. The
+clock is simulated too, so a long flight takes seconds.
 
-## Run it
+You'll need four words:
+
+- A **block** is 1,024 bytes of the file. By default, each packet carries one.
+- The **airtime** is how long one block takes on the simulated link. It's 1 ms, unless you set
+  `--airtime`.
+- A **round** is a batch of up to 64 packets. After each, the receiver reports which of them arrived, and
+  the server plans the next, with whatever was lost.
+- A **probe** is a tiny packet that carries none of the file. The server sends probes while it waits for
+  a blade to pass, to see whether the blockage has moved or gone.
+
+## Download a map
+Run these from the project's folder. They build the program, make up a map of 20 MB, start a server in
+the background, and fetch the map past a rotor:
+
     stet build
     mkdir -p tmp/maps && head -c 20000000 /dev/urandom > tmp/maps/ridge.map
     tmp/main serve --listen 127.0.0.1:9400 --root tmp/maps &
     tmp/main fetch ridge.map --from 127.0.0.1:9400 --out tmp/ridge.map \
       --period 41.3ms --blockage 9.5ms --sway 3 --noise 1
 
-That rotor's speed wanders by 3%, and another 1% of packets are lost at random. The server is told
-none of it. The receiver prints what the server found:
+That rotor blocks the antenna for 9.5 ms in every 41.3 ms, and its speed wanders by 3%. Another 1% of
+packets are lost at random. The server is told none of this, and the receiver prints what it found:
 
     at 0.3s: blocked for 9.492ms in every 41.184ms
     at 4.5s: blocked for 9.684ms in every 40.31ms
@@ -22,23 +35,60 @@ none of it. The receiver prints what the server found:
     saved 20000000 bytes: 19795 blocks and 5262 probes sent in 27.37332s, blocked for 10.088ms in every 41.994ms
 
 The file has 19,532 blocks, so about 1% were lost, where ordinary sending loses a quarter. That saves
-traffic and not time, since the gaps are no wider for being known. With a narrow gap it costs time:
-with 90 ms blocked in every 100, a download sends a ninth of the blocks, but takes twice as long.
-`fetch --help` has the other options, such as `--rotor-stops 10s`. That, or a `--sway` above 0, is
-refused without `--period`.
+traffic and not time, since the gaps are no wider for being known. `tmp/main fetch --help` lists the
+other options.
 
-If 100 rounds in a row bring none of the file over the real network, `fetch` exits 1 and saves nothing.
-Some paths drop large datagrams, and a smaller `--slice` may get past those.
+The next two examples use the same server. When you've finished, stop it with `kill $!`.
+
+### Down a pipe
+With `--out -`, the map goes to standard output, and the lines above go to standard error:
+
+    gzip < tmp/maps/ridge.map > tmp/maps/ridge.map.gz
+    tmp/main fetch ridge.map.gz --from 127.0.0.1:9400 --out - | gunzip > tmp/unzipped.map
+
+### Over a slow link
+On a slow link, a gap may hold only a few blocks, or none. `--slice` divides the file into **slices** of
+512, 256 or 128 bytes, and without it, a slice is a whole block. A packet has as many consecutive slices
+as fit, up to 1,024 bytes, so the ends of the gaps get used and faster rotors are found:
+
+    head -c 4000000 /dev/urandom > tmp/maps/valley.map
+    tmp/main fetch valley.map --from 127.0.0.1:9400 --out tmp/valley.map \
+      --slice 128 --airtime 32ms --period 38.3ms --blockage 4.6ms
+
+That takes 162 simulated seconds, through gaps that are too narrow for `fetch` to simulate with whole
+blocks. The last line and the server's log count `S slices in P packets` in place of blocks.
+
+## What you can rely on
+Stet's prover has shown that these hold for every input:
+
+- No packet but a probe is scheduled across a blockage that the server has predicted.
+- Every slice stays owed until the receiver acknowledges it, whatever the prediction said, and each round
+  carries the lowest that are owed.
+- A rhythm is used only if it explains the losses well enough, which is checked on every report.
+  Otherwise packets go back to back.
+- A map passes the receiver's last check only if each MiB has the SHA-256 that came for it.
+
+It's only tested that the server finds the true rhythm and follows it, that a fetch ends, and that the
+map which passed its check is what gets stored. [What's proved](#whats-proved) and
+[what's only tested](#whats-only-checked-or-tested) are listed in full below.
 
 Anyone who can reach the port can download any file in the folder, and nothing is encrypted. Other
 people's downloads can slow yours or fill the server, a flood can crowd your datagrams out of the
 network, and anyone on their path can forge them.
 
-## Down a pipe
-With `--out -`, the map goes to standard output, and the lines above go to standard error:
+## The fine print
+[NOTES.md](NOTES.md) has the rules that this page leaves out.
 
-    tmp/main fetch ridge.map.gz --from 127.0.0.1:9400 --out - | gunzip > tmp/ridge.map
+### Fetching
+With a narrow gap, saving traffic costs time. With 90 ms blocked in every 100, a download sends a ninth
+of the blocks that ordinary sending would, but takes twice as long.
 
+`--rotor-stops`, or a `--sway` above 0, is refused without `--period`.
+
+If 100 rounds in a row bring none of the file over the real network, `fetch` exits 1 and saves nothing.
+Some paths drop large datagrams, and a smaller `--slice` may get past those.
+
+### Writing to standard output
 Nothing is written until the whole map has arrived and passed [its check](#if-a-file-changes), so a
 failed download gives the reader no bytes. Until then the map is held in memory, so **a 1 GB map needs
 1 GB of memory**. For one that won't fit, fetch to a named file.
@@ -47,18 +97,8 @@ The `saved` line and exit code 0 come once every byte has been written. If the r
 fills before that, `fetch` exits 1. If standard output is a terminal, it exits 2 and fetches nothing.
 `--out ./-` saves a file named `-`.
 
-## Which slice suits which link
-By default each packet is a block of 1,024 bytes, and takes one *airtime* (`--airtime`). With `--slice`,
-the file is divided more finely. A packet then has as many slices as fit, up to 1,024 bytes, so the ends
-of the gaps get used and faster rotors are found:
-
-    tmp/main fetch ridge.map --from 127.0.0.1:9400 --out tmp/ridge.map \
-      --slice 128 --airtime 32ms --period 38.3ms --blockage 4.6ms
-
-A 4 MB map takes 162 s on that link, which is too narrow for `fetch` to simulate with whole blocks. The
-last line and the server's log then count `S slices in P packets`.
-
-A *slice time* is how long a packet of one slice takes. It has to be at least 32 microseconds, and
+### Which slice suits which link
+A **slice time** is how long a packet of one slice takes. It has to be at least 32 microseconds, and
 `--blockage` has to leave two of them clear.
 
 | `--slice` | Slice time | Periods found at 1 ms (the default) | At 19 ms (430 kbit/s) | At 32 ms (256 kbit/s) |
@@ -78,16 +118,16 @@ which take 35% longer at 128, and keeps to them only while they do better ([NOTE
 the rule). On a 4 MB map with no rotor, that costs about 1% at `--noise 30`, and 7% at 90. A short
 file pays more.
 
-## If a file changes
-A file isn't refused for being open, but a download ends as soon as the file's size or times
-move. Some writes move neither, such as those
-through a memory mapping. So after the last slice, the server reads the whole file again, and `fetch`
-saves it only if each MiB has the SHA-256 of what arrived. That can't catch:
+### If a file changes
+A file isn't refused for being open, but a download ends as soon as the file's size or times move. Some
+writes move neither, such as those through a memory mapping. So after the last slice, the server reads
+the whole file again, and `fetch` saves it only if each MiB has the SHA-256 of what arrived. That check
+misses three cases:
 
-- a writer that has stopped halfway for the whole download. You get the half-written file.
-- a byte that changes and changes back, between being sent and being read again. You may get a mix
-  that the file never held all at once.
-- a write to a part that has already been read again. You get the file as it was before that write.
+- If a writer has stopped halfway for the whole download, you get the half-written file.
+- If a byte changes and changes back, between being sent and being read again, you may get a mix that
+  the file never held all at once.
+- If a part is written after it has been read again, you get the file as it was before that write.
 
 Renaming a finished file into place avoids the first two.
 
@@ -95,7 +135,7 @@ The check is of the bytes as they arrived. Until it's done, they're kept in a hi
 `--out`, and another program's writes to that file aren't caught. You'd get a damaged map, and exit
 code 0.
 
-## Which rotors are found
+### Which rotors are found
 Periods of more than 2 and up to 1,024 slice times are found, as in the table above.
 
 Outside that range you get no warning, and what's reported may be wrong:
@@ -133,25 +173,8 @@ one until they stop fitting. With outages at random times, that's under one roun
 A round goes out on the real network in one burst, of up to 65 datagrams. A real queue that's shorter
 than that loses the end of every round, which slows the download, and may be reported as a rotor.
 
-## How it works
-The server sends rounds of up to 64 time-stamped packets, and the receiver reports which arrived
-([PROTOCOL.md](PROTOCOL.md)). After each report, in src/:
-
-- **backlog** drops the acknowledged slices.
-- **tracker** tries candidate periods on the recent history. For each, **fold** finds where the losses
-  pile up, and **fit** judges how well that explains them ([NOTES.md](NOTES.md) has the rule). If
-  none passes, **spacing** proposes a period from how runs of losses are spaced.
-- **sizer** chooses between full packets and small ones, while there's no rhythm.
-- **schedule** cuts the next slices into packets that fill the gaps. It puts small probes in the pauses,
-  which show whether the blockage has moved or gone.
-
-**transfer** ties those together, and **server** and **state** run one for each download. **notary**
-signs offers, so that the server needn't remember them, and **turns** shares its time among the hosts
-that send checks. The receiver is **fetch**, **inbox** and **antenna**, and **pieces** hashes the file
-for its last check. **reader** notices when the other end of a pipe has gone.
-
 ## What's proved
-**The plan** (`Transfer.hear`), whatever a receiver reports:
+**The plan** (`Transfer.hear`) keeps these rules, whatever a receiver reports:
 
 - No packet but a probe overlaps any blockage of the current rhythm, which is also the rhythm that the
   round reports.
@@ -171,7 +194,8 @@ for its last check. **reader** notices when the other end of a pipe has gone.
   every report, and the check is proved to be the rule in NOTES.md, which src/well_enough.stet states
   apart from the code. Its likelihood is a formula in floats, whose accuracy is only tested.
 
-**From the plan to the network** (server, notary, state, source and wire):
+**The server** (server, notary, state, source and wire) keeps these. It answers a *request* with a signed
+*offer*, whose *token* names the download, and a *check* with the *digest* of one MiB of the file.
 
 - Unless it refuses the report, the server sends exactly the round's packets, in order, and then its
   end. Each packet has its slices' bytes of the file, if the file has the offered size and doesn't
@@ -192,7 +216,7 @@ for its last check. **reader** notices when the other end of a pipe has gone.
 - No download starts unless its signature passes, and its reports and checks are refused from any
   address but the one that started it.
 
-**From the network to the finished map** (fetch and inbox):
+**The receiver** (fetch, rounds, inbox and last_check) keeps these:
 
 - The receiver takes an offer only if its token begins with the random bytes drawn for this fetch.
 - If the offer has the file's size, and the slices that come with its token are the file's, then the
@@ -219,23 +243,48 @@ itself.
 Keeping requests inside the folder is checked at run time, by `Path.inside` and the limits in
 package.stet. It's proved that every file that the server opens goes through the first.
 
-These are only tested:
+The rest is only tested:
 
-- finding the true rhythm and not a multiple or a part of it, following it, dropping it promptly, and
-  seeing none where packets are lost by chance, singly or in outages
-- when small packets are tried, and that they cost little
-- putting a probe across every blockage, the probes' size, and the totals that a round reports
-- that fair requests are served, that no link makes a report panic, and that the receiver sends its
-  reports and repeats them
-- that a fetch gives up when no slices get through, and never because of simulated losses
-- that a packet which comes up to 25 ms after its end of round isn't sent again
-- that a datagram altered on the way fails its checksum, and that junk doesn't hold up the receiver
-- that both ends together notice a changed file, and that checking a large one holds nobody up
-- that a stranger's checks stall nobody, and that an honest receiver's aren't ignored
-- leaving the old file as it was when a fetch fails, is killed or loses power
-- that `--out -` prints the same lines, waits for a slow reader, and stops when its reader has gone
-- that a signature fails from another address, for an altered offer or after two minutes
-- that no answer to a request is larger than the request
-- counting a host's downloads, and that it never gets more than its quota
+- The server finds the true rhythm, and not a multiple or a part of it. It follows that rhythm, drops it
+  promptly, and sees none where packets are lost by chance, singly or in outages.
+- Small packets are tried when NOTES.md says, and they cost little.
+- A probe of the right size goes across every blockage, and a round reports the right totals.
+- Fair requests are served, no link makes a report panic, and the receiver sends its reports and repeats
+  them.
+- A fetch gives up when no slices get through, and never because of simulated losses.
+- A packet that comes up to 25 ms after its end of round isn't sent again.
+- A datagram that's altered on the way fails its checksum, and junk doesn't hold up the receiver.
+- Both ends together notice a changed file, and checking a large one holds nobody up.
+- A stranger's checks stall nobody, and an honest receiver's aren't ignored.
+- The old file is left as it was when a fetch fails, is killed or loses power.
+- `--out -` prints the same lines, waits for a slow reader, and stops when its reader has gone.
+- A signature fails from another address, for an altered offer or after two minutes.
+- No answer to a request is larger than the request.
+- A host's downloads are counted correctly, and it never gets more than its quota.
 
 test/protocol.py is a second receiver, written from PROTOCOL.md, which checks the built server's rounds.
+
+## A map of src/
+[PROTOCOL.md](PROTOCOL.md) describes the messages, and [AGENTS.md](AGENTS.md) says where the tests are.
+**main** reads the command line. Both ends use **link** for packets and their times, **rhythm** for
+blockages, **wire** for datagrams, and **pieces** for the hashes of the last check.
+
+**server** answers each datagram. **state** remembers the downloads, and its part **places** decides who
+gets one. **source** reads the files, **notary** signs offers so that the server needn't remember them,
+and **turns** shares the server's time among the hosts that send checks.
+
+Each download has a **transfer**, which takes these steps after each report:
+
+1. **backlog** drops the acknowledged slices.
+2. **sizer** chooses between full packets and small ones, for when there's no rhythm.
+3. **tracker** tries candidate periods on the recent history. For each, **fold** finds where the losses
+   pile up, and **fit** judges how well that explains them. If there's no rhythm and none passes,
+   **spacing** proposes a period from how runs of losses are spaced.
+4. **schedule** cuts the next slices into packets that fill the gaps, and puts probes in the pauses.
+
+In the receiver, **fetch** asks for the file and writes it out, **rounds** gathers it, and **last_check**
+compares it with the server's. They all use the socket through **talk**. **antenna** simulates the rotor
+and the noise, **inbox** puts the slices in order, **news** words the lines about the rhythm, and
+**reader** notices when the other end of a pipe has gone.
+
+**well_enough**, **plan_rules** and **layout** never run. They state the rules again, for the proofs.
